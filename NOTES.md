@@ -1,0 +1,26 @@
+# Notes
+
+## Open questions about the spec
+- **What does a signed-out visitor get from a link to a private screen?** The spec only says that
+  their trail has no private screen. They get no trail, and the answer `sign_in_first`.
+- **Is a parent "workable" if it can be shown, but leads nowhere?** Taken as no. It also has to lead
+  on to home, without repeating a screen.
+- **What does "strand" cover?** Taken widely: a visitor who had a trail has none, even if signing in
+  would get them one, or a visitor who was asked to sign in now meets a dead end.
+- **May a change that strands links go ahead?** The spec only says that the platform team sees them.
+  It may, but only if the platform team applies it, and names each of those links.
+- **Can a lookup need a signed-in visitor?** The spec only makes screens private, so every lookup
+  counts for every visitor.
+
+## What must always hold
+1. Back always gets me home: a trail starts at the link's screen, goes from each screen to one of
+   its parents, and ends at home.
+2. Back never takes me round in a circle: no screen is on a trail twice.
+3. No screen opens without what it needs: each required parameter comes from the link, or from
+   registered lookups that can be run in the order given.
+4. I go back to the first workable parent in my team's order, and am only told that there's no
+   trail if there is none.
+5. While I'm signed out, my trail has no private screen.
+6. No published link is stranded by surprise: a proposal lists exactly the links that it would
+   strand, and nothing strands a link unless the platform team has named it.
+7. Only my team and the platform team can change or remove what my team registered.
