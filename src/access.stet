@@ -5,8 +5,9 @@ import json { Json }
 import keys
 import sql { Row }
 import server/auth
-import server/http { Staff }
+import server/http { SignedIn, Staff }
 import server/tables
+import server/verbs
 
 // ## Callers
 
@@ -37,6 +38,19 @@ pub fn sign_in(request: http.SignInRequest, admin_token: keys.Key) -> auth.SignI
   })
 }
 
+// A feature team or the platform team, and not an app.
+pub check Team { pub readonly id: Int, pub readonly is_platform: Bool }
+
+pub Team is verbs.Caller<Text> {
+  checks = ["team"]
+  role = Int(Role.feature)
+
+  fn admit(take by: SignedIn<Text>, _given: (), edit _tx: verbs.NoDatabase) -> Team {
+    id = by.id.to_int() else panic("sign_in gives a team's number")
+    Team { id, is_platform: by.role == Int(Role.platform) }
+  }
+}
+
 // ## Tables
 
 pub type Teams {}
@@ -49,3 +63,23 @@ Teams is tables.OfMember {
 pub fn teams(platform: Staff<Text>) -> sql.Writable<Teams, sql.Everyone> {
   Teams.whole().for_staff(platform)
 }
+
+pub data TeamName is Row { id: Int, name: Text }
+
+pub fn team_names() -> sql.Rows<TeamName> { Teams.whole().any_owner_read<TeamName>("true") }
+
+// Trails cross teams, so everyone may read what any team has registered. A feature team writes only
+// its own rows, and the platform team anyone's.
+fn writable_by<T: tables.Shared>(team: Team) -> sql.Writable<T, sql.Everyone> {
+  T.rows().restrict_to("{team.is_platform} or team_id = {team.id}")
+}
+
+pub type Screens {}
+
+Screens is tables.Shared {
+  name = "screen"
+  fixed = ["name", "team_id"]
+}
+
+pub fn all_screens() -> sql.Rows<Screens> { Screens.rows().read_only() }
+pub fn own_screens(team: Team) -> sql.Writable<Screens, sql.Everyone> { writable_by<Screens>(team) }

@@ -24,5 +24,19 @@ pub Migrations is db.Schema {
         insert into team (name, role) values ('platform', 'platform')
         """,
     ),
+    db.step(
+      "create_screen",
+      """
+        create table screen (
+          name text primary key,
+          team_id bigint not null references team,
+          is_private boolean not null,
+          requires text[] not null,
+          parents text[] not null,
+          constraint home_is_open check (
+            name <> 'home' or (not is_private and cardinality(requires) = 0)));
+        insert into screen values ('home', 1, false, array[]::text[], array[]::text[])
+        """,
+    ),
   ]
 }

@@ -2,7 +2,7 @@
 import json
 import keys { FakeKeys }
 import server/db { Schema }
-import server/scenarios { TestClient, anonymous, as_user }
+import server/scenarios { Reply, TestClient, anonymous, as_user }
 import server/test_db
 
 with scenarios
@@ -27,6 +27,24 @@ fn add_team(name: Str, role: Str = "feature") -> TestClient {
   with_token(name, platform().post("/teams/{name}/token", "").text_at("token"))
 }
 
+fn definition(
+  parents: List<Text>,
+  requires: List<Text> = [],
+  is_private: Bool = false,
+) -> json.Writer {
+  json.object().put("is_private", is_private).put("requires", requires).put("parents", parents)
+}
+
+fn add_screen(
+  team: TestClient,
+  name: Str,
+  parents: List<Text>,
+  requires: List<Text> = [],
+  is_private: Bool = false,
+) -> Reply {
+  team.post("/screens", definition(parents, requires, is_private).put("name", name).finish())
+}
+
 // ## Teams
 
 test "the platform team adds teams, each under its own name" {
@@ -49,5 +67,32 @@ test "only the platform team hands out tokens, and a new token ends the last one
     expect deputy.post("/teams/nobody/token", "").status() == 404
     expect deputy.post("/teams/orders/token", "").status() == 201
     expect orders.get("/teams").status() == 401
+  })
+}
+
+// ## Screens
+
+test "a team registers a screen, and every team can read it" {
+  with_server(() => {
+    (orders, shops, app) = (add_team("orders"), add_team("shops"), add_team("ios", "app"))
+    expect add_screen(orders, "order", ["home"], ["order_id"], is_private: true).status() == 201
+    expect shops.get("/screens/order").body
+      == `{"name":"order","team":"orders","is_private":true,"requires":["order_id"],"parents":["home"]}`
+    expect shops.get("/screens").text_at("items.0.name") == "home"
+    expect shops.get("/screens/shop").status() == 404
+    expect app.get("/screens").status() == 403 and add_screen(app, "shop", ["home"]).status() == 403
+  })
+}
+
+test "a screen needs a free name, registered parents, and a word on whether it's private" {
+  with_server(() => {
+    team = add_team("orders")
+    expect add_screen(team, "home", ["home"]).text_at("code") == "name_taken"
+    expect add_screen(team, "order", ["home", "typo"]).text_at("field") == "parents[1]"
+    expect add_screen(team, "order", ["order", "home"]).status() == 422
+    expect add_screen(team, "order", []).status() == 400
+    expect add_screen(team, "order", ["home", "home"]).status() == 400
+    expect team.post("/screens", `{"name":"order","parents":["home"]}`).status() == 400
+    expect team.get("/screens").int_at("items.size") == 1
   })
 }

@@ -9,3 +9,5 @@ fn is_name(text: Str) -> Bool {
 
 expect is_name("order_id") and is_name("sale-2027") and is_name("a".repeat(64))
 expect not is_name(each("", "Order", "a b", "a/b", "..", "é", "a".repeat(65)))
+
+pub fn are_distinct(names: [Name]) -> Bool { Set.of(names).size == names.size }

@@ -1,0 +1,21 @@
+// How much may be registered. These bound the work of checking every link against a change.
+import error
+import sql
+import server/db { Tx }
+import server/row
+import ./names { Name, are_distinct }
+
+pub const max_screens = 1_000
+
+pub type Parents = List<Name>
+  where 1 <= it.size <= 10 and are_distinct(it), "must be 1 to 10 different names"
+
+pub type Requires = List<Name>
+  where it.size <= 10 and are_distinct(it), "must be up to 10 different names"
+
+// Call this after an insert. Its failure rolls that back.
+pub fn check<T: sql.Named>(edit tx: Tx, rows: sql.Rows<T>, most: Int) {
+  if row.required(tx.one<Int>("select count(*) from {rows}")) > most {
+    fail error.conflict("no more than {most} of these are allowed", code: "full")
+  }
+}

@@ -1,0 +1,70 @@
+// The routes that register and show screens.
+import error
+import json { Json }
+import sql { Row }
+import server/db { Page, Tx }
+import server/http
+import server/owned
+import server/verbs { Verbs }
+import ./access { Team }
+import ./names { Name }
+import ./quotas { Parents, Requires }
+
+pub fn add_routes(edit router: http.Router<Text>) {
+  router.read("GET /screens", list_screens)
+  router.read("GET /screens/:name", show_screen)
+  router.change("POST /screens", register)
+}
+
+data Listed is Json, Row {
+  name: Text,
+  team: Text,
+  is_private: Bool,
+  requires: List<Text>,
+  parents: List<Text>,
+}
+
+fn listed() -> sql.Rows<Listed> {
+  """
+    select screen.name, team.name as team, is_private, requires, parents
+    from {access.all_screens()} join {access.team_names()} on team.id = team_id
+    """
+}
+
+fn list_screens(_: Team, paging: owned.Wanted<100>) -> Page<Listed> {
+  db.page<Listed>(listed(), "name", paging.page())
+}
+
+fn show_screen(_: Team, name: Name) -> Listed {
+  error.found(db.one<Listed>("select * from {listed().where("name = {name}")}"))
+}
+
+// `is_private` has no default, so that no screen is public by oversight.
+data NewScreen is Json { name: Name, is_private: Bool, requires: Requires = [], parents: Parents }
+
+// A new screen only adds ways home, so it can't strand a link.
+fn register(team: Team, edit tx: Tx, new: NewScreen) -> http.Response {
+  added = tx.execute_and_count("""
+    insert into {access.own_screens(team)} (name, team_id, is_private, requires, parents)
+    values ({new.name}, {team.id}, {new.is_private}, {new.requires}::text[], {new.parents}::text[])
+    on conflict (name) do nothing
+    """)
+  if added == 0 {
+    fail error.conflict("a screen has that name", code: "name_taken")
+  }
+
+  check_parents(edit tx, new.name, new.parents)
+  quotas.check(edit tx, access.all_screens(), quotas.max_screens)
+  http.empty(201)
+}
+
+// A trail would pass over a misspelled parent, and nobody might notice.
+fn check_parents(edit tx: Tx, name: Str, parents: Parents) {
+  others = tx.all<Text>(
+    "select name from {access.all_screens()} where name = any({parents}) and name <> {name}"
+  )
+  if parents.find_where(parent => not others.has(parent)) is some(at) {
+    refusal = error.new(422, "a parent has to be another registered screen", code: "unknown_parent")
+    fail error.with_field(refusal, "parents[{at}]")
+  }
+}
