@@ -83,3 +83,13 @@ Screens is tables.Shared {
 
 pub fn all_screens() -> sql.Rows<Screens> { Screens.rows().read_only() }
 pub fn own_screens(team: Team) -> sql.Writable<Screens, sql.Everyone> { writable_by<Screens>(team) }
+
+pub type Lookups {}
+
+Lookups is tables.Shared {
+  name = "lookup"
+  fixed = ["name", "team_id"]
+}
+
+pub fn all_lookups() -> sql.Rows<Lookups> { Lookups.rows().read_only() }
+pub fn own_lookups(team: Team) -> sql.Writable<Lookups, sql.Everyone> { writable_by<Lookups>(team) }

@@ -38,5 +38,15 @@ pub Migrations is db.Schema {
         insert into screen values ('home', 1, false, array[]::text[], array[]::text[])
         """,
     ),
+    db.step(
+      "create_lookup",
+      """
+        create table lookup (
+          name text primary key,
+          team_id bigint not null references team,
+          needs text[] not null check (cardinality(needs) > 0),
+          gives text not null)
+        """,
+    ),
   ]
 }

@@ -10,12 +10,14 @@ import server/db { Db, Tx }
 import server/http
 import ./access { Role }
 import ./database
+import ./lookups
 import ./screens
 import ./teams
 
 fn add_routes(edit router: http.Router<Text>) {
   teams.add_routes(edit router)
   screens.add_routes(edit router)
+  lookups.add_routes(edit router)
   router.health("/healthz", () => true)
 }
 

@@ -45,6 +45,13 @@ fn add_screen(
   team.post("/screens", definition(parents, requires, is_private).put("name", name).finish())
 }
 
+fn add_lookup(team: TestClient, name: Str, needs: List<Text>, gives: Str) -> Reply {
+  team.post(
+    "/lookups",
+    json.object().put("name", name).put("needs", needs).put("gives", gives).finish(),
+  )
+}
+
 // ## Teams
 
 test "the platform team adds teams, each under its own name" {
@@ -94,5 +101,19 @@ test "a screen needs a free name, registered parents, and a word on whether it's
     expect add_screen(team, "order", ["home", "home"]).status() == 400
     expect team.post("/screens", `{"name":"order","parents":["home"]}`).status() == 400
     expect team.get("/screens").int_at("items.size") == 1
+  })
+}
+
+// ## Lookups
+
+test "a team registers a lookup, which gets one parameter from others" {
+  with_server(() => {
+    team = add_team("orders")
+    expect add_lookup(team, "shop_of_order", ["order_id"], "shop_id").status() == 201
+    expect add_lookup(team, "shop_of_order", ["sku"], "shop_id").text_at("code") == "name_taken"
+    expect add_lookup(team, "from_nothing", [], "shop_id").status() == 400
+    expect add_lookup(team, "from_itself", ["shop_id"], "shop_id").status() == 400
+    expect platform().get("/lookups").json_at("items")
+      == `[{"name":"shop_of_order","team":"orders","needs":["order_id"],"gives":"shop_id"}]`
   })
 }

@@ -6,12 +6,16 @@ import server/row
 import ./names { Name, are_distinct }
 
 pub const max_screens = 1_000
+pub const max_lookups = 1_000
 
 pub type Parents = List<Name>
   where 1 <= it.size <= 10 and are_distinct(it), "must be 1 to 10 different names"
 
 pub type Requires = List<Name>
   where it.size <= 10 and are_distinct(it), "must be up to 10 different names"
+
+pub type Needs = List<Name>
+  where 1 <= it.size <= 5 and are_distinct(it), "must be 1 to 5 different names"
 
 // Call this after an insert. Its failure rolls that back.
 pub fn check<T: sql.Named>(edit tx: Tx, rows: sql.Rows<T>, most: Int) {

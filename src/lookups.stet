@@ -1,0 +1,47 @@
+// The routes for lookups.
+import error
+import json { Json }
+import sql { Row }
+import server/db { Page, Tx }
+import server/http
+import server/owned
+import server/verbs { Verbs }
+import ./access { Team }
+import ./names { Name }
+import ./quotas { Needs }
+
+pub fn add_routes(edit router: http.Router<Text>) {
+  router.read("GET /lookups", list_lookups)
+  router.change("POST /lookups", register)
+}
+
+data Listed is Json, Row { name: Text, team: Text, needs: List<Text>, gives: Text }
+
+fn list_lookups(_: Team, paging: owned.Wanted<100>) -> Page<Listed> {
+  rows: sql.Rows<Listed> = """
+    select lookup.name, team.name as team, needs, gives
+    from {access.all_lookups()} join {access.team_names()} on team.id = team_id
+    """
+  db.page<Listed>(rows, "name", paging.page())
+}
+
+data NewLookup is Json { name: Name, needs: Needs, gives: Name }
+
+// A new lookup only adds to what links supply, so it can't strand one.
+fn register(team: Team, edit tx: Tx, new: NewLookup) -> http.Response {
+  if new.needs.has(new.gives) {
+    fail error.with_field(error.bad_request("a lookup can't need what it gives"), "gives")
+  }
+
+  added = tx.execute_and_count("""
+    insert into {access.own_lookups(team)} (name, team_id, needs, gives)
+    values ({new.name}, {team.id}, {new.needs}::text[], {new.gives})
+    on conflict (name) do nothing
+    """)
+  if added == 0 {
+    fail error.conflict("a lookup has that name", code: "name_taken")
+  }
+
+  quotas.check(edit tx, access.all_lookups(), quotas.max_lookups)
+  http.empty(201)
+}
