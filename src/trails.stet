@@ -13,14 +13,10 @@ pub Visitor is Json
 // One visitor following one link.
 pub data Visit { screens: read Map<Text, Screen>, supply: read Supply, visitor: Visitor }
 
-// Why a screen can't be shown, wherever it leads.
-pub type Obstacle = unknown_screen | private | missing_parameters
-
-pub fn Visit.obstacle(self, name: Str) -> Obstacle? {
-  screen = @screens.get(name) else return :unknown_screen
-  if screen.is_private and @visitor is :signed_out { return :private }
-  if screen.requires.any(parameter => not @supply.has(parameter)) { return :missing_parameters }
-  none
+fn Visit.can_show(self, name: Str) -> Bool {
+  screen = @screens.get(name) else return false
+  if screen.is_private and @visitor is :signed_out { return false }
+  screen.requires.all(parameter => @supply.has(parameter))
 }
 
 // Returns the screens from `start` to home, or none if there's no way there.
@@ -34,7 +30,7 @@ pub fn Visit.trail(self, start: Str) -> List<Text>? {
 // No screen is tried twice, which keeps this linear. That loses nothing: a screen that was given
 // up on can only reach home through one that's still on the trail, which would then be repeated.
 fn Visit.walk_home(self, name: Str, edit trail: List<Text>, edit tried: Set<Text>) -> Bool {
-  if not tried.add(name) or @obstacle(name) is not none { return false }
+  if not tried.add(name) or not @can_show(name) { return false }
 
   trail.push(name)
   if name == home { return true }
@@ -44,4 +40,11 @@ fn Visit.walk_home(self, name: Str, edit trail: List<Text>, edit tried: Set<Text
 
   _ = trail.pop()
   false
+}
+
+// A signed-out visitor is asked to sign in for a private screen, but only if that will do any good.
+pub fn Visit.needs_sign_in(self, start: Str) -> Bool {
+  screen = @screens.get(start) else return false
+  if not screen.is_private or @visitor is :signed_in { return false }
+  Visit { ..self, visitor: :signed_in }.trail(start) is not none
 }
