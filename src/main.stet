@@ -10,6 +10,7 @@ import server/db { Db, Tx }
 import server/http
 import ./access { Role }
 import ./database
+import ./links
 import ./lookups
 import ./screens
 import ./teams
@@ -18,6 +19,7 @@ fn add_routes(edit router: http.Router<Text>) {
   teams.add_routes(edit router)
   screens.add_routes(edit router)
   lookups.add_routes(edit router)
+  links.add_routes(edit router)
   router.health("/healthz", () => true)
 }
 

@@ -52,6 +52,22 @@ fn add_lookup(team: TestClient, name: Str, needs: List<Text>, gives: Str) -> Rep
   )
 }
 
+// The orders team has a private screen, whose parent belongs to the shops team.
+fn set_up_shop() -> (TestClient, TestClient) {
+  (orders, shops) = (add_team("orders"), add_team("shops"))
+  expect add_screen(shops, "shop", ["home"], ["shop_id"]).status() == 201
+  expect add_screen(orders, "order", ["shop"], ["order_id"], is_private: true).status() == 201
+  expect add_screen(orders, "tracking", ["order", "shop"], ["order_id"]).status() == 201
+  expect add_lookup(orders, "shop_of_order", ["order_id"], "shop_id").status() == 201
+  (orders, shops)
+}
+
+// The screens of a reply's trail, or else its outcome.
+fn screens_in(reply: Reply) -> Text {
+  if reply.text_at("outcome") != "trail" { return reply.text_at("outcome") }
+  List.filled_by(reply.int_at("steps.size"), at => reply.text_at("steps.{at}.screen")).join(" ")
+}
+
 // ## Teams
 
 test "the platform team adds teams, each under its own name" {
@@ -115,5 +131,35 @@ test "a team registers a lookup, which gets one parameter from others" {
     expect add_lookup(team, "from_itself", ["shop_id"], "shop_id").status() == 400
     expect platform().get("/lookups").json_at("items")
       == `[{"name":"shop_of_order","team":"orders","needs":["order_id"],"gives":"shop_id"}]`
+  })
+}
+
+// ## Trails
+
+test "an app gets the trail for each kind of visitor" {
+  with_server(() => {
+    _ = set_up_shop()
+    app = add_team("ios", "app")
+    tracking = "/trail?screen=tracking&has=order_id&has=campaign"
+    expect screens_in(app.get("{tracking}&visitor=signed_in")) == "tracking order shop home"
+
+    signed_out = app.get("{tracking}&visitor=signed_out")
+    expect screens_in(signed_out) == "tracking shop home"
+    expect signed_out.json_at("steps.1.lookups")
+      == `[{"name":"shop_of_order","needs":["order_id"],"gives":"shop_id"}]`
+
+    expect app.get(tracking).status() == 400
+    expect anonymous().get("{tracking}&visitor=signed_out").status() == 401
+  })
+}
+
+test "an app is told why a link has no trail" {
+  with_server(() => {
+    _ = set_up_shop()
+    app = add_team("ios", "app")
+    expect app.get("/trail?screen=order&has=order_id&visitor=signed_out").body
+      == `{"outcome":"sign_in_first"}`
+    expect app.get("/trail?screen=order&visitor=signed_in").body
+      == `{"outcome":"stranded","reason":"missing_parameters","missing":["order_id"]}`
   })
 }

@@ -17,6 +17,9 @@ pub type Requires = List<Name>
 pub type Needs = List<Name>
   where 1 <= it.size <= 5 and are_distinct(it), "must be 1 to 5 different names"
 
+pub type Parameters = List<Name>
+  where it.size <= 20 and are_distinct(it), "must be up to 20 different names"
+
 // Call this after an insert. Its failure rolls that back.
 pub fn check<T: sql.Named>(edit tx: Tx, rows: sql.Rows<T>, most: Int) {
   if row.required(tx.one<Int>("select count(*) from {rows}")) > most {

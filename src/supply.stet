@@ -1,9 +1,10 @@
 // Which parameters a link can supply, by itself or through chains of lookups. Only their names
 // matter here: the app has the values, and runs the lookups.
 import json { Json }
+import sql { Row }
 
 // Gets one parameter from others, as a shop from an order.
-pub data Lookup is Json { name: Text, needs: List<Text>, gives: Text }
+pub data Lookup is Json, Row { name: Text, needs: List<Text>, gives: Text }
 
 // The registered lookups. Each needs at least one parameter.
 pub type Lookups {

@@ -1,11 +1,12 @@
 // Finds the trail of screens that the back button follows, from a link's screen to home.
 import json { Json }
+import sql { Row }
 import ./supply { Supply }
 
 pub const home: Str = "home"
 
 // Its parents are in order of preference.
-pub data Screen is Json { is_private: Bool, requires: List<Text>, parents: List<Text> }
+pub data Screen is Json, Row { is_private: Bool, requires: List<Text>, parents: List<Text> }
 
 pub type Visitor = signed_in | signed_out
 pub Visitor is Json

@@ -1,0 +1,20 @@
+// Reads the registry from the database, as the plain values that trails are built from.
+import sql { Row }
+import server/db { Tx }
+import ./access
+import ./answers { Registry }
+import ./supply { Lookup, Lookups }
+import ./trails { Screen }
+
+data NamedScreen is Row { name: Text, screen: Screen }
+
+pub fn registry(edit tx: Tx) -> Registry {
+  var screens = Map<Text, Screen>()
+  for named in take tx.all<NamedScreen>("select * from {access.all_screens()}") {
+    screens[named.name] = take named.screen
+  }
+
+  // The order settles ties between chains, so it mustn't depend on the database's collation.
+  lookups = tx.all<Lookup>("select * from {access.all_lookups()} order by name collate \"C\"")
+  Registry { screens, lookups: Lookups(lookups) }
+}
