@@ -1,6 +1,7 @@
 // Who is calling, and which rows they may reach. A statement takes each table from one of these
 // functions, so a handler can't forget whose a row is.
 
+import error
 import json { Json }
 import keys
 import sql { Row }
@@ -51,6 +52,11 @@ pub Team is verbs.Caller<Text> {
   }
 }
 
+// The rows below leave another team's out, which would be a 404. This says why instead.
+pub fn Team.check_owns(self, owner_id: Int) {
+  if not @is_platform and owner_id != @id { fail error.forbidden("it belongs to another team") }
+}
+
 // ## Tables
 
 pub type Teams {}
@@ -93,3 +99,13 @@ Lookups is tables.Shared {
 
 pub fn all_lookups() -> sql.Rows<Lookups> { Lookups.rows().read_only() }
 pub fn own_lookups(team: Team) -> sql.Writable<Lookups, sql.Everyone> { writable_by<Lookups>(team) }
+
+pub type Links {}
+
+Links is tables.Shared {
+  name = "link"
+  fixed = ["name", "team_id"]
+}
+
+pub fn all_links() -> sql.Rows<Links> { Links.rows().read_only() }
+pub fn own_links(team: Team) -> sql.Writable<Links, sql.Everyone> { writable_by<Links>(team) }

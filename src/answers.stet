@@ -1,13 +1,14 @@
 // What a visitor is told about a link: its trail, with the lookups to run on the way, or why it has
 // none.
 import json { Json }
+import sql { Row }
 import ./supply { Lookup, Lookups, Supply }
 import ./trails { Screen, Visit, Visitor }
 
 pub data Registry { screens: Map<Text, Screen>, lookups: Lookups }
 
 // The screen that a link opens, and the names of the parameters that it carries.
-pub data Link { screen: Text, parameters: List<Text> }
+pub data Link is Row { screen: Text, parameters: List<Text> }
 
 pub type Answer = trail(Trail) | sign_in_first | stranded(Why)
 pub Answer is Json { tag = :member("outcome") }

@@ -48,5 +48,16 @@ pub Migrations is db.Schema {
           gives text not null)
         """,
     ),
+    // A link has no foreign key to its screen, since a stranded one outlives that.
+    db.step(
+      "create_link",
+      """
+        create table link (
+          name text primary key,
+          team_id bigint not null references team,
+          screen text not null,
+          parameters text[] not null)
+        """,
+    ),
   ]
 }

@@ -1,14 +1,25 @@
 // The routes for links and their trails.
-import server/db { Tx }
+import error
+import json { Json }
+import sql { Row }
+import server/db { Page, Tx }
 import server/http { SignedIn }
+import server/owned
 import server/verbs { Verbs }
+import ./access { Team }
 import ./answers { Answer, Link }
 import ./names { Name }
 import ./quotas { Parameters }
 import ./stored
 import ./trails { Visitor }
 
-pub fn add_routes(edit router: http.Router<Text>) { router.query("GET /trail", show_trail) }
+pub fn add_routes(edit router: http.Router<Text>) {
+  router.query("GET /trail", show_trail)
+  router.read("GET /links", list_links)
+  router.change("POST /links", publish)
+  router.change("DELETE /links/:name", unpublish)
+  router.query("GET /links/:name/trail", show_published_trail)
+}
 
 // `visitor` has no default, so that nobody is taken to be signed in by oversight.
 data Asked is http.Query { screen: Name, has: Parameters = [], visitor: Visitor }
@@ -16,4 +27,52 @@ data Asked is http.Query { screen: Name, has: Parameters = [], visitor: Visitor 
 fn show_trail(_: SignedIn<Text>, edit tx: Tx, asked: Asked) -> Answer {
   stored.registry(edit tx)
     .answer(Link { screen: asked.screen, parameters: asked.has }, asked.visitor)
+}
+
+data Listed is Json, Row { name: Text, team: Text, screen: Text, parameters: List<Text> }
+
+fn list_links(_: Team, paging: owned.Wanted<100>) -> Page<Listed> {
+  rows: sql.Rows<Listed> = """
+    select link.name, team.name as team, screen, parameters
+    from {access.all_links()} join {access.team_names()} on team.id = team_id
+    """
+  db.page<Listed>(rows, "name", paging.page())
+}
+
+data NewLink is Json { name: Name, screen: Name, parameters: Parameters = [] }
+
+fn publish(team: Team, edit tx: Tx, new: NewLink) -> http.Response {
+  added = tx.execute_and_count("""
+    insert into {access.own_links(team)} (name, team_id, screen, parameters)
+    values ({new.name}, {team.id}, {new.screen}, {new.parameters}::text[])
+    on conflict (name) do nothing
+    """)
+  if added == 0 {
+    fail error.conflict("a link has that name", code: "name_taken")
+  }
+
+  quotas.check(edit tx, access.all_links(), quotas.max_links)
+  registry = stored.registry(edit tx)
+  link = Link { screen: new.screen, parameters: new.parameters }
+  for visitor in Visitor.all {
+    if registry.answer(link, visitor) is :stranded(why) {
+      fail error.new(422, "a {visitor} visitor would be stranded: {why.reason}", code: "stranded")
+    }
+  }
+
+  http.empty(201)
+}
+
+fn unpublish(team: Team, edit tx: Tx, name: Name) {
+  team.check_owns(
+    error.found(tx.one<Int>("select team_id from {access.all_links()} where name = {name}"))
+  )
+  tx.must_change("delete from {access.own_links(team)} where name = {name}")
+}
+
+data ForVisitor is http.Query { visitor: Visitor }
+
+fn show_published_trail(_: SignedIn<Text>, edit tx: Tx, name: Name, asked: ForVisitor) -> Answer {
+  link = error.found(tx.one<Link>("select * from {access.all_links()} where name = {name}"))
+  stored.registry(edit tx).answer(link, asked.visitor)
 }

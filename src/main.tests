@@ -52,6 +52,13 @@ fn add_lookup(team: TestClient, name: Str, needs: List<Text>, gives: Str) -> Rep
   )
 }
 
+fn publish(team: TestClient, name: Str, screen: Str, parameters: List<Text> = []) -> Reply {
+  team.post(
+    "/links",
+    json.object().put("name", name).put("screen", screen).put("parameters", parameters).finish(),
+  )
+}
+
 // The orders team has a private screen, whose parent belongs to the shops team.
 fn set_up_shop() -> (TestClient, TestClient) {
   (orders, shops) = (add_team("orders"), add_team("shops"))
@@ -66,6 +73,10 @@ fn set_up_shop() -> (TestClient, TestClient) {
 fn screens_in(reply: Reply) -> Text {
   if reply.text_at("outcome") != "trail" { return reply.text_at("outcome") }
   List.filled_by(reply.int_at("steps.size"), at => reply.text_at("steps.{at}.screen")).join(" ")
+}
+
+fn trail_of(link: Str, visitor: Str = "signed_in") -> Text {
+  screens_in(platform().get("/links/{link}/trail?visitor={visitor}"))
 }
 
 // ## Teams
@@ -161,5 +172,37 @@ test "an app is told why a link has no trail" {
       == `{"outcome":"sign_in_first"}`
     expect app.get("/trail?screen=order&visitor=signed_in").body
       == `{"outcome":"stranded","reason":"missing_parameters","missing":["order_id"]}`
+  })
+}
+
+// ## Published links
+
+test "a published link has a trail until its own team takes it down" {
+  with_server(() => {
+    (orders, shops) = set_up_shop()
+    expect publish(orders, "receipt", "order", ["order_id"]).status() == 201
+    expect publish(shops, "receipt", "home").text_at("code") == "name_taken"
+    expect shops.get("/links").json_at("items")
+      == `[{"name":"receipt","team":"orders","screen":"order","parameters":["order_id"]}]`
+    expect trail_of("receipt") == "order shop home"
+    expect trail_of("receipt", "signed_out") == "sign_in_first"
+
+    expect shops.delete("/links/receipt").status() == 403
+    expect orders.delete("/links/receipt").status() == 204
+    expect orders.get("/links/receipt/trail?visitor=signed_in").status() == 404
+  })
+}
+
+test "a link that would strand either kind of visitor isn't published" {
+  with_server(() => {
+    (orders, _) = set_up_shop()
+    expect publish(orders, "sale", "nowhere").text_at("code") == "stranded"
+    expect publish(orders, "receipt", "order").text_at("error")
+      == "a signed_in visitor would be stranded: missing_parameters"
+
+    expect add_screen(orders, "returns", ["order"]).status() == 201
+    expect publish(orders, "return", "returns", ["order_id"]).text_at("error")
+      == "a signed_out visitor would be stranded: no_way_home"
+    expect orders.get("/links").int_at("items.size") == 0
   })
 }

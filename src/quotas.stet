@@ -7,6 +7,7 @@ import ./names { Name, are_distinct }
 
 pub const max_screens = 1_000
 pub const max_lookups = 1_000
+pub const max_links = 5_000
 
 pub type Parents = List<Name>
   where 1 <= it.size <= 10 and are_distinct(it), "must be 1 to 10 different names"
