@@ -45,7 +45,7 @@ fn steps_of(visit: Visit, names: [Text]) -> List<Step> {
   steps
 }
 
-fn why_stranded(screens: Map<Text, Screen>, supply: Supply, start: Str) -> Why {
+pub fn why_stranded(screens: Map<Text, Screen>, supply: Supply, start: Str) -> Why {
   screen = screens.get(start) else return Why { reason: :unknown_screen }
   missing = screen.requires.filter(parameter => not supply.has(parameter))
   Why { reason: if missing.is_empty() { :no_way_home } else { :missing_parameters }, missing }
