@@ -109,3 +109,17 @@ Links is tables.Shared {
 
 pub fn all_links() -> sql.Rows<Links> { Links.rows().read_only() }
 pub fn own_links(team: Team) -> sql.Writable<Links, sql.Everyone> { writable_by<Links>(team) }
+
+// A proposal belongs to the team that owns its screen.
+pub type Proposals {}
+
+Proposals is tables.Shared {
+  name = "proposal"
+  fixed = ["screen", "team_id", "change"]
+}
+
+pub fn all_proposals() -> sql.Rows<Proposals> { Proposals.rows().read_only() }
+
+pub fn own_proposals(team: Team) -> sql.Writable<Proposals, sql.Everyone> {
+  writable_by<Proposals>(team)
+}

@@ -59,5 +59,19 @@ pub Migrations is db.Schema {
           parameters text[] not null)
         """,
     ),
+    // A screen only changes by its one open proposal, so no proposal overwrites a newer change.
+    db.step(
+      "create_proposal",
+      """
+        create table proposal (
+          id bigserial primary key,
+          screen text not null check (screen <> 'home'),
+          team_id bigint not null references team,
+          change jsonb not null,
+          status text not null default 'open' check (status in ('open', 'applied', 'withdrawn')));
+        create unique index one_open_per_screen on proposal (screen) where status = 'open';
+        create index proposal_by_status on proposal (status, id)
+        """,
+    ),
   ]
 }

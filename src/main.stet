@@ -12,6 +12,7 @@ import ./access { Role }
 import ./database
 import ./links
 import ./lookups
+import ./proposals
 import ./screens
 import ./teams
 
@@ -20,6 +21,7 @@ fn add_routes(edit router: http.Router<Text>) {
   screens.add_routes(edit router)
   lookups.add_routes(edit router)
   links.add_routes(edit router)
+  proposals.add_routes(edit router)
   router.health("/healthz", () => true)
 }
 

@@ -59,6 +59,16 @@ fn publish(team: TestClient, name: Str, screen: Str, parameters: List<Text> = []
   )
 }
 
+const removal: Str = `{"action":"remove"}`
+
+fn replacement(parents: List<Text>, requires: List<Text> = [], is_private: Bool = false) -> Text {
+  definition(parents, requires, is_private).put("action", "replace").finish()
+}
+
+fn propose(team: TestClient, screen: Str, change: Str) -> Reply {
+  team.post("/proposals", "\{\"screen\":{json.quote(screen)},\"change\":{change}}")
+}
+
 // The orders team has a private screen, whose parent belongs to the shops team.
 fn set_up_shop() -> (TestClient, TestClient) {
   (orders, shops) = (add_team("orders"), add_team("shops"))
@@ -204,5 +214,36 @@ test "a link that would strand either kind of visitor isn't published" {
     expect publish(orders, "return", "returns", ["order_id"]).text_at("error")
       == "a signed_out visitor would be stranded: no_way_home"
     expect orders.get("/links").int_at("items.size") == 0
+  })
+}
+
+// ## Proposals
+
+test "a screen has one open proposal, which changes nothing and can be withdrawn" {
+  with_server(() => {
+    (orders, shops) = set_up_shop()
+    id = propose(shops, "shop", replacement(["home"], ["mall_id"])).int_at("id")
+    expect propose(shops, "shop", removal).text_at("code") == "already_proposed"
+    expect orders.get("/proposals/{id}").text_at("change.requires.0") == "mall_id"
+    expect platform().get("/proposals").text_at("items.0.team") == "shops"
+    expect orders.get("/screens/shop").text_at("requires.0") == "shop_id"
+
+    expect orders.post("/proposals/{id}/withdraw", "").status() == 403
+    expect shops.post("/proposals/{id}/withdraw", "").status() == 204
+    expect shops.post("/proposals/{id}/withdraw", "").text_at("code") == "closed"
+    expect platform().get("/proposals").int_at("items.size") == 0
+    expect platform().get("/proposals?status=withdrawn").int_at("items.0.id") == id
+    expect propose(platform(), "shop", removal).status() == 201
+  })
+}
+
+test "a proposal is for a team's own screen, with registered parents, and never for home" {
+  with_server(() => {
+    (orders, _) = set_up_shop()
+    expect propose(orders, "shop", removal).status() == 403
+    expect propose(orders, "nowhere", removal).status() == 404
+    expect propose(orders, "order", replacement(["typo"])).text_at("field") == "change.parents[0]"
+    expect propose(orders, "order", replacement([])).status() == 400
+    expect propose(platform(), "home", removal).text_at("code") == "home_is_fixed"
   })
 }

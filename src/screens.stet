@@ -53,18 +53,18 @@ fn register(team: Team, edit tx: Tx, new: NewScreen) -> http.Response {
     fail error.conflict("a screen has that name", code: "name_taken")
   }
 
-  check_parents(edit tx, new.name, new.parents)
+  check_parents(edit tx, new.name, new.parents, "parents")
   quotas.check(edit tx, access.all_screens(), quotas.max_screens)
   http.empty(201)
 }
 
 // A trail would pass over a misspelled parent, and nobody might notice.
-fn check_parents(edit tx: Tx, name: Str, parents: Parents) {
+pub fn check_parents(edit tx: Tx, name: Str, parents: Parents, field: Str) {
   others = tx.all<Text>(
     "select name from {access.all_screens()} where name = any({parents}) and name <> {name}"
   )
   if parents.find_where(parent => not others.has(parent)) is some(at) {
     refusal = error.new(422, "a parent has to be another registered screen", code: "unknown_parent")
-    fail error.with_field(refusal, "parents[{at}]")
+    fail error.with_field(refusal, "{field}[{at}]")
   }
 }
