@@ -247,3 +247,24 @@ test "a proposal is for a team's own screen, with registered parents, and never 
     expect propose(platform(), "home", removal).text_at("code") == "home_is_fixed"
   })
 }
+
+test "the platform team sees which links a proposal would strand, as things now are" {
+  with_server(() => {
+    (orders, shops) = set_up_shop()
+    expect publish(shops, "sale", "shop", ["shop_id"]).status() == 201
+    expect publish(shops, "mall-sale", "shop", ["shop_id", "mall_id"]).status() == 201
+    id = propose(shops, "shop", replacement(["home"], ["shop_id", "mall_id"])).int_at("id")
+
+    impact = platform().get("/proposals/{id}/impact")
+    expect impact.int_at("stranded.size") == 2
+    expect impact.json_at("stranded.1")
+      == `{"link":"sale","team":"shops","visitor":"signed_out","before":"trail","after":"stranded",`
+        + `"why":{"reason":"missing_parameters","missing":["mall_id"]}}`
+    expect trail_of("sale") == "shop home"
+
+    expect publish(orders, "parcel", "tracking", ["order_id"]).status() == 201
+    expect platform().get("/proposals/{id}/impact").text_at("stranded.0.link") == "parcel"
+    expect add_lookup(shops, "mall_of_shop", ["shop_id"], "mall_id").status() == 201
+    expect platform().get("/proposals/{id}/impact").body == `{"stranded":[]}`
+  })
+}

@@ -7,14 +7,18 @@ import server/http { Created }
 import server/owned
 import server/verbs { Verbs }
 import ./access { Team }
+import ./answers { Registry }
+import ./impact { Stranding }
 import ./names { Name }
 import ./quotas { Parents, Requires }
 import ./screens
-import ./trails
+import ./stored
+import ./trails { Screen }
 
 pub fn add_routes(edit router: http.Router<Text>) {
   router.read("GET /proposals", list_proposals)
   router.read("GET /proposals/:id", show_proposal)
+  router.read("GET /proposals/:id/impact", show_impact)
   router.change("POST /proposals", propose)
   router.change("POST /proposals/:id/withdraw", withdraw)
 }
@@ -99,4 +103,32 @@ fn close(team: Team, edit tx: Tx, id: Int, status: Status) {
 fn withdraw(team: Team, edit tx: Tx, id: Int) {
   team.check_owns(find_open(edit tx, id).team_id)
   close(team, edit tx, id, :withdrawn)
+}
+
+fn Proposal.applied_to(self, take registry: Registry) -> Registry {
+  match @change.value {
+    :replace(new) => registry.screens[@screen] = Screen {
+      is_private: new.is_private,
+      requires: new.requires,
+      parents: new.parents,
+    }
+    :remove => registry.screens.swap_remove(@screen)
+  }
+
+  registry
+}
+
+data Impact is Json { stranded: List<Stranding> }
+
+// This is worked out afresh, since links and other screens may have changed since the proposal.
+fn show_impact(_: Team, request: http.Request, id: Int) -> Impact {
+  (proposal, current, links) = db.snapshot(tx => {
+    (find_open(edit tx, id), stored.registry(edit tx), stored.published_links(edit tx))
+  })
+
+  Impact {
+    stranded: request.compute(
+      () => impact.strandings(current, proposal.applied_to(current), links)
+    ),
+  }
 }

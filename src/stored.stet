@@ -3,6 +3,7 @@ import sql { Row }
 import server/db { Tx }
 import ./access
 import ./answers { Registry }
+import ./impact { Published }
 import ./supply { Lookup, Lookups }
 import ./trails { Screen }
 
@@ -17,4 +18,12 @@ pub fn registry(edit tx: Tx) -> Registry {
   // The order settles ties between chains, so it mustn't depend on the database's collation.
   lookups = tx.all<Lookup>("select * from {access.all_lookups()} order by name collate \"C\"")
   Registry { screens, lookups: Lookups(lookups) }
+}
+
+pub fn published_links(edit tx: Tx) -> List<Published> {
+  tx.all<Published>("""
+    select link.name, team.name as team, screen, parameters
+    from {access.all_links()} join {access.team_names()} on team.id = team_id
+    order by link.name
+    """)
 }
