@@ -1,6 +1,7 @@
 // These tests run the real server beside an empty database, on a simulated network and clock.
 import json
 import keys { FakeKeys }
+import tasks
 import server/db { Schema }
 import server/scenarios { Reply, TestClient, anonymous, as_user }
 import server/test_db
@@ -67,6 +68,10 @@ fn replacement(parents: List<Text>, requires: List<Text> = [], is_private: Bool 
 
 fn propose(team: TestClient, screen: Str, change: Str) -> Reply {
   team.post("/proposals", "\{\"screen\":{json.quote(screen)},\"change\":{change}}")
+}
+
+fn apply(team: TestClient, id: Int, strand: List<Text> = []) -> Reply {
+  team.post("/proposals/{id}/apply", json.object().put("strand", strand).finish())
 }
 
 // The orders team has a private screen, whose parent belongs to the shops team.
@@ -266,5 +271,88 @@ test "the platform team sees which links a proposal would strand, as things now 
     expect platform().get("/proposals/{id}/impact").text_at("stranded.0.link") == "parcel"
     expect add_lookup(shops, "mall_of_shop", ["shop_id"], "mall_id").status() == 201
     expect platform().get("/proposals/{id}/impact").body == `{"stranded":[]}`
+  })
+}
+
+test "a team applies its own proposal if that strands nothing" {
+  with_server(() => {
+    (orders, shops) = set_up_shop()
+    expect publish(orders, "parcel", "tracking", ["order_id"]).status() == 201
+    id = propose(orders, "tracking", replacement(["shop", "order"], ["order_id"])).int_at("id")
+    expect apply(shops, id).status() == 403
+    expect apply(orders, id).status() == 204
+    expect trail_of("parcel") == "tracking shop home"
+    expect orders.get("/proposals/{id}").text_at("status") == "applied"
+    expect apply(orders, id).text_at("code") == "closed"
+    expect orders.get("/proposals/{id}/impact").text_at("code") == "closed"
+  })
+}
+
+test "a link is only stranded if the platform team names it" {
+  with_server(() => {
+    (orders, shops) = set_up_shop()
+    expect publish(shops, "sale", "shop", ["shop_id"]).status() == 201
+    id = propose(shops, "shop", removal).int_at("id")
+    expect apply(shops, id).json_at("stranded")
+      == platform().get("/proposals/{id}/impact").json_at("stranded")
+    expect apply(shops, id, ["sale"]).status() == 403
+
+    // This one is published after the platform team has looked.
+    expect publish(orders, "parcel", "tracking", ["order_id"]).status() == 201
+    refused = apply(platform(), id, ["sale"])
+    expect refused.status() == 409 and refused.text_at("stranded.0.link") == "parcel"
+    expect trail_of("sale") == "shop home"
+
+    expect apply(platform(), id, ["sale", "parcel"]).status() == 204
+    expect trail_of("sale") == "stranded" and trail_of("parcel") == "stranded"
+    expect shops.get("/screens/shop").status() == 404
+
+    expect add_screen(shops, "shop", ["home"]).status() == 201
+    expect trail_of("parcel") == "tracking order shop home"
+  })
+}
+
+test "a link that's published as its screen is removed isn't stranded" {
+  with_server(() => {
+    (orders, shops) = set_up_shop()
+    id = propose(shops, "shop", removal).int_at("id")
+    statuses = tasks.map_index(2, at => {
+      if at == 0 {
+        apply(shops, id).status()
+      } else {
+        publish(orders, "sale", "shop", ["shop_id"]).status()
+      }
+    })
+
+    expect statuses == [204, 422] or statuses == [409, 201]
+  })
+}
+
+test "of two changes at once that each leave one way home, only one is applied" {
+  with_server(() => {
+    team = add_team("shops")
+    for name in ["left", "right"] { _ = add_screen(team, name, ["home"]) }
+    _ = add_screen(team, "item", ["left", "right"])
+    expect publish(team, "sale", "item").status() == 201
+
+    ids = [
+      propose(team, "left", removal).int_at("id"),
+      propose(team, "right", removal).int_at("id"),
+    ]
+    expect tasks.map_index(2, at => apply(team, ids[at]).status()).sorted() == [204, 409]
+    expect trail_of("sale") != "stranded"
+  })
+}
+
+// This runs many times, and loses a different reply inside `simulate` each time.
+test "a retry under the same key is told that the proposal was applied" {
+  with_server(() => {
+    team = add_team("shops")
+    _ = add_screen(team, "shop", ["home"])
+    id = propose(team, "shop", removal).int_at("id")
+    keyed = team.with_header("idempotency-key", "k")
+    _ = simulate(only: [:lost_reply], () => apply(keyed, id))
+    expect apply(keyed, id).status() == 204
+    expect team.get("/screens/shop").status() == 404
   })
 }

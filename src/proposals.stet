@@ -8,6 +8,7 @@ import server/owned
 import server/verbs { Verbs }
 import ./access { Team }
 import ./answers { Registry }
+import ./guard
 import ./impact { Stranding }
 import ./names { Name }
 import ./quotas { Parents, Requires }
@@ -21,6 +22,7 @@ pub fn add_routes(edit router: http.Router<Text>) {
   router.read("GET /proposals/:id/impact", show_impact)
   router.change("POST /proposals", propose)
   router.change("POST /proposals/:id/withdraw", withdraw)
+  router.with(guard.options(), group => group.change("POST /proposals/:id/apply", apply))
 }
 
 // A replacement gives every field, so that none is dropped by oversight.
@@ -130,5 +132,32 @@ fn show_impact(_: Team, request: http.Request, id: Int) -> Impact {
     stranded: request.compute(
       () => impact.strandings(current, proposal.applied_to(current), links)
     ),
+  }
+}
+
+// Links are named one by one, so that one published since the impact was read isn't stranded
+// unseen.
+data Approval is Json { strand: List<Name> = [] }
+
+fn apply(team: Team, edit tx: Tx, id: Int, approval: Approval) -> http.Response {
+  proposal = find_open(edit tx, id)
+  team.check_owns(proposal.team_id)
+  if not approval.strand.is_empty() and not team.is_platform {
+    fail error.forbidden("only the platform team may strand a link")
+  }
+
+  close(team, edit tx, id, :applied)
+  guard.change(edit tx, Set.of(approval.strand), same => proposal.write(team, edit same))
+}
+
+fn Proposal.write(self, team: Team, edit tx: Tx) {
+  rows = access.own_screens(team)
+  match @change.value {
+    :replace(new) => tx.must_change("""
+      update {rows} set is_private = {new.is_private}, requires = {new.requires}::text[],
+        parents = {new.parents}::text[]
+      where name = {@screen}
+      """)
+    :remove => tx.must_change("delete from {rows} where name = {@screen}")
   }
 }

@@ -1,0 +1,29 @@
+// Every change that could strand a published link is checked here, in its own transaction.
+import json { Json }
+import server/db { Tx }
+import server/http
+import ./impact { Stranding }
+import ./stored
+
+// For the routes that call `change`. A transaction can't hand its work to another thread, and a
+// request may name every link.
+pub fn options() -> http.Options { http.Options { cpu: 20s, max_body: 1 << 20 } }
+
+data Refusal is Json { error: Text, code: Text, stranded: List<Stranding> }
+
+// Makes a change by calling `write`, and returns the reply to it. If it has stranded a link that
+// isn't in `accepted`, that's a 409, and the library rolls the change back.
+//
+// The registry is read back after the write, so what's checked is just what would be saved.
+pub fn change(edit tx: Tx, accepted: Set<Text>, write: fn(edit Tx)) -> http.Response {
+  current = stored.registry(edit tx)
+  write(edit tx)
+  changed = stored.registry(edit tx)
+  links = stored.published_links(edit tx)
+
+  stranded = impact.strandings(current, changed, links).filter(each => not accepted.has(each.link))
+  if stranded.is_empty() { return http.empty(204) }
+
+  refusal = Refusal { error: "this would strand published links", code: "would_strand", stranded }
+  http.json(409, json.encode(refusal))
+}
