@@ -7,12 +7,14 @@ import server/http
 import server/owned
 import server/verbs { Verbs }
 import ./access { Team }
+import ./guard
 import ./names { Name }
 import ./quotas { Needs }
 
 pub fn add_routes(edit router: http.Router<Text>) {
   router.read("GET /lookups", list_lookups)
   router.change("POST /lookups", register)
+  router.with(guard.options(), group => group.change("DELETE /lookups/:name", remove))
 }
 
 data Listed is Json, Row { name: Text, team: Text, needs: List<Text>, gives: Text }
@@ -44,4 +46,14 @@ fn register(team: Team, edit tx: Tx, new: NewLookup) -> http.Response {
 
   quotas.check(edit tx, access.all_lookups(), quotas.max_lookups)
   http.empty(201)
+}
+
+// A lookup that a published link depends on stays, whoever asks.
+fn remove(team: Team, edit tx: Tx, name: Name) -> http.Response {
+  team.check_owns(
+    error.found(tx.one<Int>("select team_id from {access.all_lookups()} where name = {name}"))
+  )
+  guard.change(edit tx, Set<Text>(), same => {
+    same.must_change("delete from {access.own_lookups(team)} where name = {name}")
+  })
 }

@@ -160,6 +160,23 @@ test "a team registers a lookup, which gets one parameter from others" {
   })
 }
 
+test "a lookup is removed by its own team, once no published link depends on it" {
+  with_server(() => {
+    (orders, shops) = set_up_shop()
+    expect publish(orders, "receipt", "order", ["order_id"]).status() == 201
+    expect shops.delete("/lookups/shop_of_order").status() == 403
+    refused = orders.delete("/lookups/shop_of_order")
+    expect refused.status() == 409 and refused.text_at("stranded.0.link") == "receipt"
+    expect platform().delete("/lookups/shop_of_order").status() == 409
+    expect trail_of("receipt") == "order shop home"
+
+    expect add_lookup(shops, "seller_of_order", ["order_id"], "shop_id").status() == 201
+    expect orders.delete("/lookups/shop_of_order").status() == 204
+    expect orders.delete("/lookups/shop_of_order").status() == 404
+    expect trail_of("receipt") == "order shop home"
+  })
+}
+
 // ## Trails
 
 test "an app gets the trail for each kind of visitor" {
