@@ -1,14 +1,10 @@
 // What a visitor is told about a link: its trail, with the lookups to run on the way, or why it has
 // none.
 import json { Json }
-import sql { Row }
-import ./supply { Lookup, Lookups, Supply }
-import ./trails { Screen, Visit, Visitor }
-
-pub data Registry { screens: Map<Text, Screen>, lookups: Lookups }
-
-// The screen that a link opens, and the names of the parameters that it carries.
-pub data Link is Row { screen: Text, parameters: List<Text> }
+import ./graph { Graph, OpenLink }
+import ./registry { Link, Lookup, Registry }
+import ./supply { LookupId }
+import ./trails { ScreenId, Visitor }
 
 pub type Answer = trail(Trail) | sign_in_first | stranded(Why)
 pub Answer is Json { tag = :member("outcome") }
@@ -22,31 +18,41 @@ pub data Step { screen: Text, requires: List<Text>, lookups: List<Lookup> }
 pub type Reason = unknown_screen | missing_parameters | no_way_home
 pub data Why { reason: Reason, missing: List<Text> = [] }
 
-pub fn Registry.answer(self, link: Link, visitor: Visitor) -> Answer {
-  supply = @lookups.supply(link.parameters)
-  visit = Visit { screens: @screens, supply, visitor }
-  if visit.trail(link.screen) is some(names) {
-    return :trail(Trail { steps: steps_of(visit, names) })
+pub fn answer(named: Registry, link: Link, visitor: Visitor) -> Answer {
+  graph = Graph(named)
+  open = graph.open(link)
+  if open.start is some(start) {
+    visit = open.visit(visitor)
+    if visit.trail(start) is some(trail) {
+      return :trail(Trail { steps: steps_of(named, open, trail) })
+    }
+
+    if visit.needs_sign_in(start) { return :sign_in_first }
   }
 
-  if visit.needs_sign_in(link.screen) { return :sign_in_first }
-  :stranded(why_stranded(@screens, supply, link.screen))
+  :stranded(why_stranded(open))
 }
 
-fn steps_of(visit: Visit, names: [Text]) -> List<Step> {
-  var steps = List<Step>(), chain = List<Lookup>()
-  for name in names {
-    requires = visit.screens[name].requires
+fn steps_of(named: Registry, open: OpenLink, trail: [ScreenId]) -> List<Step> {
+  var steps = List<Step>(), chain = List<LookupId>()
+  for id in trail {
     already_run = chain.size
-    for parameter in requires { visit.supply.extend_chain(edit chain, parameter) }
-    steps.push(Step { screen: name, requires, lookups: copy chain[already_run..] })
+    for parameter in open.graph.screens[id].requires {
+      open.supply.extend_chain(edit chain, parameter)
+    }
+
+    screen = open.graph.screen_names.key_at(id)
+    lookups = chain[already_run..].map(lookup => copy named.lookups[lookup])
+    steps.push(Step { screen, requires: named.screens[screen].requires, lookups })
   }
 
   steps
 }
 
-pub fn why_stranded(screens: Map<Text, Screen>, supply: Supply, start: Str) -> Why {
-  screen = screens.get(start) else return Why { reason: :unknown_screen }
-  missing = screen.requires.filter(parameter => not supply.has(parameter))
+pub fn why_stranded(open: OpenLink) -> Why {
+  start = open.start else return Why { reason: :unknown_screen }
+  missing = open.graph.screens[start].requires
+    .filter(parameter => not open.supply.has(parameter))
+    .map(parameter => copy open.graph.parameter_names.key_at(parameter))
   Why { reason: if missing.is_empty() { :no_way_home } else { :missing_parameters }, missing }
 }

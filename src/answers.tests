@@ -2,7 +2,7 @@ import ./mall { link }
 
 // A trail is shown as its screens, each with its lookups in brackets.
 fn told(link: Link, visitor: Visitor) -> Text {
-  match mall.registry().answer(link, visitor) {
+  match answer(mall.registry(), link, visitor) {
     :trail(trail) => trail.steps
       .map(step => "{step.screen}[{step.lookups.map(lookup => copy lookup.name).join(" ")}]")
       .join(" ")

@@ -5,9 +5,9 @@ import server/http
 import ./impact { Stranding }
 import ./stored
 
-// For the routes that call `change`. A transaction can't hand its work to another thread, and a
-// request may name every link.
-pub fn options() -> http.Options { http.Options { cpu: 20s, max_body: 1 << 20 } }
+// For the routes that call `change`. The check takes about a second at worst, and a transaction
+// can't hand it to another thread. A request may name every link.
+pub fn options() -> http.Options { http.Options { cpu: 10s, max_body: 1 << 20 } }
 
 data Refusal is Json { error: Text, code: Text, stranded: List<Stranding> }
 

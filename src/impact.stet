@@ -1,8 +1,10 @@
 // Which published links a change to the registry would strand.
 import json { Json }
 import sql { Row }
-import ./answers { Link, Registry, Why }
-import ./trails { Visit, Visitor }
+import ./answers { Why }
+import ./graph { Graph, OpenLink }
+import ./registry { Link, Registry }
+import ./trails { Visitor }
 
 pub data Published is Row { name: Text, team: Text, link: Link }
 
@@ -19,7 +21,9 @@ pub data Stranding is Json {
 // From worst to best.
 pub type Outcome = stranded | sign_in_first | trail
 
-fn outcome(visit: Visit, start: Str) -> Outcome {
+fn outcome(open: OpenLink, visitor: Visitor) -> Outcome {
+  start = open.start else return :stranded
+  visit = open.visit(visitor)
   if visit.trail(start) is not none { return :trail }
   if visit.needs_sign_in(start) { :sign_in_first } else { :stranded }
 }
@@ -27,37 +31,25 @@ fn outcome(visit: Visit, start: Str) -> Outcome {
 // Lists each link and visitor whose outcome gets worse. A link that only takes another way home
 // isn't listed, and nor is one that was stranded already.
 pub fn strandings(current: Registry, changed: Registry, links: [Published]) -> List<Stranding> {
-  links.flat_map(published => strandings_of(current, changed, published))
+  (graph_before, graph_after) = (Graph(current), Graph(changed))
+  links.flat_map(published => {
+    (before, after) = (graph_before.open(published.link), graph_after.open(published.link))
+    Visitor.all.filter_map(visitor => stranding(published, before, after, visitor))
+  })
 }
 
-fn strandings_of(current: Registry, changed: Registry, published: Published) -> List<Stranding> {
-  start = published.link.screen
-  supply_before = current.lookups.supply(published.link.parameters)
-  supply_after = changed.lookups.supply(published.link.parameters)
+fn stranding(
+  published: Published,
+  current: OpenLink,
+  changed: OpenLink,
+  visitor: Visitor,
+) -> Stranding? {
+  after = outcome(changed, visitor)
+  if after is :trail { return none }
 
-  var found = List<Stranding>()
-  for visitor in Visitor.all {
-    after = outcome(Visit { screens: changed.screens, supply: supply_after, visitor }, start)
-    if after is :trail { continue }
+  before = outcome(current, visitor)
+  if Int(after) >= Int(before) { return none }
 
-    before = outcome(Visit { screens: current.screens, supply: supply_before, visitor }, start)
-    if Int(after) >= Int(before) { continue }
-
-    why = if after is :stranded {
-      some(answers.why_stranded(changed.screens, supply_after, start))
-    } else {
-      none
-    }
-
-    found.push(Stranding {
-      link: published.name,
-      team: published.team,
-      visitor,
-      before,
-      after,
-      why,
-    })
-  }
-
-  found
+  why = if after is :stranded { some(answers.why_stranded(changed)) } else { none }
+  Stranding { link: published.name, team: published.team, visitor, before, after, why }
 }

@@ -1,5 +1,4 @@
 import ./mall { link, screen }
-import ./supply { Lookups }
 
 fn published() -> List<Published> {
   [
@@ -27,7 +26,7 @@ test "a new requirement far up the trail strands only those with no other way ho
 }
 
 test "so does the loss of a lookup" {
-  expect stranded_by(app => app.lookups = Lookups([])) == ["parcel signed_out: trail to stranded"]
+  expect stranded_by(app => app.lookups = []) == ["parcel signed_out: trail to stranded"]
 }
 
 test "removing a private screen strands those who would have signed in" {

@@ -7,9 +7,10 @@ import server/http { SignedIn }
 import server/owned
 import server/verbs { Verbs }
 import ./access { Team }
-import ./answers { Answer, Link }
+import ./answers { Answer }
 import ./names { Name }
 import ./quotas { Parameters }
+import ./registry { Link }
 import ./stored
 import ./trails { Visitor }
 
@@ -25,8 +26,11 @@ pub fn add_routes(edit router: http.Router<Text>) {
 data Asked is http.Query { screen: Name, has: Parameters = [], visitor: Visitor }
 
 fn show_trail(_: SignedIn<Text>, edit tx: Tx, asked: Asked) -> Answer {
-  stored.registry(edit tx)
-    .answer(Link { screen: asked.screen, parameters: asked.has }, asked.visitor)
+  answers.answer(
+    stored.registry(edit tx),
+    Link { screen: asked.screen, parameters: asked.has },
+    asked.visitor,
+  )
 }
 
 data Listed is Json, Row { name: Text, team: Text, screen: Text, parameters: List<Text> }
@@ -52,10 +56,10 @@ fn publish(team: Team, edit tx: Tx, new: NewLink) -> http.Response {
   }
 
   quotas.check(edit tx, access.all_links(), quotas.max_links)
-  registry = stored.registry(edit tx)
+  current = stored.registry(edit tx)
   link = Link { screen: new.screen, parameters: new.parameters }
   for visitor in Visitor.all {
-    if registry.answer(link, visitor) is :stranded(why) {
+    if answers.answer(current, link, visitor) is :stranded(why) {
       fail error.new(422, "a {visitor} visitor would be stranded: {why.reason}", code: "stranded")
     }
   }
@@ -74,5 +78,5 @@ data ForVisitor is http.Query { visitor: Visitor }
 
 fn show_published_trail(_: SignedIn<Text>, edit tx: Tx, name: Name, asked: ForVisitor) -> Answer {
   link = error.found(tx.one<Link>("select * from {access.all_links()} where name = {name}"))
-  stored.registry(edit tx).answer(link, asked.visitor)
+  answers.answer(stored.registry(edit tx), link, asked.visitor)
 }

@@ -1,7 +1,5 @@
 // A small shopping app, for the tests of several modules.
-import ./answers { Link, Registry }
-import ./supply { Lookup, Lookups }
-import ./trails { Screen }
+import ./registry { Link, Lookup, Registry, Screen }
 
 pub fn screen(parents: List<Text>, requires: List<Text> = [], is_private: Bool = false) -> Screen {
   Screen { is_private, requires, parents }
@@ -19,9 +17,9 @@ pub fn registry() -> Registry {
     ("order", screen(["shop", "account"], ["order_id"], is_private: true)),
     ("tracking", screen(["order", "shop"], ["order_id"])),
   ])
-  lookups = Lookups([
+  lookups: List<Lookup> = [
     Lookup { name: "mall_of_shop", needs: ["shop_id"], gives: "mall_id" },
     Lookup { name: "shop_of_order", needs: ["order_id"], gives: "shop_id" },
-  ])
+  ]
   Registry { screens, lookups }
 }

@@ -7,19 +7,21 @@ import server/http { Created }
 import server/owned
 import server/verbs { Verbs }
 import ./access { Team }
-import ./answers { Registry }
 import ./guard
 import ./impact { Stranding }
 import ./names { Name }
 import ./quotas { Parents, Requires }
+import ./registry { Registry, Screen, home }
 import ./screens
 import ./stored
-import ./trails { Screen }
 
 pub fn add_routes(edit router: http.Router<Text>) {
   router.read("GET /proposals", list_proposals)
   router.read("GET /proposals/:id", show_proposal)
-  router.read("GET /proposals/:id/impact", show_impact)
+  router.with(
+    http.Options { slow: :finish },
+    group => group.read("GET /proposals/:id/impact", show_impact),
+  )
   router.change("POST /proposals", propose)
   router.change("POST /proposals/:id/withdraw", withdraw)
   router.with(guard.options(), group => group.change("POST /proposals/:id/apply", apply))
@@ -69,7 +71,7 @@ fn propose(team: Team, edit tx: Tx, new: NewProposal) -> Created<Added> {
   owner_id =
     error.found(tx.one<Int>("select team_id from {access.all_screens()} where name = {new.screen}"))
   team.check_owns(owner_id)
-  if new.screen == trails.home {
+  if new.screen == home {
     fail error.new(422, "home can't be changed or removed", code: "home_is_fixed")
   }
 
@@ -107,17 +109,17 @@ fn withdraw(team: Team, edit tx: Tx, id: Int) {
   close(team, edit tx, id, :withdrawn)
 }
 
-fn Proposal.applied_to(self, take registry: Registry) -> Registry {
+fn Proposal.applied_to(self, take changed: Registry) -> Registry {
   match @change.value {
-    :replace(new) => registry.screens[@screen] = Screen {
+    :replace(new) => changed.screens[@screen] = Screen {
       is_private: new.is_private,
       requires: new.requires,
       parents: new.parents,
     }
-    :remove => registry.screens.swap_remove(@screen)
+    :remove => changed.screens.swap_remove(@screen)
   }
 
-  registry
+  changed
 }
 
 data Impact is Json { stranded: List<Stranding> }

@@ -2,10 +2,8 @@
 import sql { Row }
 import server/db { Tx }
 import ./access
-import ./answers { Registry }
 import ./impact { Published }
-import ./supply { Lookup, Lookups }
-import ./trails { Screen }
+import ./registry { Lookup, Registry, Screen }
 
 data NamedScreen is Row { name: Text, screen: Screen }
 
@@ -17,7 +15,7 @@ pub fn registry(edit tx: Tx) -> Registry {
 
   // The order settles ties between chains, so it mustn't depend on the database's collation.
   lookups = tx.all<Lookup>("select * from {access.all_lookups()} order by name collate \"C\"")
-  Registry { screens, lookups: Lookups(lookups) }
+  Registry { screens, lookups }
 }
 
 pub fn published_links(edit tx: Tx) -> List<Published> {

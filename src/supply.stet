@@ -1,68 +1,66 @@
-// Which parameters a link can supply, by itself or through chains of lookups. Only their names
-// matter here: the app has the values, and runs the lookups.
-import json { Json }
-import sql { Row }
+// Which parameters a link can supply, by itself or through chains of lookups. Their values don't
+// matter here: the app has those, and runs the lookups. graph.stet gives everything its number.
 
-// Gets one parameter from others, as a shop from an order.
-pub data Lookup is Json, Row { name: Text, needs: List<Text>, gives: Text }
+pub type Parameter = Size
+pub type LookupId = Size  // A position in `Lookups.all`.
 
-// The registered lookups. Each needs at least one parameter.
+pub data Lookup { needs: List<Parameter>, gives: Parameter }
+
 pub type Lookups {
   pub readonly all: List<Lookup>,
-  by_need: Map<Text, List<Size>>,  // The positions in `all` of those that need a parameter.
+  by_need: List<List<LookupId>>,  // For each parameter, the lookups that need it.
 }
 
-pub fn Lookups.new(take all: List<Lookup>) -> Lookups {
+pub fn Lookups.new(take all: List<Lookup>, parameter_count: Size) -> Lookups {
   require every lookup in all { not lookup.needs.is_empty() }
 
-  var by_need = Map<Text, List<Size>>()
-  for at, lookup in all {
-    for need in lookup.needs { by_need.get_or_insert(need, []).push(at) }
+  var by_need = List.filled(parameter_count, List<LookupId>())
+  for id, lookup in all {
+    for need in lookup.needs { by_need[need].push(id) }
   }
 
   Lookups { all, by_need }
 }
 
-type Source = link | lookup(Size)
+type Source = link | lookup(LookupId)
 
 // Every parameter that can be had from one link.
 pub type Supply {
   pub readonly lookups: [Lookup],
-  pub readonly given: [Text],
-  sources: Map<Text, Source>,  // A parameter comes after those that its lookup needs.
+  pub readonly given: List<Parameter>,
+  sources: List<Source?>,  // For each parameter.
 }
 
 // Searches breadth first, so each parameter gets a chain that's as shallow as it can be.
-pub fn Lookups.supply(self, given: [Text]) -> Supply {
-  var sources = Map<Text, Source>()
-  for parameter in given { sources[parameter] = :link }
-
+pub fn Lookups.supply(self, take given: List<Parameter>) -> Supply {
+  var sources = List<Source?>.filled(@by_need.size, none)
+  var queue = given.map(parameter => (parameter, Source.link))
   var next = 0
-  while next < sources.size {
-    if @by_need.get(sources.key_at(next)) is some(users) {
-      for at in users {
-        lookup = @all[at]
-        if sources.has(lookup.gives) { continue }
-        if lookup.needs.all(need => sources.position(need) is some(found) and found <= next) {
-          sources[lookup.gives] = :lookup(at)
-        }
+  while next < queue.size {
+    (parameter, source) = queue[next]
+    next += 1
+    if sources[parameter] is not none { continue }
+
+    sources[parameter] = source
+    for id in @by_need[parameter] {
+      lookup = @all[id]
+      if lookup.needs.all(need => sources[need] is not none) {
+        queue.push((lookup.gives, :lookup(id)))
       }
     }
-
-    next += 1
   }
 
   Supply { lookups: @all, given, sources }
 }
 
-pub fn Supply.has(self, parameter: Str) -> Bool { @sources.has(parameter) }
+pub fn Supply.has(self, parameter: Parameter) -> Bool { @sources[parameter] is not none }
 
 // Adds to `chain` the lookups that it still lacks for getting `parameter`, in an order that works.
-pub fn Supply.extend_chain(self, edit chain: List<Lookup>, parameter: Str) {
-  :lookup(at) = @sources[parameter] else return
-  if chain.any(earlier => earlier.gives == parameter) { return }
+pub fn Supply.extend_chain(self, edit chain: List<LookupId>, parameter: Parameter) {
+  source = @sources[parameter] else panic("a screen is only shown if its parameters can be had")
+  :lookup(id) = source else return
+  if chain.has(id) { return }
 
-  lookup = @lookups[at]
-  for need in lookup.needs { @extend_chain(edit chain, need) }
-  chain.push(lookup)
+  for need in @lookups[id].needs { @extend_chain(edit chain, need) }
+  chain.push(id)
 }

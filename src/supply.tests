@@ -1,48 +1,51 @@
-fn lookup(needs: List<Text>, gives: Str) -> Lookup {
-  Lookup { name: "{needs.join("+")}>{gives}", needs, gives }
+type Letter = a | b | c | d | e
+
+fn numbers(letters: [Letter]) -> List<Parameter> { letters.map(letter => Parameter(Int(letter))) }
+
+fn lookup(needs: [Letter], gives: Letter) -> Lookup {
+  Lookup { needs: numbers(needs), gives: Int(gives) }
 }
 
-// Returns the names of the lookups that get all of `wanted`, or none if something can't be had.
-fn chain_for(all: List<Lookup>, given: List<Text>, wanted: List<Text>) -> Text? {
-  lookups = Lookups(all)
-  supply = lookups.supply(given)
-  var chain = List<Lookup>()
-  for parameter in wanted {
+// Returns the lookups that get all of `wanted`, or none if something can't be had.
+fn chain_for(all: List<Lookup>, given: [Letter], wanted: [Letter]) -> List<LookupId>? {
+  lookups = Lookups(all, Letter.all.size)
+  supply = lookups.supply(numbers(given))
+  var chain = List<LookupId>()
+  for parameter in numbers(wanted) {
     if not supply.has(parameter) { return none }
     supply.extend_chain(edit chain, parameter)
   }
 
-  chain.map(each => copy each.name).join(" ")
+  chain
 }
 
 test "a parameter of the link needs no lookup" {
-  expect chain_for([lookup(["order"], "shop")], ["order", "shop"], ["shop"]) == ""
+  expect chain_for([lookup([:a], :b)], [:a, :b], [:b]) == []
 }
 
 test "lookups are chained, whichever was registered first, and each is run once" {
-  all: List<Lookup> = [lookup(["shop"], "mall"), lookup(["order"], "shop")]
-  expect chain_for(all, ["order"], ["mall", "shop", "mall"]) == "order>shop shop>mall"
-  expect chain_for(all, ["mall"], ["shop"]) is none
+  all: List<Lookup> = [lookup([:b], :c), lookup([:a], :b)]
+  expect chain_for(all, [:a], [:c, :b, :c]) == [1, 0]
+  expect chain_for(all, [:c], [:b]) is none
 }
 
 test "a lookup needs all of its parameters" {
-  all: List<Lookup> = [lookup(["shop", "sku"], "product"), lookup(["order"], "shop")]
-  expect chain_for(all, ["order"], ["product"]) is none
-  expect chain_for(all, ["sku", "order"], ["product"]) == "order>shop shop+sku>product"
+  all: List<Lookup> = [lookup([:b, :c], :d), lookup([:a], :b)]
+  expect chain_for(all, [:a], [:d]) is none
+  expect chain_for(all, [:c, :a], [:d]) == [1, 0]
 }
 
 test "lookups in a circle don't supply each other" {
-  all: List<Lookup> = [lookup(["a"], "b"), lookup(["b"], "a"), lookup(["c"], "c")]
-  expect chain_for(all, ["d"], [each("a", "b", "c")]) is none
-  expect chain_for(all, ["a"], ["a", "b"]) == "a>b"
+  all: List<Lookup> = [lookup([:a], :b), lookup([:b], :a), lookup([:c], :c)]
+  expect chain_for(all, [:d], [each(Letter.a, Letter.b, Letter.c)]) is none
+  expect chain_for(all, [:a], [:a, :b]) == [0]
 }
 
 test "the shallower of two chains is used" {
-  all: List<Lookup> = [lookup(["a"], "b"), lookup(["a", "b"], "c"), lookup(["a"], "c")]
-  expect chain_for(all, ["a"], ["c"]) == "a>c"
+  all: List<Lookup> = [lookup([:a], :b), lookup([:a, :b], :c), lookup([:a], :c)]
+  expect chain_for(all, [:a], [:c]) == [2]
 }
 
-type Letter = a | b | c | d | e
 data Drawn { first: Letter, second: Letter?, gives: Letter }
 
 test "a supply is what rounds of running every lookup would get" (
@@ -50,33 +53,31 @@ test "a supply is what rounds of running every lookup would get" (
   letters: List<Letter>,
 ) {
   all = drawn.map(each => {
-    var needs: List<Text> = [each.first.name]
-    if each.second is some(second) { needs.push(second.name) }
-    lookup(needs, each.gives.name)
+    var needs: List<Letter> = [each.first]
+    if each.second is some(second) { needs.push(second) }
+    lookup(needs, each.gives)
   })
 
-  given: List<Text> = letters.first_items(2).map(letter => "{letter.name}")
+  given = letters.first_items(2)
 
   // The round in which each parameter is first held.
-  var rounds = Map.of(given, parameter => (copy parameter, 0))
+  var rounds = Map.of(numbers(given), parameter => (parameter, 0))
   for round in 1..=Letter.all.size {
     ready = all.filter(each => each.needs.all(need => rounds.has(need)))
     for each in ready { _ = rounds.get_or_insert(each.gives, round) }
   }
 
-  lookups = Lookups(all)
-  supply = lookups.supply(given)
   for letter in Letter.all {
-    expect supply.has(letter.name) == rounds.has(letter.name)
-    if not supply.has(letter.name) { continue }
+    found = chain_for(all, given, [letter])
+    expect (found is not none) == rounds.has(Int(letter))
+    chain = found else continue
 
-    var chain = List<Lookup>(), depths = Map.of(given, parameter => (copy parameter, 0))
-    supply.extend_chain(edit chain, letter.name)
-    for each in chain {
-      expect all.has(each) and not depths.has(each.gives)
-      depths[each.gives] = 1 + (each.needs.map(need => depths[need]).max() else 0)
+    var depths = Map.of(numbers(given), parameter => (parameter, 0))
+    for id in chain {
+      expect not depths.has(all[id].gives)
+      depths[all[id].gives] = 1 + (all[id].needs.map(need => depths[need]).max() else 0)
     }
 
-    expect depths[letter.name] == rounds[letter.name]
+    expect depths[Int(letter)] == rounds[Int(letter)]
   }
 }

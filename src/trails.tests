@@ -1,19 +1,30 @@
-import ./supply { Lookup, Lookups }
+import ./answers
+import ./registry { Link, Lookup, Registry }
 
-fn public(parents: List<Text>, requires: List<Text> = []) -> Screen {
-  Screen { is_private: false, requires, parents }
+fn public(parents: List<Text>, requires: List<Text> = []) -> registry.Screen {
+  registry.Screen { is_private: false, requires, parents }
 }
 
-fn private(parents: List<Text>) -> Screen { Screen { is_private: true, requires: [], parents } }
+fn private(parents: List<Text>) -> registry.Screen {
+  registry.Screen { is_private: true, requires: [], parents }
+}
 
 // The link gives `order`, and a lookup gets `shop` from that.
-fn trail_of(take pairs: List<(Text, Screen)>, start: Str, visitor: Visitor = :signed_in) -> Text? {
+fn trail_of(
+  take pairs: List<(Text, registry.Screen)>,
+  start: Str,
+  visitor: Visitor = :signed_in,
+) -> Text? {
   var screens = Map.of_pairs(pairs)
-  screens[home] = public([])
-  lookups = Lookups([Lookup { name: "shop_of_order", needs: ["order"], gives: "shop" }])
-  given: List<Text> = ["order"]
-  supply = lookups.supply(given)
-  (try Visit { screens, supply, visitor }.trail(start)).join(" ")
+  screens["home"] = public([])
+  app = Registry {
+    screens,
+    lookups: [Lookup { name: "shop_of_order", needs: ["order"], gives: "shop" }],
+  }
+
+  link = Link { screen: start, parameters: ["order"] }
+  :trail(trail) = answers.answer(app, link, visitor) else return none
+  trail.steps.map(step => copy step.screen).join(" ")
 }
 
 expect trail_of([], "home") == "home"
@@ -25,7 +36,7 @@ test "the first parent is chosen, even if a later one is nearer home" {
 }
 
 test "a parent is passed over if it's unknown, or lacks a parameter" {
-  screens: List<(Text, Screen)> = [
+  screens: List<(Text, registry.Screen)> = [
     ("a", public(["gone", "b", "c"])),
     ("b", public(["home"], ["shop", "coupon"])),
     ("c", public(["home"], ["shop", "order"])),
@@ -35,7 +46,7 @@ test "a parent is passed over if it's unknown, or lacks a parameter" {
 }
 
 test "a signed-out visitor goes round a private screen, however far up it is" {
-  screens: List<(Text, Screen)> = [
+  screens: List<(Text, registry.Screen)> = [
     ("a", public(["b", "home"])),
     ("b", public(["c"])),
     ("c", private(["home"])),
@@ -46,14 +57,17 @@ test "a signed-out visitor goes round a private screen, however far up it is" {
 }
 
 test "screens that prefer each other are each shown once" {
-  screens: List<(Text, Screen)> = [("a", public(["a", "b", "home"])), ("b", public(["a", "home"]))]
+  screens: List<(Text, registry.Screen)> = [
+    ("a", public(["a", "b", "home"])),
+    ("b", public(["a", "home"])),
+  ]
   expect trail_of(screens, "a") == "a b home"
   expect trail_of(screens, "b") == "b a home"
   expect trail_of([("a", public(["b", "home"])), ("b", public(["a"]))], "a") == "a home"
 }
 
 test "a maze with 2^100 dead ends is searched at once" {
-  var screens: List<(Text, Screen)> = [("a", public(["left0", "home"]))]
+  var screens: List<(Text, registry.Screen)> = [("a", public(["left0", "home"]))]
   for level in 0..100 {
     for side in ["left", "right"] {
       screens.push(("{side}{level}", public(["left{level + 1}", "right{level + 1}"])))
@@ -66,8 +80,8 @@ test "a maze with 2^100 dead ends is searched at once" {
 // ## A plain version, which tries every path
 
 type Place = a | b | c | d | e | home
-type Parameter = order | shop | coupon
-data Drawn { is_private: Bool, requires: Parameter?, parents: List<Place> }
+type Needed = order | shop | coupon
+data Drawn { is_private: Bool, requires: Needed?, parents: List<Place> }
 
 fn plain_trail(
   drawn: [Drawn; 5],
@@ -89,7 +103,7 @@ fn plain_trail(
 }
 
 test "the search agrees with trying every path" (drawn: [Drawn; 5]) {
-  var screens = List<(Text, Screen)>()
+  var screens = List<(Text, registry.Screen)>()
   for at, each in drawn {
     var screen = public(each.parents.first_items(4).map(parent => "{parent.name}"))
     screen.is_private = each.is_private

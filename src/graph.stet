@@ -1,0 +1,68 @@
+// A registry with a number in place of each name. Checking a change searches it up to six times for
+// every published link, which would take 20 times as long by name.
+import ./registry { Link, Registry }
+import ./supply { Lookups, Supply }
+import ./trails { ScreenId, Visit, Visitor }
+
+// A name's number is its position in its set. Lookups keep the positions that they had.
+pub type Graph {
+  pub readonly screen_names: Set<Text>,
+  pub readonly parameter_names: Set<Text>,
+  pub readonly screens: List<trails.Screen>,
+  pub readonly lookups: Lookups,
+}
+
+pub fn Graph.new(named: Registry) -> Graph {
+  var screen_names = Set<Text>(), parameter_names = Set<Text>()
+  screen_names.add(registry.home)
+  for name, screen in named.screens {
+    screen_names.add(name)
+    parameter_names.extend(screen.requires)
+  }
+
+  for lookup in named.lookups {
+    parameter_names.extend(lookup.needs)
+    parameter_names.add(lookup.gives)
+  }
+
+  screens = screen_names.map(name => {
+    screen = named.screens[name]
+    trails.Screen {
+      is_private: screen.is_private,
+      requires: screen.requires.map(parameter => number_of(parameter, parameter_names)),
+      parents: known_numbers(screen.parents, screen_names),
+    }
+  })
+
+  lookups = named.lookups.map(lookup => supply.Lookup {
+    needs: lookup.needs.map(need => number_of(need, parameter_names)),
+    gives: number_of(lookup.gives, parameter_names),
+  })
+
+  Graph { lookups: Lookups(lookups, parameter_names.size), screen_names, parameter_names, screens }
+}
+
+fn number_of(name: Str, numbered: Set<Text>) -> Size {
+  numbered.position(name) else panic("every name was numbered first")
+}
+
+// Leaves out a parent that has been removed, or a link's parameter that nothing has a use for.
+fn known_numbers(names: [Text], numbered: Set<Text>) -> List<Size> {
+  names.filter_map(name => numbered.position(name))
+}
+
+// What's the same for all of a link's visitors. `start` is none if its screen isn't registered.
+pub data OpenLink { graph: read Graph, start: ScreenId?, supply: Supply }
+
+pub fn Graph.open(self, link: Link) -> OpenLink {
+  given = known_numbers(link.parameters, @parameter_names)
+  OpenLink {
+    graph: self,
+    start: @screen_names.position(link.screen),
+    supply: @lookups.supply(given),
+  }
+}
+
+pub fn OpenLink.visit(self, visitor: Visitor) -> Visit {
+  Visit { screens: @graph.screens, supply: @supply, visitor }
+}
