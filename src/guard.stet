@@ -5,9 +5,12 @@ import server/http
 import ./impact { Stranding }
 import ./stored
 
-// For the routes that call `change`. The check takes about a second at worst, and a transaction
-// can't hand it to another thread. A request may name every link.
-pub fn options() -> http.Options { http.Options { cpu: 10s, max_body: 1 << 20 } }
+// With every quota full, a check takes a second or so, and several on a slow or busy machine. A
+// transaction can't hand it to another thread, and sends no statement meanwhile.
+pub const max_check_time = 20s
+
+// For the routes that call `change`. A request may name every link.
+pub fn options() -> http.Options { http.Options { cpu: max_check_time, max_body: 1 << 20 } }
 
 data Refusal is Json { error: Text, code: Text, stranded: List<Stranding> }
 
