@@ -2,6 +2,7 @@
 import json
 import keys { FakeKeys }
 import tasks
+import server/access_test { Customer }
 import server/db { Schema }
 import server/scenarios { Reply, TestClient, anonymous, as_user }
 import server/test_db
@@ -372,4 +373,59 @@ test "a retry under the same key is told that the proposal was applied" {
     expect apply(keyed, id).status() == 204
     expect team.get("/screens/shop").status() == 404
   })
+}
+
+// ## Access
+
+// Adds a team that has some of everything.
+fn add_busy_team(name: Str) -> TestClient {
+  team = add_team(name)
+  expect add_screen(team, "{name}-a", ["home"]).status() == 201
+  expect add_screen(team, "{name}-b", ["{name}-a", "home"]).status() == 201
+  for suffix in ["a", "b"] {
+    expect add_lookup(team, "{name}-{suffix}", ["{name}-in"], "{name}-out").status() == 201
+    expect publish(team, "{name}-{suffix}", "{name}-a").status() == 201
+  }
+
+  id = propose(team, "{name}-a", replacement(["{name}-b", "home"])).int_at("id")
+  expect apply(team, id).status() == 204
+  withdrawn = propose(team, "{name}-b", removal).int_at("id")
+  expect team.post("/proposals/{withdrawn}/withdraw", "").status() == 204
+  expect propose(team, "{name}-b", removal).status() == 201
+  team
+}
+
+fn set_up_team(name: Str) -> Customer {
+  _ = add_busy_team("{name}-neighbor")
+  (team, app) = (add_busy_team(name), add_team("{name}-app", "app"))
+  _ = team.get("/trail?screen={name}-a&visitor=signed_in")
+  _ = team.get("/links/{name}-a/trail?visitor=signed_in")
+
+  Customer {
+    people: [team, app],
+    staff: [platform()],
+    staff_only: ["/teams/*"],
+    never_changes: [
+      (
+        [team],
+        "select * from screen where team_id not in (select id from team where name = {name})",
+      ),
+      (
+        [team],
+        "select * from lookup where team_id not in (select id from team where name = {name})",
+      ),
+      ([team], "select * from link where team_id not in (select id from team where name = {name})"),
+      (
+        [team],
+        "select * from proposal where team_id not in (select id from team where name = {name})",
+      ),
+    ],
+    refused: [(app, "/* except /trail /links/:name/trail /healthz")],
+  }
+}
+
+// This finds each route by itself, including any that's added later. Teams share what they read.
+test "no route lets a team change another's rows, or an app do more than ask for trails" {
+  set_time_limit(5m)
+  access_test.run(with_server, set_up_team, [:shared("/*")], read_rows: test_db.rows)
 }
