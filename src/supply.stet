@@ -1,22 +1,63 @@
 // Which parameters a link can supply, by itself or through chains of lookups. Their values don't
 // matter here: the app has those, and runs the lookups. graph.stet gives everything its number.
 
+part proofs/supply
+
 pub type Parameter = Size
 pub type LookupId = Size  // A position in `Lookups.all`.
 
 pub data Lookup { needs: List<Parameter>, gives: Parameter }
 
+// Whether the link gives the parameter, or lookups do that are chained at most `depth` deep.
+pub spec fn can_get_within(
+  all: [Lookup],
+  given: [Parameter],
+  parameter: Parameter,
+  depth: Int,
+) -> Bool {
+  decreases depth
+
+  given.has(parameter)
+    or (depth > 0 and any lookup in all {
+      lookup.gives == parameter
+        and every need in lookup.needs { can_get_within(all, given, need, depth - 1) }
+    })
+}
+
+pub spec fn can_get(all: [Lookup], given: [Parameter], parameter: Parameter) -> Bool {
+  any depth: Size { can_get_within(all, given, parameter, depth) }
+}
+
 pub type Lookups {
   pub readonly all: List<Lookup>,
   by_need: List<List<LookupId>>,  // For each parameter, the lookups that need it.
 }
+  claim every id, lookup in @all {
+    not lookup.needs.is_empty()
+      and every need in lookup.needs { need < @by_need.size and @by_need[need].has(id) }
+  }
 
 pub fn Lookups.new(take all: List<Lookup>, parameter_count: Size) -> Lookups {
   require every lookup in all { not lookup.needs.is_empty() }
+  claim result.all == old all
 
   var by_need = List.filled(parameter_count, List<LookupId>())
   for id, lookup in all {
-    for need in lookup.needs { by_need[need].push(id) }
+    invariant every earlier in 0..id {
+      every need in all[earlier].needs { need < by_need.size and by_need[need].has(earlier) }
+    }
+
+    for at, need in lookup.needs {
+      invariant every earlier in 0..id {
+        every other in all[earlier].needs { other < by_need.size and by_need[other].has(earlier) }
+      }
+
+      invariant every other in lookup.needs[..at] {
+        other < by_need.size and by_need[other].has(id)
+      }
+
+      by_need[need].push(id)
+    }
   }
 
   Lookups { all, by_need }
@@ -30,37 +71,132 @@ pub type Supply {
   pub readonly given: List<Parameter>,
   sources: List<Source?>,  // For each parameter.
 }
+  claim every parameter, source in @sources {
+    (source is not none) == can_get(@lookups, @given, parameter)
+  }
+  claim every parameter, source in @sources {
+    if source is some(known) { is_source(@lookups, @given, parameter, known) }
+  }
+
+spec fn is_source(all: [Lookup], given: [Parameter], parameter: Parameter, source: Source) -> Bool {
+  match source {
+    :link => given.has(parameter)
+    :lookup(id) => id < all.size and all[id].gives == parameter
+  }
+}
 
 // Searches breadth first, so each parameter gets a chain that's as shallow as it can be.
 pub fn Lookups.supply(self, take given: List<Parameter>) -> Supply {
+  claim result.lookups == @all and result.given == old given
+
   var sources = List<Source?>.filled(@by_need.size, none)
   var queue = given.map(parameter => (parameter, Source.link))
   var next = 0
   while next < queue.size {
+    invariant 0 <= next <= queue.size and sources.size == @by_need.size
+    invariant every at, entry in queue {
+      is_source(@all, given, entry.0, entry.1) and can_get_within(@all, given, entry.0, at)
+    }
+
+    invariant every each, known in sources {
+      if known is some(it) {
+        is_source(@all, given, each, it) and can_get_within(@all, given, each, next - 1)
+      }
+    }
+
+    invariant every entry in queue[..next] { is_found(sources, entry.0) }
+    invariant every each in given { is_queued(queue, each) }
+    invariant every lookup in @all {
+      if is_ready(sources, lookup) { is_queued(queue, lookup.gives) }
+    }
+
+    prove every each, known in sources {
+      if known is not none { can_get_within(@all, given, each, next) }
+    } by {
+      deeper_gets_no_less(@all, given, each, next - 1, next)
+    }
+
     (parameter, source) = queue[next]
     next += 1
     if sources[parameter] is not none { continue }
 
     sources[parameter] = source
-    for id in @by_need[parameter] {
+    for done, id in @by_need[parameter] {
+      invariant next <= queue.size
+      invariant every at, entry in queue {
+        is_source(@all, given, entry.0, entry.1) and can_get_within(@all, given, entry.0, at)
+      }
+
+      invariant every entry in queue[..next] { is_found(sources, entry.0) }
+      invariant every each in given { is_queued(queue, each) }
+      invariant every other, each in @all {
+        if is_ready(sources, each) {
+          is_queued(queue, each.gives) or @by_need[parameter][done..].has(other)
+        }
+      }
+
       lookup = @all[id]
       if lookup.needs.all(need => sources[need] is not none) {
+        prove can_get_within(@all, given, lookup.gives, next)
+        proof deeper_gets_no_less(@all, given, lookup.gives, next, queue.size)
         queue.push((lookup.gives, :lookup(id)))
       }
     }
   }
 
+  prove every each, known in sources {
+    if known is none { not can_get(@all, given, each) }
+  } by {
+    prove every depth: Size { not can_get_within(@all, given, each, depth) } by {
+      nothing_is_missed(@all, given, sources, each, depth)
+    }
+  }
+
+  prove every each, known in sources {
+    if known is not none { can_get(@all, given, each) }
+  } by {
+    deeper_gets_no_less(@all, given, each, next - 1, queue.size)
+  }
+
   Supply { lookups: @all, given, sources }
 }
 
-pub fn Supply.has(self, parameter: Parameter) -> Bool { @sources[parameter] is not none }
+pub fn Supply.has(self, parameter: Parameter) -> Bool {
+  claim result == can_get(@lookups, @given, parameter)
+
+  @sources[parameter] is not none
+}
+
+// Whether an app that has run `chain` holds the parameter.
+pub spec fn Supply.is_held(self, chain: [LookupId], parameter: Parameter) -> Bool {
+  @given.has(parameter)
+    or any id in chain { id < @lookups.size and @lookups[id].gives == parameter }
+}
+
+// Whether each lookup is registered, and has what it needs by the time that it's run.
+pub spec fn Supply.can_run(self, chain: [LookupId]) -> Bool {
+  every at, id in chain {
+    id < @lookups.size and every need in @lookups[id].needs { @is_held(chain[..at], need) }
+  }
+}
 
 // Adds to `chain` the lookups that it still lacks for getting `parameter`, in an order that works.
 pub fn Supply.extend_chain(self, edit chain: List<LookupId>, parameter: Parameter) {
+  claim (old chain).is_prefix_of(chain) and @is_held(chain, parameter)
+  claim if @can_run(old chain) { @can_run(chain) }
+
   source = @sources[parameter] else panic("a screen is only shown if its parameters can be had")
   :lookup(id) = source else return
   if chain.has(id) { return }
 
-  for need in @lookups[id].needs { @extend_chain(edit chain, need) }
+  for at, need in @lookups[id].needs {
+    invariant (old chain).is_prefix_of(chain)
+    invariant if @can_run(old chain) { @can_run(chain) }
+    invariant every earlier in @lookups[id].needs[..at] { @is_held(chain, earlier) }
+
+    // allow(may-not-terminate): `supply` found each need before the parameter that it leads to.
+    @extend_chain(edit chain, need)
+  }
+
   chain.push(id)
 }
