@@ -4,7 +4,7 @@ import json { Json }
 import ./graph { Graph, OpenLink }
 import ./registry { Link, Lookup, Registry }
 import ./supply { LookupId }
-import ./trails { ScreenId, Visitor }
+import ./trails { ScreenId, Visit, Visitor }
 
 pub type Answer = trail(Trail) | sign_in_first | stranded(Why)
 pub Answer is Json { tag = :member("outcome") }
@@ -24,7 +24,7 @@ pub fn answer(named: Registry, link: Link, visitor: Visitor) -> Answer {
   if open.start is some(start) {
     visit = open.visit(visitor)
     if visit.trail(start) is some(trail) {
-      return :trail(Trail { steps: steps_of(named, open, trail) })
+      return :trail(Trail { steps: steps_of(named, graph, visit, trail) })
     }
 
     if visit.needs_sign_in(start) { return :sign_in_first }
@@ -33,20 +33,49 @@ pub fn answer(named: Registry, link: Link, visitor: Visitor) -> Answer {
   :stranded(why_stranded(open))
 }
 
-fn steps_of(named: Registry, open: OpenLink, trail: [ScreenId]) -> List<Step> {
-  var steps = List<Step>(), chain = List<LookupId>()
-  for id in trail {
-    already_run = chain.size
-    for parameter in open.graph.screens[id].requires {
-      open.supply.extend_chain(edit chain, parameter)
+// Returns the lookups to run before each screen of a trail.
+fn lookups_along(visit: Visit, trail: [ScreenId]) -> List<List<LookupId>> {
+  claim result.size == trail.size and visit.supply.can_run(in_turn(result))
+  claim every at, id in trail { is_supplied(visit, id, in_turn(result[..at + 1])) }
+
+  var batches = List<List<LookupId>>(), chain = List<LookupId>()
+  for at, id in trail {
+    invariant batches.size == at and chain == in_turn(batches) and visit.supply.can_run(chain)
+    invariant every earlier in 0..at {
+      is_supplied(visit, trail[earlier], in_turn(batches[..earlier + 1]))
     }
 
-    screen = open.graph.screen_names.key_at(id)
-    lookups = chain[already_run..].map(lookup => copy named.lookups[lookup])
-    steps.push(Step { screen, requires: named.screens[screen].requires, lookups })
+    spec before = chain
+    already_run = chain.size
+    for done, parameter in visit.screens[id].requires {
+      invariant before.is_prefix_of(chain) and visit.supply.can_run(chain)
+      invariant every earlier in visit.screens[id].requires[..done] {
+        visit.supply.is_held(chain, earlier)
+      }
+
+      visit.supply.extend_chain(edit chain, parameter)
+    }
+
+    batches.push(copy chain[already_run..])
   }
 
-  steps
+  batches
+}
+
+spec fn in_turn(batches: [List<LookupId>]) -> [LookupId] { batches.flat_map(batch => batch) }
+
+spec fn is_supplied(visit: Visit, id: ScreenId, chain: [LookupId]) -> Bool {
+  id < visit.screens.size
+    and every parameter in visit.screens[id].requires { visit.supply.is_held(chain, parameter) }
+}
+
+fn steps_of(named: Registry, graph: Graph, visit: Visit, trail: [ScreenId]) -> List<Step> {
+  batches = lookups_along(visit, trail)
+  List.filled_by(trail.size, at => {
+    screen = graph.screen_names.key_at(trail[at])
+    lookups = batches[at].map(id => copy named.lookups[id])
+    Step { screen, requires: named.screens[screen].requires, lookups }
+  })
 }
 
 pub fn why_stranded(open: OpenLink) -> Why {
