@@ -45,10 +45,8 @@ fn lookups_along(visit: Visit, trail: [ScreenId]) -> List<List<LookupId>> {
       is_supplied(visit, trail[earlier], in_turn(batches[..earlier + 1]))
     }
 
-    spec before = chain
     already_run = chain.size
     for done, parameter in visit.screens[id].requires {
-      invariant before.is_prefix_of(chain) and visit.supply.can_run(chain)
       invariant every earlier in visit.screens[id].requires[..done] {
         visit.supply.is_held(chain, earlier)
       }

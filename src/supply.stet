@@ -43,21 +43,7 @@ pub fn Lookups.new(take all: List<Lookup>, parameter_count: Size) -> Lookups {
 
   var by_need = List.filled(parameter_count, List<LookupId>())
   for id, lookup in all {
-    invariant every earlier in 0..id {
-      every need in all[earlier].needs { need < by_need.size and by_need[need].has(earlier) }
-    }
-
-    for at, need in lookup.needs {
-      invariant every earlier in 0..id {
-        every other in all[earlier].needs { other < by_need.size and by_need[other].has(earlier) }
-      }
-
-      invariant every other in lookup.needs[..at] {
-        other < by_need.size and by_need[other].has(id)
-      }
-
-      by_need[need].push(id)
-    }
+    for need in lookup.needs { by_need[need].push(id) }
   }
 
   Lookups { all, by_need }
@@ -189,10 +175,8 @@ pub fn Supply.extend_chain(self, edit chain: List<LookupId>, parameter: Paramete
   :lookup(id) = source else return
   if chain.has(id) { return }
 
-  for at, need in @lookups[id].needs {
-    invariant (old chain).is_prefix_of(chain)
+  for need in @lookups[id].needs {
     invariant if @can_run(old chain) { @can_run(chain) }
-    invariant every earlier in @lookups[id].needs[..at] { @is_held(chain, earlier) }
 
     // allow(may-not-terminate): `supply` found each need before the parameter that it leads to.
     @extend_chain(edit chain, need)

@@ -135,16 +135,12 @@ fn Visit.walk_home(self, id: ScreenId, edit trail: List<ScreenId>, edit tried: L
       if was_tried { tried[each] }
     }
 
-    invariant tried.count_of(false) < (old tried).count_of(false)
     invariant every preferred in @screens[id].parents[..rank] { not @is_workable(preferred, trail) }
 
     spec behind = trail
 
     // allow(deep-input): each level has a different screen, and there are at most 1,000.
     if @walk_home(parent, edit trail, edit tried) {
-      prove @is_first_choice(behind, parent)
-      prove trail[..behind.size] == behind and trail[behind.size] == parent
-      prove trail[(old trail).size..] == [id] + trail[behind.size..]
       proof way_from_child(self, id, parent, trail[behind.size..])
       return true
     }

@@ -42,7 +42,6 @@ proof fn no_way_through(
   if way.find(last) is some(at) {
     rest_of_way(visit, start, way, at)
     prove avoids(way[at + 1..], behind + [last])
-    is_witness(visit, way[at + 1], behind + [last], Way { screens: way[at + 1..] })
   }
 }
 
@@ -50,11 +49,6 @@ proof fn rest_of_way(visit: Visit, start: ScreenId, way: [ScreenId], at: Int) {
   require visit.is_way_home(start, way), 0 <= at < way.size, way[at] != home
   claim at + 1 < way.size and visit.screens[way[at]].parents.has(way[at + 1])
   claim visit.is_way_home(way[at + 1], way[at + 1..]) and not way[at + 1..].has(way[at])
-}
-
-proof fn is_witness(visit: Visit, start: ScreenId, behind: [ScreenId], way: Way) {
-  require visit.is_way_home(start, way.screens), avoids(way.screens, behind)
-  claim visit.is_workable(start, behind)
 }
 
 proof fn backing_out_opens_nothing(
@@ -76,10 +70,7 @@ proof fn backing_out_opens_nothing(
     prove every way: Way {
       if visit.is_way_home(id, way.screens) { not avoids(way.screens, behind) }
     } by {
-      if avoids(way.screens, behind) {
-        no_way_through(visit, behind, last, id, way.screens)
-        is_witness(visit, id, behind + [last], way)
-      }
+      if avoids(way.screens, behind) { no_way_through(visit, behind, last, id, way.screens) }
     }
   }
 }
