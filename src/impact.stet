@@ -75,10 +75,26 @@ fn compare(current: Graph, changed: Graph, links: [Published]) -> List<Stranding
     }
   }
 
-  links.flat_map(published => {
-    (before, after) = (current.open(published.link), changed.open(published.link))
-    Visitor.all.filter_map(visitor => stranding(published, before, after, visitor))
-  })
+  var found = List<Stranding>()
+  for published in links {
+    found += strandings_of(published, current.open(published.link), changed.open(published.link))
+  }
+
+  found
+}
+
+fn strandings_of(published: Published, current: OpenLink, changed: OpenLink) -> List<Stranding> {
+  claim every visitor: Visitor {
+    if is_stranded(current, changed, visitor) {
+      any each in result { each.visitor == visitor }
+    }
+  }
+
+  claim every each in result {
+    each.link == published.name and is_stranded(current, changed, each.visitor)
+  }
+
+  Visitor.all.filter_map(visitor => stranding(published, current, changed, visitor))
 }
 
 fn stranding(
