@@ -24,3 +24,21 @@
 6. No published link is stranded by surprise: a proposal lists exactly the links that it would
    strand, and nothing strands a link unless the platform team has named it.
 7. Only my team and the platform team can change or remove what my team registered.
+
+## Other rules
+- One service holds one app's screens. Its home screen is `home`, which is public, needs nothing,
+  and can't be changed or removed.
+- A visitor is only told `sign_in_first` if signing in would get them a trail.
+- A parent has to be another registered screen when it's named. If it's later removed, trails pass
+  over it. Any team may then register that name, and the old links and children lead to it again.
+- Screens may be each other's parents.
+- A screen has one open proposal at a time. That belongs to the screen's team, even if the platform
+  team made it. Closed proposals are kept.
+- A report leaves out a link that only takes another way home, and a visitor who was stranded
+  already. A stranded link stays published until it's deleted.
+- Naming a link in `strand` covers both kinds of visitor. Naming one that isn't stranded is ignored.
+- Of two chains of lookups, the shallower is used. A parameter that the link has is never looked up.
+- A lookup needs at least one parameter, and not the one that it gives.
+- A lookup or a link isn't edited. To change one, add another and delete the first.
+- Teams aren't deleted, and what they register stays theirs. ADMIN_TOKEN always works as the team
+  `platform`.
