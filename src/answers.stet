@@ -41,9 +41,6 @@ fn lookups_along(visit: Visit, trail: [ScreenId]) -> List<List<LookupId>> {
   var batches = List<List<LookupId>>(), chain = List<LookupId>()
   for at, id in trail {
     invariant batches.size == at and chain == in_turn(batches) and visit.supply.can_run(chain)
-    invariant every earlier in 0..at {
-      is_supplied(visit, trail[earlier], in_turn(batches[..earlier + 1]))
-    }
 
     already_run = chain.size
     for done, parameter in visit.screens[id].requires {

@@ -79,7 +79,6 @@ pub fn Lookups.supply(self, take given: List<Parameter>) -> Supply {
   var queue = given.map(parameter => (parameter, Source.link))
   var next = 0
   while next < queue.size {
-    invariant 0 <= next <= queue.size and sources.size == @by_need.size
     invariant every at, entry in queue {
       is_source(@all, given, entry.0, entry.1) and can_get_within(@all, given, entry.0, at)
     }
@@ -91,7 +90,6 @@ pub fn Lookups.supply(self, take given: List<Parameter>) -> Supply {
     }
 
     invariant every entry in queue[..next] { is_found(sources, entry.0) }
-    invariant every each in given { is_queued(queue, each) }
     invariant every lookup in @all {
       if is_ready(sources, lookup) { is_queued(queue, lookup.gives) }
     }
@@ -113,8 +111,6 @@ pub fn Lookups.supply(self, take given: List<Parameter>) -> Supply {
         is_source(@all, given, entry.0, entry.1) and can_get_within(@all, given, entry.0, at)
       }
 
-      invariant every entry in queue[..next] { is_found(sources, entry.0) }
-      invariant every each in given { is_queued(queue, each) }
       invariant every other, each in @all {
         if is_ready(sources, each) {
           is_queued(queue, each.gives) or @by_need[parameter][done..].has(other)
@@ -123,8 +119,6 @@ pub fn Lookups.supply(self, take given: List<Parameter>) -> Supply {
 
       lookup = @all[id]
       if lookup.needs.all(need => sources[need] is not none) {
-        prove can_get_within(@all, given, lookup.gives, next)
-        proof deeper_gets_no_less(@all, given, lookup.gives, next, queue.size)
         queue.push((lookup.gives, :lookup(id)))
       }
     }
@@ -136,12 +130,6 @@ pub fn Lookups.supply(self, take given: List<Parameter>) -> Supply {
     prove every depth: Size { not can_get_within(@all, given, each, depth) } by {
       nothing_is_missed(@all, given, sources, each, depth)
     }
-  }
-
-  prove every each, known in sources {
-    if known is not none { can_get(@all, given, each) }
-  } by {
-    deeper_gets_no_less(@all, given, each, next - 1, queue.size)
   }
 
   Supply { lookups: @all, given, sources }

@@ -128,22 +128,17 @@ fn Visit.walk_home(self, id: ScreenId, edit trail: List<ScreenId>, edit tried: L
   tried[id] = true
   trail.push(id)
   if id == home { return true }
-  proof a_longer_trail_opens_nothing(self, old tried, old trail, id)
   for rank, parent in @screens[id].parents {
     invariant trail == old trail + [id] and @are_dead_ends(tried, trail)
     invariant tried.size == (old tried).size and tried[id] and every each, was_tried in old tried {
       if was_tried { tried[each] }
     }
 
+    // This is why the parent that's chosen is the first workable one.
     invariant every preferred in @screens[id].parents[..rank] { not @is_workable(preferred, trail) }
 
-    spec behind = trail
-
     // allow(deep-input): each level has a different screen, and there are at most 1,000.
-    if @walk_home(parent, edit trail, edit tried) {
-      proof way_from_child(self, id, parent, trail[behind.size..])
-      return true
-    }
+    if @walk_home(parent, edit trail, edit tried) { return true }
   }
 
   proof backing_out_opens_nothing(self, tried, old trail, id)

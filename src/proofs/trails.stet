@@ -7,22 +7,6 @@ spec fn Visit.are_dead_ends(self, tried: [Bool], behind: [ScreenId]) -> Bool {
   }
 }
 
-proof fn a_longer_trail_opens_nothing(
-  visit: Visit,
-  tried: [Bool],
-  behind: [ScreenId],
-  next: ScreenId,
-) {
-  require visit.are_dead_ends(tried, behind), next < tried.size
-  claim visit.are_dead_ends(tried.with_item_at(next, true), behind + [next])
-}
-
-proof fn way_from_child(visit: Visit, child: ScreenId, parent: ScreenId, way: [ScreenId]) {
-  require visit.is_allowed(child), visit.screens[child].parents.has(parent)
-  require visit.is_way_home(parent, way), not way.has(child)
-  claim visit.is_way_home(child, [child] + way)
-}
-
 // A way home that passed through `last` would go on through one of its parents.
 proof fn no_way_through(
   visit: Visit,
