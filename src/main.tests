@@ -306,6 +306,44 @@ test "a team applies its own proposal if that strands nothing" {
   })
 }
 
+test "a screen that's made private leaves signed-out trails, as its impact said it would" {
+  with_server(() => {
+    (orders, shops) = set_up_shop()
+    expect publish(shops, "sale", "shop", ["shop_id"]).status() == 201
+    expect publish(orders, "parcel", "tracking", ["order_id"]).status() == 201
+    id = propose(shops, "shop", replacement(["home"], ["shop_id"], is_private: true)).int_at("id")
+
+    stranded = platform().get("/proposals/{id}/impact").json_at("stranded")
+    expect stranded
+      == `[{"link":"parcel","team":"orders","visitor":"signed_out","before":"trail",`
+        + `"after":"stranded","why":{"reason":"no_way_home","missing":[]}},`
+        + `{"link":"sale","team":"shops","visitor":"signed_out","before":"trail",`
+        + `"after":"sign_in_first"}]`
+    expect apply(shops, id).json_at("stranded") == stranded
+    expect trail_of("parcel", "signed_out") == "tracking shop home"
+
+    expect apply(platform(), id, ["parcel", "sale"]).status() == 204
+    expect trail_of("parcel", "signed_out") == "stranded"
+    expect trail_of("sale", "signed_out") == "sign_in_first"
+    expect trail_of("parcel") == "tracking order shop home"
+  })
+}
+
+test "applying a proposal saves each of its fields, and leaves other screens alone" {
+  with_server(() => {
+    (orders, _) = set_up_shop()
+    tracking = orders.get("/screens/tracking").body
+    id = propose(orders, "order", replacement(["home", "shop"], ["shop_id", "sku"])).int_at("id")
+    expect apply(orders, id).status() == 204
+    expect orders.get("/screens/order").body
+      == `{"name":"order","team":"orders","is_private":false,"requires":["shop_id","sku"],`
+        + `"parents":["home","shop"]}`
+    expect orders.get("/screens/tracking").body == tracking
+    expect screens_in(orders.get("/trail?screen=order&has=order_id&has=sku&visitor=signed_out"))
+      == "order home"
+  })
+}
+
 test "a link is only stranded if the platform team names it" {
   with_server(() => {
     (orders, shops) = set_up_shop()
