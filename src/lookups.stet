@@ -53,7 +53,5 @@ fn remove(team: Team, edit tx: Tx, name: Name) -> http.Response {
   team.check_owns(
     error.found(tx.one<Int>("select team_id from {access.all_lookups()} where name = {name}"))
   )
-  guard.change(edit tx, Set<Text>(), same => {
-    same.must_change("delete from {access.own_lookups(team)} where name = {name}")
-  })
+  guard.change(edit tx, team, :remove_lookup(name), Set<Text>())
 }

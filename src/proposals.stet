@@ -11,7 +11,7 @@ import ./guard
 import ./impact { Stranding }
 import ./names { Name }
 import ./quotas { Parents, Requires }
-import ./registry { Registry, Screen, home }
+import ./registry { Edit, Screen, home }
 import ./screens
 import ./stored
 
@@ -109,17 +109,20 @@ fn withdraw(team: Team, edit tx: Tx, id: Int) {
   close(team, edit tx, id, :withdrawn)
 }
 
-fn Proposal.applied_to(self, take changed: Registry) -> Registry {
-  match @change.value {
-    :replace(new) => changed.screens[@screen] = Screen {
-      is_private: new.is_private,
-      requires: new.requires,
-      parents: new.parents,
-    }
-    :remove => changed.screens.swap_remove(@screen)
+fn Proposal.as_edit(self) -> Edit {
+  // An edit has all that was proposed.
+  claim match @change.value {
+    :replace(new) => result is :replace_screen(name, screen)
+      and name == @screen
+      and screen.is_private == new.is_private
+      and screen.requires == new.requires
+      and screen.parents == new.parents
+    :remove => result is :remove_screen(name) and name == @screen
   }
 
-  changed
+  :replace(new) = @change.value else return :remove_screen(@screen)
+  Definition { is_private, requires, parents } = new
+  :replace_screen(@screen, Screen { is_private, requires, parents })
 }
 
 data Impact is Json { stranded: List<Stranding> }
@@ -132,7 +135,7 @@ fn show_impact(_: Team, request: http.Request, id: Int) -> Impact {
 
   Impact {
     stranded: request.compute(
-      () => impact.strandings(current, proposal.applied_to(current), links)
+      () => impact.strandings(current, proposal.as_edit().applied_to(current), links)
     ),
   }
 }
@@ -149,17 +152,5 @@ fn apply(team: Team, edit tx: Tx, id: Int, approval: Approval) -> http.Response 
   }
 
   close(team, edit tx, id, :applied)
-  guard.change(edit tx, Set.of(approval.strand), same => proposal.write(team, edit same))
-}
-
-fn Proposal.write(self, team: Team, edit tx: Tx) {
-  rows = access.own_screens(team)
-  match @change.value {
-    :replace(new) => tx.must_change("""
-      update {rows} set is_private = {new.is_private}, requires = {new.requires}::text[],
-        parents = {new.parents}::text[]
-      where name = {@screen}
-      """)
-    :remove => tx.must_change("delete from {rows} where name = {@screen}")
-  }
+  guard.change(edit tx, team, proposal.as_edit(), Set.of(approval.strand))
 }

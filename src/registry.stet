@@ -14,3 +14,19 @@ pub data Registry { screens: Map<Text, Screen>, lookups: List<Lookup> }
 
 // The screen that a link opens, and the names of the parameters that it carries.
 pub data Link is Row { screen: Text, parameters: List<Text> }
+
+// A change that could strand a link. The same value is previewed and saved.
+pub type Edit =
+  | replace_screen(name: Text, screen: Screen)
+  | remove_screen(name: Text)
+  | remove_lookup(name: Text)
+
+pub fn Edit.applied_to(self, take changed: Registry) -> Registry {
+  match self {
+    :replace_screen(name, screen) => changed.screens[name] = screen
+    :remove_screen(name) => changed.screens.swap_remove(name)
+    :remove_lookup(name) => changed.lookups.retain(lookup => lookup.name != name)
+  }
+
+  changed
+}
