@@ -6,13 +6,36 @@ import ./trails { ScreenId, Visit, Visitor }
 
 // A name's number is its position in its set. Lookups keep the positions that they had.
 pub type Graph {
+  pub readonly named: read Registry,
   pub readonly screen_names: Set<Text>,
   pub readonly parameter_names: Set<Text>,
   pub readonly screens: List<trails.Screen>,
   pub readonly lookups: Lookups,
 }
+  // The same screens have numbers, and home's is the one that the search stops at.
+  claim every name: Text { @screen_names.has(name) == @named.screens.has(name) }
+  claim @screen_names.position(registry.home) == trails.home
+
+  // Each screen and each lookup says by number just what it says by name.
+  claim @screens.size == @screen_names.size and every id, screen in @screens {
+    @named.screens.get(@screen_names.key_at(id)) is some(named)
+      and screen.is_private == named.is_private
+      and are_numbers_of(screen.requires, named.requires, @parameter_names)
+      and screen.parents == named.parents.filter_map(name => @screen_names.position(name))
+  }
+
+  claim @lookups.all.size == @named.lookups.size and every id, lookup in @lookups.all {
+    are_numbers_of(lookup.needs, @named.lookups[id].needs, @parameter_names)
+      and @parameter_names.position(@named.lookups[id].gives) == lookup.gives
+  }
+
+pub spec fn are_numbers_of(numbers: [Size], names: [Text], numbered: Set<Text>) -> Bool {
+  numbers.size == names.size and every at, name in names { numbered.position(name) == numbers[at] }
+}
 
 pub fn Graph.new(named: Registry) -> Graph {
+  claim identical(result.named, named)
+
   var screen_names = Set<Text>(), parameter_names = Set<Text>()
   screen_names.add(registry.home)
   for name, screen in named.screens {
@@ -39,7 +62,13 @@ pub fn Graph.new(named: Registry) -> Graph {
     gives: number_of(lookup.gives, parameter_names),
   })
 
-  Graph { lookups: Lookups(lookups, parameter_names.size), screen_names, parameter_names, screens }
+  Graph {
+    named,
+    lookups: Lookups(lookups, parameter_names.size),
+    screen_names,
+    parameter_names,
+    screens,
+  }
 }
 
 fn number_of(name: Str, numbered: Set<Text>) -> Size {
