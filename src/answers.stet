@@ -21,16 +21,11 @@ pub data Why { reason: Reason, missing: List<Text> = [] }
 pub fn answer(named: Registry, link: Link, visitor: Visitor) -> Answer {
   graph = Graph(named)
   open = graph.open(link)
-  if open.start is some(start) {
-    visit = open.visit(visitor)
-    if visit.trail(start) is some(trail) {
-      return :trail(Trail { steps: steps_of(named, graph, visit, trail) })
-    }
-
-    if visit.needs_sign_in(start) { return :sign_in_first }
+  if open.trail(visitor) is some(trail) {
+    return :trail(Trail { steps: steps_of(named, graph, open.visit(visitor), trail) })
   }
 
-  :stranded(why_stranded(open))
+  if open.needs_sign_in(visitor) { :sign_in_first } else { :stranded(why_stranded(open)) }
 }
 
 // Returns the lookups to run before each screen of a trail.

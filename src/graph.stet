@@ -1,6 +1,9 @@
 // A registry with a number in place of each name. Checking a change searches it up to six times for
 // every published link, which would take 20 times as long by name.
+part proofs/graph
+
 import ./registry { Link, Registry }
+import ./rules
 import ./supply { Lookups, Supply }
 import ./trails { ScreenId, Visit, Visitor }
 
@@ -81,12 +84,26 @@ fn known_numbers(names: [Text], numbered: Set<Text>) -> List<Size> {
 }
 
 // What's the same for all of a link's visitors. `start` is none if its screen isn't registered.
-pub data OpenLink { graph: read Graph, start: ScreenId?, supply: Supply }
+pub type OpenLink {
+  pub readonly graph: read Graph,
+  pub readonly link: read Link,
+  pub readonly start: ScreenId?,
+  pub readonly supply: Supply,
+}
+  claim @start == @graph.screen_names.position(@link.screen)
+  claim @supply.lookups == @graph.lookups.all
+  claim every number: Size {
+    @supply.given.has(number)
+      == any name in @link.parameters { @graph.parameter_names.position(name) == number }
+  }
 
 pub fn Graph.open(self, link: Link) -> OpenLink {
+  claim identical(result.graph, self) and result.link == link
+
   given = known_numbers(link.parameters, @parameter_names)
   OpenLink {
     graph: self,
+    link,
     start: @screen_names.position(link.screen),
     supply: @lookups.supply(given),
   }
@@ -94,4 +111,31 @@ pub fn Graph.open(self, link: Link) -> OpenLink {
 
 pub fn OpenLink.visit(self, visitor: Visitor) -> Visit {
   Visit { screens: @graph.screens, supply: @supply, visitor }
+}
+
+// Returns the screens from the link's own to home, or none if there's no way there.
+pub fn OpenLink.trail(self, visitor: Visitor) -> List<ScreenId>? {
+  claim (result is not none) == @by_name(visitor).has_trail()
+  claim if result is some(found) { @by_name(visitor).is_trail(@graph.names_of(found)) }
+
+  proof works_the_same(self, visitor, @link.screen, [], [])
+  found = try @visit(visitor).trail(try @start)
+  proof is_the_same_trail(self, visitor, found)
+  found
+}
+
+pub fn OpenLink.needs_sign_in(self, visitor: Visitor) -> Bool {
+  claim result == @by_name(visitor).can_sign_in()
+
+  proof works_the_same(self, :signed_in, @link.screen, [], [])
+  @start is some(start) and @visit(visitor).needs_sign_in(start)
+}
+
+// The same visit, in the rules' terms.
+pub spec fn OpenLink.by_name(self, visitor: Visitor) -> rules.Visit {
+  rules.Visit { app: @graph.named, link: @link, visitor }
+}
+
+pub spec fn Graph.names_of(self, way: [ScreenId]) -> [Text] {
+  way.map(id => if id < @screen_names.size { @screen_names.key_at(id) } else { "" })
 }

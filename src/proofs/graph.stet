@@ -1,0 +1,194 @@
+// Why what the search finds by number is true by name.
+part of graph
+
+proof fn gets_the_same_within(open: OpenLink, name: Text, number: Size, depth: Int) {
+  require open.graph.parameter_names.position(name) == number
+  claim rules.can_get_within(open.graph.named, open.link, name, depth)
+    == supply.can_get_within(open.supply.lookups, open.supply.given, number, depth)
+  decreases depth
+
+  if depth > 0 {
+    prove every id, lookup in open.supply.lookups {
+      every at, need in lookup.needs {
+        rules.can_get_within(
+          open.graph.named,
+          open.link,
+          open.graph.named.lookups[id].needs[at],
+          depth - 1,
+        ) == supply.can_get_within(open.supply.lookups, open.supply.given, need, depth - 1)
+      }
+    } by {
+      gets_the_same_within(open, open.graph.named.lookups[id].needs[at], need, depth - 1)
+    }
+  }
+}
+
+pub proof fn gets_the_same(open: OpenLink, name: Text, number: Size) {
+  require open.graph.parameter_names.position(name) == number
+  claim rules.can_get(open.graph.named, open.link, name)
+    == supply.can_get(open.supply.lookups, open.supply.given, number)
+
+  prove every depth: Size {
+    rules.can_get_within(open.graph.named, open.link, name, depth)
+      == supply.can_get_within(open.supply.lookups, open.supply.given, number, depth)
+  } by {
+    gets_the_same_within(open, name, number, depth)
+  }
+}
+
+proof fn allows_the_same(open: OpenLink, visitor: Visitor, name: Text, id: ScreenId) {
+  require open.graph.screen_names.position(name) == id
+  claim open.by_name(visitor).is_allowed(name) == open.visit(visitor).is_allowed(id)
+
+  prove every at, parameter in open.graph.named.screens[name].requires {
+    rules.can_get(open.graph.named, open.link, parameter)
+      == supply.can_get(open.supply.lookups, open.supply.given, open.graph.screens[id].requires[at])
+  } by {
+    gets_the_same(open, parameter, open.graph.screens[id].requires[at])
+  }
+}
+
+spec fn Graph.stands_for(self, way: [ScreenId], names: [Text]) -> Bool {
+  are_numbers_of(way, names, @screen_names)
+}
+
+proof fn has_the_same_parent(
+  graph: Graph,
+  child: Text,
+  id: ScreenId,
+  parent: Text,
+  parent_id: ScreenId,
+) {
+  require graph.screen_names.position(child) == id, graph.screen_names.position(parent) == parent_id
+  claim id < graph.screens.size
+  claim rules.is_parent(graph.named, child, parent) == graph.screens[id].parents.has(parent_id)
+}
+
+proof fn is_the_same_way(open: OpenLink, visitor: Visitor, way: [ScreenId], names: [Text]) {
+  require open.graph.stands_for(way, names), way.size > 0
+  claim open.by_name(visitor).is_way_home(names[0], names)
+    == open.visit(visitor).is_way_home(way[0], way)
+
+  prove every at, name in names {
+    open.by_name(visitor).is_allowed(name) == open.visit(visitor).is_allowed(way[at])
+  } by {
+    allows_the_same(open, visitor, name, way[at])
+  }
+
+  prove every at in 1..way.size {
+    way[at - 1] < open.graph.screens.size
+      and rules.is_parent(open.graph.named, names[at - 1], names[at])
+        == open.graph.screens[way[at - 1]].parents.has(way[at])
+  } by {
+    has_the_same_parent(open.graph, names[at - 1], way[at - 1], names[at], way[at])
+  }
+}
+
+proof fn works_the_same(
+  open: OpenLink,
+  visitor: Visitor,
+  name: Text,
+  behind: [ScreenId],
+  names_behind: [Text],
+) {
+  require open.graph.stands_for(behind, names_behind)
+  claim open.by_name(visitor).is_workable(name, names_behind)
+    == (open.graph.screen_names.position(name) is some(id)
+      and open.visit(visitor).is_workable(id, behind))
+
+  prove every way: rules.Way {
+    if open.by_name(visitor).is_way_home(name, way.screens)
+        and every each in way.screens { not names_behind.has(each) } {
+      open.graph.screen_names.position(name) is some(id)
+        and open.visit(visitor).is_workable(id, behind)
+    }
+  } by {
+    numbers = way.screens.map(each => open.graph.screen_names.position(each) else 0)
+    is_the_same_way(open, visitor, numbers, way.screens)
+    prove trails.avoids(trails.Way { screens: numbers }.screens, behind)
+  }
+
+  prove every way: trails.Way {
+    if open.graph.screen_names.position(name) is some(id)
+        and open.visit(visitor).is_way_home(id, way.screens)
+        and trails.avoids(way.screens, behind) {
+      open.by_name(visitor).is_workable(name, names_behind)
+    }
+  } by {
+    names = open.graph.names_of(way.screens)
+    is_the_same_way(open, visitor, way.screens, names)
+    prove every each in rules.Way { screens: names }.screens { not names_behind.has(each) }
+  }
+}
+
+// Leaving out removed parents doesn't change which of the others come first.
+proof fn keeps_order(names: [Text], numbered: Set<Text>, rank: Int, named_rank: Int) {
+  spec numbers = names.filter_map(name => numbered.position(name))
+
+  require 0 <= rank < numbers.size, 0 <= named_rank <= names.size
+  require every name in names[..named_rank] { numbered.position(name) != numbers[rank] }
+
+  claim every name in names[..named_rank] {
+    if numbered.position(name) is some(number) { numbers[..rank].has(number) }
+  }
+
+  first = names[..named_rank].filter_map(name => numbered.position(name))
+  prove numbers == first + names[named_rank..].filter_map(name => numbered.position(name))
+  prove not first.has(numbers[rank])
+  prove first.size <= rank
+}
+
+proof fn chooses_the_same(
+  open: OpenLink,
+  visitor: Visitor,
+  behind: [ScreenId],
+  names_behind: [Text],
+  chosen: ScreenId,
+  name: Text,
+) {
+  require open.graph.stands_for(behind, names_behind)
+  require open.graph.screen_names.position(name) == chosen
+  require open.visit(visitor).is_first_choice(behind, chosen)
+  claim open.by_name(visitor).is_first_choice(names_behind, name)
+
+  parents = open.graph.screens[behind[behind.size - 1]].parents
+  names = open.graph.named.screens[names_behind[behind.size - 1]].parents
+  has_the_same_parent(
+    open.graph,
+    names_behind[behind.size - 1],
+    behind[behind.size - 1],
+    name,
+    chosen,
+  )
+  named_rank = names.find(name) else return
+  prove every rank, parent in parents {
+    if parent == chosen and every preferred in parents[..rank] {
+      not open.visit(visitor).is_workable(preferred, behind)
+    } {
+      every preferred in names[..named_rank] {
+        not open.by_name(visitor).is_workable(preferred, names_behind)
+      }
+    }
+  } by {
+    keeps_order(names, open.graph.screen_names, rank, named_rank)
+    prove every preferred in names[..named_rank] {
+      not open.by_name(visitor).is_workable(preferred, names_behind)
+    } by {
+      works_the_same(open, visitor, preferred, behind, names_behind)
+    }
+  }
+}
+
+proof fn is_the_same_trail(open: OpenLink, visitor: Visitor, way: [ScreenId]) {
+  require open.start is some(start) and open.visit(visitor).is_way_home(start, way)
+  require every at in 1..way.size { open.visit(visitor).is_first_choice(way[..at], way[at]) }
+  claim open.by_name(visitor).is_trail(open.graph.names_of(way))
+
+  names = open.graph.names_of(way)
+  is_the_same_way(open, visitor, way, names)
+  prove every at in 1..way.size {
+    open.by_name(visitor).is_first_choice(names[..at], names[at])
+  } by {
+    chooses_the_same(open, visitor, way[..at], names[..at], way[at], names[at])
+  }
+}

@@ -1,0 +1,80 @@
+// The spec's rules, stated by name. Nothing here runs: these are the terms of the claims on what
+// the routes call, so they mustn't depend on the search or its numbers.
+import ./registry { Link, Registry, home }
+import ./trails { Visitor }
+
+// Whether the link gives the parameter, or lookups do that are chained at most `depth` deep.
+pub spec fn can_get_within(app: Registry, link: Link, parameter: Text, depth: Int) -> Bool {
+  decreases depth
+
+  link.parameters.has(parameter)
+    or (depth > 0 and any lookup in app.lookups {
+      lookup.gives == parameter
+        and every need in lookup.needs { can_get_within(app, link, need, depth - 1) }
+    })
+}
+
+pub spec fn can_get(app: Registry, link: Link, parameter: Text) -> Bool {
+  any depth: Size { can_get_within(app, link, parameter, depth) }
+}
+
+// One visitor following one link.
+pub spec data Visit { app: Registry, link: Link, visitor: Visitor }
+
+pub spec fn Visit.is_allowed(self, name: Text) -> Bool {
+  @app.screens.get(name) is some(screen)
+    and (@visitor is :signed_in or not screen.is_private)
+    and every parameter in screen.requires { can_get(@app, @link, parameter) }
+}
+
+pub spec fn is_parent(app: Registry, child: Text, parent: Text) -> Bool {
+  app.screens.get(child) is some(screen) and screen.parents.has(parent)
+}
+
+// Whether `way` goes from `start` to home, parent by parent, with no screen twice.
+pub spec fn Visit.is_way_home(self, start: Text, way: [Text]) -> Bool {
+  opaque
+  way.size > 0
+    and way[0] == start
+    and way[way.size - 1] == home
+    and every name in way { @is_allowed(name) }
+    and every at in 1..way.size { is_parent(@app, way[at - 1], way[at]) }
+    and every at in 0..way.size {
+      every earlier in 0..at { way[earlier] != way[at] }
+    }
+}
+
+pub spec data Way { screens: List<Text> }
+
+// Whether a trail that has come through `behind` could go on to home by way of this screen.
+pub spec fn Visit.is_workable(self, name: Text, behind: [Text]) -> Bool {
+  any way: Way {
+    @is_way_home(name, way.screens) and every each in way.screens { not behind.has(each) }
+  }
+}
+
+// Whether `chosen` is among the parents of the last screen of `behind`, and none before it is
+// workable.
+pub spec fn Visit.is_first_choice(self, behind: [Text], chosen: Text) -> Bool {
+  child = behind.last() else return false
+  @app.screens.get(child) is some(screen) and any rank, parent in screen.parents {
+    parent == chosen
+      and every preferred in screen.parents[..rank] { not @is_workable(preferred, behind) }
+  }
+}
+
+// Whether these screens are the trail that the spec asks for.
+pub spec fn Visit.is_trail(self, screens: [Text]) -> Bool {
+  @is_way_home(@link.screen, screens)
+    and every at in 1..screens.size { @is_first_choice(screens[..at], screens[at]) }
+}
+
+pub spec fn Visit.has_trail(self) -> Bool { @is_workable(@link.screen, []) }
+
+// Whether the link's screen is private, and signing in would get this visitor a trail.
+pub spec fn Visit.can_sign_in(self) -> Bool {
+  @visitor is :signed_out
+    and @app.screens.get(@link.screen) is some(screen)
+    and screen.is_private
+    and Visit { ..self, visitor: :signed_in }.has_trail()
+}
