@@ -1,8 +1,11 @@
 // What a visitor is told about a link: its trail, with the lookups to run on the way, or why it has
 // none.
+part proofs/answers
+
 import json { Json }
 import ./graph { Graph, OpenLink }
 import ./registry { Link, Lookup, Registry }
+import ./rules
 import ./supply { LookupId }
 import ./trails { ScreenId, Visit, Visitor }
 
@@ -18,11 +21,48 @@ pub data Step { screen: Text, requires: List<Text>, lookups: List<Lookup> }
 pub type Reason = unknown_screen | missing_parameters | no_way_home
 pub data Why { reason: Reason, missing: List<Text> = [] }
 
+spec fn lookups_in(steps: [Step]) -> [Lookup] { steps.flat_map(step => step.lookups) }
+
+// Whether an app that runs the steps' lookups in order never lacks a parameter, for a lookup or for
+// a screen.
+spec fn can_follow(app: Registry, link: Link, steps: [Step]) -> Bool {
+  rules.can_run(app, link, lookups_in(steps)) and every at, step in steps {
+    app.screens.get(step.screen) is some(screen)
+      and step.requires == screen.requires
+      and every parameter in screen.requires {
+        rules.is_held(link, lookups_in(steps[..at + 1]), parameter)
+      }
+  }
+}
+
+// Whether this is the reason for a link that has no trail. `missing` is what its own screen lacks.
+pub spec fn explains(app: Registry, link: Link, why: Why) -> Bool {
+  screen = app.screens.get(link.screen)
+    else return why.reason is :unknown_screen and why.missing.is_empty()
+
+  why.missing == screen.requires.filter(parameter => not rules.can_get(app, link, parameter))
+    and why.reason == if why.missing.is_empty() { :no_way_home } else { :missing_parameters }
+}
+
 pub fn answer(named: Registry, link: Link, visitor: Visitor) -> Answer {
+  spec visit = rules.Visit { app: named, link, visitor }
+  claim (result is :trail(_)) == visit.has_trail()
+  claim (result is :sign_in_first) == visit.can_sign_in()
+  claim if result is :trail(trail) { visit.is_trail(trail.steps.map(step => step.screen)) }
+  claim if result is :trail(trail) { can_follow(named, link, trail.steps) }
+  claim if result is :stranded(why) { explains(named, link, why) }
+
+  // Nobody who's signed out is shown a private screen.
+  claim if result is :trail(trail) and visitor is :signed_out {
+    every step in trail.steps {
+      named.screens.get(step.screen) is some(screen) and not screen.is_private
+    }
+  }
+
   graph = Graph(named)
   open = graph.open(link)
   if open.trail(visitor) is some(trail) {
-    return :trail(Trail { steps: steps_of(named, graph, open.visit(visitor), trail) })
+    return :trail(Trail { steps: steps_of(open, visitor, trail) })
   }
 
   if open.needs_sign_in(visitor) { :sign_in_first } else { :stranded(why_stranded(open)) }
@@ -59,19 +99,47 @@ spec fn is_supplied(visit: Visit, id: ScreenId, chain: [LookupId]) -> Bool {
     and every parameter in visit.screens[id].requires { visit.supply.is_held(chain, parameter) }
 }
 
-fn steps_of(named: Registry, graph: Graph, visit: Visit, trail: [ScreenId]) -> List<Step> {
-  batches = lookups_along(visit, trail)
-  List.filled_by(trail.size, at => {
-    screen = graph.screen_names.key_at(trail[at])
+fn steps_of(open: OpenLink, visitor: Visitor, trail: [ScreenId]) -> List<Step> {
+  claim result.map(step => step.screen) == open.graph.names_of(trail)
+  claim can_follow(open.graph.named, open.link, result)
+
+  named = open.graph.named
+  batches = lookups_along(open.visit(visitor), trail)
+  steps = List.filled_by(trail.size, at => {
+    screen = open.graph.screen_names.key_at(trail[at])
     lookups = batches[at].map(id => copy named.lookups[id])
     Step { screen, requires: named.screens[screen].requires, lookups }
   })
+
+  prove every count in 0..=steps.size {
+    are_lookups_of(named, in_turn(batches[..count]), lookups_in(steps[..count]))
+  } by {
+    joins_the_same(named, batches[..count], steps[..count])
+  }
+
+  proof runs_the_same(open, in_turn(batches), lookups_in(steps))
+  prove every at, step in steps {
+    every rank, parameter in step.requires {
+      rules.is_held(open.link, lookups_in(steps[..at + 1]), parameter)
+    }
+  } by {
+    holds_the_same(
+      open,
+      in_turn(batches[..at + 1]),
+      lookups_in(steps[..at + 1]),
+      parameter,
+      open.graph.screens[trail[at]].requires[rank],
+    )
+  }
+
+  steps
 }
 
 pub fn why_stranded(open: OpenLink) -> Why {
-  start = open.start else return Why { reason: :unknown_screen }
-  missing = open.graph.screens[start].requires
-    .filter(parameter => not open.supply.has(parameter))
-    .map(parameter => copy open.graph.parameter_names.key_at(parameter))
+  claim explains(open.graph.named, open.link, result)
+
+  screen = open.graph.named.screens.get(open.link.screen)
+    else return Why { reason: :unknown_screen }
+  missing = screen.requires.filter(parameter => not open.can_get(parameter))
   Why { reason: if missing.is_empty() { :no_way_home } else { :missing_parameters }, missing }
 }

@@ -131,6 +131,15 @@ pub fn OpenLink.needs_sign_in(self, visitor: Visitor) -> Bool {
   @start is some(start) and @visit(visitor).needs_sign_in(start)
 }
 
+// For a parameter that some screen or lookup names.
+pub fn OpenLink.can_get(self, parameter: Text) -> Bool {
+  claim result == rules.can_get(@graph.named, @link, parameter)
+
+  number = number_of(parameter, @graph.parameter_names)
+  proof gets_the_same(self, parameter, number)
+  @supply.has(number)
+}
+
 // The same visit, in the rules' terms.
 pub spec fn OpenLink.by_name(self, visitor: Visitor) -> rules.Visit {
   rules.Visit { app: @graph.named, link: @link, visitor }

@@ -1,6 +1,6 @@
 // The spec's rules, stated by name. Nothing here runs: these are the terms of the claims on what
 // the routes call, so they mustn't depend on the search or its numbers.
-import ./registry { Link, Registry, home }
+import ./registry { Link, Lookup, Registry, home }
 import ./trails { Visitor }
 
 // Whether the link gives the parameter, or lookups do that are chained at most `depth` deep.
@@ -16,6 +16,18 @@ pub spec fn can_get_within(app: Registry, link: Link, parameter: Text, depth: In
 
 pub spec fn can_get(app: Registry, link: Link, parameter: Text) -> Bool {
   any depth: Size { can_get_within(app, link, parameter, depth) }
+}
+
+// Whether an app that has run these lookups holds the parameter.
+pub spec fn is_held(link: Link, run: [Lookup], parameter: Text) -> Bool {
+  link.parameters.has(parameter) or any lookup in run { lookup.gives == parameter }
+}
+
+// Whether each lookup is registered, and has what it needs by the time that it's run.
+pub spec fn can_run(app: Registry, link: Link, run: [Lookup]) -> Bool {
+  every at, lookup in run {
+    app.lookups.has(lookup) and every need in lookup.needs { is_held(link, run[..at], need) }
+  }
 }
 
 // One visitor following one link.

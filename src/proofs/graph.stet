@@ -23,7 +23,7 @@ proof fn gets_the_same_within(open: OpenLink, name: Text, number: Size, depth: I
   }
 }
 
-pub proof fn gets_the_same(open: OpenLink, name: Text, number: Size) {
+proof fn gets_the_same(open: OpenLink, name: Text, number: Size) {
   require open.graph.parameter_names.position(name) == number
   claim rules.can_get(open.graph.named, open.link, name)
     == supply.can_get(open.supply.lookups, open.supply.given, number)
