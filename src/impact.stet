@@ -4,7 +4,8 @@ import sql { Row }
 import ./answers { Why }
 import ./graph { Graph, OpenLink }
 import ./registry { Link, Registry }
-import ./trails { Visit, Visitor }
+import ./rules { is_stranded }
+import ./trails { Visitor }
 
 pub data Published is Row { name: Text, team: Text, link: Link }
 
@@ -21,80 +22,112 @@ pub data Stranding is Json {
 // From worst to best.
 pub type Outcome = stranded | sign_in_first | trail
 
-spec fn has_way_home(open: OpenLink, visitor: Visitor) -> Bool {
-  open.start is some(start)
-    and Visit { screens: open.graph.screens, supply: open.supply, visitor }.is_workable(start, [])
+spec fn outcome_of(visit: rules.Visit) -> Outcome {
+  if visit.has_trail() { :trail } else if visit.can_sign_in() { :sign_in_first } else { :stranded }
 }
 
-spec fn can_sign_in(open: OpenLink, visitor: Visitor) -> Bool {
-  visitor is :signed_out
-    and has_way_home(open, :signed_in)
-    and open.start is some(start)
-    and start < open.graph.screens.size
-    and open.graph.screens[start].is_private
+// Whether this row is about a visitor whom the change strands, and each of its fields is true.
+spec fn Stranding.is_true_of(
+  self,
+  published: Published,
+  current: Registry,
+  changed: Registry,
+) -> Bool {
+  link = published.link
+  @link == published.name
+    and @team == published.team
+    and is_stranded(current, changed, link, @visitor)
+    and @before == outcome_of(rules.Visit { app: current, link, visitor: @visitor })
+    and @after == outcome_of(rules.Visit { app: changed, link, visitor: @visitor })
+    and if @why is some(why) {
+      @after is :stranded and answers.explains(changed, link, why)
+    } else {
+      @after is :sign_in_first
+    }
 }
 
-// Whether the visitor loses their trail, or could have signed in for one and now meets a dead end.
-spec fn is_stranded(before: OpenLink, after: OpenLink, visitor: Visitor) -> Bool {
-  opaque
-  not has_way_home(after, visitor)
-    and (has_way_home(before, visitor)
-      or (can_sign_in(before, visitor) and not can_sign_in(after, visitor)))
+spec fn has_no_repeats(rows: [Stranding]) -> Bool {
+  every at, row in rows {
+    every earlier in rows[..at] { earlier.link != row.link or earlier.visitor != row.visitor }
+  }
+}
+
+spec fn have_own_names(links: [Published]) -> Bool {
+  every at, published in links {
+    every earlier in links[..at] { earlier.name != published.name }
+  }
 }
 
 fn outcome(open: OpenLink, visitor: Visitor) -> Outcome {
-  claim (result is :trail) == has_way_home(open, visitor)
-  claim (result is :stranded) == not (has_way_home(open, visitor) or can_sign_in(open, visitor))
+  claim result == outcome_of(open.by_name(visitor))
 
-  start = open.start else return :stranded
-  visit = open.visit(visitor)
-  if visit.trail(start) is not none { return :trail }
-  if visit.needs_sign_in(start) { :sign_in_first } else { :stranded }
+  if open.trail(visitor) is not none { return :trail }
+  if open.needs_sign_in(visitor) { :sign_in_first } else { :stranded }
 }
 
 // Lists each link and visitor whose outcome gets worse. A link that only takes another way home
 // isn't listed, and nor is one that was stranded already.
 pub fn strandings(current: Registry, changed: Registry, links: [Published]) -> List<Stranding> {
-  compare(Graph(current), Graph(changed), links)
-}
-
-fn compare(current: Graph, changed: Graph, links: [Published]) -> List<Stranding> {
-  // No stranded link is left out, and there's no false alarm.
+  // No stranded link is left out, there's no false alarm, and nobody is listed twice.
   claim every published in links {
     every visitor: Visitor {
-      if is_stranded(current.open(published.link), changed.open(published.link), visitor) {
+      if is_stranded(current, changed, published.link, visitor) {
         any each in result { each.link == published.name and each.visitor == visitor }
       }
     }
   }
 
   claim every each in result {
-    any published in links {
-      each.link == published.name
-        and is_stranded(current.open(published.link), changed.open(published.link), each.visitor)
-    }
+    any published in links { each.is_true_of(published, current, changed) }
   }
 
+  claim if have_own_names(links) { has_no_repeats(result) }
+
+  (before, after) = (Graph(current), Graph(changed))
   var found = List<Stranding>()
-  for published in links {
-    found += strandings_of(published, current.open(published.link), changed.open(published.link))
+  for at, published in links {
+    invariant every each in found {
+      any done in links[..at] { each.is_true_of(done, current, changed) }
+    }
+
+    invariant if have_own_names(links) { has_no_repeats(found) }
+    invariant every done in links[..at] {
+      every visitor: Visitor {
+        if is_stranded(current, changed, done.link, visitor) {
+          any each in found { each.link == done.name and each.visitor == visitor }
+        }
+      }
+    }
+
+    found += strandings_of(published, before, after)
   }
 
   found
 }
 
-fn strandings_of(published: Published, current: OpenLink, changed: OpenLink) -> List<Stranding> {
+fn strandings_of(published: Published, current: Graph, changed: Graph) -> List<Stranding> {
   claim every visitor: Visitor {
-    if is_stranded(current, changed, visitor) {
+    if is_stranded(current.named, changed.named, published.link, visitor) {
       any each in result { each.visitor == visitor }
     }
   }
 
-  claim every each in result {
-    each.link == published.name and is_stranded(current, changed, each.visitor)
+  claim every each in result { each.is_true_of(published, current.named, changed.named) }
+  claim has_no_repeats(result)
+
+  (before, after) = (current.open(published.link), changed.open(published.link))
+  var found = List<Stranding>()
+  for at, visitor in Visitor.all {
+    invariant every done in Visitor.all[..at] {
+      if is_stranded(current.named, changed.named, published.link, done) {
+        any each in found { each.visitor == done }
+      }
+    }
+
+    if stranding(published, before, after, visitor) is some(each) { found.push(each) }
   }
 
-  Visitor.all.filter_map(visitor => stranding(published, current, changed, visitor))
+  found
 }
 
 fn stranding(
@@ -103,8 +136,13 @@ fn stranding(
   changed: OpenLink,
   visitor: Visitor,
 ) -> Stranding? {
-  claim (result is not none) == is_stranded(current, changed, visitor)
-  claim if result is some(found) { found.link == published.name and found.visitor == visitor }
+  proved require current.link == published.link and changed.link == published.link
+  claim (result is not none)
+    == is_stranded(current.graph.named, changed.graph.named, published.link, visitor)
+  claim if result is some(found) {
+    found.visitor == visitor
+      and found.is_true_of(published, current.graph.named, changed.graph.named)
+  }
 
   after = outcome(changed, visitor)
   if after is :trail { return none }

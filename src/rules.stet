@@ -90,3 +90,17 @@ pub spec fn Visit.can_sign_in(self) -> Bool {
     and screen.is_private
     and Visit { ..self, visitor: :signed_in }.has_trail()
 }
+
+// Whether the visitor loses their trail, or could have signed in for one and now meets a dead end.
+pub spec fn is_stranded(
+  current: Registry,
+  changed: Registry,
+  link: Link,
+  visitor: Visitor,
+) -> Bool {
+  opaque
+  before = Visit { app: current, link, visitor }
+  after = Visit { app: changed, link, visitor }
+  not after.has_trail()
+    and (before.has_trail() or (before.can_sign_in() and not after.can_sign_in()))
+}
