@@ -1,5 +1,7 @@
 // The spec's rules, stated by name. Nothing here runs: these are the terms of the claims on what
 // the routes call, so they mustn't depend on the search or its numbers.
+part proofs/rules
+
 import ./registry { Link, Lookup, Registry, home }
 import ./trails { Visitor }
 
@@ -103,4 +105,24 @@ pub spec fn is_stranded(
   after = Visit { app: changed, link, visitor }
   not after.has_trail()
     and (before.has_trail() or (before.can_sign_in() and not after.can_sign_in()))
+}
+
+// Registering screens and lookups strands nobody, so guard.stet checks no links for that. This
+// holds even if a new screen takes the name of one that was removed.
+pub proof fn adding_strands_nobody(
+  current: Registry,
+  changed: Registry,
+  link: Link,
+  visitor: Visitor,
+) {
+  require only_adds(current, changed)
+  claim not is_stranded(current, changed, link, visitor)
+
+  adding_keeps_trail(current, changed, link, visitor)
+  adding_keeps_trail(current, changed, link, :signed_in)
+}
+
+pub spec fn only_adds(current: Registry, changed: Registry) -> Bool {
+  every name, screen in current.screens { changed.screens.get(name) == screen }
+    and every lookup in current.lookups { changed.lookups.has(lookup) }
 }
