@@ -1,12 +1,15 @@
-// Every change that could strand a published link is checked here, in its own transaction.
+// Every write to a screen or a lookup is here, as main.stet claims, so that none strands a
+// published link by surprise.
 import error
 import json { Json }
 import server/db { Tx }
 import server/http
 import ./access { Team }
-import ./impact { Stranding }
-import ./registry { Edit, Screen }
+import ./impact { Published, Stranding }
+import ./registry { Edit, Lookup, Registry, Screen }
+import ./rules
 import ./stored
+import ./trails { Visitor }
 
 // With every quota full, a check takes a second or so, and several on a slow or busy machine. A
 // transaction can't hand it to another thread, and sends no statement meanwhile.
@@ -15,27 +18,93 @@ pub const max_check_time = 20s
 // For the routes that call `change`. A request may name every link.
 pub fn options() -> http.Options { http.Options { cpu: max_check_time, max_body: 1 << 20 } }
 
+// ## Additions
+//
+// These need no check (`rules.adding_strands_nobody`), as long as they never replace a row. Each
+// returns false if the name is taken.
+
+pub fn add_screen(edit tx: Tx, team: Team, name: Str, screen: Screen) -> Bool {
+  Screen { is_private, requires, parents } = screen
+  added = tx.execute_and_count("""
+    insert into {access.own_screens(team)} (name, team_id, is_private, requires, parents)
+    values ({name}, {team.id}, {is_private}, {requires}::text[], {parents}::text[])
+    on conflict (name) do nothing
+    """)
+  added > 0
+}
+
+pub fn add_lookup(edit tx: Tx, team: Team, lookup: Lookup) -> Bool {
+  added = tx.execute_and_count("""
+    insert into {access.own_lookups(team)} (name, team_id, needs, gives)
+    values ({lookup.name}, {team.id}, {lookup.needs}::text[], {lookup.gives})
+    on conflict (name) do nothing
+    """)
+  added > 0
+}
+
+// ## Edits
+
+// Whether each link that the edit would strand has been named.
+spec fn is_no_surprise(
+  wanted: Edit,
+  current: Registry,
+  links: [Published],
+  named: Set<Text>,
+) -> Bool {
+  every published in links {
+    every visitor: Visitor {
+      if rules.is_stranded(current, wanted.applied_to(current), published.link, visitor) {
+        named.has(published.name)
+      }
+    }
+  }
+}
+
 data Refusal is Json { error: Text, code: Text, stranded: List<Stranding> }
 
-// Saves an edit, and returns the reply to it. If it has stranded a link that isn't in `accepted`,
-// that's a 409, and the library rolls the change back.
-//
-// The registry is read back after the write, so what's checked is just what would be saved.
+// Saves an edit, and returns the reply to it. If it would strand a link that isn't in `accepted`,
+// that's a 409, and the library rolls back whatever else the handler has written.
 pub fn change(edit tx: Tx, team: Team, wanted: Edit, accepted: Set<Text>) -> http.Response {
-  current = stored.registry(edit tx)
-  write(edit tx, team, wanted)
-  changed = stored.registry(edit tx)
-  if changed != wanted.applied_to(current) {
-    fail error.other("what would be saved isn't what an impact would have shown")
+  // Nothing strands a link unless the platform team has named it.
+  claim before write(_, _, saved) {
+    (team.is_platform or accepted.is_empty())
+      and last stored.registry(_) returned current
+      and last stored.published_links(_) returned links
+      and is_no_surprise(saved, current, links, accepted)
   }
 
+  // Any other edit is saved, and the reply says which it was.
+  claim if succeeds {
+    if write called {
+      write(_, _, wanted) called and result.status == 204
+    } else {
+      result.status == 409
+        and last stored.registry(_) returned current
+        and last stored.published_links(_) returned links
+        and not is_no_surprise(wanted, current, links, accepted)
+    }
+  }
+
+  if not accepted.is_empty() and not team.is_platform {
+    fail error.forbidden("only the platform team may strand a link")
+  }
+
+  current = stored.registry(edit tx)
+  changed = wanted.applied_to(current)
   links = stored.published_links(edit tx)
-
   stranded = impact.strandings(current, changed, links).filter(each => not accepted.has(each.link))
-  if stranded.is_empty() { return http.empty(204) }
+  if not stranded.is_empty() {
+    refusal = Refusal { error: "this would strand published links", code: "would_strand", stranded }
+    return http.json(409, json.encode(refusal))
+  }
 
-  refusal = Refusal { error: "this would strand published links", code: "would_strand", stranded }
-  http.json(409, json.encode(refusal))
+  // A proof can't see what a statement does, so its work is read back.
+  write(edit tx, team, wanted)
+  if stored.registry(edit tx) != changed {
+    fail error.other("what would be saved isn't what was checked")
+  }
+
+  http.empty(204)
 }
 
 fn write(edit tx: Tx, team: Team, wanted: Edit) {

@@ -10,6 +10,7 @@ import ./access { Team }
 import ./guard
 import ./names { Name }
 import ./quotas { Needs }
+import ./registry { Lookup }
 
 pub fn add_routes(edit router: http.Router<Text>) {
   router.read("GET /lookups", list_lookups)
@@ -29,18 +30,13 @@ fn list_lookups(_: Team, paging: owned.Wanted<100>) -> Page<Listed> {
 
 data NewLookup is Json { name: Name, needs: Needs, gives: Name }
 
-// A new lookup only adds to what links supply, so it can't strand one.
 fn register(team: Team, edit tx: Tx, new: NewLookup) -> http.Response {
   if new.needs.has(new.gives) {
     fail error.with_field(error.bad_request("a lookup can't need what it gives"), "gives")
   }
 
-  added = tx.execute_and_count("""
-    insert into {access.own_lookups(team)} (name, team_id, needs, gives)
-    values ({new.name}, {team.id}, {new.needs}::text[], {new.gives})
-    on conflict (name) do nothing
-    """)
-  if added == 0 {
+  lookup = Lookup { name: new.name, needs: new.needs, gives: new.gives }
+  if not guard.add_lookup(edit tx, team, lookup) {
     fail error.conflict("a lookup has that name", code: "name_taken")
   }
 

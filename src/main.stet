@@ -17,6 +17,11 @@ import ./proposals
 import ./screens
 import ./teams
 
+// No route, now or later, can write a screen or a lookup without going through guard.stet.
+claim never uses access.own_screens except [guard.add_screen, guard.write]
+claim never uses access.own_lookups except [guard.add_lookup, guard.write]
+claim never uses guard.write except [guard.change]
+
 fn add_routes(edit router: http.Router<Text>) {
   teams.add_routes(edit router)
   screens.add_routes(edit router)

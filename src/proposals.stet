@@ -147,10 +147,6 @@ data Approval is Json { strand: List<Name> = [] }
 fn apply(team: Team, edit tx: Tx, id: Int, approval: Approval) -> http.Response {
   proposal = find_open(edit tx, id)
   team.check_owns(proposal.team_id)
-  if not approval.strand.is_empty() and not team.is_platform {
-    fail error.forbidden("only the platform team may strand a link")
-  }
-
   close(team, edit tx, id, :applied)
   guard.change(edit tx, team, proposal.as_edit(), Set.of(approval.strand))
 }

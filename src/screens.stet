@@ -7,8 +7,10 @@ import server/http
 import server/owned
 import server/verbs { Verbs }
 import ./access { Team }
+import ./guard
 import ./names { Name }
 import ./quotas { Parents, Requires }
+import ./registry { Screen }
 
 pub fn add_routes(edit router: http.Router<Text>) {
   router.read("GET /screens", list_screens)
@@ -42,14 +44,9 @@ fn show_screen(_: Team, name: Name) -> Listed {
 // `is_private` has no default, so that no screen is public by oversight.
 data NewScreen is Json { name: Name, is_private: Bool, requires: Requires = [], parents: Parents }
 
-// A new screen only adds ways home, so it can't strand a link.
 fn register(team: Team, edit tx: Tx, new: NewScreen) -> http.Response {
-  added = tx.execute_and_count("""
-    insert into {access.own_screens(team)} (name, team_id, is_private, requires, parents)
-    values ({new.name}, {team.id}, {new.is_private}, {new.requires}::text[], {new.parents}::text[])
-    on conflict (name) do nothing
-    """)
-  if added == 0 {
+  screen = Screen { is_private: new.is_private, requires: new.requires, parents: new.parents }
+  if not guard.add_screen(edit tx, team, new.name, screen) {
     fail error.conflict("a screen has that name", code: "name_taken")
   }
 
