@@ -94,7 +94,7 @@ pub type Lookups {}
 
 Lookups is tables.Shared {
   name = "lookup"
-  fixed = ["name", "team_id"]
+  fixed = ["name", "team_id", "needs", "gives"]
 }
 
 pub fn all_lookups() -> sql.Rows<Lookups> { Lookups.rows().read_only() }
@@ -102,9 +102,10 @@ pub fn own_lookups(team: Team) -> sql.Writable<Lookups, sql.Everyone> { writable
 
 pub type Links {}
 
+// Changing a link's screen or parameters could strand it, so no statement may.
 Links is tables.Shared {
   name = "link"
-  fixed = ["name", "team_id"]
+  fixed = ["name", "team_id", "screen", "parameters"]
 }
 
 pub fn all_links() -> sql.Rows<Links> { Links.rows().read_only() }

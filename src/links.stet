@@ -11,6 +11,7 @@ import ./answers { Answer }
 import ./names { Name }
 import ./quotas { Parameters }
 import ./registry { Link }
+import ./rules
 import ./stored
 import ./trails { Visitor }
 
@@ -45,7 +46,16 @@ fn list_links(_: Team, paging: owned.Wanted<100>) -> Page<Listed> {
 
 data NewLink is Json { name: Name, screen: Name, parameters: Parameters = [] }
 
+fn NewLink.link(self) -> Link { Link { screen: @screen, parameters: @parameters } }
+
 fn publish(team: Team, edit tx: Tx, new: NewLink) -> http.Response {
+  // No link is stranded from the start.
+  claim if succeeds {
+    last stored.registry(_) returned app and every visitor: Visitor {
+      rules.Visit { app, link: new.link(), visitor }.leads_somewhere()
+    }
+  }
+
   added = tx.execute_and_count("""
     insert into {access.own_links(team)} (name, team_id, screen, parameters)
     values ({new.name}, {team.id}, {new.screen}, {new.parameters}::text[])
@@ -57,8 +67,12 @@ fn publish(team: Team, edit tx: Tx, new: NewLink) -> http.Response {
 
   quotas.check(edit tx, access.all_links(), quotas.max_links)
   current = stored.registry(edit tx)
-  link = Link { screen: new.screen, parameters: new.parameters }
-  for visitor in Visitor.all {
+  link = new.link()
+  for at, visitor in Visitor.all {
+    invariant every tried in Visitor.all[..at] {
+      rules.Visit { app: current, link, visitor: tried }.leads_somewhere()
+    }
+
     if answers.answer(current, link, visitor) is :stranded(why) {
       fail error.new(422, "a {visitor} visitor would be stranded: {why.reason}", code: "stranded")
     }

@@ -22,6 +22,9 @@ claim never uses access.own_screens except [guard.add_screen, guard.write]
 claim never uses access.own_lookups except [guard.add_lookup, guard.write]
 claim never uses guard.write except [guard.change]
 
+// Nor can one add a link that hasn't been tried for both kinds of visitor.
+claim never uses access.own_links except [links.publish, links.unpublish]
+
 fn add_routes(edit router: http.Router<Text>) {
   teams.add_routes(edit router)
   screens.add_routes(edit router)

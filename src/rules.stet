@@ -93,6 +93,8 @@ pub spec fn Visit.can_sign_in(self) -> Bool {
     and Visit { ..self, visitor: :signed_in }.has_trail()
 }
 
+pub spec fn Visit.leads_somewhere(self) -> Bool { @has_trail() or @can_sign_in() }
+
 // Whether the visitor loses their trail, or could have signed in for one and now meets a dead end.
 pub spec fn is_stranded(
   current: Registry,
