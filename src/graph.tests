@@ -1,93 +1,50 @@
-// The proofs are about numbers. These tests check the whole path from names to names, against a
-// plain version that's written from the spec.
+// These check the whole path from names to names against the plain version. They also show that it
+// doesn't panic, which the claims don't.
 import ./answers
 import ./impact { Published }
-import ./registry { Lookup, Screen }
+import ./plain { DrawnLookup, DrawnScreen, Letters, Place }
+import ./registry { Screen }
 
-type Place = a | b | c | d | home
-type Letter = w | x | y | z
-
-data DrawnScreen { is_private: Bool, requires: Letter?, parents: [Place; 2] }
-data DrawnLookup { needs: [Letter; 2], gives: Letter }
 data Drawn { screens: [DrawnScreen?; 4], lookups: List<DrawnLookup> }
 
+// Home comes last, as it may from the database.
 fn Drawn.build(self) -> Registry {
   var screens = Map<Text, Screen>()
   for at, drawn in @screens {
-    screen = drawn else continue
-    var requires = List<Text>()
-    if screen.requires is some(letter) { requires.push(letter.name) }
-    parents = screen.parents.map(parent => "{parent.name}")
-    screens[Place.all[at].name] = Screen { is_private: screen.is_private, requires, parents }
+    if drawn is some(screen) { screens[Place.all[at].name] = screen.build() }
   }
 
   screens["home"] = Screen { is_private: false, requires: [], parents: [] }
-  lookups = List.filled_by(min(@lookups.size, 6), at => Lookup {
-    name: "lookup{at}",
-    needs: Set.of(@lookups[at].needs).map(need => "{need.name}"),
-    gives: @lookups[at].gives.name,
-  })
-
+  lookups = List.filled_by(min(@lookups.size, 6), at => @lookups[at].build("lookup{at}"))
   Registry { screens, lookups }
 }
 
-fn links_with(letter: Letter) -> List<Link> {
-  Place.all.map(place => Link { screen: place.name, parameters: ["unused", letter.name] })
-}
-
-fn plain_trail(
-  app: Registry,
-  link: Link,
-  visitor: Visitor,
-  behind: List<Text> = [],
-) -> List<Text>? {
-  var held = Set.of(link.parameters)
-  for _ in app.lookups {
-    for lookup in app.lookups {
-      if lookup.needs.all(need => held.has(need)) { held.add(lookup.gives) }
-    }
-  }
-
-  screen = try app.screens.get(link.screen)
-  if behind.has(link.screen) or screen.requires.any(parameter => not held.has(parameter)) {
-    return none
-  }
-
-  if screen.is_private and visitor is :signed_out { return none }
-
-  path = behind + [copy link.screen]
-  if link.screen == "home" { return path }
-  for parent in screen.parents {
-    if plain_trail(app, Link { ..link, screen: parent }, visitor, path) is some(found) {
-      return found
-    }
-  }
-
-  none
-}
-
-// 2 for a trail, 1 for a private screen that signing in would open, and 0 for a dead end.
-fn plain_rank(app: Registry, link: Link, visitor: Visitor) -> Int {
-  if plain_trail(app, link, visitor) is not none { return 2 }
-  if plain_trail(app, link, :signed_in) is not none and app.screens[link.screen].is_private {
-    1
-  } else {
-    0
-  }
+// A link to each screen with each first part of `letters`, and with every letter.
+fn links_with(letters: Letters) -> List<Link> {
+  drawn = plain.names_in(letters)
+  var choices = List.filled_by(drawn.size + 1, count => copy drawn[..count])
+  choices.push(plain.Letter.all.map(letter => "{letter.name}"))
+  choices.flat_map(names => {
+    Place.all.map(place => Link { screen: place.name, parameters: ["unused"] + names })
+  })
 }
 
 test "an app that follows an answer takes the plain trail, and never lacks a parameter" (
   drawn: Drawn,
-  letter: Letter,
+  letters: Letters,
 ) {
   app = drawn.build()
-  for link in links_with(letter) {
+  for link in links_with(letters) {
     for visitor in Visitor.all {
       match answers.answer(app, link, visitor) {
-        :stranded(_) => expect plain_rank(app, link, visitor) == 0
-        :sign_in_first => expect plain_rank(app, link, visitor) == 1
+        :stranded(why) => {
+          expect plain.outcome(app, link, visitor) == "stranded"
+          expect why.reason.name == plain.reason(app, link)
+          expect why.missing == plain.missing(app, link)
+        }
+        :sign_in_first => expect plain.outcome(app, link, visitor) == "sign_in_first"
         :trail(trail) => {
-          expect plain_trail(app, link, visitor) == trail.steps.map(step => copy step.screen)
+          expect plain.trail(app, link, visitor) == trail.steps.map(step => copy step.screen)
           var held = Set.of(link.parameters)
           for step in trail.steps {
             for lookup in step.lookups {
@@ -107,21 +64,36 @@ test "an app that follows an answer takes the plain trail, and never lacks a par
 test "a report lists just the visitors who'd be worse off" (
   before: Drawn,
   after: Drawn,
-  letter: Letter,
+  letters: Letters,
 ) {
   (current, changed) = (before.build(), after.build())
-  links = links_with(letter).map(link => Published { name: link.screen, team: "team", link })
+  drawn = links_with(letters)
+  links = List.filled_by(drawn.size, at => Published {
+    name: "link{at}",
+    team: "team{at}",
+    link: drawn[at],
+  })
 
-  var expected = List<(Text, Visitor)>()
+  var expected = List<Text>()
   for published in links {
+    link = published.link
     for visitor in Visitor.all {
-      if plain_rank(changed, published.link, visitor)
-          < plain_rank(current, published.link, visitor) {
-        expected.push((published.name, visitor))
+      if not plain.is_worse_off(current, changed, link, visitor) { continue }
+
+      (was, now) = (plain.outcome(current, link, visitor), plain.outcome(changed, link, visitor))
+      var row = "{published.name} {published.team} {visitor.name} {was} {now}"
+      if now == "stranded" {
+        row += " {plain.reason(changed, link)} {plain.missing(changed, link)}"
       }
+
+      expected.push(row)
     }
   }
 
-  expect impact.strandings(current, changed, links).map(each => (copy each.link, each.visitor))
-    == expected
+  rows = impact.strandings(current, changed, links).map(each => {
+    why = each.why.map(why => " {why.reason.name} {why.missing}") else ""
+    "{each.link} {each.team} {each.visitor.name} {each.before.name} {each.after.name}{why}"
+  })
+
+  expect rows == expected
 }

@@ -1,0 +1,69 @@
+// Drawn registries, and a plain version that's written from the spec and tries every path. It
+// shares nothing with the search or with rules.stet, so it would notice a mistake in either.
+import ./registry { Link, Lookup, Registry, Screen }
+import ./trails { Visitor }
+
+// With so few names, screens and lookups often refer to each other.
+pub type Place = a | b | c | d | home
+pub type Letter = v | w | x | y | z
+pub type Letters = [Letter?; 3]
+
+pub fn names_in(letters: Letters) -> List<Text> {
+  Set.of(letters.filter_map(letter => letter)).map(letter => "{letter.name}")
+}
+
+pub data DrawnScreen { is_private: Bool, requires: Letters, parents: [Place; 3] }
+
+pub fn DrawnScreen.build(self) -> Screen {
+  parents = Set.of(@parents).map(parent => "{parent.name}")
+  Screen { is_private: @is_private, requires: names_in(@requires), parents }
+}
+
+pub data DrawnLookup { needs: [Letter; 2], gives: Letter }
+
+pub fn DrawnLookup.build(self, name: Str) -> Lookup {
+  Lookup { name, needs: Set.of(@needs).map(need => "{need.name}"), gives: @gives.name }
+}
+
+// What the link's screen requires and can't get.
+pub fn missing(app: Registry, link: Link) -> List<Text> {
+  var held = Set.of(link.parameters)
+  for _ in app.lookups {
+    for lookup in app.lookups {
+      if lookup.needs.all(need => held.has(need)) { held.add(lookup.gives) }
+    }
+  }
+
+  screen = app.screens.get(link.screen) else return []
+  screen.requires.filter(parameter => not held.has(parameter))
+}
+
+pub fn trail(app: Registry, link: Link, visitor: Visitor, behind: List<Text> = []) -> List<Text>? {
+  screen = try app.screens.get(link.screen)
+  if behind.has(link.screen) or not missing(app, link).is_empty() { return none }
+  if screen.is_private and visitor is :signed_out { return none }
+
+  path = behind + [copy link.screen]
+  if link.screen == "home" { return path }
+  for parent in screen.parents {
+    if trail(app, Link { ..link, screen: parent }, visitor, path) is some(found) { return found }
+  }
+
+  none
+}
+
+pub fn outcome(app: Registry, link: Link, visitor: Visitor) -> Str {
+  if trail(app, link, visitor) is not none { return "trail" }
+  can_open = trail(app, link, :signed_in) is not none
+  if can_open and app.screens[link.screen].is_private { "sign_in_first" } else { "stranded" }
+}
+
+pub fn reason(app: Registry, link: Link) -> Str {
+  if not app.screens.has(link.screen) { return "unknown_screen" }
+  if missing(app, link).is_empty() { "no_way_home" } else { "missing_parameters" }
+}
+
+pub fn is_worse_off(current: Registry, changed: Registry, link: Link, visitor: Visitor) -> Bool {
+  (before, after) = (outcome(current, link, visitor), outcome(changed, link, visitor))
+  before != after and before != "stranded" and after != "trail"
+}
