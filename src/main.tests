@@ -138,6 +138,8 @@ test "a screen needs a free name, registered parents, and a word on whether it's
   with_server(() => {
     team = add_team("orders")
     expect add_screen(team, "home", ["home"]).text_at("code") == "name_taken"
+    expect add_screen(team, "home", ["home"], ["sku"]).text_at("code") == "name_taken"
+    expect add_screen(team, "home", ["home"], is_private: true).text_at("code") == "name_taken"
     expect add_screen(team, "order", ["home", "typo"]).text_at("field") == "parents[1]"
     expect add_screen(team, "order", ["order", "home"]).status() == 422
     expect add_screen(team, "order", []).status() == 400

@@ -10,7 +10,7 @@ import ./access { Team }
 import ./guard
 import ./names { Name }
 import ./quotas { Parents, Requires }
-import ./registry { Screen }
+import ./registry { Screen, home }
 
 pub fn add_routes(edit router: http.Router<Text>) {
   router.read("GET /screens", list_screens)
@@ -46,7 +46,9 @@ data NewScreen is Json { name: Name, is_private: Bool, requires: Requires = [], 
 
 fn register(team: Team, edit tx: Tx, new: NewScreen) -> http.Response {
   screen = Screen { is_private: new.is_private, requires: new.requires, parents: new.parents }
-  if not guard.add_screen(edit tx, team, new.name, screen) {
+
+  // The database tests `home_is_open` before it finds that the name is taken, which would be a 400.
+  if new.name == home or not guard.add_screen(edit tx, team, new.name, screen) {
     fail error.conflict("a screen has that name", code: "name_taken")
   }
 
