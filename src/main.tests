@@ -6,6 +6,10 @@ import server/access_test { Customer }
 import server/db { Schema }
 import server/scenarios { Reply, TestClient, anonymous, as_user }
 import server/test_db
+import ./mall
+import ./plain { DrawnLookup, DrawnScreen, Letters, Place }
+import ./registry { Link, Lookup, Registry, Screen }
+import ./trails { Visitor }
 
 with scenarios
 
@@ -412,6 +416,222 @@ test "a retry under the same key is told that the proposal was applied" {
     _ = simulate(only: [:lost_reply], () => apply(keyed, id))
     expect apply(keyed, id).status() == 204
     expect team.get("/screens/shop").status() == 404
+  })
+}
+
+// ## The server against a plain model
+
+type Caller = shops | orders | platform
+type Slot = first | second | third  // The name of a lookup or a link.
+type Naming = no_link | first_link | every_link
+
+type Action =
+  | register(Caller, Place, DrawnScreen)
+  | add_lookup(Caller, Slot, DrawnLookup)
+  | remove_lookup(Caller, Slot)
+  | publish(Caller, Slot, Place, Letters)
+  | unpublish(Caller, Slot)
+  | change(proposer: Caller, place: Place, to: DrawnScreen?, applier: Caller, naming: Naming)
+
+type Actions = List<Action> where it.size <= 12
+
+// Each method sends a request, expects the status that NOTES.md calls for, and follows its effect.
+data Model {
+  clients: List<TestClient>,
+  app: Registry,
+  published: Map<Text, Link> = Map(),
+  owners: Map<Text, Caller> = Map(),  // By path, such as "screens/a".
+}
+
+fn Model.client(self, caller: Caller) -> TestClient { @clients[Int(caller)] }
+
+// The status that refuses this caller a change to what's at `path`, if any does.
+fn Model.refusal(self, caller: Caller, path: Str) -> Int? {
+  owner = @owners.get(path) else return 404
+  if caller == owner or caller is :platform { none } else { 403 }
+}
+
+fn Model.are_parents_of(self, name: Str, screen: Screen) -> Bool {
+  screen.parents.all(parent => parent != name and @app.screens.has(parent))
+}
+
+// Each is a link's name and a visitor, in the order of a report.
+fn Model.worse_off(self, changed: Registry) -> List<(Text, Visitor)> {
+  @published.keys().sorted().flat_map(name => {
+    Visitor.all
+      .filter(visitor => plain.is_worse_off(@app, changed, @published[name], visitor))
+      .map(visitor => (copy name, visitor))
+  })
+}
+
+fn stranded_in(reply: Reply) -> List<(Text, Visitor)> {
+  List.filled_by(reply.int_at("stranded.size"), at => {
+    visitor = Visitor.from_name(reply.text_at("stranded.{at}.visitor")) else panic("not a visitor")
+    (reply.text_at("stranded.{at}.link"), visitor)
+  })
+}
+
+fn Model.register(edit self, caller: Caller, name: Str, new: Screen) {
+  status = if @app.screens.has(name) { 409 } else if @are_parents_of(name, new) { 201 } else { 422 }
+  expect add_screen(@client(caller), name, new.parents, new.requires, new.is_private).status()
+    == status
+  if status != 201 { return }
+
+  @app.screens[name] = new
+  @owners["screens/{name}"] = caller
+}
+
+fn Model.add_lookup(edit self, caller: Caller, new: Lookup) {
+  path = "lookups/{new.name}"
+  status = if new.needs.has(new.gives) { 400 } else if @owners.has(path) { 409 } else { 201 }
+  expect add_lookup(@client(caller), new.name, new.needs, new.gives).status() == status
+  if status != 201 { return }
+
+  @app.lookups.push(new)
+  @owners[path] = caller
+}
+
+fn Model.remove_lookup(edit self, caller: Caller, name: Str) {
+  path = "lookups/{name}"
+  changed = Registry {
+    screens: @app.screens,
+    lookups: @app.lookups.filter(each => each.name != name),
+  }
+
+  status = @refusal(caller, path) else if @worse_off(changed).is_empty() { 204 } else { 409 }
+  expect @client(caller).delete("/{path}").status() == status
+  if status != 204 { return }
+
+  @app = changed
+  @owners.swap_remove(path)
+}
+
+fn Model.publish(edit self, caller: Caller, name: Str, link: Link) {
+  is_stranded = Visitor.all.any(visitor => plain.outcome(@app, link, visitor) == "stranded")
+  status = if @published.has(name) { 409 } else if is_stranded { 422 } else { 201 }
+  expect publish(@client(caller), name, link.screen, link.parameters).status() == status
+  if status != 201 { return }
+
+  @published[name] = link
+  @owners["links/{name}"] = caller
+}
+
+fn Model.unpublish(edit self, caller: Caller, name: Str) {
+  path = "links/{name}"
+  status = @refusal(caller, path) else 204
+  expect @client(caller).delete("/{path}").status() == status
+  if status != 204 { return }
+
+  @published.swap_remove(name)
+  @owners.swap_remove(path)
+}
+
+// Returns the proposal's id, unless it's refused. `to` is none for a removal.
+fn Model.propose(self, caller: Caller, name: Str, to: Screen?) -> Int? {
+  is_valid = name != "home" and (to.map(new => @are_parents_of(name, new)) else true)
+  status = @refusal(caller, "screens/{name}") else if is_valid { 201 } else { 422 }
+  body = to.map(new => replacement(new.parents, new.requires, new.is_private)) else removal
+  reply = propose(@client(caller), name, body)
+  expect reply.status() == status
+  if status == 201 { reply.int_at("id") } else { none }
+}
+
+// A proposal that isn't applied is withdrawn.
+fn Model.apply(edit self, caller: Caller, id: Int, name: Str, to: Screen?, named: List<Text>) {
+  var changed = copy @app
+  if to is some(new) { changed.screens[name] = new } else { changed.screens.swap_remove(name) }
+  expect stranded_in(platform().get("/proposals/{id}/impact")) == @worse_off(changed)
+
+  path = "screens/{name}"
+  surprised = @worse_off(changed).filter(((link, _)) => not named.has(link))
+  may_name = named.is_empty() or caller is :platform
+  status = @refusal(caller, path)
+    else if not may_name { 403 } else if surprised.is_empty() { 204 } else { 409 }
+  reply = apply(@client(caller), id, named)
+  expect reply.status() == status
+  if status == 409 { expect stranded_in(reply) == surprised }
+  if status != 204 {
+    expect @client(@owners[path]).post("/proposals/{id}/withdraw", "").status() == 204
+    return
+  }
+
+  @app = changed
+  if to is none { @owners.swap_remove(path) }
+}
+
+fn Model.act(edit self, action: Action) {
+  match action {
+    :register(caller, place, drawn) => @register(caller, place.name, drawn.build())
+    :add_lookup(caller, slot, drawn) => @add_lookup(caller, drawn.build(slot.name))
+    :remove_lookup(caller, slot) => @remove_lookup(caller, slot.name)
+    :publish(caller, slot, place, letters) =>
+      @publish(caller, slot.name, Link { screen: place.name, parameters: plain.names_in(letters) })
+    :unpublish(caller, slot) => @unpublish(caller, slot.name)
+    :change(proposer, place, drawn, applier, naming) => {
+      to = drawn.map(screen => screen.build())
+      id = @propose(proposer, place.name, to) else return
+      named: List<Text> = match naming {
+        :no_link => []
+        :first_link => ["first"]
+        :every_link => @published.keys()
+      }
+
+      @apply(applier, id, place.name, to, named)
+    }
+  }
+}
+
+data ScreenShown is json.Json {
+  name: Text,
+  team: Text,
+  is_private: Bool,
+  requires: List<Text>,
+  parents: List<Text>,
+}
+
+fn Model.expect_server_agrees(self) {
+  shown = @app.screens.keys().sorted().map(name => {
+    Screen { is_private, requires, parents } = @app.screens[name]
+    ScreenShown { name, team: @owners["screens/{name}"].name, is_private, requires, parents }
+  })
+
+  expect platform().get("/screens").json_at("items") == json.encode(shown)
+  expect json.decode<List<Lookup>>(platform().get("/lookups").json_at("items"))
+    == @app.lookups.sorted_by(lookup => lookup.name[..])
+  expect platform().get("/links").int_at("items.size") == @published.size
+  for name, link in @published {
+    for visitor in Visitor.all {
+      trail = plain.trail(@app, link, visitor).map(found => found.join(" "))
+      expect trail_of(name, visitor.name) == (trail else plain.outcome(@app, link, visitor))
+    }
+  }
+}
+
+// Drawn actions would seldom build links with something to lose, so the model starts with some.
+fn start_model() -> Model {
+  var model = Model {
+    clients: [add_team("shops"), add_team("orders"), platform()],
+    app: Registry { screens: Map.of_pairs<Text, Screen>([("home", mall.screen([]))]), lookups: [] },
+  }
+
+  model.owners["screens/home"] = :platform
+  model.register(:shops, "a", mall.screen(["home"], ["w"]))
+  model.register(:orders, "b", mall.screen(["a"], ["v"], is_private: true))
+  model.register(:orders, "c", mall.screen(["b", "a"], ["v"]))
+  model.add_lookup(:shops, Lookup { name: "first", needs: ["v"], gives: "w" })
+  model.publish(:orders, "first", mall.link("c", ["v", "x"]))
+  model.publish(:shops, "second", mall.link("b", ["v", "y"]))
+  model
+}
+
+test "the server saves, refuses and reports just what a plain model does" (actions: Actions) {
+  set_time_limit(5m)
+  with_server(() => {
+    var model = start_model()
+    for action in actions {
+      model.act(action)
+      model.expect_server_agrees()
+    }
   })
 }
 
