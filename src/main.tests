@@ -637,7 +637,24 @@ test "the server saves, refuses and reports just what a plain model does" (actio
 
 // ## Access
 
-// Adds a team that has some of everything.
+test "a closed proposal gives its team no hold on a screen that another has since registered" {
+  with_server(() => {
+    (orders, shops) = (add_team("orders"), add_team("shops"))
+    expect add_screen(shops, "shop", ["home"]).status() == 201
+    withdrawn = propose(shops, "shop", removal).int_at("id")
+    expect shops.post("/proposals/{withdrawn}/withdraw", "").status() == 204
+    applied = propose(shops, "shop", removal).int_at("id")
+    expect apply(shops, applied).status() == 204
+
+    expect add_screen(orders, "shop", ["home"]).status() == 201
+    for id in [withdrawn, applied] { expect apply(shops, id).text_at("code") == "closed" }
+    expect propose(shops, "shop", removal).status() == 403
+    expect shops.get("/screens/shop").text_at("team") == "orders"
+  })
+}
+
+// Adds a team that has some of everything. Its proposals stay open: if the set-up applied or
+// withdrew one, the access test would copy that request, which only works once, and skip the route.
 fn add_busy_team(name: Str) -> TestClient {
   team = add_team(name)
   expect add_screen(team, "{name}-a", ["home"]).status() == 201
@@ -647,10 +664,7 @@ fn add_busy_team(name: Str) -> TestClient {
     expect publish(team, "{name}-{suffix}", "{name}-a").status() == 201
   }
 
-  id = propose(team, "{name}-a", replacement(["{name}-b", "home"])).int_at("id")
-  expect apply(team, id).status() == 204
-  withdrawn = propose(team, "{name}-b", removal).int_at("id")
-  expect team.post("/proposals/{withdrawn}/withdraw", "").status() == 204
+  expect propose(team, "{name}-a", replacement(["{name}-b", "home"])).status() == 201
   expect propose(team, "{name}-b", removal).status() == 201
   team
 }
