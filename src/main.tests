@@ -406,6 +406,49 @@ test "of two changes at once that each leave one way home, only one is applied" 
   })
 }
 
+// Returns the statuses of two requests that are sent at once. The test is run in many orders.
+fn race(send: fn(Int) -> Reply) -> List<Int> {
+  simulate(only: [], () => tasks.map_index(2, at => send(at).status()))
+}
+
+test "a link that's published as its lookup is removed isn't stranded" {
+  with_server(() => {
+    (orders, shops) = set_up_shop()
+    statuses = race(at => if at == 0 {
+      orders.delete("/lookups/shop_of_order")
+    } else {
+      publish(shops, "sale", "shop", ["order_id"])
+    })
+
+    expect statuses == [204, 422] or (statuses == [409, 201] and trail_of("sale") == "shop home")
+  })
+}
+
+test "a screen doesn't come to need a lookup as that's removed" {
+  with_server(() => {
+    (orders, shops) = set_up_shop()
+    expect add_screen(shops, "review", ["home"]).status() == 201
+    expect publish(shops, "rate", "review", ["order_id"]).status() == 201
+    id = propose(shops, "review", replacement(["home"], ["shop_id"])).int_at("id")
+    statuses =
+      race(at => if at == 0 { orders.delete("/lookups/shop_of_order") } else { apply(shops, id) })
+    expect statuses.sorted() == [204, 409] and trail_of("rate") == "review home"
+  })
+}
+
+test "a proposal that's applied and withdrawn at once ends as just one of those" {
+  with_server(() => {
+    team = add_team("shops")
+    expect add_screen(team, "shop", ["home"]).status() == 201
+    id = propose(team, "shop", removal).int_at("id")
+    statuses =
+      race(at => if at == 0 { apply(team, id) } else { team.post("/proposals/{id}/withdraw", "") })
+    end = (team.get("/proposals/{id}").text_at("status"), team.get("/screens/shop").status())
+    expect (statuses == [204, 409] and end == ("applied", 404))
+      or (statuses == [409, 204] and end == ("withdrawn", 200))
+  })
+}
+
 // This runs many times, and loses a different reply inside `simulate` each time.
 test "a retry under the same key is told that the proposal was applied" {
   with_server(() => {
