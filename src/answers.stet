@@ -113,8 +113,6 @@ fn steps_of(open: OpenLink, visitor: Visitor, trail: [ScreenId]) -> List<Step> {
 
   prove every count in 0..=steps.size {
     are_lookups_of(named, in_turn(batches[..count]), lookups_in(steps[..count]))
-  } by {
-    joins_the_same(named, batches[..count], steps[..count])
   }
 
   proof runs_the_same(open, in_turn(batches), lookups_in(steps))

@@ -90,15 +90,6 @@ pub fn strandings(current: Registry, changed: Registry, links: [Published]) -> L
       any done in links[..at] { each.is_true_of(done, current, changed) }
     }
 
-    invariant if have_own_names(links) { has_no_repeats(found) }
-    invariant every done in links[..at] {
-      every visitor: Visitor {
-        if is_stranded(current, changed, done.link, visitor) {
-          any each in found { each.link == done.name and each.visitor == visitor }
-        }
-      }
-    }
-
     found += strandings_of(published, before, after)
   }
 

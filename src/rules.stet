@@ -121,6 +121,8 @@ pub proof fn adding_strands_nobody(
   claim not is_stranded(current, changed, link, visitor)
 
   adding_keeps_trail(current, changed, link, visitor)
+
+  // A visitor who could have signed in for a trail still can.
   adding_keeps_trail(current, changed, link, :signed_in)
 }
 

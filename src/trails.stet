@@ -130,9 +130,6 @@ fn Visit.walk_home(self, id: ScreenId, edit trail: List<ScreenId>, edit tried: L
   if id == home { return true }
   for rank, parent in @screens[id].parents {
     invariant trail == old trail + [id] and @are_dead_ends(tried, trail)
-    invariant tried.size == (old tried).size and tried[id] and every each, was_tried in old tried {
-      if was_tried { tried[each] }
-    }
 
     // This is why the parent that's chosen is the first workable one.
     invariant every preferred in @screens[id].parents[..rank] { not @is_workable(preferred, trail) }

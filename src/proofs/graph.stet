@@ -131,11 +131,6 @@ proof fn keeps_order(names: [Text], numbered: Set<Text>, rank: Int, named_rank: 
   claim every name in names[..named_rank] {
     if numbered.position(name) is some(number) { numbers[..rank].has(number) }
   }
-
-  first = names[..named_rank].filter_map(name => numbered.position(name))
-  prove numbers == first + names[named_rank..].filter_map(name => numbered.position(name))
-  prove not first.has(numbers[rank])
-  prove first.size <= rank
 }
 
 proof fn chooses_the_same(
@@ -153,13 +148,6 @@ proof fn chooses_the_same(
 
   parents = open.graph.screens[behind[behind.size - 1]].parents
   names = open.graph.named.screens[names_behind[behind.size - 1]].parents
-  has_the_same_parent(
-    open.graph,
-    names_behind[behind.size - 1],
-    behind[behind.size - 1],
-    name,
-    chosen,
-  )
   named_rank = names.find(name) else return
   prove every rank, parent in parents {
     if parent == chosen and every preferred in parents[..rank] {
