@@ -82,24 +82,50 @@ links. A screen has up to 10 parents and 10 parameters, a lookup needs up to 5, 
 
 ## What's proved, and what's tested
 
-The search works on a copy of the registry that has a number for each name. For any such copy,
-these are **proved** of whatever the search returns:
+src/rules.stet states the rules by name. The numbers below are those of the rules in NOTES.md.
+
+**Proved,** for any registry, link and visitor, of the answer that the trail routes send:
 
 - A trail starts at the link's screen, goes from parent to parent, ends at home, and has no screen
-  twice. A signed-out trail has no private screen.
-- Each parent is the first one from which the trail could have been finished, and a trail is found
-  whenever there is one.
+  twice. A signed-out trail has no private screen. (1, 2, 5)
 - Each screen's parameters come from the link or from the lookups listed up to that screen, and
-  each of those is registered, and has what it needs by its turn.
-- Comparing two registries lists every link and visitor that the change strands, and no others.
+  each of those is registered, and has what it needs by its turn. (3)
+- Each parent is the first one from which the trail could have been finished, and a trail is found
+  whenever there is one. (4)
+- A visitor is told `sign_in_first` just when the screen is private and signing in would get them a
+  trail. A stranded one is given the right `reason`, and just the parameters that are `missing`.
 
-These are **only tested**:
+**Proved** about stranding (6):
 
-- Reading the registry, numbering it, and putting the search's results into a reply, by name. From
-  names to names, generated registries are compared with a plain version that tries every path.
-- Making the changed registry from a proposal, and the reasons given for a stranded link.
-- That a write which would strand a link is refused, even when two requests race.
-- Who may read and change what.
-- That chains of lookups are as shallow as they can be, and that no request panics or runs too long.
-  With every quota full and every trail 1,000 screens long, a trail takes about 30 ms and checking
-  a change about 1.3 s (test/largest.py).
+- Comparing two registries lists every link and visitor that the change strands, and no others,
+  each once if the links' names differ. Every field of each row is right.
+- A screen is only replaced or removed, and a lookup only removed, if every link that this would
+  strand has been named, and the caller who named any is the platform team. `would_strand` is only
+  the reply if some link hasn't been.
+- A registry that only gains screens and lookups strands nobody.
+- A link is only published if each kind of visitor gets a trail, or can sign in for one.
+- The compiler refuses a new route that takes the rows of screens, lookups or links from
+  src/access.stet in order to write them. It has to go through src/guard.stet, or the two handlers
+  that publish and delete links.
+
+**Where the proofs stop.** They're about calls that return, so they don't rule out a panic, or a
+server that fails every request. They start from the registry and the links as they were read, and
+from the caller's role as sign-in found it, and they end before the JSON. They can't see what a SQL
+statement does, or what another program writes to the database.
+
+**Checked on every call:** after a screen is replaced or removed, or a lookup removed, the registry
+is read back. Unless it's the one that was checked, nothing is saved. The database keeps home public
+and free of requirements, and allows one open proposal for a screen.
+
+**Only tested:**
+
+- That the routes read the whole registry, pass on what was asked and send what was found, and that
+  registering a screen or a lookup only adds to the registry. Drawn requests from three teams go to
+  both the server and a plain model, which tries every path (src/plain.tests). Drawn registries go
+  to both the search and that model.
+- That requests which race can't strand a link between them, or close a proposal twice. This
+  relies on Postgres's serializable transactions, and five pairs of requests are raced.
+- Who may read and change what (7). Every route is tried as a feature team and as an app.
+- That chains of lookups are as shallow as they can be, that none is run for what's already held,
+  and that no request panics or runs too long. With every quota full and every trail 1,000 screens
+  long, a trail takes about 30 ms and checking a change about 1.3 s (test/largest.py).
