@@ -124,6 +124,26 @@ test "only the platform team hands out tokens, and a new token ends the last one
   })
 }
 
+// Begins a request, and replaces its team's token before the last of the body has arrived.
+fn send_as_token_ends(team: TestClient, method: Str, path: Str, body: Str) -> Reply {
+  replies = tasks.map_index(2, at => {
+    if at == 0 { return team.with_slow_body(2s).call(method, path, body) }
+
+    _ = tasks.sleep(1s)
+    platform().post("/teams/{team.name}/token", "")
+  })
+
+  expect replies[1].status() == 201
+  replies[0]
+}
+
+test "a token that has ended can't get a new one by a request that it had already begun" {
+  with_server(() => {
+    deputy = add_team("deputy", "platform")
+    expect send_as_token_ends(deputy, "POST", "/teams/deputy/token", `{ }`).status() == 401
+  })
+}
+
 // ## Screens
 
 test "a team registers a screen, and every team can read it" {
