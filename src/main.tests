@@ -144,6 +144,26 @@ test "a token that has ended can't get a new one by a request that it had alread
   })
 }
 
+// This finds each route by itself, including any that's added later.
+test "no route goes on with a request once its token has ended" {
+  with_server(() => {
+    expect not scenarios.served_routes().is_empty()
+    var went_on = List<Text>()
+    for at, (method, pattern) in scenarios.served_routes() {
+      if pattern == "/healthz" { continue }
+
+      // Its role may use every route, and "1" is both a name and an id.
+      team = add_team("deputy{at}", "platform")
+      path = scenarios.fill_in_path(pattern, ["1"])[0]
+      if send_as_token_ends(team, method, path, `{ }`).status() != 401 {
+        went_on.push("{method} {pattern}")
+      }
+    }
+
+    expect went_on == []
+  })
+}
+
 // ## Screens
 
 test "a team registers a screen, and every team can read it" {
