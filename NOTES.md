@@ -24,6 +24,8 @@
 6. No published link is stranded by surprise: a proposal lists exactly the links that it would
    strand, and nothing strands a link unless the platform team has named it.
 7. Only my team and the platform team can change or remove what my team registered.
+8. Once my team's token has been replaced, the old one starts no more work, even for a request that
+   was already arriving.
 
 ## Other rules
 - One service holds one app's screens. Its home screen is `home`, which is public, needs nothing,

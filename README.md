@@ -126,6 +126,8 @@ and free of requirements, and allows one open proposal for a screen.
 - That requests which race can't strand a link between them, or close a proposal twice. This
   relies on Postgres's serializable transactions, and five pairs of requests are raced.
 - Who may read and change what (7). Every route is tried as a feature team and as an app.
+- That a token ends when it's replaced (8). Every route is tried with one that's replaced while the
+  request's body arrives. A transaction that has already begun may still finish.
 - That chains of lookups are as shallow as they can be, that none is run for what's already held,
   and that no request panics or runs too long. With every quota full and every trail 1,000 screens
   long, a trail takes about 30 ms and checking a change about 1.3 s (test/largest.py).

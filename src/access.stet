@@ -6,6 +6,7 @@ import json { Json }
 import keys
 import sql { Row }
 import server/auth
+import server/db { Tx }
 import server/http { SignedIn, Staff }
 import server/tables
 import server/verbs
@@ -19,36 +20,81 @@ pub Role is Json
 pub Role is Row
 
 // The first migration adds this team.
-const platform_id: Str = "1"
+const platform_id = 1
+
+// Whoever signed in. There's no hash for ADMIN_TOKEN, which can't be replaced.
+pub type Bearer { team_id: Int, token_hash: [u8; 32]? }
+
+fn Bearer.account(self) -> Text { "{@team_id}" }
 
 data TokenOwner is Row { id: Int, role: Role }
 
 // The platform team's first token is a setting. Every other is stored, as its hash.
-pub fn sign_in(request: http.SignInRequest, admin_token: keys.Key) -> auth.SignIn<Text> {
+pub fn sign_in(request: http.SignInRequest, admin_token: keys.Key) -> auth.SignIn<Bearer> {
   proof = auth.verify_key("ADMIN_TOKEN", request.bearer(), admin_token) catch e {
     return auth.key_unavailable(e)
   }
 
   if proof is not none {
-    return auth.by_proof_lookup(proof, _ => :found(copy platform_id, Int(Role.platform)))
+    admin = Bearer { team_id: platform_id, token_hash: none }
+    return auth.by_proof_lookup_with_id(
+      proof,
+      _ => :found(admin, Int(Role.platform)),
+      Bearer.account,
+    )
   }
 
-  auth.by_hash(request.bearer(), hash => {
-    owner = Teams.whole().find_by_token<TokenOwner>("token_hash", hash) else return :unknown
-    :found("{owner.id}", Int(owner.role))
-  })
+  auth.by_hash_with_id(request.bearer(), find_bearer, Bearer.account)
+}
+
+fn find_bearer(take hash: [u8; 32]) -> auth.LookupResult<Bearer> {
+  owner = Teams.whole().find_by_token<TokenOwner>("token_hash", hash) else return :unknown
+  :found(Bearer { team_id: owner.id, token_hash: hash }, Int(owner.role))
+}
+
+// Sign-in comes before a request's body, and the token may have been replaced since. So each kind
+// of caller below is admitted by this, which for a change is in the change's own transaction.
+fn Bearer.check_token(self, edit tx: Tx) {
+  hash = @token_hash else return
+  owners = Teams.whole().any_owner_read<TokenOwner>("token_hash = {hash}")
+  if tx.one<Int>("select id from {owners} where id = {@team_id}") is none {
+    fail error.new(401, "that token has been replaced")
+  }
+}
+
+// A team of any role, even an app.
+pub check AnyTeam {}
+
+pub AnyTeam is verbs.Caller<Bearer> {
+  checks = ["token"]
+
+  fn admit(take by: SignedIn<Bearer>, _given: (), edit tx: Tx) -> AnyTeam {
+    by.id.check_token(edit tx)
+    AnyTeam {}
+  }
+}
+
+pub check Platform { staff: Staff<Bearer> }
+
+pub Platform is verbs.Caller<Bearer> {
+  checks = ["token"]
+
+  fn admit(take by: Staff<Bearer>, _given: (), edit tx: Tx) -> Platform {
+    by.id.check_token(edit tx)
+    Platform { staff: by }
+  }
 }
 
 // A feature team or the platform team, and not an app.
 pub check Team { pub readonly id: Int, pub readonly is_platform: Bool }
 
-pub Team is verbs.Caller<Text> {
-  checks = ["team"]
+pub Team is verbs.Caller<Bearer> {
+  checks = ["token", "team"]
   role = Int(Role.feature)
 
-  fn admit(take by: SignedIn<Text>, _given: (), edit _tx: verbs.NoDatabase) -> Team {
-    id = by.id.to_int() else panic("sign_in gives a team's number")
-    Team { id, is_platform: by.role == Int(Role.platform) }
+  fn admit(take by: SignedIn<Bearer>, _given: (), edit tx: Tx) -> Team {
+    by.id.check_token(edit tx)
+    Team { id: by.id.team_id, is_platform: by.role == Int(Role.platform) }
   }
 }
 
@@ -66,8 +112,8 @@ Teams is tables.OfMember {
   member_column = "id"
 }
 
-pub fn teams(platform: Staff<Text>) -> sql.Writable<Teams, sql.Everyone> {
-  Teams.whole().for_staff(platform)
+pub fn teams(platform: Platform) -> sql.Writable<Teams, sql.Everyone> {
+  Teams.whole().for_staff(platform.staff)
 }
 
 pub data TeamName is Row { id: Int, name: Text }

@@ -3,10 +3,10 @@ import error
 import json { Json }
 import sql { Row }
 import server/db { Page, Tx }
-import server/http { SignedIn }
+import server/http
 import server/owned
 import server/verbs { Verbs }
-import ./access { Team }
+import ./access { AnyTeam, Bearer, Team }
 import ./answers { Answer }
 import ./names { Name }
 import ./quotas { Parameters }
@@ -15,7 +15,7 @@ import ./rules
 import ./stored
 import ./trails { Visitor }
 
-pub fn add_routes(edit router: http.Router<Text>) {
+pub fn add_routes(edit router: http.Router<Bearer>) {
   router.query("GET /trail", show_trail)
   router.read("GET /links", list_links)
   router.change("POST /links", publish)
@@ -26,7 +26,7 @@ pub fn add_routes(edit router: http.Router<Text>) {
 // `visitor` has no default, so that nobody is taken to be signed in by oversight.
 data Asked is http.Query { screen: Name, has: Parameters = [], visitor: Visitor }
 
-fn show_trail(_: SignedIn<Text>, edit tx: Tx, asked: Asked) -> Answer {
+fn show_trail(_: AnyTeam, edit tx: Tx, asked: Asked) -> Answer {
   answers.answer(
     stored.registry(edit tx),
     Link { screen: asked.screen, parameters: asked.has },
@@ -90,7 +90,7 @@ fn unpublish(team: Team, edit tx: Tx, name: Name) {
 
 data ForVisitor is http.Query { visitor: Visitor }
 
-fn show_published_trail(_: SignedIn<Text>, edit tx: Tx, name: Name, asked: ForVisitor) -> Answer {
+fn show_published_trail(_: AnyTeam, edit tx: Tx, name: Name, asked: ForVisitor) -> Answer {
   link = error.found(tx.one<Link>("select * from {access.all_links()} where name = {name}"))
   answers.answer(stored.registry(edit tx), link, asked.visitor)
 }

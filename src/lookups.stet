@@ -6,13 +6,13 @@ import server/db { Page, Tx }
 import server/http
 import server/owned
 import server/verbs { Verbs }
-import ./access { Team }
+import ./access { Bearer, Team }
 import ./guard
 import ./names { Name }
 import ./quotas { Needs }
 import ./registry { Lookup }
 
-pub fn add_routes(edit router: http.Router<Text>) {
+pub fn add_routes(edit router: http.Router<Bearer>) {
   router.read("GET /lookups", list_lookups)
   router.change("POST /lookups", register)
   router.with(guard.options(), group => group.change("DELETE /lookups/:name", remove))

@@ -8,7 +8,7 @@ import system
 import server/config
 import server/db { Db, Tx }
 import server/http
-import ./access { Role }
+import ./access { Bearer, Role }
 import ./database
 import ./guard
 import ./links
@@ -25,7 +25,7 @@ claim never uses guard.write except [guard.change]
 // Nor can one add a link that hasn't been tried for both kinds of visitor.
 claim never uses access.own_links except [links.publish, links.unpublish]
 
-fn add_routes(edit router: http.Router<Text>) {
+fn add_routes(edit router: http.Router<Bearer>) {
   teams.add_routes(edit router)
   screens.add_routes(edit router)
   lookups.add_routes(edit router)

@@ -6,7 +6,7 @@ import server/db { Page, Tx }
 import server/http { Created }
 import server/owned
 import server/verbs { Verbs }
-import ./access { Team }
+import ./access { Bearer, Team }
 import ./guard
 import ./impact { Stranding }
 import ./names { Name }
@@ -15,7 +15,7 @@ import ./registry { Edit, Screen, home }
 import ./screens
 import ./stored
 
-pub fn add_routes(edit router: http.Router<Text>) {
+pub fn add_routes(edit router: http.Router<Bearer>) {
   router.read("GET /proposals", list_proposals)
   router.read("GET /proposals/:id", show_proposal)
   router.with(

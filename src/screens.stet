@@ -6,13 +6,13 @@ import server/db { Page, Tx }
 import server/http
 import server/owned
 import server/verbs { Verbs }
-import ./access { Team }
+import ./access { Bearer, Team }
 import ./guard
 import ./names { Name }
 import ./quotas { Parents, Requires }
 import ./registry { Screen, home }
 
-pub fn add_routes(edit router: http.Router<Text>) {
+pub fn add_routes(edit router: http.Router<Bearer>) {
   router.read("GET /screens", list_screens)
   router.read("GET /screens/:name", show_screen)
   router.change("POST /screens", register)

@@ -4,13 +4,13 @@ import json { Json }
 import sql { Row }
 import server/auth
 import server/db { Page, Tx }
-import server/http { Created, Staff }
+import server/http { Created }
 import server/owned
 import server/verbs { Verbs }
-import ./access { Role }
+import ./access { Bearer, Platform, Role }
 import ./names { Name }
 
-pub fn add_routes(edit router: http.Router<Text>) {
+pub fn add_routes(edit router: http.Router<Bearer>) {
   router.read("GET /teams", list_teams)
   router.change("POST /teams", add_team)
 
@@ -20,14 +20,14 @@ pub fn add_routes(edit router: http.Router<Text>) {
 
 data Listed is Json, Row { name: Text, role: Role }
 
-fn list_teams(platform: Staff<Text>, paging: owned.Wanted<100>) -> Page<Listed> {
+fn list_teams(platform: Platform, paging: owned.Wanted<100>) -> Page<Listed> {
   db.page<Listed>(access.teams(platform), "name", paging.page())
 }
 
 data NewTeam is Json { name: Name, role: Role }
 data Added is Json, Row { id: Int }
 
-fn add_team(platform: Staff<Text>, edit tx: Tx, new: NewTeam) -> Created<Added> {
+fn add_team(platform: Platform, edit tx: Tx, new: NewTeam) -> Created<Added> {
   added = tx.execute_one<Added>("""
     insert into {access.teams(platform)} (name, role) values ({new.name}, {new.role})
     on conflict (name) do nothing returning id
@@ -36,7 +36,7 @@ fn add_team(platform: Staff<Text>, edit tx: Tx, new: NewTeam) -> Created<Added> 
 }
 
 // The team's last token stops working.
-fn replace_token(platform: Staff<Text>, edit tx: Tx, name: Name) -> http.Response {
+fn replace_token(platform: Platform, edit tx: Tx, name: Name) -> http.Response {
   token = auth.new_token()
   teams = access.teams(platform)
   tx.must_change("update {teams} set token_hash = {token.hash} where name = {name}")
