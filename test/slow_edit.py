@@ -1,0 +1,32 @@
+#!/usr/bin/env python3
+"""An edit that takes seconds is saved, though links keep being published meanwhile. A trigger makes
+each try at it slow, as a large registry does on a busy machine."""
+import time
+from concurrent.futures import ThreadPoolExecutor
+from harness import call, expect, psql, run
+
+SLOW_DOWN = """
+    create function dawdle() returns trigger language plpgsql
+      as 'begin perform pg_sleep(2.5); return null; end';
+    create trigger dawdle before update or delete on screen execute function dawdle()
+    """
+
+
+def expect_saved_among_links(method, path, body=None):
+    with ThreadPoolExecutor() as pool:
+        edit = pool.submit(expect, 204, method, path, body)
+        while not edit.done():
+            status, reply = call("POST", "/links", {"name": str(time.time_ns()), "screen": "home"})
+            assert status == 201, reply
+            time.sleep(0.5)
+        edit.result()
+
+
+def check():
+    psql(SLOW_DOWN)
+    expect(201, "POST", "/screens", {"name": "shop", "is_private": False, "parents": ["home"]})
+    proposal = expect(201, "POST", "/proposals", {"screen": "shop", "change": {"action": "remove"}})
+    expect_saved_among_links("POST", f"/proposals/{proposal['id']}/apply", {})
+
+
+run(check)
