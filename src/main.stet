@@ -22,7 +22,10 @@ claim never uses access.own_screens except [guard.add_screen, guard.write]
 claim never uses access.own_lookups except [guard.add_lookup, guard.write]
 claim never uses guard.write except [guard.change]
 
-// Nor can one add a link that hasn't been tried for both kinds of visitor.
+// An edit can take seconds, so each route that makes one is tried by test/slow_edit.py.
+claim never uses guard.change except [lookups.remove, proposals.apply]
+
+// No route can add a link that hasn't been tried for both kinds of visitor.
 claim never uses access.own_links except [links.publish, links.unpublish]
 
 fn add_routes(edit router: http.Router<Bearer>) {

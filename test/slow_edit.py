@@ -8,7 +8,8 @@ from harness import call, expect, psql, run
 SLOW_DOWN = """
     create function dawdle() returns trigger language plpgsql
       as 'begin perform pg_sleep(2.5); return null; end';
-    create trigger dawdle before update or delete on screen execute function dawdle()
+    create trigger dawdle before update or delete on screen execute function dawdle();
+    create trigger dawdle before delete on lookup execute function dawdle()
     """
 
 
@@ -27,6 +28,9 @@ def check():
     expect(201, "POST", "/screens", {"name": "shop", "is_private": False, "parents": ["home"]})
     proposal = expect(201, "POST", "/proposals", {"screen": "shop", "change": {"action": "remove"}})
     expect_saved_among_links("POST", f"/proposals/{proposal['id']}/apply", {})
+
+    expect(201, "POST", "/lookups", {"name": "shop_of_order", "needs": ["order"], "gives": "shop"})
+    expect_saved_among_links("DELETE", "/lookups/shop_of_order")
 
 
 run(check)
