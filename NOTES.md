@@ -39,6 +39,7 @@
 - A report leaves out a link that only takes another way home, and a visitor who was stranded
   already. A stranded link stays published until it's deleted.
 - Naming a link in `strand` covers both kinds of visitor. Naming one that isn't stranded is ignored.
+- If other writes keep making a change start over, they wait for it, for up to 10 s.
 - Of two chains of lookups, the shallower is used. A parameter that the link has is never looked up.
 - A lookup needs at least one parameter, and not the one that it gives.
 - A lookup or a link isn't edited. To change one, add another and delete the first.

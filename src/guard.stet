@@ -15,6 +15,11 @@ import ./trails { Visitor }
 // transaction can't hand it to another thread, and sends no statement meanwhile.
 pub const max_check_time = 20s
 
+// A link that's published during a check makes the edit start over. After a few tries, other writes
+// wait for it, but only if a try takes less than this. Longer tries wouldn't fit in a request's 30
+// s.
+pub const max_write_pause = 10s
+
 // For the routes that call `change`. A request may name every link.
 pub fn options() -> http.Options { http.Options { cpu: max_check_time, max_body: 1 << 20 } }
 
