@@ -11,6 +11,7 @@ import server/http
 import ./access { Bearer, Role }
 import ./database
 import ./guard
+import ./impact
 import ./links
 import ./lookups
 import ./proposals
@@ -22,8 +23,10 @@ claim never uses access.own_screens except [guard.add_screen, guard.write]
 claim never uses access.own_lookups except [guard.add_lookup, guard.write]
 claim never uses guard.write except [guard.change]
 
-// An edit can take seconds, so each route that makes one is tried by test/slow_edit.py.
+// An edit can take seconds, so each route that makes one is tried by test/slow_edit.py and
+// test/many_edits.py. The only other route that checks every link does so on another thread.
 claim never uses guard.change except [lookups.remove, proposals.apply]
+claim never uses impact.strandings except [guard.change, proposals.show_impact]
 
 // No route can add a link that hasn't been tried for both kinds of visitor.
 claim never uses access.own_links except [links.publish, links.unpublish]

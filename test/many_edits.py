@@ -3,7 +3,7 @@
 wait is counted in the checks that end during it, so that the machine's speed doesn't matter."""
 import time
 from concurrent.futures import ThreadPoolExecutor
-from harness import LOOKUPS, SCREENS, call, insert, link, lookup, name, run, screen
+from harness import LOOKUPS, SCREENS, call, expect, insert, link, lookup, name, run, screen
 
 EDITS, VISITORS, LINKS = 40, 3, 800
 
@@ -44,6 +44,10 @@ def check():
     insert("lookup", [{"name": name("l", n), **lookup(n)} for n in range(LOOKUPS)])
     insert("link", [{"name": name("l", n), **link(n)} for n in range(LINKS)])
     expect_trails_get_through("DELETE", f"/lookups/{name('l', LOOKUPS - 1)}")
+
+    removal = {"screen": name("s", 1), "change": {"action": "remove"}}
+    proposal = expect(201, "POST", "/proposals", removal)
+    expect_trails_get_through("POST", f"/proposals/{proposal['id']}/apply", {})
 
 
 run(check)
