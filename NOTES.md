@@ -39,6 +39,8 @@
 - A report leaves out a link that only takes another way home, and a visitor who was stranded
   already. A stranded link stays published until it's deleted.
 - Naming a link in `strand` covers both kinds of visitor. Naming one that isn't stranded is ignored.
+- Applying a proposal and removing a lookup take turns. Each copy of the server runs two at once,
+  and one for each team. One that waits 10 s for its team's turn, or for a free one, gets 429 `busy`.
 - If other writes keep making a change start over, they wait for it, for up to 10 s.
 - Of two chains of lookups, the shallower is used. A parameter that the link has is never looked up.
 - A lookup needs at least one parameter, and not the one that it gives.

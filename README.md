@@ -125,7 +125,8 @@ and free of requirements, and allows one open proposal for a screen.
   to both the search and that model.
 - That requests which race can't strand a link between them, or close a proposal twice. This
   relies on Postgres's serializable transactions, and five pairs of requests are raced.
-- That a change which takes seconds is saved while links keep being published (test/slow_edit.py).
+- That a change which takes seconds is saved while links keep being published (test/slow_edit.py),
+  and that trails are still answered while a team sends many changes at once (test/many_edits.py).
 - Who may read and change what (7). Every route is tried as a feature team and as an app.
 - That a token ends when it's replaced (8). Every route is tried with one that's replaced while the
   request's body arrives. A transaction that has already begun may still finish.

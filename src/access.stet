@@ -23,7 +23,7 @@ pub Role is Row
 const platform_id = 1
 
 // Whoever signed in. There's no hash for ADMIN_TOKEN, which can't be replaced.
-pub type Bearer { team_id: Int, token_hash: [u8; 32]? }
+pub type Bearer { pub readonly team_id: Int, pub readonly role: Role, token_hash: [u8; 32]? }
 
 fn Bearer.account(self) -> Text { "{@team_id}" }
 
@@ -36,7 +36,7 @@ pub fn sign_in(request: http.SignInRequest, admin_token: keys.Key) -> auth.SignI
   }
 
   if proof is not none {
-    admin = Bearer { team_id: platform_id, token_hash: none }
+    admin = Bearer { team_id: platform_id, role: :platform, token_hash: none }
     return auth.by_proof_lookup_with_id(
       proof,
       _ => :found(admin, Int(Role.platform)),
@@ -49,7 +49,7 @@ pub fn sign_in(request: http.SignInRequest, admin_token: keys.Key) -> auth.SignI
 
 fn find_bearer(take hash: [u8; 32]) -> auth.LookupResult<Bearer> {
   owner = Teams.whole().find_by_token<TokenOwner>("token_hash", hash) else return :unknown
-  :found(Bearer { team_id: owner.id, token_hash: hash }, Int(owner.role))
+  :found(Bearer { team_id: owner.id, role: owner.role, token_hash: hash }, Int(owner.role))
 }
 
 // Sign-in comes before a request's body, and the token may have been replaced since. So each kind

@@ -10,6 +10,7 @@ import ./registry { Edit, Lookup, Registry, Screen }
 import ./rules
 import ./stored
 import ./trails { Visitor }
+import ./turns
 
 // With every quota full, a check takes a second or so, and several on a slow or busy machine. A
 // transaction can't hand it to another thread, and sends no statement meanwhile.
@@ -20,8 +21,10 @@ pub const max_check_time = 20s
 // s.
 pub const max_write_pause = 10s
 
-// For the routes that call `change`. A request may name every link.
-pub fn options() -> http.Options { http.Options { cpu: max_check_time, max_body: 1 << 20 } }
+// For the routes that call `change`.
+pub fn options() -> http.Options {
+  http.Options { cpu: max_check_time, max_body: turns.max_body }
+}
 
 // ## Additions
 //

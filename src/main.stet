@@ -8,6 +8,7 @@ import system
 import server/config
 import server/db { Db, Tx }
 import server/http
+import server/slots { Slots }
 import ./access { Bearer, Role }
 import ./database
 import ./guard
@@ -17,14 +18,16 @@ import ./lookups
 import ./proposals
 import ./screens
 import ./teams
+import ./turns
 
 // No route, now or later, can write a screen or a lookup without going through guard.stet.
 claim never uses access.own_screens except [guard.add_screen, guard.write]
 claim never uses access.own_lookups except [guard.add_lookup, guard.write]
 claim never uses guard.write except [guard.change]
 
-// An edit can take seconds, so each route that makes one is tried by test/slow_edit.py and
-// test/many_edits.py. The only other route that checks every link does so on another thread.
+// An edit can take seconds, so each route that makes one is listed in turns.stet, and tried by
+// test/slow_edit.py and test/many_edits.py. The only other route that checks every link does so on
+// another thread.
 claim never uses guard.change except [lookups.remove, proposals.apply]
 claim never uses impact.strandings except [guard.change, proposals.show_impact]
 
@@ -32,11 +35,14 @@ claim never uses impact.strandings except [guard.change, proposals.show_impact]
 claim never uses access.own_links except [links.publish, links.unpublish]
 
 fn add_routes(edit router: http.Router<Bearer>) {
-  teams.add_routes(edit router)
-  screens.add_routes(edit router)
-  lookups.add_routes(edit router)
-  links.add_routes(edit router)
-  proposals.add_routes(edit router)
+  router.with(http.Options { max_body: 65_536 }, group => {
+    teams.add_routes(edit group)
+    screens.add_routes(edit group)
+    lookups.add_routes(edit group)
+    links.add_routes(edit group)
+    proposals.add_routes(edit group)
+  })
+
   router.health("/healthz", () => true)
 }
 
@@ -50,7 +56,7 @@ fn main() {
     fail config.invalid("ADMIN_TOKEN", "it's under 16 bytes, so it could be guessed")
   }
 
-  http_config = http.Config { max_body: 65_536, staff_role: Int(Role.platform) }
+  http_config = http.Config { max_body: turns.max_body, staff_role: Int(Role.platform) }
 
   // Check the settings first, since a migration can't be undone.
   http_config.validate(host)
@@ -65,16 +71,19 @@ fn main() {
   // Up to four cores serve requests. They share what's created above, and the database's
   // connections. Each has its own copy of anything that's created inside this call
   // (`stet doc SERVICE.cores`).
-  cores.each(config.core_count(port), _ => {
-    with Db = opened {
-      http.serve(
-        host,
-        port,
-        http_config,
-        request => access.sign_in(request, admin_token),
-        http.json_errors,
-        add_routes,
-      )
-    }
-  })
+  with Slots = slots.SlotTable.new() {
+    cores.each(config.core_count(port), _ => {
+      with Db = opened {
+        http.serve(
+          host,
+          port,
+          http_config,
+          request => access.sign_in(request, admin_token),
+          http.json_errors,
+          add_routes,
+          order: turns.ForEdits {},
+        )
+      }
+    })
+  }
 }

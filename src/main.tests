@@ -414,16 +414,19 @@ test "a link is only stranded if the platform team names it" {
   })
 }
 
+// Returns the statuses of two requests that are sent at once. The test is run in many orders.
+fn race(send: fn(Int) -> Reply) -> List<Int> {
+  simulate(only: [], () => tasks.map_index(2, at => send(at).status()))
+}
+
 test "a link that's published as its screen is removed isn't stranded" {
   with_server(() => {
     (orders, shops) = set_up_shop()
     id = propose(shops, "shop", removal).int_at("id")
-    statuses = tasks.map_index(2, at => {
-      if at == 0 {
-        apply(shops, id).status()
-      } else {
-        publish(orders, "sale", "shop", ["shop_id"]).status()
-      }
+    statuses = race(at => if at == 0 {
+      apply(shops, id)
+    } else {
+      publish(orders, "sale", "shop", ["shop_id"])
     })
 
     expect statuses == [204, 422] or statuses == [409, 201]
@@ -441,14 +444,12 @@ test "of two changes at once that each leave one way home, only one is applied" 
       propose(team, "left", removal).int_at("id"),
       propose(team, "right", removal).int_at("id"),
     ]
-    expect tasks.map_index(2, at => apply(team, ids[at]).status()).sorted() == [204, 409]
+
+    // One team's edits would take turns, and not race.
+    callers = [team, platform()]
+    expect race(at => apply(callers[at], ids[at])).sorted() == [204, 409]
     expect trail_of("sale") != "stranded"
   })
-}
-
-// Returns the statuses of two requests that are sent at once. The test is run in many orders.
-fn race(send: fn(Int) -> Reply) -> List<Int> {
-  simulate(only: [], () => tasks.map_index(2, at => send(at).status()))
 }
 
 test "a link that's published as its lookup is removed isn't stranded" {
@@ -499,6 +500,52 @@ test "a retry under the same key is told that the proposal was applied" {
     _ = simulate(only: [:lost_reply], () => apply(keyed, id))
     expect apply(keyed, id).status() == 204
     expect team.get("/screens/shop").status() == 404
+  })
+}
+
+// ## Taking turns
+
+test "an edit whose body is slow to come doesn't hold a turn" {
+  with_server(() => {
+    (orders, _) = set_up_shop()
+    id = propose(orders, "tracking", removal).int_at("id")
+    statuses = tasks.map_index(2, at => {
+      if at == 0 { return apply(orders.with_slow_body(10s), id).status() }
+
+      _ = tasks.sleep(1s)
+      apply(orders, id).status()
+    })
+
+    expect statuses == [409, 204]
+  })
+}
+
+test "a team with more edits than can be checked is told so, and doesn't hold up another team's" {
+  with_server(() => {
+    (orders, shops) = set_up_shop()
+    expect publish(orders, "receipt", "order", ["order_id"]).status() == 201
+    expect add_lookup(shops, "spare", ["sku"], "price").status() == 201
+
+    scenarios.set_peer("sql", :slow(200ms))
+    replies = tasks.map_index(21, at => {
+      if at > 0 { return orders.delete("/lookups/shop_of_order") }
+
+      _ = tasks.sleep(2s)
+      shops.with_timeout(5s).delete("/lookups/spare")
+    })
+
+    expect replies[0].status() == 204
+    expect Set.of(replies[1..].map(reply => reply.text_at("code"))).keys().sorted()
+      == ["busy", "would_strand"]
+  })
+}
+
+test "only an edit's body may be large" {
+  with_server(() => {
+    team = add_team("shops")
+    expect team.post("/links", `{"name":"a","screen":"home"}`.pad_end(65_537)).status() == 413
+    expect team.post("/proposals/1/apply", `{}`.pad_end(1 << 20)).status() == 404
+    expect team.post("/proposals/1/apply", `{}`.pad_end((1 << 20) + 1)).status() == 413
   })
 }
 

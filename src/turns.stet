@@ -1,0 +1,50 @@
+// Checking an edit holds a core and a database connection, for a second or so if the registry is
+// large. So edits take turns, and leave the rest of the server free to answer for trails.
+import error
+import server/http
+import server/slots
+import ./access { Bearer }
+
+// The routes that call `guard.change`.
+const edit_routes: List<Text> = ["DELETE /lookups/:name", "POST /proposals/:id/apply"]
+
+// A team has one turn at a time, so there's always one left for the others.
+const turns_at_once = 2
+
+// An edit waits twice, which leaves a third of a request's 30 s for its own check.
+const max_wait = 10s
+
+// An edit may name every link. This has to be the server's own limit, since a route that raises
+// that reads its body late, and a slow sender would then hold a turn.
+pub const max_body = 1 << 20
+
+pub data ForEdits {}
+
+pub ForEdits is http.Order<Bearer> {
+  fn answer(
+    self,
+    edit arrived: http.Arrived<Bearer>,
+    steps: http.OrderSteps<Bearer>,
+  ) -> http.Response {
+    arrived.require_path()
+    route = arrived.require_route()
+    if not edit_routes.has("{route.method} {arrived.pattern(route)}") {
+      return arrived.run(steps, route)
+    }
+
+    // `run` refuses a stranger or an app at once.
+    caller = arrived.caller() else return arrived.run(steps, route)
+    if caller.role is :app { return arrived.run(steps, route) }
+
+    // The library's `max_per_tenant` doesn't tell teams apart here, so each has a key of its own.
+    arrived.read_body(steps, max_body)
+    in_turn("team {caller.team_id}", 1, () => {
+      in_turn("all teams", turns_at_once, () => arrived.run(steps, route))
+    })
+  }
+}
+
+fn in_turn(key: Str, at_once: Int, run: fn() -> http.Response fails error.Error) -> http.Response {
+  slots.run_when_free(key, () => at_once, max_wait, run)
+    else fail error.new(429, "too many changes are waiting to be checked", code: "busy")
+}
