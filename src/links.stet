@@ -46,13 +46,15 @@ fn list_links(_: Team, paging: owned.Wanted<100>) -> Page<Listed> {
 
 data NewLink is Json { name: Name, screen: Name, parameters: Parameters = [] }
 
-fn NewLink.link(self) -> Link { Link { screen: @screen, parameters: @parameters } }
-
 fn publish(team: Team, edit tx: Tx, new: NewLink) -> http.Response {
   // No link is stranded from the start.
   claim if succeeds {
     last stored.registry(_) returned app and every visitor: Visitor {
-      rules.Visit { app, link: new.link(), visitor }.leads_somewhere()
+      rules.Visit {
+        app,
+        link: Link { screen: new.screen, parameters: new.parameters },
+        visitor,
+      }.leads_somewhere()
     }
   }
 
@@ -67,7 +69,7 @@ fn publish(team: Team, edit tx: Tx, new: NewLink) -> http.Response {
 
   quotas.check(edit tx, access.all_links(), quotas.max_links)
   current = stored.registry(edit tx)
-  link = new.link()
+  link = Link { screen: new.screen, parameters: new.parameters }
   for at, visitor in Visitor.all {
     invariant every tried in Visitor.all[..at] {
       rules.Visit { app: current, link, visitor: tried }.leads_somewhere()
