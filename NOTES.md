@@ -11,6 +11,19 @@
   It may, but only if the platform team applies it, and names each of those links.
 - **Can a lookup need a signed-in visitor?** The spec only makes screens private, so every lookup
   counts for every visitor.
+- **Does the platform team approve a link's name, or the row that it saw?** The name. If that link
+  is deleted and another is published under its name before the proposal is applied, the new one is
+  stranded unseen, even if it's another team's. Or an apply could quote the report that it approves.
+- **Who may reuse a removed screen's name?** Any team, and the old links and children then lead to
+  its screen, which may be public where the old one was private. Or the name could stay its team's.
+- **Should a proposal be refused if a parent that it names has since been removed?** It's applied.
+  If that was its only parent, the screen has no way home, and only published links would stop it.
+- **Should a parameter that no screen could use spoil a request for a trail?** It does: `has=orderId`,
+  `has=utm.source`, a repeated name or a 21st is a 400. Or those could be ignored.
+- **Do teams need limits of their own?** They're trusted. One can fill the quotas that all share,
+  closed proposals are never removed, and nothing limits how often an app's token asks for trails.
+- **What should `/healthz` mean?** Only that the process is serving. It's 200 while the database is
+  down, and 503 while a check has held a core for over a second, as with the largest registry.
 
 ## What must always hold
 1. Back always gets me home: a trail starts at the link's screen, goes from each screen to one of
@@ -32,7 +45,7 @@
   and can't be changed or removed.
 - A visitor is only told `sign_in_first` if signing in would get them a trail.
 - A parent has to be another registered screen when it's named. If it's later removed, trails pass
-  over it. Any team may then register that name, and the old links and children lead to it again.
+  over it.
 - Screens may be each other's parents.
 - A screen has one open proposal at a time. That belongs to the screen's team, even if the platform
   team made it. Closed proposals are kept.

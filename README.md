@@ -111,7 +111,8 @@ src/rules.stet states the rules by name. The numbers below are those of the rule
 **Where the proofs stop.** They're about calls that return, so they don't rule out a panic, or a
 server that fails every request. They start from the registry and the links as they were read, and
 from the caller's role as sign-in found it, and they end before the JSON. They can't see what a SQL
-statement does, or what another program writes to the database.
+statement does, or what another program writes to the database. They take the registry after a change
+to be what `Edit.applied_to` returns, and they know an approved link only by its name.
 
 **Checked on every call:** after a screen is replaced or removed, or a lookup removed, the registry
 is read back. Unless it's the one that was checked, nothing is saved. The database keeps home public

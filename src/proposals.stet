@@ -141,7 +141,7 @@ fn show_impact(_: Team, request: http.Request, id: Int) -> Impact {
 }
 
 // Links are named one by one, so that one published since the impact was read isn't stranded
-// unseen.
+// unseen, unless it has taken the name of one that was listed (see NOTES.md).
 data Approval is Json { strand: List<Name> = [] }
 
 fn apply(team: Team, edit tx: Tx, id: Int, approval: Approval) -> http.Response {
