@@ -17,8 +17,7 @@ import ./turns
 pub const max_check_time = 20s
 
 // A link that's published during a check makes the edit start over. After a few tries, other writes
-// wait for it, but only if a try takes less than this. Longer tries wouldn't fit in a request's 30
-// s.
+// wait for it, but only if a try takes less than this. Longer tries would run out of time anyway.
 pub const max_write_pause = 10s
 
 // For the routes that call `change`.
