@@ -47,9 +47,9 @@ Now propose that the shop needs a region too:
 
 ```json
 {"stranded":[
-  {"link":"receipt","team":"platform","visitor":"signed_in","before":"trail",
+  {"link":"receipt","link_id":1,"team":"platform","visitor":"signed_in","before":"trail",
    "after":"stranded","why":{"reason":"no_way_home","missing":[]}},
-  {"link":"receipt","team":"platform","visitor":"signed_out","before":"sign_in_first",
+  {"link":"receipt","link_id":1,"team":"platform","visitor":"signed_out","before":"sign_in_first",
    "after":"stranded","why":{"reason":"no_way_home","missing":[]}}]}
 ```
 
@@ -65,7 +65,7 @@ changes its own. The platform team changes anyone's.
 | `GET /links/:name/trail?visitor=` | The same, for a published link |
 | `GET`, `POST /screens`; `GET /screens/:name` | Screens. `parents` is in order of preference |
 | `GET`, `POST /lookups`; `DELETE /lookups/:name` | Lookups. One that a published link depends on can't be removed |
-| `GET`, `POST /links`; `DELETE /links/:name` | Published links. One that would strand a visitor is refused |
+| `GET`, `POST /links`; `DELETE /links/:name` | Published links. Each gets an `id` that no other ever has. One that would strand a visitor is refused |
 | `GET /proposals?status=`, `GET /proposals/:id` | Proposals that are `open` (the default), `applied` or `withdrawn` |
 | `POST /proposals` | Proposes a `replace`, as above, or `{"action":"remove"}` |
 | `GET /proposals/:id/impact` | The links that it would strand now |

@@ -151,7 +151,7 @@ pub type Links {}
 // Changing a link's screen or parameters could strand it, so no statement may.
 Links is tables.Shared {
   name = "link"
-  fixed = ["name", "team_id", "screen", "parameters"]
+  fixed = ["id", "name", "team_id", "screen", "parameters"]
 }
 
 pub fn all_links() -> sql.Rows<Links> { Links.rows().read_only() }

@@ -73,5 +73,16 @@ pub Migrations is db.Schema {
         create index proposal_by_status on proposal (status, id)
         """,
     ),
+    // A sequence never gives a number twice. Adding a bigserial would rewrite the table, and an
+    // older build that's checking a change could then find no links in it.
+    db.step(
+      "add_link_id",
+      """
+        alter table link add column id bigint unique;
+        create sequence link_id_seq owned by link.id;
+        update link set id = nextval('link_id_seq');
+        alter table link alter id set default nextval('link_id_seq'), alter id set not null
+        """,
+    ),
   ]
 }

@@ -69,6 +69,7 @@ test "a report lists just the visitors who'd be worse off" (
   (current, changed) = (before.build(), after.build())
   drawn = links_with(letters)
   links = List.filled_by(drawn.size, at => Published {
+    id: at,
     name: "link{at}",
     team: "team{at}",
     link: drawn[at],
@@ -81,7 +82,7 @@ test "a report lists just the visitors who'd be worse off" (
       if not plain.is_worse_off(current, changed, link, visitor) { continue }
 
       (was, now) = (plain.outcome(current, link, visitor), plain.outcome(changed, link, visitor))
-      var row = "{published.name} {published.team} {visitor.name} {was} {now}"
+      var row = "{published.name} {published.id} {published.team} {visitor.name} {was} {now}"
       if now == "stranded" {
         row += " {plain.reason(changed, link)} {plain.missing(changed, link)}"
       }
@@ -92,7 +93,8 @@ test "a report lists just the visitors who'd be worse off" (
 
   rows = impact.strandings(current, changed, links).map(each => {
     why = each.why.map(why => " {why.reason.name} {why.missing}") else ""
-    "{each.link} {each.team} {each.visitor.name} {each.before.name} {each.after.name}{why}"
+    "{each.link} {each.link_id} {each.team} {each.visitor.name} "
+      + "{each.before.name} {each.after.name}{why}"
   })
 
   expect rows == expected

@@ -7,11 +7,13 @@ import ./registry { Link, Registry }
 import ./rules { is_stranded }
 import ./trails { Visitor }
 
-pub data Published is Row { name: Text, team: Text, link: Link }
+// A name may pass to another link once this one is deleted, but an id never does.
+pub data Published is Row { id: Int, name: Text, team: Text, link: Link }
 
 // `before` and `after` are the outcomes that this visitor gets from the link.
 pub data Stranding is Json {
   link: Text,
+  link_id: Int,
   team: Text,
   visitor: Visitor,
   before: Outcome,
@@ -35,6 +37,7 @@ spec fn Stranding.is_true_of(
 ) -> Bool {
   link = published.link
   @link == published.name
+    and @link_id == published.id
     and @team == published.team
     and is_stranded(current, changed, link, @visitor)
     and @before == outcome_of(rules.Visit { app: current, link, visitor: @visitor })
@@ -72,7 +75,9 @@ pub fn strandings(current: Registry, changed: Registry, links: [Published]) -> L
   claim every published in links {
     every visitor: Visitor {
       if is_stranded(current, changed, published.link, visitor) {
-        any each in result { each.link == published.name and each.visitor == visitor }
+        any each in result {
+          each.link == published.name and each.link_id == published.id and each.visitor == visitor
+        }
       }
     }
   }
@@ -142,5 +147,13 @@ fn stranding(
   if Int(after) >= Int(before) { return none }
 
   why = if after is :stranded { some(answers.why_stranded(changed)) } else { none }
-  Stranding { link: published.name, team: published.team, visitor, before, after, why }
+  Stranding {
+    link: published.name,
+    link_id: published.id,
+    team: published.team,
+    visitor,
+    before,
+    after,
+    why,
+  }
 }

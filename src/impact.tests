@@ -2,9 +2,10 @@ import ./mall { link, screen }
 
 fn published() -> List<Published> {
   [
-    Published { name: "parcel", team: "orders", link: link("tracking", ["order_id"]) },
-    Published { name: "receipt", team: "orders", link: link("order", ["order_id"]) },
-    Published { name: "faq", team: "support", link: link("help") },  // Stranded if signed out.
+    Published { id: 1, name: "parcel", team: "orders", link: link("tracking", ["order_id"]) },
+    Published { id: 2, name: "receipt", team: "orders", link: link("order", ["order_id"]) },
+    // Stranded if signed out.
+    Published { id: 3, name: "faq", team: "support", link: link("help") },
   ]
 }
 

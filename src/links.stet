@@ -3,7 +3,7 @@ import error
 import json { Json }
 import sql { Row }
 import server/db { Page, Tx }
-import server/http
+import server/http { Created }
 import server/owned
 import server/verbs { Verbs }
 import ./access { AnyTeam, Bearer, Team }
@@ -34,19 +34,20 @@ fn show_trail(_: AnyTeam, edit tx: Tx, asked: Asked) -> Answer {
   )
 }
 
-data Listed is Json, Row { name: Text, team: Text, screen: Text, parameters: List<Text> }
+data Listed is Json, Row { id: Int, name: Text, team: Text, screen: Text, parameters: List<Text> }
 
 fn list_links(_: Team, paging: owned.Wanted<100>) -> Page<Listed> {
   rows: sql.Rows<Listed> = """
-    select link.name, team.name as team, screen, parameters
+    select link.id, link.name, team.name as team, screen, parameters
     from {access.all_links()} join {access.team_names()} on team.id = team_id
     """
   db.page<Listed>(rows, "name", paging.page())
 }
 
 data NewLink is Json { name: Name, screen: Name, parameters: Parameters = [] }
+data Added is Json, Row { id: Int }
 
-fn publish(team: Team, edit tx: Tx, new: NewLink) -> http.Response {
+fn publish(team: Team, edit tx: Tx, new: NewLink) -> Created<Added> {
   // No link is stranded from the start.
   claim if succeeds {
     last stored.registry(_) returned app and every visitor: Visitor {
@@ -58,14 +59,12 @@ fn publish(team: Team, edit tx: Tx, new: NewLink) -> http.Response {
     }
   }
 
-  added = tx.execute_and_count("""
+  added = tx.execute_one<Added>("""
     insert into {access.own_links(team)} (name, team_id, screen, parameters)
     values ({new.name}, {team.id}, {new.screen}, {new.parameters}::text[])
-    on conflict (name) do nothing
+    on conflict (name) do nothing returning id
     """)
-  if added == 0 {
-    fail error.conflict("a link has that name", code: "name_taken")
-  }
+    else fail error.conflict("a link has that name", code: "name_taken")
 
   quotas.check(edit tx, access.all_links(), quotas.max_links)
   current = stored.registry(edit tx)
@@ -80,7 +79,7 @@ fn publish(team: Team, edit tx: Tx, new: NewLink) -> http.Response {
     }
   }
 
-  http.empty(201)
+  Created(added)
 }
 
 fn unpublish(team: Team, edit tx: Tx, name: Name) {

@@ -1,6 +1,7 @@
 // These tests run the real server beside an empty database, on a simulated network and clock.
 import json
 import keys { FakeKeys }
+import sql
 import tasks
 import server/access_test { Customer }
 import server/db { Schema }
@@ -259,16 +260,32 @@ test "an app is told why a link has no trail" {
 test "a published link has a trail until its own team takes it down" {
   with_server(() => {
     (orders, shops) = set_up_shop()
-    expect publish(orders, "receipt", "order", ["order_id"]).status() == 201
+    published = publish(orders, "receipt", "order", ["order_id"])
+    expect published.status() == 201 and published.body == `{"id":1}`
     expect publish(shops, "receipt", "home").text_at("code") == "name_taken"
     expect shops.get("/links").json_at("items")
-      == `[{"name":"receipt","team":"orders","screen":"order","parameters":["order_id"]}]`
+      == `[{"id":1,"name":"receipt","team":"orders","screen":"order","parameters":["order_id"]}]`
     expect trail_of("receipt") == "order shop home"
     expect trail_of("receipt", "signed_out") == "sign_in_first"
 
     expect shops.delete("/links/receipt").status() == 403
     expect orders.delete("/links/receipt").status() == 204
     expect orders.get("/links/receipt/trail?visitor=signed_in").status() == 404
+  })
+}
+
+test "a link's id is never another's, even once it's deleted and the server has restarted" {
+  with_server(() => {
+    team = add_team("shops")
+    first = publish(team, "promo", "home").int_at("id")
+    expect team.delete("/links/promo").status() == 204
+    scenarios.kill()
+    scenarios.start([])
+
+    keyed = team.with_header("idempotency-key", "k")
+    second = publish(keyed, "promo", "home").int_at("id")
+    expect second != first and team.get("/links").int_at("items.0.id") == second
+    expect publish(keyed, "promo", "home").int_at("id") == second
   })
 }
 
@@ -327,8 +344,8 @@ test "the platform team sees which links a proposal would strand, as things now 
     impact = platform().get("/proposals/{id}/impact")
     expect impact.int_at("stranded.size") == 2
     expect impact.json_at("stranded.1")
-      == `{"link":"sale","team":"shops","visitor":"signed_out","before":"trail","after":"stranded",`
-        + `"why":{"reason":"missing_parameters","missing":["mall_id"]}}`
+      == `{"link":"sale","link_id":1,"team":"shops","visitor":"signed_out","before":"trail",`
+        + `"after":"stranded","why":{"reason":"missing_parameters","missing":["mall_id"]}}`
     expect trail_of("sale") == "shop home"
 
     expect publish(orders, "parcel", "tracking", ["order_id"]).status() == 201
@@ -361,9 +378,9 @@ test "a screen that's made private leaves signed-out trails, as its impact said 
 
     stranded = platform().get("/proposals/{id}/impact").json_at("stranded")
     expect stranded
-      == `[{"link":"parcel","team":"orders","visitor":"signed_out","before":"trail",`
+      == `[{"link":"parcel","link_id":2,"team":"orders","visitor":"signed_out","before":"trail",`
         + `"after":"stranded","why":{"reason":"no_way_home","missing":[]}},`
-        + `{"link":"sale","team":"shops","visitor":"signed_out","before":"trail",`
+        + `{"link":"sale","link_id":1,"team":"shops","visitor":"signed_out","before":"trail",`
         + `"after":"sign_in_first"}]`
     expect apply(shops, id).json_at("stranded") == stranded
     expect trail_of("parcel", "signed_out") == "tracking shop home"
@@ -762,6 +779,28 @@ test "the server saves, refuses and reports just what a plain model does" (actio
       model.act(action)
       model.expect_server_agrees()
     }
+  })
+}
+
+// ## An older build's data
+
+// Starts the server on rows from before links had ids.
+fn with_old_rows(scene: fn()) {
+  test_db.run(main, database.Migrations.steps[..7], inserts: [old_rows], scene)
+}
+
+const old_rows: Sql = """
+  insert into team (name, role) values ('shops', 'feature');
+  insert into screen values ('shop', 2, false, array[]::text[], array['home']);
+  insert into link values ('promo', 2, 'shop', array[]::text[]), ('sale', 2, 'shop', array['sku'])
+  """
+
+test "links that were published before there were ids each get their own" {
+  with_old_rows(() => {
+    expect publish(platform(), "new", "shop").status() == 201
+    listed = platform().get("/links")
+    expect Set.of(List.filled_by(3, at => listed.int_at("items.{at}.id"))).size == 3
+    expect trail_of(each("promo", "sale"), each("signed_in", "signed_out")) == "shop home"
   })
 }
 

@@ -20,7 +20,7 @@ pub fn registry(edit tx: Tx) -> Registry {
 
 pub fn published_links(edit tx: Tx) -> List<Published> {
   tx.all<Published>("""
-    select link.name, team.name as team, screen, parameters
+    select link.id, link.name, team.name as team, screen, parameters
     from {access.all_links()} join {access.team_names()} on team.id = team_id
     order by link.name
     """)

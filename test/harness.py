@@ -56,8 +56,10 @@ def psql(statement):
 
 def insert(table, rows):
     """Rows go straight into the database, since thousands of requests would take minutes."""
+    columns = ", ".join(["team_id", *rows[0]])
     rows = json.dumps([{"team_id": 1, **row} for row in rows])
-    psql(f"insert into {table} select * from json_populate_recordset(null::{table}, '{rows}')")
+    psql(f"insert into {table} ({columns}) "
+         f"select {columns} from json_populate_recordset(null::{table}, '{rows}')")
 
 
 def wait_until_ready():
