@@ -80,6 +80,12 @@ fn apply(team: TestClient, id: Int, strand: List<Text> = []) -> Reply {
   team.post("/proposals/{id}/apply", json.object().put("strand", strand).finish())
 }
 
+// What goes in `strand` to approve all that a proposal would strand now.
+fn seen_in_impact(id: Int) -> List<Text> {
+  impact = platform().get("/proposals/{id}/impact")
+  List.filled_by(impact.int_at("stranded.size"), at => impact.text_at("stranded.{at}.link"))
+}
+
 // The orders team has a private screen, whose parent belongs to the shops team.
 fn set_up_shop() -> (TestClient, TestClient) {
   (orders, shops) = (add_team("orders"), add_team("shops"))
@@ -428,6 +434,34 @@ test "a link is only stranded if the platform team names it" {
 
     expect add_screen(shops, "shop", ["home"]).status() == 201
     expect trail_of("parcel") == "tracking order shop home"
+  })
+}
+
+test "approving a link doesn't approve the next one to have its name" {
+  with_server(() => {
+    (shops, ads) = (add_team("shops"), add_team("ads"))
+    expect add_screen(shops, "sale", ["home"]).status() == 201
+    first = publish(shops, "promo", "sale").int_at("id")
+    id = propose(shops, "sale", removal).int_at("id")
+    expect links_in(platform().get("/proposals/{id}/impact")) == ["promo {first} shops"; 2]
+    seen = seen_in_impact(id)
+
+    expect shops.delete("/links/promo").status() == 204
+    publisher = [ads, shops][each(0, 1)]
+    second = publish(publisher, "promo", "sale").int_at("id")
+    expect second != first
+
+    refused = apply(platform(), id, seen)
+    expect refused.status() == 409 and refused.text_at("code") == "would_strand"
+    expect links_in(refused) == ["promo {second} {publisher.name}"; 2]
+    expect trail_of("promo") == "sale home"
+  })
+}
+
+// The name, id and team in each row of an impact or a refusal.
+fn links_in(report: Reply) -> List<Text> {
+  List.filled_by(report.int_at("stranded.size"), at => {
+    ["link", "link_id", "team"].map(field => report.text_at("stranded.{at}.{field}")).join(" ")
   })
 }
 
