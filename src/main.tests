@@ -612,15 +612,22 @@ type Action =
   | remove_lookup(Caller, Slot)
   | publish(Caller, Slot, Place, Letters)
   | unpublish(Caller, Slot)
+  | publish_again(Caller, Slot)  // The link is deleted, and the caller publishes one just like it.
   | change(proposer: Caller, place: Place, to: DrawnScreen?, applier: Caller, naming: Naming)
 
 type Actions = List<Action> where it.size <= 12
+type FewActions = List<Action> where it.size <= 5
+
+// `to` is none for a removal.
+data Proposed { id: Int, name: Text, to: Screen? }
 
 // Each method sends a request, expects the status that NOTES.md calls for, and follows its effect.
 data Model {
   clients: List<TestClient>,
   app: Registry,
   published: Map<Text, Link> = Map(),
+  link_ids: List<(Int, Text)> = [],  // Every link that has been published, with its name.
+  has_proposal: Set<Text> = Set(),
   owners: Map<Text, Caller> = Map(),  // By path, such as "screens/a".
 }
 
@@ -636,19 +643,24 @@ fn Model.are_parents_of(self, name: Str, screen: Screen) -> Bool {
   screen.parents.all(parent => parent != name and @app.screens.has(parent))
 }
 
-// Each is a link's name and a visitor, in the order of a report.
-fn Model.worse_off(self, changed: Registry) -> List<(Text, Visitor)> {
+// The id of the last link to have this name.
+fn Model.id_of(self, name: Str) -> Int {
+  (@link_ids.last_where(((_, each)) => each == name) else panic("never published")).0
+}
+
+// Each is a link's id and name, and a visitor, in the order of a report.
+fn Model.worse_off(self, changed: Registry) -> List<(Int, Text, Visitor)> {
   @published.keys().sorted().flat_map(name => {
     Visitor.all
       .filter(visitor => plain.is_worse_off(@app, changed, @published[name], visitor))
-      .map(visitor => (copy name, visitor))
+      .map(visitor => (@id_of(name), copy name, visitor))
   })
 }
 
-fn stranded_in(reply: Reply) -> List<(Text, Visitor)> {
+fn stranded_in(reply: Reply) -> List<(Int, Text, Visitor)> {
   List.filled_by(reply.int_at("stranded.size"), at => {
     visitor = Visitor.from_name(reply.text_at("stranded.{at}.visitor")) else panic("not a visitor")
-    (reply.text_at("stranded.{at}.link"), visitor)
+    (reply.int_at("stranded.{at}.link_id"), reply.text_at("stranded.{at}.link"), visitor)
   })
 }
 
@@ -690,9 +702,12 @@ fn Model.remove_lookup(edit self, caller: Caller, name: Str) {
 fn Model.publish(edit self, caller: Caller, name: Str, link: Link) {
   is_stranded = Visitor.all.any(visitor => plain.outcome(@app, link, visitor) == "stranded")
   status = if @published.has(name) { 409 } else if is_stranded { 422 } else { 201 }
-  expect publish(@client(caller), name, link.screen, link.parameters).status() == status
+  reply = publish(@client(caller), name, link.screen, link.parameters)
+  expect reply.status() == status
   if status != 201 { return }
 
+  expect @link_ids.all(((id, _)) => id != reply.int_at("id"))
+  @link_ids.push((reply.int_at("id"), name))
   @published[name] = link
   @owners["links/{name}"] = caller
 }
@@ -707,30 +722,46 @@ fn Model.unpublish(edit self, caller: Caller, name: Str) {
   @owners.swap_remove(path)
 }
 
-// Returns the proposal's id, unless it's refused. `to` is none for a removal.
-fn Model.propose(self, caller: Caller, name: Str, to: Screen?) -> Int? {
+// Returns none if it's refused.
+fn Model.propose(edit self, caller: Caller, name: Str, to: Screen?) -> Proposed? {
   is_valid = name != "home" and (to.map(new => @are_parents_of(name, new)) else true)
-  status = @refusal(caller, "screens/{name}") else if is_valid { 201 } else { 422 }
+  status = @refusal(caller, "screens/{name}")
+    else if not is_valid { 422 } else if @has_proposal.has(name) { 409 } else { 201 }
   body = to.map(new => replacement(new.parents, new.requires, new.is_private)) else removal
   reply = propose(@client(caller), name, body)
   expect reply.status() == status
-  if status == 201 { reply.int_at("id") } else { none }
+  if status != 201 { return none }
+
+  @has_proposal.add(name)
+  Proposed { id: reply.int_at("id"), name, to }
+}
+
+// The ids of these links, as things now are.
+fn Model.named(self, naming: Naming) -> List<Int> {
+  match naming {
+    :no_link => []
+    :first_link => [@id_of("first")]
+    :every_link => @published.keys().map(name => @id_of(name))
+  }
 }
 
 // A proposal that isn't applied is withdrawn.
-fn Model.apply(edit self, caller: Caller, id: Int, name: Str, to: Screen?, named: List<Text>) {
+fn Model.apply(edit self, caller: Caller, proposed: Proposed, named: List<Int>) {
+  Proposed { id, name, to } = proposed
   var changed = copy @app
   if to is some(new) { changed.screens[name] = new } else { changed.screens.swap_remove(name) }
   expect stranded_in(platform().get("/proposals/{id}/impact")) == @worse_off(changed)
 
   path = "screens/{name}"
-  surprised = @worse_off(changed).filter(((link, _)) => not named.has(link))
+  surprised = @worse_off(changed).filter(((link_id, _, _)) => not named.has(link_id))
   may_name = named.is_empty() or caller is :platform
   status = @refusal(caller, path)
     else if not may_name { 403 } else if surprised.is_empty() { 204 } else { 409 }
-  reply = apply(@client(caller), id, named)
+  strand = @link_ids.filter(((link_id, _)) => named.has(link_id)).map(((_, link)) => copy link)
+  reply = apply(@client(caller), id, strand)
   expect reply.status() == status
   if status == 409 { expect stranded_in(reply) == surprised }
+  @has_proposal.swap_remove(name)
   if status != 204 {
     expect @client(@owners[path]).post("/proposals/{id}/withdraw", "").status() == 204
     return
@@ -748,16 +779,14 @@ fn Model.act(edit self, action: Action) {
     :publish(caller, slot, place, letters) =>
       @publish(caller, slot.name, Link { screen: place.name, parameters: plain.names_in(letters) })
     :unpublish(caller, slot) => @unpublish(caller, slot.name)
+    :publish_again(caller, slot) => {
+      link = @published.get(slot.name) else return
+      @unpublish(:platform, slot.name)
+      @publish(caller, slot.name, link)
+    }
     :change(proposer, place, drawn, applier, naming) => {
-      to = drawn.map(screen => screen.build())
-      id = @propose(proposer, place.name, to) else return
-      named: List<Text> = match naming {
-        :no_link => []
-        :first_link => ["first"]
-        :every_link => @published.keys()
-      }
-
-      @apply(applier, id, place.name, to, named)
+      proposed = @propose(proposer, place.name, drawn.map(screen => screen.build())) else return
+      @apply(applier, proposed, @named(naming))
     }
   }
 }
@@ -813,6 +842,23 @@ test "the server saves, refuses and reports just what a plain model does" (actio
       model.act(action)
       model.expect_server_agrees()
     }
+  })
+}
+
+test "an approval covers just the links that were seen, whatever happens before it's sent" (
+  place: Place,
+  to: DrawnScreen?,
+  meanwhile: FewActions,
+) {
+  set_time_limit(5m)
+  with_server(() => {
+    var model = start_model()
+    proposed = model.propose(:platform, place.name, to.map(screen => screen.build())) else return
+    seen = model.named(:every_link)
+    for action in meanwhile { model.act(action) }
+
+    model.apply(:platform, proposed, seen)
+    model.expect_server_agrees()
   })
 }
 
