@@ -11,9 +11,6 @@
   It may, but only if the platform team applies it, and names each of those links.
 - **Can a lookup need a signed-in visitor?** The spec only makes screens private, so every lookup
   counts for every visitor.
-- **Does the platform team approve a link's name, or the row that it saw?** The name. If that link
-  is deleted and another is published under its name before the proposal is applied, the new one is
-  stranded unseen, even if it's another team's. Or an apply could quote the report that it approves.
 - **Who may reuse a removed screen's name?** Any team, and the old links and children then lead to
   its screen, which may be public where the old one was private. Or the name could stay its team's.
 - **Should a proposal be refused if a parent that it names has since been removed?** It's applied.
@@ -35,7 +32,7 @@
    trail if there is none.
 5. While I'm signed out, my trail has no private screen.
 6. No published link is stranded by surprise: a proposal lists exactly the links that it would
-   strand, and nothing strands a link unless the platform team has named it.
+   strand, and nothing strands a link unless the platform team has approved that very link.
 7. Only my team and the platform team can change or remove what my team registered.
 8. Once my team's token has been replaced, the old one starts no more work, even for a request that
    was already arriving.
@@ -51,7 +48,8 @@
   team made it. Closed proposals are kept.
 - A report leaves out a link that only takes another way home, and a visitor who was stranded
   already. A stranded link stays published until it's deleted.
-- Naming a link in `strand` covers both kinds of visitor. Naming one that isn't stranded is ignored.
+- An id in `strand` covers both kinds of visitor. One that isn't a stranded link's is ignored, but a
+  feature team that lists any gets 403. A name there is a 400, even if it's all digits.
 - Applying a proposal and removing a lookup take turns. Each copy of the server runs two at once,
   and one for each team. One that waits 10 s for its team's turn, or for a free one, gets 429 `busy`.
 - If other writes keep making a change start over, they wait for it, for up to 10 s.

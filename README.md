@@ -42,8 +42,8 @@ Now propose that the shop needs a region too:
 
     api /proposals --json '{"screen":"shop","change":{"action":"replace","is_private":false,"requires":["shop_id","region"],"parents":["home"]}}'
     api /proposals/1/impact
-    api /proposals/1/apply --json '{}'                      # 409, with the same list
-    api /proposals/1/apply --json '{"strand":["receipt"]}'  # only the platform team may say this
+    api /proposals/1/apply --json '{}'              # 409, with the same list
+    api /proposals/1/apply --json '{"strand":[1]}'  # only the platform team may say this
 
 ```json
 {"stranded":[
@@ -69,7 +69,7 @@ changes its own. The platform team changes anyone's.
 | `GET /proposals?status=`, `GET /proposals/:id` | Proposals that are `open` (the default), `applied` or `withdrawn` |
 | `POST /proposals` | Proposes a `replace`, as above, or `{"action":"remove"}` |
 | `GET /proposals/:id/impact` | The links that it would strand now |
-| `POST /proposals/:id/apply`, `/withdraw` | Closes it. `strand` names the links that may be stranded |
+| `POST /proposals/:id/apply`, `/withdraw` | Closes it. `strand` lists the ids of the links that may be stranded |
 | `GET`, `POST /teams` | Platform only. A new team is `{"name":"orders","role":"feature"}` |
 | `POST /teams/:name/token` | Platform only. Returns a new token, and ends the last one |
 
@@ -100,8 +100,8 @@ src/rules.stet states the rules by name. The numbers below are those of the rule
 - Comparing two registries lists every link and visitor that the change strands, and no others,
   each once if the links' names differ. Every field of each row is right.
 - A screen is only replaced or removed, and a lookup only removed, if every link that this would
-  strand has been named, and the caller who named any is the platform team. `would_strand` is only
-  the reply if some link hasn't been.
+  strand has its id in `strand`, and the caller who listed any is the platform team. `would_strand`
+  is only the reply if some link's id is missing.
 - A registry that only gains screens and lookups strands nobody.
 - A link is only published if each kind of visitor gets a trail, or can sign in for one.
 - The compiler refuses a new route that takes the rows of screens, lookups or links from
@@ -112,7 +112,7 @@ src/rules.stet states the rules by name. The numbers below are those of the rule
 server that fails every request. They start from the registry and the links as they were read, and
 from the caller's role as sign-in found it, and they end before the JSON. They can't see what a SQL
 statement does, or what another program writes to the database. They take the registry after a change
-to be what `Edit.applied_to` returns, and they know an approved link only by its name.
+to be what `Edit.applied_to` returns.
 
 **Checked on every call:** after a screen is replaced or removed, or a lookup removed, the registry
 is read back. Unless it's the one that was checked, nothing is saved. The database keeps home public
@@ -124,6 +124,8 @@ and free of requirements, and allows one open proposal for a screen.
   registering a screen or a lookup only adds to the registry. Drawn requests from three teams go to
   both the server and a plain model, which tries every path (src/plain.tests). Drawn registries go
   to both the search and that model.
+- That no two links ever have the same id, which a Postgres sequence sees to. Drawn requests come
+  between an impact and its apply, and the model says what that approval still covers.
 - That requests which race can't strand a link between them, or close a proposal twice. This
   relies on Postgres's serializable transactions, and five pairs of requests are raced.
 - That a change which takes seconds is saved while links keep being published (test/slow_edit.py),

@@ -51,17 +51,17 @@ pub fn add_lookup(edit tx: Tx, team: Team, lookup: Lookup) -> Bool {
 
 // ## Edits
 
-// Whether each link that the edit would strand has been named.
+// Whether each link that the edit would strand has been approved, by its id.
 spec fn is_no_surprise(
   wanted: Edit,
   current: Registry,
   links: [Published],
-  named: Set<Text>,
+  approved: Set<Int>,
 ) -> Bool {
   every published in links {
     every visitor: Visitor {
       if rules.is_stranded(current, wanted.applied_to(current), published.link, visitor) {
-        named.has(published.name)
+        approved.has(published.id)
       }
     }
   }
@@ -69,10 +69,10 @@ spec fn is_no_surprise(
 
 data Refusal is Json { error: Text, code: Text, stranded: List<Stranding> }
 
-// Saves an edit, and returns the reply to it. If it would strand a link that isn't in `accepted`,
-// that's a 409, and the library rolls back whatever else the handler has written.
-pub fn change(edit tx: Tx, team: Team, wanted: Edit, accepted: Set<Text>) -> http.Response {
-  // Nothing strands a link unless the platform team has named it.
+// Saves an edit, and returns the reply to it. If it would strand a link whose id isn't in
+// `accepted`, that's a 409, and the library rolls back whatever else the handler has written.
+pub fn change(edit tx: Tx, team: Team, wanted: Edit, accepted: Set<Int>) -> http.Response {
+  // Nothing strands a link unless the platform team has approved that very link.
   claim before write(_, _, saved) {
     (team.is_platform or accepted.is_empty())
       and last stored.registry(_) returned current
@@ -99,7 +99,8 @@ pub fn change(edit tx: Tx, team: Team, wanted: Edit, accepted: Set<Text>) -> htt
   current = stored.registry(edit tx)
   changed = wanted.applied_to(current)
   links = stored.published_links(edit tx)
-  stranded = impact.strandings(current, changed, links).filter(each => not accepted.has(each.link))
+  stranded =
+    impact.strandings(current, changed, links).filter(each => not accepted.has(each.link_id))
   if not stranded.is_empty() {
     refusal = Refusal { error: "this would strand published links", code: "would_strand", stranded }
     return http.json(409, json.encode(refusal))

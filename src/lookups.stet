@@ -49,5 +49,5 @@ fn remove(team: Team, edit tx: Tx, name: Name) -> http.Response {
   team.check_owns(
     error.found(tx.one<Int>("select team_id from {access.all_lookups()} where name = {name}"))
   )
-  guard.change(edit tx, team, :remove_lookup(name), Set<Text>())
+  guard.change(edit tx, team, :remove_lookup(name), Set<Int>())
 }

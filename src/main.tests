@@ -76,14 +76,14 @@ fn propose(team: TestClient, screen: Str, change: Str) -> Reply {
   team.post("/proposals", "\{\"screen\":{json.quote(screen)},\"change\":{change}}")
 }
 
-fn apply(team: TestClient, id: Int, strand: List<Text> = []) -> Reply {
+fn apply(team: TestClient, id: Int, strand: List<Int> = []) -> Reply {
   team.post("/proposals/{id}/apply", json.object().put("strand", strand).finish())
 }
 
 // What goes in `strand` to approve all that a proposal would strand now.
-fn seen_in_impact(id: Int) -> List<Text> {
+fn seen_in_impact(id: Int) -> List<Int> {
   impact = platform().get("/proposals/{id}/impact")
-  List.filled_by(impact.int_at("stranded.size"), at => impact.text_at("stranded.{at}.link"))
+  List.filled_by(impact.int_at("stranded.size"), at => impact.int_at("stranded.{at}.link_id"))
 }
 
 // The orders team has a private screen, whose parent belongs to the shops team.
@@ -101,6 +101,8 @@ fn screens_in(reply: Reply) -> Text {
   if reply.text_at("outcome") != "trail" { return reply.text_at("outcome") }
   List.filled_by(reply.int_at("steps.size"), at => reply.text_at("steps.{at}.screen")).join(" ")
 }
+
+const unknown_screen: Str = `{"outcome":"stranded","reason":"unknown_screen","missing":[]}`
 
 fn trail_of(link: Str, visitor: Str = "signed_in") -> Text {
   screens_in(platform().get("/links/{link}/trail?visitor={visitor}"))
@@ -391,7 +393,7 @@ test "a screen that's made private leaves signed-out trails, as its impact said 
     expect apply(shops, id).json_at("stranded") == stranded
     expect trail_of("parcel", "signed_out") == "tracking shop home"
 
-    expect apply(platform(), id, ["parcel", "sale"]).status() == 204
+    expect apply(platform(), id, seen_in_impact(id)).status() == 204
     expect trail_of("parcel", "signed_out") == "stranded"
     expect trail_of("sale", "signed_out") == "sign_in_first"
     expect trail_of("parcel") == "tracking order shop home"
@@ -413,22 +415,22 @@ test "applying a proposal saves each of its fields, and leaves other screens alo
   })
 }
 
-test "a link is only stranded if the platform team names it" {
+test "a link is only stranded if the platform team approves it" {
   with_server(() => {
     (orders, shops) = set_up_shop()
-    expect publish(shops, "sale", "shop", ["shop_id"]).status() == 201
+    sale = publish(shops, "sale", "shop", ["shop_id"]).int_at("id")
     id = propose(shops, "shop", removal).int_at("id")
     expect apply(shops, id).json_at("stranded")
       == platform().get("/proposals/{id}/impact").json_at("stranded")
-    expect apply(shops, id, ["sale"]).status() == 403
+    expect apply(shops, id, [sale]).status() == 403
 
     // This one is published after the platform team has looked.
-    expect publish(orders, "parcel", "tracking", ["order_id"]).status() == 201
-    refused = apply(platform(), id, ["sale"])
+    parcel = publish(orders, "parcel", "tracking", ["order_id"]).int_at("id")
+    refused = apply(platform(), id, [sale])
     expect refused.status() == 409 and refused.text_at("stranded.0.link") == "parcel"
     expect trail_of("sale") == "shop home"
 
-    expect apply(platform(), id, ["sale", "parcel"]).status() == 204
+    expect apply(platform(), id, [sale, parcel]).status() == 204
     expect trail_of("sale") == "stranded" and trail_of("parcel") == "stranded"
     expect shops.get("/screens/shop").status() == 404
 
@@ -455,6 +457,15 @@ test "approving a link doesn't approve the next one to have its name" {
     expect refused.status() == 409 and refused.text_at("code") == "would_strand"
     expect links_in(refused) == ["promo {second} {publisher.name}"; 2]
     expect trail_of("promo") == "sale home"
+
+    // A link's name may be all digits, and is still not an id.
+    for name in ["promo", "{second}"] {
+      by_name = json.object().put("strand", [copy name]).finish()
+      expect platform().post("/proposals/{id}/apply", by_name).status() == 400
+    }
+
+    expect apply(platform(), id, [first, second, 0, -1]).status() == 204
+    expect platform().get("/links/promo/trail?visitor=signed_in").body == unknown_screen
   })
 }
 
@@ -757,8 +768,7 @@ fn Model.apply(edit self, caller: Caller, proposed: Proposed, named: List<Int>) 
   may_name = named.is_empty() or caller is :platform
   status = @refusal(caller, path)
     else if not may_name { 403 } else if surprised.is_empty() { 204 } else { 409 }
-  strand = @link_ids.filter(((link_id, _)) => named.has(link_id)).map(((_, link)) => copy link)
-  reply = apply(@client(caller), id, strand)
+  reply = apply(@client(caller), id, named)
   expect reply.status() == status
   if status == 409 { expect stranded_in(reply) == surprised }
   @has_proposal.swap_remove(name)

@@ -140,9 +140,9 @@ fn show_impact(_: Team, request: http.Request, id: Int) -> Impact {
   }
 }
 
-// Links are named one by one, so that one published since the impact was read isn't stranded
-// unseen, unless it has taken the name of one that was listed (see NOTES.md).
-data Approval is Json { strand: List<Name> = [] }
+// Links are approved one by one, by id, so that one published since the impact was read isn't
+// stranded unseen.
+data Approval is Json { strand: List<Int> = [] }
 
 fn apply(team: Team, edit tx: Tx, id: Int, approval: Approval) -> http.Response {
   proposal = find_open(edit tx, id)

@@ -32,7 +32,7 @@ def check():
     proposal = expect(201, "POST", "/proposals", {"screen": name("s", 1), "change": change})["id"]
     stranded = expect(200, "GET", f"/proposals/{proposal}/impact")["stranded"]
     assert len(stranded) == 2 * LINKS
-    expect(204, "POST", f"/proposals/{proposal}/apply", {"strand": [each["link"] for each in stranded]})
+    expect(204, "POST", f"/proposals/{proposal}/apply", {"strand": [each["link_id"] for each in stranded]})
     assert expect(200, "GET", trail_path)["reason"] == "no_way_home"
 
 
