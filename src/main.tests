@@ -86,6 +86,12 @@ fn seen_in_impact(id: Int) -> List<Int> {
   List.filled_by(impact.int_at("stranded.size"), at => impact.int_at("stranded.{at}.link_id"))
 }
 
+// Proposes to remove a screen and applies that, approving whatever it strands.
+fn remove_screen(team: TestClient, name: Str) -> Reply {
+  id = propose(team, name, removal).int_at("id")
+  apply(team, id, seen_in_impact(id))
+}
+
 // The orders team has a private screen, whose parent belongs to the shops team.
 fn set_up_shop() -> (TestClient, TestClient) {
   (orders, shops) = (add_team("orders"), add_team("shops"))
@@ -199,6 +205,24 @@ test "a screen needs a free name, registered parents, and a word on whether it's
     expect add_screen(team, "order", ["home", "home"]).status() == 400
     expect team.post("/screens", `{"name":"order","parents":["home"]}`).status() == 400
     expect team.get("/screens").int_at("items.size") == 1
+  })
+}
+
+test "another team can't put a screen where a removed one was" {
+  with_server(() => {
+    (orders, ads) = (add_team("orders"), add_team("ads"))
+    expect add_screen(orders, "invoice", ["home"], is_private: true).status() == 201
+    expect publish(orders, "bill", "invoice").status() == 201
+    expect remove_screen(platform(), "invoice").status() == 204
+
+    refused = add_screen(ads, "invoice", ["home"])
+    expect refused.status() == 409 and refused.text_at("code") == "name_taken"
+    expect ads.get("/screens/invoice").status() == 404
+    expect ads.get("/screens").int_at("items.size") == 1
+    expect ads.get("/links/bill/trail?visitor=signed_out").body == unknown_screen
+
+    expect add_screen(orders, "invoice", ["home"], is_private: true).status() == 201
+    expect trail_of("bill") == "invoice home" and trail_of("bill", "signed_out") == "sign_in_first"
   })
 }
 
