@@ -637,7 +637,10 @@ test "only an edit's body may be large" {
 
 // ## The server against a plain model
 
-type Caller = shops | orders | platform
+type Caller = shops | orders | platform | deputy
+
+fn Caller.is_platform(self) -> Bool { self is :platform | :deputy }
+
 type Slot = first | second | third  // The name of a lookup or a link.
 type Naming = no_link | first_link | every_link
 
@@ -661,7 +664,8 @@ data Model {
   clients: List<TestClient>,
   app: Registry,
   published: Map<Text, Link> = Map(),
-  link_ids: List<(Int, Text)> = [],  // Every link that has been published, with its name.
+  link_ids: List<(Int, Text)> = [],        // Every link that has been published, with its name.
+  last_owners: Map<Text, Caller> = Map(),  // Of every screen that has been registered.
   has_proposal: Set<Text> = Set(),
   owners: Map<Text, Caller> = Map(),  // By path, such as "screens/a".
 }
@@ -671,7 +675,7 @@ fn Model.client(self, caller: Caller) -> TestClient { @clients[Int(caller)] }
 // The status that refuses this caller a change to what's at `path`, if any does.
 fn Model.refusal(self, caller: Caller, path: Str) -> Int? {
   owner = @owners.get(path) else return 404
-  if caller == owner or caller is :platform { none } else { 403 }
+  if caller == owner or caller.is_platform() { none } else { 403 }
 }
 
 fn Model.are_parents_of(self, name: Str, screen: Screen) -> Bool {
@@ -700,13 +704,16 @@ fn stranded_in(reply: Reply) -> List<(Int, Text, Visitor)> {
 }
 
 fn Model.register(edit self, caller: Caller, name: Str, new: Screen) {
-  status = if @app.screens.has(name) { 409 } else if @are_parents_of(name, new) { 201 } else { 422 }
+  was_anothers = @last_owners.get(name) is some(owner) and owner != caller
+  is_taken = @app.screens.has(name) or (was_anothers and not caller.is_platform())
+  status = if is_taken { 409 } else if @are_parents_of(name, new) { 201 } else { 422 }
   expect add_screen(@client(caller), name, new.parents, new.requires, new.is_private).status()
     == status
   if status != 201 { return }
 
   @app.screens[name] = new
   @owners["screens/{name}"] = caller
+  @last_owners[name] = caller
 }
 
 fn Model.add_lookup(edit self, caller: Caller, new: Lookup) {
@@ -789,7 +796,7 @@ fn Model.apply(edit self, caller: Caller, proposed: Proposed, named: List<Int>) 
 
   path = "screens/{name}"
   surprised = @worse_off(changed).filter(((link_id, _, _)) => not named.has(link_id))
-  may_name = named.is_empty() or caller is :platform
+  may_name = named.is_empty() or caller.is_platform()
   status = @refusal(caller, path)
     else if not may_name { 403 } else if surprised.is_empty() { 204 } else { 409 }
   reply = apply(@client(caller), id, named)
@@ -854,7 +861,7 @@ fn Model.expect_server_agrees(self) {
 // Drawn actions would seldom build links with something to lose, so the model starts with some.
 fn start_model() -> Model {
   var model = Model {
-    clients: [add_team("shops"), add_team("orders"), platform()],
+    clients: [add_team("shops"), add_team("orders"), platform(), add_team("deputy", "platform")],
     app: Registry { screens: Map.of_pairs<Text, Screen>([("home", mall.screen([]))]), lookups: [] },
   }
 
@@ -892,6 +899,25 @@ test "an approval covers just the links that were seen, whatever happens before 
     for action in meanwhile { model.act(action) }
 
     model.apply(:platform, proposed, seen)
+    model.expect_server_agrees()
+  })
+}
+
+data Tenancy { registrant: Caller, is_ended_by_platform: Bool }
+
+test "a screen's name only passes to a platform team, however often it's removed" (
+  tenancies: [Tenancy; 5],
+) {
+  set_time_limit(5m)
+  with_server(() => {
+    var model = start_model()
+    for tenancy in tenancies {
+      model.register(tenancy.registrant, "d", mall.screen(["home"]))
+      remover = if tenancy.is_ended_by_platform { Caller.platform } else { tenancy.registrant }
+      model.act(:change(remover, :d, none, remover, :no_link))
+    }
+
+    for caller in Caller.all { model.register(caller, "d", mall.screen(["home"])) }
     model.expect_server_agrees()
   })
 }
