@@ -11,8 +11,6 @@
   It may, but only if the platform team applies it, and names each of those links.
 - **Can a lookup need a signed-in visitor?** The spec only makes screens private, so every lookup
   counts for every visitor.
-- **Who may reuse a removed screen's name?** Any team, and the old links and children then lead to
-  its screen, which may be public where the old one was private. Or the name could stay its team's.
 - **Should a proposal be refused if a parent that it names has since been removed?** It's applied.
   If that was its only parent, the screen has no way home, and only published links would stop it.
 - **Should a parameter that no screen could use spoil a request for a trail?** It does: `has=orderId`,
@@ -36,6 +34,7 @@
 7. Only my team and the platform team can change or remove what my team registered.
 8. Once my team's token has been replaced, the old one starts no more work, even for a request that
    was already arriving.
+9. Only my team and the platform team can put a screen where my team's was.
 
 ## Other rules
 - One service holds one app's screens. Its home screen is `home`, which is public, needs nothing,
@@ -43,6 +42,9 @@
 - A visitor is only told `sign_in_first` if signing in would get them a trail.
 - A parent has to be another registered screen when it's named. If it's later removed, trails pass
   over it.
+- A removed screen's name stays with the team that last owned it, and any other feature team gets
+  409 `name_taken`. It isn't listed, and doesn't count toward the 1,000 screens. If that team or a
+  platform team registers it again, the screen is theirs, and old links and children lead to it.
 - Screens may be each other's parents.
 - A screen has one open proposal at a time. That belongs to the screen's team, even if the platform
   team made it. Closed proposals are kept.

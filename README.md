@@ -121,16 +121,17 @@ and free of requirements, and allows one open proposal for a screen.
 **Only tested:**
 
 - That the routes read the whole registry, pass on what was asked and send what was found, and that
-  registering a screen or a lookup only adds to the registry. Drawn requests from three teams go to
+  registering a screen or a lookup only adds to the registry. Drawn requests from four teams go to
   both the server and a plain model, which tries every path (src/plain.tests). Drawn registries go
   to both the search and that model.
 - That no two links ever have the same id, which a Postgres sequence sees to. Drawn requests come
   between an impact and its apply, and the model says what that approval still covers.
-- That requests which race can't strand a link between them, or close a proposal twice. This
-  relies on Postgres's serializable transactions, and five pairs of requests are raced.
+- That requests which race can't strand a link between them, take a removed screen's name, or close
+  a proposal twice. This relies on Postgres's serializable transactions, and six pairs are raced.
 - That a change which takes seconds is saved while links keep being published (test/slow_edit.py),
   and that trails are still answered while a team sends many changes at once (test/many_edits.py).
 - Who may read and change what (7). Every route is tried as a feature team and as an app.
+- That a removed screen's name stays with its team (9). Drawn teams register and remove one in turn.
 - That a token ends when it's replaced (8). Every route is tried with one that's replaced while the
   request's body arrives. A transaction that has already begun may still finish.
 - That chains of lookups are as shallow as they can be, that none is run for what's already held,

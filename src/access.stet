@@ -98,9 +98,11 @@ pub Team is verbs.Caller<Bearer> {
   }
 }
 
+pub fn Team.may_act_for(self, owner_id: Int) -> Bool { @is_platform or owner_id == @id }
+
 // The rows below leave another team's out, which would be a 404. This says why instead.
 pub fn Team.check_owns(self, owner_id: Int) {
-  if not @is_platform and owner_id != @id { fail error.forbidden("it belongs to another team") }
+  if not @may_act_for(owner_id) { fail error.forbidden("it belongs to another team") }
 }
 
 // ## Tables
@@ -157,7 +159,8 @@ Links is tables.Shared {
 pub fn all_links() -> sql.Rows<Links> { Links.rows().read_only() }
 pub fn own_links(team: Team) -> sql.Writable<Links, sql.Everyone> { writable_by<Links>(team) }
 
-// A proposal belongs to the team that owns its screen.
+// A proposal belongs to the team that owns its screen. An applied one has to be kept, since it's
+// what reserves a removed screen's name (`guard.last_owner`).
 pub type Proposals {}
 
 Proposals is tables.Shared {

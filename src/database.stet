@@ -84,5 +84,12 @@ pub Migrations is db.Schema {
         alter table link alter id set default nextval('link_id_seq'), alter id set not null
         """,
     ),
+    db.step(
+      "index_applied_proposals",
+      """
+        create index concurrently if not exists applied_by_screen on proposal (screen, id)
+        where status = 'applied'
+        """,
+    ),
   ]
 }

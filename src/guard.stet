@@ -28,7 +28,7 @@ pub fn options() -> http.Options {
 // ## Additions
 //
 // These need no check (`rules.adding_strands_nobody`), as long as they never replace a row. Each
-// returns false if the name is taken.
+// returns false if a row has the name.
 
 pub fn add_screen(edit tx: Tx, team: Team, name: Str, screen: Screen) -> Bool {
   Screen { is_private, requires, parents } = screen
@@ -37,7 +37,23 @@ pub fn add_screen(edit tx: Tx, team: Team, name: Str, screen: Screen) -> Bool {
     values ({name}, {team.id}, {is_private}, {requires}::text[], {parents}::text[])
     on conflict (name) do nothing
     """)
-  added > 0
+  if added == 0 { return false }
+
+  // Old links and children lead to whatever has a removed screen's name, so that stays its team's.
+  if last_owner(edit tx, name) is some(owner_id) and not team.may_act_for(owner_id) {
+    fail error.conflict("another team's screen had that name", code: "name_taken")
+  }
+
+  true
+}
+
+// Returns the team whose screen last had this name, if one has been removed. A screen is only
+// removed by a proposal, which is its team's, and is the last to be applied to it.
+fn last_owner(edit tx: Tx, name: Str) -> Int? {
+  tx.one<Int>("""
+    select team_id from {access.all_proposals()}
+    where screen = {name} and status = 'applied' order by id desc limit 1
+    """)
 }
 
 pub fn add_lookup(edit tx: Tx, team: Team, lookup: Lookup) -> Bool {

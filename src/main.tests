@@ -28,10 +28,14 @@ fn with_token(name: Str, token: Str) -> TestClient {
 
 fn platform() -> TestClient { with_token("platform", admin_token) }
 
+fn with_new_token(team: Str) -> TestClient {
+  with_token(team, platform().post("/teams/{team}/token", "").text_at("token"))
+}
+
 fn add_team(name: Str, role: Str = "feature") -> TestClient {
   body = json.object().put("name", name).put("role", role).finish()
   expect platform().post("/teams", body).status() == 201
-  with_token(name, platform().post("/teams/{name}/token", "").text_at("token"))
+  with_new_token(name)
 }
 
 fn definition(
@@ -223,6 +227,20 @@ test "another team can't put a screen where a removed one was" {
 
     expect add_screen(orders, "invoice", ["home"], is_private: true).status() == 201
     expect trail_of("bill") == "invoice home" and trail_of("bill", "signed_out") == "sign_in_first"
+  })
+}
+
+test "a platform team may take a removed screen's name, which then stays with it" {
+  with_server(() => {
+    orders = add_team("orders")
+    expect add_screen(orders, "invoice", ["home"]).status() == 201
+    expect remove_screen(orders, "invoice").status() == 204
+    expect add_screen(platform(), "invoice", ["home"]).status() == 201
+    expect orders.get("/screens/invoice").text_at("team") == "platform"
+    expect remove_screen(platform(), "invoice").status() == 204
+
+    refused = add_screen(orders, "invoice", ["home"])
+    expect refused.status() == 409 and refused.text_at("code") == "name_taken"
   })
 }
 
@@ -516,6 +534,17 @@ test "a link that's published as its screen is removed isn't stranded" {
     })
 
     expect statuses == [204, 422] or statuses == [409, 201]
+  })
+}
+
+test "another team can't slip in a screen as the one with its name is removed" {
+  with_server(() => {
+    (orders, ads) = (add_team("orders"), add_team("ads"))
+    expect add_screen(orders, "invoice", ["home"]).status() == 201
+    id = propose(orders, "invoice", removal).int_at("id")
+    statuses =
+      race(at => if at == 0 { apply(orders, id) } else { add_screen(ads, "invoice", ["home"]) })
+    expect statuses == [204, 409]
   })
 }
 
@@ -924,15 +953,19 @@ test "a screen's name only passes to a platform team, however often it's removed
 
 // ## An older build's data
 
-// Starts the server on rows from before links had ids.
+// Starts the server on rows from before links had ids. Orders has removed `invoice` and `coupon`,
+// and ads has since taken `coupon` over, as it then could, and removed it again.
 fn with_old_rows(scene: fn()) {
   test_db.run(main, database.Migrations.steps[..7], inserts: [old_rows], scene)
 }
 
 const old_rows: Sql = """
-  insert into team (name, role) values ('shops', 'feature');
+  insert into team (name, role) values ('shops', 'feature'), ('orders', 'feature'), ('ads', 'feature');
   insert into screen values ('shop', 2, false, array[]::text[], array['home']);
-  insert into link values ('promo', 2, 'shop', array[]::text[]), ('sale', 2, 'shop', array['sku'])
+  insert into link values ('promo', 2, 'shop', array[]::text[]), ('sale', 2, 'shop', array['sku']);
+  insert into proposal (screen, team_id, change, status)
+  select screen, team_id, jsonb_build_object('action', 'remove'), 'applied'
+  from (values ('invoice', 3), ('coupon', 3), ('coupon', 4)) removed (screen, team_id)
   """
 
 test "links that were published before there were ids each get their own" {
@@ -944,21 +977,31 @@ test "links that were published before there were ids each get their own" {
   })
 }
 
+test "a screen that an older build removed keeps its name for the team that last had it" {
+  with_old_rows(() => {
+    (orders, ads) = (with_new_token("orders"), with_new_token("ads"))
+    expect add_screen(ads, "invoice", ["home"]).text_at("code") == "name_taken"
+    expect add_screen(orders, "invoice", ["home"]).status() == 201
+    expect add_screen(orders, "coupon", ["home"]).text_at("code") == "name_taken"
+    expect add_screen(ads, "coupon", ["home"]).status() == 201
+  })
+}
+
 // ## Access
 
 test "a closed proposal gives its team no hold on a screen that another has since registered" {
   with_server(() => {
-    (orders, shops) = (add_team("orders"), add_team("shops"))
+    (deputy, shops) = (add_team("deputy", "platform"), add_team("shops"))
     expect add_screen(shops, "shop", ["home"]).status() == 201
     withdrawn = propose(shops, "shop", removal).int_at("id")
     expect shops.post("/proposals/{withdrawn}/withdraw", "").status() == 204
     applied = propose(shops, "shop", removal).int_at("id")
     expect apply(shops, applied).status() == 204
 
-    expect add_screen(orders, "shop", ["home"]).status() == 201
+    expect add_screen(deputy, "shop", ["home"]).status() == 201
     for id in [withdrawn, applied] { expect apply(shops, id).text_at("code") == "closed" }
     expect propose(shops, "shop", removal).status() == 403
-    expect shops.get("/screens/shop").text_at("team") == "orders"
+    expect shops.get("/screens/shop").text_at("team") == "deputy"
   })
 }
 

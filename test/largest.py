@@ -35,5 +35,10 @@ def check():
     expect(204, "POST", f"/proposals/{proposal}/apply", {"strand": [each["link_id"] for each in stranded]})
     assert expect(200, "GET", trail_path)["reason"] == "no_way_home"
 
+    # A removed screen's name is kept, but takes up none of the quota.
+    removal = expect(201, "POST", "/proposals", {"screen": name("s", 1), "change": {"action": "remove"}})
+    expect(204, "POST", f"/proposals/{removal['id']}/apply", {})
+    expect(201, "POST", "/screens", {"name": "more", "is_private": False, "parents": ["home"]})
+
 
 run(check)
