@@ -457,6 +457,27 @@ test "applying a proposal saves each of its fields, and leaves other screens alo
   })
 }
 
+test "a proposal isn't applied while a parent that it names has been removed" {
+  with_server(() => {
+    (shops, orders, ads) = (add_team("shops"), add_team("orders"), add_team("ads"))
+    expect add_screen(shops, "shop", ["home"]).status() == 201
+    expect add_screen(orders, "order", ["home"]).status() == 201
+    id = propose(orders, "order", replacement(["home", "shop"])).int_at("id")
+    expect remove_screen(shops, "shop").status() == 204
+    expect orders.get("/proposals/{id}/impact").body == `{"stranded":[]}`
+    expect apply(ads, id).status() == 403 and apply(orders, id, [1]).status() == 403
+
+    refused = apply(orders, id)
+    expect refused.status() == 422 and refused.text_at("code") == "unknown_parent"
+    expect refused.text_at("field") == "change.parents[1]"
+    expect orders.get("/proposals/{id}").text_at("status") == "open"
+    expect orders.get("/screens/order").json_at("parents") == `["home"]`
+
+    expect add_screen(shops, "shop", ["home"]).status() == 201
+    expect apply(orders, id).status() == 204
+  })
+}
+
 test "a link is only stranded if the platform team approves it" {
   with_server(() => {
     (orders, shops) = set_up_shop()
