@@ -83,6 +83,12 @@ spec fn is_no_surprise(
   }
 }
 
+spec fn has_its_parents(wanted: Edit, current: Registry) -> Bool {
+  if wanted is :replace_screen(_, screen) {
+    every parent in screen.parents { current.screens.has(parent) }
+  }
+}
+
 data Refusal is Json { error: Text, code: Text, stranded: List<Stranding> }
 
 // Saves an edit, and returns the reply to it. If it would strand a link whose id isn't in
@@ -94,6 +100,11 @@ pub fn change(edit tx: Tx, team: Team, wanted: Edit, accepted: Set<Int>) -> http
       and last stored.registry(_) returned current
       and last stored.published_links(_) returned links
       and is_no_surprise(saved, current, links, accepted)
+  }
+
+  // No screen is given a parent that isn't there.
+  claim before write(_, _, saved) {
+    last stored.registry(_) returned current and has_its_parents(saved, current)
   }
 
   // Any other edit is saved, and the reply says which it was.

@@ -847,8 +847,18 @@ fn Model.apply(edit self, caller: Caller, proposed: Proposed, named: List<Int>) 
   path = "screens/{name}"
   surprised = @worse_off(changed).filter(((link_id, _, _)) => not named.has(link_id))
   may_name = named.is_empty() or caller.is_platform()
+  is_stale = to is some(new) and not @are_parents_of(name, new)
   status = @refusal(caller, path)
-    else if not may_name { 403 } else if surprised.is_empty() { 204 } else { 409 }
+    else if not may_name {
+      403
+    } else if is_stale {
+      422
+    } else if surprised.is_empty() {
+      204
+    } else {
+      409
+    }
+
   reply = apply(@client(caller), id, named)
   expect reply.status() == status
   if status == 409 { expect stranded_in(reply) == surprised }
@@ -949,6 +959,23 @@ test "an approval covers just the links that were seen, whatever happens before 
     for action in meanwhile { model.act(action) }
 
     model.apply(:platform, proposed, seen)
+    model.expect_server_agrees()
+  })
+}
+
+test "a proposal is refused for any parent that has gone, after each 403 and before would_strand" {
+  set_time_limit(5m)
+  with_server(() => {
+    var model = start_model()
+    model.register(:shops, "d", mall.screen(["home"]))
+    to = mall.screen(["d", "a"], ["z"])  // This strands the link `first`, which has no z.
+    proposed = model.propose(:orders, "c", to) else panic("refused")
+    model.act(:change(:platform, each(:a, :b, :d), none, :platform, :every_link))
+    model.apply(
+      each(:shops, :orders, :platform),
+      proposed,
+      model.named(each(:no_link, :every_link)),
+    )
     model.expect_server_agrees()
   })
 }
