@@ -11,8 +11,6 @@
   It may, but only if the platform team applies it, and names each of those links.
 - **Can a lookup need a signed-in visitor?** The spec only makes screens private, so every lookup
   counts for every visitor.
-- **Should a proposal be refused if a parent that it names has since been removed?** It's applied.
-  If that was its only parent, the screen has no way home, and only published links would stop it.
 - **Should a parameter that no screen could use spoil a request for a trail?** It does: `has=orderId`,
   `has=utm.source`, a repeated name or a 21st is a 400. Or those could be ignored.
 - **Do teams need limits of their own?** They're trusted. One can fill the quotas that all share,
@@ -40,8 +38,10 @@
 - One service holds one app's screens. Its home screen is `home`, which is public, needs nothing,
   and can't be changed or removed.
 - A visitor is only told `sign_in_first` if signing in would get them a trail.
-- A parent has to be another registered screen when it's named. If it's later removed, trails pass
-  over it.
+- A parent has to be another registered screen when it's named, and again when a proposal that names
+  it is applied, or that's a 422 `unknown_parent`. If it's removed after that, trails pass over it.
+- An apply gets any 403 before `unknown_parent`, and that before `would_strand`. A refused proposal
+  stays open, and its impact passes over a missing parent.
 - A removed screen's name stays with the team that last owned it, and any other feature team gets
   409 `name_taken`. It isn't listed, and doesn't count toward the 1,000 screens. If that team or a
   platform team registers it again, the screen is theirs, and old links and children lead to it.

@@ -102,6 +102,7 @@ src/rules.stet states the rules by name. The numbers below are those of the rule
 - A screen is only replaced or removed, and a lookup only removed, if every link that this would
   strand has its id in `strand`, and the caller who listed any is the platform team. `would_strand`
   is only the reply if some link's id is missing.
+- A screen is only replaced if each of its new parents is registered.
 - A registry that only gains screens and lookups strands nobody.
 - A link is only published if each kind of visitor gets a trail, or can sign in for one.
 - The compiler refuses a new route that takes the rows of screens, lookups or links from

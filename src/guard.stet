@@ -8,6 +8,7 @@ import ./access { Team }
 import ./impact { Published, Stranding }
 import ./registry { Edit, Lookup, Registry, Screen }
 import ./rules
+import ./screens
 import ./stored
 import ./trails { Visitor }
 import ./turns
@@ -124,6 +125,10 @@ pub fn change(edit tx: Tx, team: Team, wanted: Edit, accepted: Set<Int>) -> http
   }
 
   current = stored.registry(edit tx)
+  if wanted is :replace_screen(_, screen) {
+    screens.check_among(current.screens.keys(), screen.parents, "change.parents")
+  }
+
   changed = wanted.applied_to(current)
   links = stored.published_links(edit tx)
   stranded =

@@ -62,7 +62,13 @@ pub fn check_parents(edit tx: Tx, name: Str, parents: Parents, field: Str) {
   others = tx.all<Text>(
     "select name from {access.all_screens()} where name = any({parents}) and name <> {name}"
   )
-  if parents.find_where(parent => not others.has(parent)) is some(at) {
+  check_among(others, parents, field)
+}
+
+pub fn check_among(registered: [Text], parents: [Text], field: Str) {
+  claim succeeds == every parent in parents { registered.has(parent) }
+
+  if parents.find_where(parent => not registered.has(parent)) is some(at) {
     refusal = error.new(422, "a parent has to be another registered screen", code: "unknown_parent")
     fail error.with_field(refusal, "{field}[{at}]")
   }
