@@ -305,6 +305,48 @@ test "an app is told why a link has no trail" {
   })
 }
 
+// Each value goes into the query as it is.
+fn ask_for_product(visitor: Visitor, has: [Text]) -> Reply {
+  query = has.map(value => "&has={value}").join("")
+  platform().get("/trail?screen=product&visitor={visitor.name}{query}")
+}
+
+test "an app may pass on up to 100 parameters, whatever they're called" {
+  with_server(() => {
+    shops = add_team("shops")
+    expect add_screen(shops, "product", ["home"], ["product_id"]).status() == 201
+    for visitor in Visitor.all {
+      mixed = ask_for_product(visitor, ["utm.source", "product_id", "", "product_id", "tags%5B%5D"])
+      expect mixed.status() == 200 and screens_in(mixed) == "product home"
+
+      hundred = List.filled_by(99, at => "x{at + 1}") + ["product_id"]
+      expect screens_in(ask_for_product(visitor, hundred)) == "product home"
+      for one_more in ["x100", "product_id", "utm.source", ""] {
+        expect ask_for_product(visitor, hundred + [copy one_more]).status() == 400
+      }
+
+      for misspelled in ["Product_id", "+product_id", "product_id%00", "product_id%FF"] {
+        expect ask_for_product(visitor, [copy misspelled]).body
+          == `{"outcome":"stranded","reason":"missing_parameters","missing":["product_id"]}`
+      }
+
+      for malformed in ["%", "%4", "%zz"] {
+        expect ask_for_product(visitor, ["product_id", copy malformed]).status() == 400
+      }
+    }
+  })
+}
+
+test "a link is only published with up to 20 different names" {
+  with_server(() => {
+    shops = add_team("shops")
+    expect publish(shops, "ad", "home", ["product_id", "utm.source"]).status() == 400
+    expect publish(shops, "ad", "home", ["product_id", "product_id"]).status() == 400
+    expect publish(shops, "ad", "home", List.filled_by(21, at => "x{at}")).status() == 400
+    expect publish(shops, "ad", "home", List.filled_by(20, at => "x{at}")).status() == 201
+  })
+}
+
 // ## Published links
 
 test "a published link has a trail until its own team takes it down" {
