@@ -337,6 +337,28 @@ test "an app may pass on up to 100 parameters, whatever they're called" {
   })
 }
 
+// A parameter's name in a real link is any bytes, which needn't be text.
+type Carried = List<List<u8>> where it.size <= 49
+
+test "a parameter that no screen or lookup uses never changes a trail" (carried: Carried) {
+  set_time_limit(5m)
+  with_server(() => {
+    _ = set_up_shop()
+    unused = carried
+      .map(bytes => bytes.percent_encode())
+      .filter(name => name != "order_id" and name != "shop_id")
+      .map(name => "&has={name}")
+      .join("")
+    for used in ["", "&has=order_id", "&has=shop_id"] {
+      for visitor in Visitor.all {
+        asked = "/trail?screen=tracking&visitor={visitor.name}"
+        reply = platform().get("{asked}{unused}{used}{unused}{used}")
+        expect reply.status() == 200 and reply.body == platform().get("{asked}{used}").body
+      }
+    }
+  })
+}
+
 test "a link is only published with up to 20 different names" {
   with_server(() => {
     shops = add_team("shops")
