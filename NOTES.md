@@ -11,8 +11,6 @@
   It may, but only if the platform team applies it, and names each of those links.
 - **Can a lookup need a signed-in visitor?** The spec only makes screens private, so every lookup
   counts for every visitor.
-- **Should a parameter that no screen could use spoil a request for a trail?** It does: `has=orderId`,
-  `has=utm.source`, a repeated name or a 21st is a 400. Or those could be ignored.
 - **Do teams need limits of their own?** They're trusted. One can fill the quotas that all share,
   closed proposals are never removed, and nothing limits how often an app's token asks for trails.
 - **What should `/healthz` mean?** Only that the process is serving. It's 200 while the database is
@@ -33,6 +31,7 @@
 8. Once my team's token has been replaced, the old one starts no more work, even for a request that
    was already arriving.
 9. Only my team and the platform team can put a screen where my team's was.
+10. A parameter that no screen or lookup uses never changes my trail, within the limit of 100.
 
 ## Other rules
 - One service holds one app's screens. Its home screen is `home`, which is public, needs nothing,
@@ -55,6 +54,9 @@
 - Applying a proposal and removing a lookup take turns. Each copy of the server runs two at once,
   and one for each team. One that waits 10 s for its team's turn, or for a free one, gets 429 `busy`.
 - If other writes keep making a change start over, they wait for it, for up to 10 s.
+- `GET /trail` ignores a `has` that isn't a name, even one that's empty or, like `%FC`, isn't UTF-8.
+  It never respells one, and a repeat adds nothing. All of those count toward the 100. More is a
+  400, and so is a `has` with a `%` that two hex digits don't follow.
 - Of two chains of lookups, the shallower is used. A parameter that the link has is never looked up.
 - A lookup needs at least one parameter, and not the one that it gives.
 - A lookup or a link isn't edited. To change one, add another and delete the first.

@@ -78,7 +78,9 @@ with a `code`. A write that's repeated under the same `idempotency-key` header i
 from a request for a token.
 
 A name is 1 to 64 of `a-z`, `0-9`, `_` and `-`. There may be 1,000 screens, 1,000 lookups and 5,000
-links. A screen has up to 10 parents and 10 parameters, a lookup needs up to 5, and a link has 20.
+links. A screen has up to 10 parents and 10 parameters, a lookup needs up to 5, and a published
+link has 20. `GET /trail` takes up to 100 `has` values, and ignores those that aren't names, so an
+app can pass on whatever a link carries.
 
 ## What's proved, and what's tested
 
@@ -135,6 +137,7 @@ and free of requirements, and allows one open proposal for a screen.
 - That a removed screen's name stays with its team (9). Drawn teams register and remove one in turn.
 - That a token ends when it's replaced (8). Every route is tried with one that's replaced while the
   request's body arrives. A transaction that has already begun may still finish.
+- That an unused parameter never changes a trail (10). Drawn bytes are sent as `has` values.
 - That chains of lookups are as shallow as they can be, that none is run for what's already held,
   and that no request panics or runs too long. With every quota full and every trail 1,000 screens
   long, a trail takes about 30 ms and checking a change about 1.3 s (test/largest.py).

@@ -8,6 +8,7 @@ import server/owned
 import server/verbs { Verbs }
 import ./access { AnyTeam, Bearer, Team }
 import ./answers { Answer }
+import ./carried
 import ./names { Name }
 import ./quotas { Parameters }
 import ./registry { Link }
@@ -24,14 +25,11 @@ pub fn add_routes(edit router: http.Router<Bearer>) {
 }
 
 // `visitor` has no default, so that nobody is taken to be signed in by oversight.
-data Asked is http.Query { screen: Name, has: Parameters = [], visitor: Visitor }
+data Asked is http.Query { screen: Name, visitor: Visitor }
 
-fn show_trail(_: AnyTeam, edit tx: Tx, asked: Asked) -> Answer {
-  answers.answer(
-    stored.registry(edit tx),
-    Link { screen: asked.screen, parameters: asked.has },
-    asked.visitor,
-  )
+fn show_trail(_: AnyTeam, edit tx: Tx, request: http.Request, asked: Asked) -> Answer {
+  link = Link { screen: asked.screen, parameters: carried.parameters(request.target()) }
+  answers.answer(stored.registry(edit tx), link, asked.visitor)
 }
 
 data Listed is Json, Row { id: Int, name: Text, team: Text, screen: Text, parameters: List<Text> }

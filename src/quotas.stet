@@ -9,6 +9,9 @@ pub const max_screens = 1_000
 pub const max_lookups = 1_000
 pub const max_links = 5_000
 
+// How many parameters a request for a trail may pass on, counting those that are ignored.
+pub const max_carried = 100
+
 pub type Parents = List<Name>
   where 1 <= it.size <= 10 and are_distinct(it), "must be 1 to 10 different names"
 

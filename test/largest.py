@@ -23,7 +23,8 @@ def check():
     trail = expect(200, "GET", trail_path)
     assert len(trail["steps"]) == SCREENS and trail["steps"][-1]["screen"] == "home"
     assert sum(len(step["lookups"]) for step in trail["steps"]) == LOOKUPS
-    has = "".join("&has=" + parameter for parameter in link(0)["parameters"])
+    carried = link(0)["parameters"] + [name("extra", n) for n in range(40)] + ["%FC" * 64] * 40
+    has = "".join("&has=" + parameter for parameter in carried)
     assert expect(200, "GET", f"/trail?screen={link(0)['screen']}&visitor=signed_in{has}") == trail
 
     assert len(expect(409, "DELETE", f"/lookups/{name('l', LOOKUPS - 1)}")["stranded"]) == 2 * LINKS
