@@ -749,6 +749,28 @@ test "only an edit's body may be large" {
   })
 }
 
+// ## Health
+
+fn health() -> Int { anonymous().get("/healthz").status() }
+
+// Whether a monitor that keeps asking has been sent this status within ten seconds.
+fn health_turns(status: Int) -> Bool {
+  began = Clock.monotonic()
+  scenarios.becomes_true(10s, () => health() == status) and Clock.monotonic() - began <= 10s
+}
+
+test "/healthz says 503 while the database is down, and 200 once it's back" {
+  with_server(() => {
+    expect health() == 200
+    scenarios.set_peer("sql", :down)
+    expect health_turns(503)
+
+    scenarios.set_peer("sql", :ok)
+    expect health_turns(200)
+    expect screens_in(platform().get("/trail?screen=home&visitor=signed_out")) == "home"
+  })
+}
+
 // ## The server against a plain model
 
 type Caller = shops | orders | platform | deputy
