@@ -762,8 +762,12 @@ fn health_turns(status: Int) -> Bool {
 test "/healthz says 503 while the database is down, and 200 once it's back" {
   with_server(() => {
     expect health() == 200
-    scenarios.set_peer("sql", :down)
+    scenarios.set_peer("sql", each(:down, :stall, :drop))
     expect health_turns(503)
+    for _ in 0..each(0, 20) {
+      scenarios.wait(7s)
+      expect health() == 503
+    }
 
     scenarios.set_peer("sql", :ok)
     expect health_turns(200)

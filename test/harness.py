@@ -18,7 +18,8 @@ def call(method, path, body=None):
         reply = urllib.request.urlopen(request, timeout=60)
     except urllib.error.HTTPError as refusal:
         reply = refusal
-    return reply.status, json.loads(reply.read() or "null")
+    is_json = reply.headers.get_content_type() == "application/json"
+    return reply.status, json.loads(reply.read()) if is_json else None
 
 
 def expect(status, method, path, body=None):
