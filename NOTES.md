@@ -13,8 +13,6 @@
   counts for every visitor.
 - **Do teams need limits of their own?** They're trusted. One can fill the quotas that all share,
   closed proposals are never removed, and nothing limits how often an app's token asks for trails.
-- **What should `/healthz` mean?** Only that the process is serving. It's 200 while the database is
-  down, and 503 while a check has held a core for over a second, as with the largest registry.
 
 ## What must always hold
 1. Back always gets me home: a trail starts at the link's screen, goes from each screen to one of

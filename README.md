@@ -15,6 +15,10 @@ It keeps its data in Postgres 14 or later, and creates its own tables. `stet bui
 It listens on 127.0.0.1:8080, unless HOST and PORT say otherwise, and HOSTS lists the names that it
 answers to. To try it on a development database, run `kit/bin/with-database tmp/main` instead.
 
+`GET /healthz` says 503 within ten seconds of losing the database, and 200 within ten seconds of its
+return. It may also say 503 during a long check of a change, as with the largest registry, so have
+a monitor ask again before it acts.
+
 ## An example
 
     api() { curl -s -H "Authorization: Bearer $ADMIN_TOKEN" "127.0.0.1:8080$@"; echo; }
@@ -138,6 +142,7 @@ and free of requirements, and allows one open proposal for a screen.
 - That a token ends when it's replaced (8). Every route is tried with one that's replaced while the
   request's body arrives. A transaction that has already begun may still finish.
 - That an unused parameter never changes a trail (10). Drawn bytes are sent as `has` values.
+- That `/healthz` follows a database that refuses, drops or stalls connections (and test/outage.py).
 - That chains of lookups are as shallow as they can be, that none is run for what's already held,
   and that no request panics or runs too long. With every quota full and every trail 1,000 screens
   long, a trail takes about 30 ms and checking a change about 1.3 s (test/largest.py).

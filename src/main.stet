@@ -5,6 +5,7 @@ import cores
 import keys
 import settings
 import system
+import tasks
 import server/config
 import server/db { Db, Tx }
 import server/http
@@ -43,7 +44,14 @@ fn add_routes(edit router: http.Router<Bearer>) {
     proposals.add_routes(edit group)
   })
 
-  router.health("/healthz", () => true)
+  router.health("/healthz", is_database_up)
+}
+
+// The limit is for a database that has gone silent. It leaves the library the 2 s that it takes to
+// give up on stale connections, and time to open a new one.
+fn is_database_up() -> Bool {
+  _ = tasks.limit_waits(3s, () => db.one<Int>("select 1")) catch _ { return false }
+  true
 }
 
 // HOSTS lists the names that the server answers to, and DATABASE_URL names the database.
