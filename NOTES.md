@@ -1,18 +1,7 @@
 # Notes
 
 ## Open questions about the spec
-- **What does a signed-out visitor get from a link to a private screen?** The spec only says that
-  their trail has no private screen. They get no trail, and the answer `sign_in_first`.
-- **Is a parent "workable" if it can be shown, but leads nowhere?** Taken as no. It also has to lead
-  on to home, without repeating a screen.
-- **What does "strand" cover?** Taken widely: a visitor who had a trail has none, even if signing in
-  would get them one, or a visitor who was asked to sign in now meets a dead end.
-- **May a change that strands links go ahead?** The spec only says that the platform team sees them.
-  It may, but only if the platform team applies it, and names each of those links.
-- **Can a lookup need a signed-in visitor?** The spec only makes screens private, so every lookup
-  counts for every visitor.
-- **Do teams need limits of their own?** They're trusted. One can fill the quotas that all share,
-  closed proposals are never removed, and nothing limits how often an app's token asks for trails.
+None.
 
 ## What must always hold
 1. Back always gets me home: a trail starts at the link's screen, goes from each screen to one of
@@ -34,7 +23,10 @@
 ## Other rules
 - One service holds one app's screens. Its home screen is `home`, which is public, needs nothing,
   and can't be changed or removed.
-- A visitor is only told `sign_in_first` if signing in would get them a trail.
+- A signed-out visitor gets no trail from a link to a private screen. They're told `sign_in_first`,
+  but only if signing in would get them one.
+- A parent is workable if it can be shown, and also leads on to home without repeating a screen.
+- Only screens are private, so every lookup counts for every visitor.
 - A parent has to be another registered screen when it's named, and again when a proposal that names
   it is applied, or that's a 422 `unknown_parent`. If it's removed after that, trails pass over it.
 - An apply gets any 403 before `unknown_parent`, and that before `would_strand`. A refused proposal
@@ -45,6 +37,10 @@
 - Screens may be each other's parents.
 - A screen has one open proposal at a time. That belongs to the screen's team, even if the platform
   team made it. Closed proposals are kept.
+- A change strands a visitor who had a trail and now has none, even if signing in would get them
+  one, and a visitor who was asked to sign in and now meets a dead end.
+- A proposal that strands links may go ahead, but only if the platform team applies it, and lists
+  each of those links' ids in `strand`.
 - A report leaves out a link that only takes another way home, and a visitor who was stranded
   already. A stranded link stays published until it's deleted.
 - An id in `strand` covers both kinds of visitor. One that isn't a stranded link's is ignored, but a
@@ -58,5 +54,7 @@
 - Of two chains of lookups, the shallower is used. A parameter that the link has is never looked up.
 - A lookup needs at least one parameter, and not the one that it gives.
 - A lookup or a link isn't edited. To change one, add another and delete the first.
+- Teams are trusted, and have no limits of their own. One can fill the quotas that all share, and
+  nothing limits how often an app's token asks for trails.
 - Teams aren't deleted, and what they register stays theirs. ADMIN_TOKEN always works as the team
   `platform`.
