@@ -137,12 +137,14 @@ and free of requirements, and allows one open proposal for a screen.
   a proposal twice. This relies on Postgres's serializable transactions, and six pairs are raced.
 - That a change which takes seconds is saved while links keep being published (test/slow_edit.py),
   and that trails are still answered while a team sends many changes at once (test/many_edits.py).
+- That an apply gets any 403 first, then `unknown_parent`, and then `would_strand`.
 - Who may read and change what (7). Every route is tried as a feature team and as an app.
 - That a removed screen's name stays with its team (9). Drawn teams register and remove one in turn.
 - That a token ends when it's replaced (8). Every route is tried with one that's replaced while the
   request's body arrives. A transaction that has already begun may still finish.
 - That an unused parameter never changes a trail (10). Drawn bytes are sent as `has` values.
-- That `/healthz` follows a database that refuses, drops or stalls connections (and test/outage.py).
+- That `/healthz` follows a database that refuses, drops or stalls connections, in scenes and on
+  the built program (test/outage.py).
 - That chains of lookups are as shallow as they can be, that none is run for what's already held,
   and that no request panics or runs too long. With every quota full and every trail 1,000 screens
   long, a trail takes about 30 ms and checking a change about 1.3 s (test/largest.py).

@@ -125,6 +125,8 @@ pub fn change(edit tx: Tx, team: Team, wanted: Edit, accepted: Set<Int>) -> http
   }
 
   current = stored.registry(edit tx)
+
+  // A parent may have been removed since this was proposed.
   if wanted is :replace_screen(_, screen) {
     screens.check_among(current.screens.keys(), screen.parents, "change.parents")
   }
