@@ -51,6 +51,7 @@ None.
 - `GET /trail` ignores a `has` that isn't a name, even one that's empty or, like `%FC`, isn't UTF-8.
   It never respells one, and a repeat adds nothing. All of those count toward the 100. More is a
   400, and so is a `has` with a `%` that two hex digits don't follow.
+- A request whose address and headers come to over 32 KB gets 414 or 431, on any route.
 - Of two chains of lookups, the shallower is used. A parameter that the link has is never looked up.
 - A lookup needs at least one parameter, and not the one that it gives.
 - A lookup or a link isn't edited. To change one, add another and delete the first.

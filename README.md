@@ -142,7 +142,8 @@ and free of requirements, and allows one open proposal for a screen.
 - That a removed screen's name stays with its team (9). Drawn teams register and remove one in turn.
 - That a token ends when it's replaced (8). Every route is tried with one that's replaced while the
   request's body arrives. A transaction that has already begun may still finish.
-- That an unused parameter never changes a trail (10). Drawn bytes are sent as `has` values.
+- That an unused parameter never changes a trail (10), so long as the request's address and headers
+  fit in 32 KB. Drawn bytes are sent as `has` values.
 - That `/healthz` follows a database that refuses, drops or stalls connections, in scenes and on
   the built program (test/outage.py).
 - That chains of lookups are as shallow as they can be, that none is run for what's already held,

@@ -352,10 +352,27 @@ test "a parameter that no screen or lookup uses never changes a trail" (carried:
     for used in ["", "&has=order_id", "&has=shop_id"] {
       for visitor in Visitor.all {
         asked = "/trail?screen=tracking&visitor={visitor.name}"
-        reply = platform().get("{asked}{unused}{used}{unused}{used}")
-        expect reply.status() == 200 and reply.body == platform().get("{asked}{used}").body
+        target = "{asked}{unused}{used}{unused}{used}"
+        reply = platform().get(target)
+        if reply.status() is 414 | 431 {
+          expect target.size > longest_target
+        } else {
+          expect reply.status() == 200 and reply.body == platform().get("{asked}{used}").body
+        }
       }
     }
+  })
+}
+
+// No route takes over 32 KB of address and headers, and a test's headers take a little of that.
+const longest_target = 32_500
+
+test "an unused parameter may be as long as fits in a request" {
+  with_server(() => {
+    asked = "/trail?screen=home&visitor=signed_out&has="
+    expect screens_in(platform().get(asked.pad_end(longest_target, 'a'))) == "home"
+    expect platform().get(asked.pad_end(32_740, 'a')).status() == 431  // With its headers.
+    expect platform().get(asked.pad_end(32_768, 'a')).status() == 414
   })
 }
 
