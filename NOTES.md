@@ -11,22 +11,33 @@ None.
    registered lookups that can be run in the order given.
 4. I go back to the first workable parent in my team's order, and am only told that there's no
    trail if there is none.
-5. While I'm signed out, my trail has no private screen.
+5. While I'm signed out, my trail has no private screen and never has my app run a private lookup,
+   and each of its screens still gets what it needs.
 6. No published link is stranded by surprise: a proposal lists exactly the links that it would
-   strand, and nothing strands a link unless the platform team has approved that very link.
+   strand, and nothing strands a link unless the platform team has approved that very link. That
+   includes registering, changing or removing a lookup.
 7. Only my team and the platform team can change or remove what my team registered.
 8. Once my team's token has been replaced, the old one starts no more work, even for a request that
    was already arriving.
 9. Only my team and the platform team can put a screen where my team's was.
-10. A parameter that no screen or lookup uses never changes my trail, within the limit of 100.
+10. A parameter that no screen or lookup uses never changes my trail, within the limits of 100
+    parameters and of 32 KB for a request's address and headers.
+11. Until some lookup is private, every trail is what it was before lookups could be private.
 
 ## Other rules
 - One service holds one app's screens. Its home screen is `home`, which is public, needs nothing,
   and can't be changed or removed.
-- A signed-out visitor gets no trail from a link to a private screen. They're told `sign_in_first`,
-  but only if signing in would get them one.
+- A signed-out visitor is told `sign_in_first` just when signing in would get them a trail, and the
+  link's own screen can't be shown without it: it's private, or it requires a parameter that the
+  link and public lookups can't supply. If it can be shown but has no way home, that's `no_way_home`.
+- A stranded visitor's `reason` and `missing` count every lookup, so `missing` never names what
+  signing in would supply.
 - A parent is workable if it can be shown, and also leads on to home without repeating a screen.
-- Only screens are private, so every lookup counts for every visitor.
+- A lookup is public unless it says `is_private`. A signed-out visitor's parents and chains are
+  chosen with public lookups alone. A signed-in one's use both kinds, and favor neither.
+- Registering a public lookup can turn `sign_in_first` into `no_way_home`. If it would for a
+  published link, that's 409 `would_strand`, whoever asks, after any 400, `name_taken` or `full`.
+  The team can register it as private, and then propose making it public.
 - A parent has to be another registered screen when it's named, and again when a proposal that names
   it is applied, or that's a 422 `unknown_parent`. If it's removed after that, trails pass over it.
 - An apply gets any 403 before `unknown_parent`, and that before `would_strand`. A refused proposal
@@ -35,8 +46,14 @@ None.
   409 `name_taken`. It isn't listed, and doesn't count toward the 1,000 screens. If that team or a
   platform team registers it again, the screen is theirs, and old links and children lead to it.
 - Screens may be each other's parents.
-- A screen has one open proposal at a time. That belongs to the screen's team, even if the platform
-  team made it. Closed proposals are kept.
+- A screen or a lookup has one open proposal at a time. That belongs to its team, even if the
+  platform team made it. Closed proposals are kept.
+- A proposal names a `screen` or a `lookup`. Both, or neither, is a 400. A screen and a lookup may
+  have the same name, and a proposal for one has no bearing on the other.
+- A lookup's replacement gives all of `is_private`, `needs` and `gives`, under the rules for
+  registering. The lookup keeps its name and its team. A removed lookup's name is free for any team.
+- Deleting a lookup that has an open proposal is 409 `already_proposed`, after any 403 and before
+  `would_strand`.
 - A change strands a visitor who had a trail and now has none, even if signing in would get them
   one, and a visitor who was asked to sign in and now meets a dead end.
 - A proposal that strands links may go ahead, but only if the platform team applies it, and lists
@@ -45,8 +62,9 @@ None.
   already. A stranded link stays published until it's deleted.
 - An id in `strand` covers both kinds of visitor. One that isn't a stranded link's is ignored, but a
   feature team that lists any gets 403. A name there is a 400, even if it's all digits.
-- Applying a proposal and removing a lookup take turns. Each copy of the server runs two at once,
-  and one for each team. One that waits 10 s for its team's turn, or for a free one, gets 429 `busy`.
+- Applying a proposal, deleting a lookup and registering a public one take turns. Each copy of the
+  server runs two at once, and one for each team. One that waits 10 s for its team's turn, or for a
+  free one, gets 429 `busy`. Registering a private lookup doesn't wait for a turn.
 - If other writes keep making a change start over, they wait for it, for up to 10 s.
 - `GET /trail` ignores a `has` that isn't a name, even one that's empty or, like `%FC`, isn't UTF-8.
   It never respells one, and a repeat adds nothing. All of those count toward the 100. More is a
@@ -54,7 +72,7 @@ None.
 - A request whose address and headers come to over 32 KB gets 414 or 431, on any route.
 - Of two chains of lookups, the shallower is used. A parameter that the link has is never looked up.
 - A lookup needs at least one parameter, and not the one that it gives.
-- A lookup or a link isn't edited. To change one, add another and delete the first.
+- A link isn't edited. To change one, add another and delete the first.
 - Teams are trusted, and have no limits of their own. One can fill the quotas that all share, and
   nothing limits how often an app's token asks for trails.
 - Teams aren't deleted, and what they register stays theirs. ADMIN_TOKEN always works as the team
