@@ -25,22 +25,24 @@ spec fn lookups_in(steps: [Step]) -> [Lookup] { steps.flat_map(step => step.look
 
 // Whether an app that runs the steps' lookups in order never lacks a parameter, for a lookup or for
 // a screen.
-spec fn can_follow(app: Registry, link: Link, steps: [Step]) -> Bool {
-  rules.can_run(app, link, lookups_in(steps)) and every at, step in steps {
-    app.screens.get(step.screen) is some(screen)
+spec fn can_follow(visit: rules.Visit, steps: [Step]) -> Bool {
+  visit.can_run(lookups_in(steps)) and every at, step in steps {
+    visit.app.screens.get(step.screen) is some(screen)
       and step.requires == screen.requires
       and every parameter in screen.requires {
-        rules.is_held(link, lookups_in(steps[..at + 1]), parameter)
+        rules.is_held(visit.link, lookups_in(steps[..at + 1]), parameter)
       }
   }
 }
 
-// Whether this is the reason for a link that has no trail. `missing` is what its own screen lacks.
+// Whether this is the reason for a link that has no trail. `missing` is what its own screen would
+// lack even after signing in.
 pub spec fn explains(app: Registry, link: Link, why: Why) -> Bool {
   screen = app.screens.get(link.screen)
     else return why.reason is :unknown_screen and why.missing.is_empty()
 
-  why.missing == screen.requires.filter(parameter => not rules.can_get(app, link, parameter))
+  signed_in = rules.Visit { app, link, visitor: :signed_in }
+  why.missing == screen.requires.filter(parameter => not signed_in.can_get(parameter))
     and why.reason == if why.missing.is_empty() { :no_way_home } else { :missing_parameters }
 }
 
@@ -49,7 +51,7 @@ pub fn answer(named: Registry, link: Link, visitor: Visitor) -> Answer {
   claim (result is :trail(_)) == visit.has_trail()
   claim (result is :sign_in_first) == visit.can_sign_in()
   claim if result is :trail(trail) { visit.is_trail(trail.steps.map(step => step.screen)) }
-  claim if result is :trail(trail) { can_follow(named, link, trail.steps) }
+  claim if result is :trail(trail) { can_follow(visit, trail.steps) }
   claim if result is :stranded(why) { explains(named, link, why) }
 
   // Nobody who's signed out is shown a private screen.
@@ -57,6 +59,11 @@ pub fn answer(named: Registry, link: Link, visitor: Visitor) -> Answer {
     every step in trail.steps {
       named.screens.get(step.screen) is some(screen) and not screen.is_private
     }
+  }
+
+  // Nor is their app told to run a private lookup.
+  claim if result is :trail(trail) and visitor is :signed_out {
+    every lookup in lookups_in(trail.steps) { named.lookups.has(lookup) and not lookup.is_private }
   }
 
   graph = Graph(named)
@@ -101,7 +108,7 @@ spec fn is_supplied(visit: Visit, id: ScreenId, chain: [LookupId]) -> Bool {
 
 fn steps_of(open: OpenLink, visitor: Visitor, trail: [ScreenId]) -> List<Step> {
   claim result.map(step => step.screen) == open.graph.names_of(trail)
-  claim can_follow(open.graph.named, open.link, result)
+  claim can_follow(open.by_name(visitor), result)
 
   named = open.graph.named
   batches = lookups_along(open.visit(visitor), trail)
@@ -115,7 +122,7 @@ fn steps_of(open: OpenLink, visitor: Visitor, trail: [ScreenId]) -> List<Step> {
     are_lookups_of(named, in_turn(batches[..count]), lookups_in(steps[..count]))
   }
 
-  proof runs_the_same(open, in_turn(batches), lookups_in(steps))
+  proof runs_the_same(open, visitor, in_turn(batches), lookups_in(steps))
   prove every at, step in steps {
     every rank, parameter in step.requires {
       rules.is_held(open.link, lookups_in(steps[..at + 1]), parameter)
@@ -123,6 +130,7 @@ fn steps_of(open: OpenLink, visitor: Visitor, trail: [ScreenId]) -> List<Step> {
   } by {
     holds_the_same(
       open,
+      visitor,
       in_turn(batches[..at + 1]),
       lookups_in(steps[..at + 1]),
       parameter,

@@ -91,5 +91,10 @@ pub Migrations is db.Schema {
         where status = 'applied'
         """,
     ),
+    // An older build would have a signed-out visitor's app run private lookups.
+    db.step(
+      "add_lookup_is_private",
+      "alter table lookup add column is_private boolean not null default false",
+    ).block_rollback(),
   ]
 }

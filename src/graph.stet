@@ -30,6 +30,7 @@ pub type Graph {
   claim @lookups.all.size == @named.lookups.size and every id, lookup in @lookups.all {
     are_numbers_of(lookup.needs, @named.lookups[id].needs, @parameter_names)
       and @parameter_names.position(@named.lookups[id].gives) == lookup.gives
+      and @named.lookups[id].is_private == lookup.is_private
   }
 
 pub spec fn are_numbers_of(numbers: [Size], names: [Text], numbered: Set<Text>) -> Bool {
@@ -63,6 +64,7 @@ pub fn Graph.new(named: Registry) -> Graph {
   lookups = named.lookups.map(lookup => supply.Lookup {
     needs: lookup.needs.map(need => number_of(need, parameter_names)),
     gives: number_of(lookup.gives, parameter_names),
+    is_private: lookup.is_private,
   })
 
   Graph {
@@ -83,17 +85,21 @@ fn known_numbers(names: [Text], numbered: Set<Text>) -> List<Size> {
   names.filter_map(name => numbered.position(name))
 }
 
-// What's the same for all of a link's visitors. `start` is none if its screen isn't registered.
+// A link, with what each kind of visitor can get from it. `start` is none if its screen isn't
+// registered.
 pub type OpenLink {
   pub readonly graph: read Graph,
   pub readonly link: read Link,
   pub readonly start: ScreenId?,
-  pub readonly supply: Supply,
+  pub readonly signed_in: Supply,
+  pub readonly signed_out: Supply,
 }
   claim @start == @graph.screen_names.position(@link.screen)
-  claim @supply.lookups == @graph.lookups.all
+  claim @signed_in.visitor is :signed_in and @signed_out.visitor is :signed_out
+  claim @signed_in.lookups == @graph.lookups.all and @signed_out.lookups == @graph.lookups.all
+  claim @signed_out.given == @signed_in.given
   claim every number: Size {
-    @supply.given.has(number)
+    @signed_in.given.has(number)
       == any name in @link.parameters { @graph.parameter_names.position(name) == number }
   }
 
@@ -105,12 +111,16 @@ pub fn Graph.open(self, link: Link) -> OpenLink {
     graph: self,
     link,
     start: @screen_names.position(link.screen),
-    supply: @lookups.supply(given),
+    signed_in: @lookups.supply(:signed_in, given),
+    signed_out: @lookups.supply(:signed_out, given),
   }
 }
 
 pub fn OpenLink.visit(self, visitor: Visitor) -> Visit {
-  Visit { screens: @graph.screens, supply: @supply, visitor }
+  match visitor {
+    :signed_in => Visit { screens: @graph.screens, supply: @signed_in }
+    :signed_out => Visit { screens: @graph.screens, supply: @signed_out }
+  }
 }
 
 // Returns the screens from the link's own to home, or none if there's no way there.
@@ -124,20 +134,22 @@ pub fn OpenLink.trail(self, visitor: Visitor) -> List<ScreenId>? {
   found
 }
 
+// A visitor is asked to sign in if the link's own screen needs that, but only if it does any good.
 pub fn OpenLink.needs_sign_in(self, visitor: Visitor) -> Bool {
   claim result == @by_name(visitor).can_sign_in()
 
-  proof works_the_same(self, :signed_in, @link.screen, [], [])
-  @start is some(start) and @visit(visitor).needs_sign_in(start)
+  start = @start else return false
+  proof allows_the_same(self, visitor, @link.screen, start)
+  visitor is :signed_out and not @visit(visitor).can_show(start) and @trail(:signed_in) is not none
 }
 
-// For a parameter that some screen or lookup names.
+// For a parameter that some screen or lookup names. This counts every lookup.
 pub fn OpenLink.can_get(self, parameter: Text) -> Bool {
-  claim result == rules.can_get(@graph.named, @link, parameter)
+  claim result == @by_name(:signed_in).can_get(parameter)
 
   number = number_of(parameter, @graph.parameter_names)
-  proof gets_the_same(self, parameter, number)
-  @supply.has(number)
+  proof gets_the_same(self, :signed_in, parameter, number)
+  @signed_in.has(number)
 }
 
 // The same visit, in the rules' terms.

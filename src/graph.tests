@@ -1,5 +1,6 @@
 // These check the whole path from names to names against the plain version. They also show that it
 // doesn't panic, which the claims don't.
+import json
 import ./answers
 import ./impact { Published }
 import ./plain { DrawnLookup, DrawnScreen, Letters, Place }
@@ -49,6 +50,7 @@ test "an app that follows an answer takes the plain trail, and never lacks a par
           for step in trail.steps {
             for lookup in step.lookups {
               expect app.lookups.has(lookup) and lookup.needs.all(need => held.has(need))
+              expect visitor is :signed_in or not lookup.is_private
               expect held.add(lookup.gives)  // No lookup is run for what's already held.
             }
 
@@ -59,6 +61,26 @@ test "an app that follows an answer takes the plain trail, and never lacks a par
       }
     }
   }
+}
+
+// Ties between chains are settled the same way too.
+test "a trail is what it would be if the lookups that its visitor may run were all, and public" (
+  drawn: Drawn,
+  letters: Letters,
+) {
+  app = drawn.build()
+  var all_public = copy app
+  for edit lookup in all_public.lookups { lookup.is_private = false }
+  only_public = plain.without_private_lookups(app)
+  for link in links_with(letters) {
+    expect trail_sent(app, link, :signed_in) == trail_sent(all_public, link, :signed_in)
+    expect trail_sent(app, link, :signed_out) == trail_sent(only_public, link, :signed_out)
+  }
+}
+
+fn trail_sent(app: Registry, link: Link, visitor: Visitor) -> Text? {
+  answer = answers.answer(app, link, visitor)
+  if answer is :trail(_) { json.encode(answer) } else { none }
 }
 
 test "a report lists just the visitors who'd be worse off" (

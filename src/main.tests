@@ -982,7 +982,8 @@ fn Model.apply(edit self, caller: Caller, proposed: Proposed, named: List<Int>) 
 fn Model.act(edit self, action: Action) {
   match action {
     :register(caller, place, drawn) => @register(caller, place.name, drawn.build())
-    :add_lookup(caller, slot, drawn) => @add_lookup(caller, drawn.build(slot.name))
+    :add_lookup(caller, slot, drawn) =>
+      @add_lookup(caller, Lookup { ..drawn.build(slot.name), is_private: false })
     :remove_lookup(caller, slot) => @remove_lookup(caller, slot.name)
     :publish(caller, slot, place, letters) =>
       @publish(caller, slot.name, Link { screen: place.name, parameters: plain.names_in(letters) })

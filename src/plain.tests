@@ -19,10 +19,15 @@ pub fn DrawnScreen.build(self) -> Screen {
   Screen { is_private: @is_private, requires: names_in(@requires), parents }
 }
 
-pub data DrawnLookup { needs: [Letter; 2], gives: Letter }
+pub data DrawnLookup { needs: [Letter; 2], gives: Letter, is_private: Bool }
 
 pub fn DrawnLookup.build(self, name: Str) -> Lookup {
-  Lookup { name, needs: Set.of(@needs).map(need => "{need.name}"), gives: @gives.name }
+  needs = Set.of(@needs).map(need => "{need.name}")
+  Lookup { name, needs, gives: @gives.name, is_private: @is_private }
+}
+
+pub fn without_private_lookups(app: Registry) -> Registry {
+  Registry { screens: app.screens, lookups: app.lookups.filter(lookup => not lookup.is_private) }
 }
 
 // What the link's screen requires and can't get.
@@ -38,10 +43,15 @@ pub fn missing(app: Registry, link: Link) -> List<Text> {
   screen.requires.filter(parameter => not held.has(parameter))
 }
 
+fn can_show(app: Registry, link: Link, visitor: Visitor) -> Bool {
+  screen = app.screens.get(link.screen) else return false
+  if visitor is :signed_in { return missing(app, link).is_empty() }
+  not screen.is_private and missing(without_private_lookups(app), link).is_empty()
+}
+
 pub fn trail(app: Registry, link: Link, visitor: Visitor, behind: List<Text> = []) -> List<Text>? {
   screen = try app.screens.get(link.screen)
-  if behind.has(link.screen) or not missing(app, link).is_empty() { return none }
-  if screen.is_private and visitor is :signed_out { return none }
+  if behind.has(link.screen) or not can_show(app, link, visitor) { return none }
 
   path = behind + [copy link.screen]
   if link.screen == "home" { return path }
@@ -55,7 +65,7 @@ pub fn trail(app: Registry, link: Link, visitor: Visitor, behind: List<Text> = [
 pub fn outcome(app: Registry, link: Link, visitor: Visitor) -> Str {
   if trail(app, link, visitor) is not none { return "trail" }
   can_open = trail(app, link, :signed_in) is not none
-  if can_open and app.screens[link.screen].is_private { "sign_in_first" } else { "stranded" }
+  if can_open and not can_show(app, link, visitor) { "sign_in_first" } else { "stranded" }
 }
 
 pub fn reason(app: Registry, link: Link) -> Str {

@@ -7,8 +7,11 @@ pub const home: Str = "home"
 // Its parents are in order of preference. One of them may since have been removed.
 pub data Screen is Row { is_private: Bool, requires: List<Text>, parents: List<Text> }
 
-// Gets one parameter from others, as a shop from an order.
-pub data Lookup is Json, Row { name: Text, needs: List<Text>, gives: Text }
+// Gets one parameter from others, as a shop from an order. A private one needs signing in.
+pub data Lookup is Row { name: Text, needs: List<Text>, gives: Text, is_private: Bool = false }
+
+// As it's shown in a trail's step.
+pub Lookup is Json { skip is_private }
 
 pub data Registry { screens: Map<Text, Screen>, lookups: List<Lookup> }
 

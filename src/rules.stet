@@ -5,19 +5,27 @@ part proofs/rules
 import ./registry { Link, Lookup, Registry, home }
 import ./trails { Visitor }
 
+// One visitor following one link.
+pub spec data Visit { app: Registry, link: Link, visitor: Visitor }
+
+pub spec fn Visit.may_run(self, lookup: Lookup) -> Bool {
+  @visitor is :signed_in or not lookup.is_private
+}
+
 // Whether the link gives the parameter, or lookups do that are chained at most `depth` deep.
-pub spec fn can_get_within(app: Registry, link: Link, parameter: Text, depth: Int) -> Bool {
+pub spec fn Visit.can_get_within(self, parameter: Text, depth: Int) -> Bool {
   decreases depth
 
-  link.parameters.has(parameter)
-    or (depth > 0 and any lookup in app.lookups {
+  @link.parameters.has(parameter)
+    or (depth > 0 and any lookup in @app.lookups {
       lookup.gives == parameter
-        and every need in lookup.needs { can_get_within(app, link, need, depth - 1) }
+        and @may_run(lookup)
+        and every need in lookup.needs { @can_get_within(need, depth - 1) }
     })
 }
 
-pub spec fn can_get(app: Registry, link: Link, parameter: Text) -> Bool {
-  any depth: Size { can_get_within(app, link, parameter, depth) }
+pub spec fn Visit.can_get(self, parameter: Text) -> Bool {
+  any depth: Size { @can_get_within(parameter, depth) }
 }
 
 // Whether an app that has run these lookups holds the parameter.
@@ -25,20 +33,19 @@ pub spec fn is_held(link: Link, run: [Lookup], parameter: Text) -> Bool {
   link.parameters.has(parameter) or any lookup in run { lookup.gives == parameter }
 }
 
-// Whether each lookup is registered, and has what it needs by the time that it's run.
-pub spec fn can_run(app: Registry, link: Link, run: [Lookup]) -> Bool {
+// Whether each lookup is registered, is open to the visitor, and has what it needs by its turn.
+pub spec fn Visit.can_run(self, run: [Lookup]) -> Bool {
   every at, lookup in run {
-    app.lookups.has(lookup) and every need in lookup.needs { is_held(link, run[..at], need) }
+    @app.lookups.has(lookup)
+      and @may_run(lookup)
+      and every need in lookup.needs { is_held(@link, run[..at], need) }
   }
 }
-
-// One visitor following one link.
-pub spec data Visit { app: Registry, link: Link, visitor: Visitor }
 
 pub spec fn Visit.is_allowed(self, name: Text) -> Bool {
   @app.screens.get(name) is some(screen)
     and (@visitor is :signed_in or not screen.is_private)
-    and every parameter in screen.requires { can_get(@app, @link, parameter) }
+    and every parameter in screen.requires { @can_get(parameter) }
 }
 
 pub spec fn is_parent(app: Registry, child: Text, parent: Text) -> Bool {
@@ -85,11 +92,10 @@ pub spec fn Visit.is_trail(self, screens: [Text]) -> Bool {
 
 pub spec fn Visit.has_trail(self) -> Bool { @is_workable(@link.screen, []) }
 
-// Whether the link's screen is private, and signing in would get this visitor a trail.
+// Whether the link's screen can't be shown to this visitor, and signing in would get them a trail.
 pub spec fn Visit.can_sign_in(self) -> Bool {
   @visitor is :signed_out
-    and @app.screens.get(@link.screen) is some(screen)
-    and screen.is_private
+    and not @is_allowed(@link.screen)
     and Visit { ..self, visitor: :signed_in }.has_trail()
 }
 

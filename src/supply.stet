@@ -3,14 +3,21 @@
 
 part proofs/supply
 
+import ./trails { Visitor }
+
 pub type Parameter = Size
 pub type LookupId = Size  // A position in `Lookups.all`.
 
-pub data Lookup { needs: List<Parameter>, gives: Parameter }
+pub data Lookup { needs: List<Parameter>, gives: Parameter, is_private: Bool }
+
+pub fn Lookup.is_open_to(self, visitor: Visitor) -> Bool {
+  visitor is :signed_in or not @is_private
+}
 
 // Whether the link gives the parameter, or lookups do that are chained at most `depth` deep.
 pub spec fn can_get_within(
   all: [Lookup],
+  visitor: Visitor,
   given: [Parameter],
   parameter: Parameter,
   depth: Int,
@@ -20,12 +27,18 @@ pub spec fn can_get_within(
   given.has(parameter)
     or (depth > 0 and any lookup in all {
       lookup.gives == parameter
-        and every need in lookup.needs { can_get_within(all, given, need, depth - 1) }
+        and lookup.is_open_to(visitor)
+        and every need in lookup.needs { can_get_within(all, visitor, given, need, depth - 1) }
     })
 }
 
-pub spec fn can_get(all: [Lookup], given: [Parameter], parameter: Parameter) -> Bool {
-  any depth: Size { can_get_within(all, given, parameter, depth) }
+pub spec fn can_get(
+  all: [Lookup],
+  visitor: Visitor,
+  given: [Parameter],
+  parameter: Parameter,
+) -> Bool {
+  any depth: Size { can_get_within(all, visitor, given, parameter, depth) }
 }
 
 pub type Lookups {
@@ -51,53 +64,62 @@ pub fn Lookups.new(take all: List<Lookup>, parameter_count: Size) -> Lookups {
 
 type Source = link | lookup(LookupId)
 
-// Every parameter that can be had from one link.
+// Every parameter that one kind of visitor can get from one link.
 pub type Supply {
   pub readonly lookups: [Lookup],
+  pub readonly visitor: Visitor,
   pub readonly given: List<Parameter>,
   sources: List<Source?>,  // For each parameter.
 }
   claim every parameter, source in @sources {
-    (source is not none) == can_get(@lookups, @given, parameter)
+    (source is not none) == can_get(@lookups, @visitor, @given, parameter)
   }
   claim every parameter, source in @sources {
-    if source is some(known) { is_source(@lookups, @given, parameter, known) }
+    if source is some(known) { is_source(@lookups, @visitor, @given, parameter, known) }
   }
 
-spec fn is_source(all: [Lookup], given: [Parameter], parameter: Parameter, source: Source) -> Bool {
+spec fn is_source(
+  all: [Lookup],
+  visitor: Visitor,
+  given: [Parameter],
+  parameter: Parameter,
+  source: Source,
+) -> Bool {
   match source {
     :link => given.has(parameter)
-    :lookup(id) => id < all.size and all[id].gives == parameter
+    :lookup(id) => id < all.size and all[id].gives == parameter and all[id].is_open_to(visitor)
   }
 }
 
 // Searches breadth first, so each parameter gets a chain that's as shallow as it can be.
-pub fn Lookups.supply(self, take given: List<Parameter>) -> Supply {
-  claim result.lookups == @all and result.given == old given
+pub fn Lookups.supply(self, visitor: Visitor, take given: List<Parameter>) -> Supply {
+  claim result.lookups == @all and result.visitor == visitor and result.given == old given
 
   var sources = List<Source?>.filled(@by_need.size, none)
   var queue = given.map(parameter => (parameter, Source.link))
   var next = 0
   while next < queue.size {
     invariant every at, entry in queue {
-      is_source(@all, given, entry.0, entry.1) and can_get_within(@all, given, entry.0, at)
+      is_source(@all, visitor, given, entry.0, entry.1)
+        and can_get_within(@all, visitor, given, entry.0, at)
     }
 
     invariant every each, known in sources {
       if known is some(it) {
-        is_source(@all, given, each, it) and can_get_within(@all, given, each, next - 1)
+        is_source(@all, visitor, given, each, it)
+          and can_get_within(@all, visitor, given, each, next - 1)
       }
     }
 
     invariant every entry in queue[..next] { is_found(sources, entry.0) }
     invariant every lookup in @all {
-      if is_ready(sources, lookup) { is_queued(queue, lookup.gives) }
+      if is_ready(sources, visitor, lookup) { is_queued(queue, lookup.gives) }
     }
 
     prove every each, known in sources {
-      if known is not none { can_get_within(@all, given, each, next) }
+      if known is not none { can_get_within(@all, visitor, given, each, next) }
     } by {
-      deeper_gets_no_less(@all, given, each, next - 1, next)
+      deeper_gets_no_less(@all, visitor, given, each, next - 1, next)
     }
 
     (parameter, source) = queue[next]
@@ -108,35 +130,36 @@ pub fn Lookups.supply(self, take given: List<Parameter>) -> Supply {
     for done, id in @by_need[parameter] {
       invariant next <= queue.size
       invariant every at, entry in queue {
-        is_source(@all, given, entry.0, entry.1) and can_get_within(@all, given, entry.0, at)
+        is_source(@all, visitor, given, entry.0, entry.1)
+          and can_get_within(@all, visitor, given, entry.0, at)
       }
 
       invariant every other, each in @all {
-        if is_ready(sources, each) {
+        if is_ready(sources, visitor, each) {
           is_queued(queue, each.gives) or @by_need[parameter][done..].has(other)
         }
       }
 
       lookup = @all[id]
-      if lookup.needs.all(need => sources[need] is not none) {
+      if lookup.is_open_to(visitor) and lookup.needs.all(need => sources[need] is not none) {
         queue.push((lookup.gives, :lookup(id)))
       }
     }
   }
 
   prove every each, known in sources {
-    if known is none { not can_get(@all, given, each) }
+    if known is none { not can_get(@all, visitor, given, each) }
   } by {
-    prove every depth: Size { not can_get_within(@all, given, each, depth) } by {
-      nothing_is_missed(@all, given, sources, each, depth)
+    prove every depth: Size { not can_get_within(@all, visitor, given, each, depth) } by {
+      nothing_is_missed(@all, visitor, given, sources, each, depth)
     }
   }
 
-  Supply { lookups: @all, given, sources }
+  Supply { lookups: @all, visitor, given, sources }
 }
 
 pub fn Supply.has(self, parameter: Parameter) -> Bool {
-  claim result == can_get(@lookups, @given, parameter)
+  claim result == can_get(@lookups, @visitor, @given, parameter)
 
   @sources[parameter] is not none
 }
@@ -147,10 +170,12 @@ pub spec fn Supply.is_held(self, chain: [LookupId], parameter: Parameter) -> Boo
     or any id in chain { id < @lookups.size and @lookups[id].gives == parameter }
 }
 
-// Whether each lookup is registered, and has what it needs by the time that it's run.
+// Whether each lookup is registered, is open to the visitor, and has what it needs by its turn.
 pub spec fn Supply.can_run(self, chain: [LookupId]) -> Bool {
   every at, id in chain {
-    id < @lookups.size and every need in @lookups[id].needs { @is_held(chain[..at], need) }
+    id < @lookups.size
+      and @lookups[id].is_open_to(@visitor)
+      and every need in @lookups[id].needs { @is_held(chain[..at], need) }
   }
 }
 

@@ -14,16 +14,16 @@ pub data Screen { is_private: Bool, requires: List<Parameter>, parents: List<Scr
 pub type Visitor = signed_in | signed_out
 pub Visitor is Json
 
-// One visitor following one link.
-pub data Visit { screens: [Screen], supply: read Supply, visitor: Visitor }
+// One visitor following one link. The supply says which visitor.
+pub data Visit { screens: [Screen], supply: read Supply }
 
 // ## What a trail is
 
 pub spec fn Visit.is_allowed(self, id: ScreenId) -> Bool {
   id < @screens.size
-    and (@visitor is :signed_in or not @screens[id].is_private)
+    and (@supply.visitor is :signed_in or not @screens[id].is_private)
     and every parameter in @screens[id].requires {
-      can_get(@supply.lookups, @supply.given, parameter)
+      can_get(@supply.lookups, @supply.visitor, @supply.given, parameter)
     }
 }
 
@@ -67,11 +67,11 @@ pub spec fn Visit.is_first_choice(self, behind: [ScreenId], chosen: ScreenId) ->
 
 // ## Finding it
 
-fn Visit.can_show(self, id: ScreenId) -> Bool {
+pub fn Visit.can_show(self, id: ScreenId) -> Bool {
   claim result == @is_allowed(id)
 
   screen = @screens[id]
-  if screen.is_private and @visitor is :signed_out { return false }
+  if screen.is_private and @supply.visitor is :signed_out { return false }
   screen.requires.all(parameter => @supply.has(parameter))
 }
 
@@ -84,7 +84,7 @@ pub fn Visit.trail(self, start: ScreenId) -> List<ScreenId>? {
   }
 
   // Nobody who's signed out is shown a private screen.
-  claim if result is some(found) and @visitor is :signed_out {
+  claim if result is some(found) and @supply.visitor is :signed_out {
     every id in found { id < @screens.size and not @screens[id].is_private }
   }
 
@@ -141,16 +141,4 @@ fn Visit.walk_home(self, id: ScreenId, edit trail: List<ScreenId>, edit tried: L
   proof backing_out_opens_nothing(self, tried, old trail, id)
   _ = trail.pop()
   false
-}
-
-// A signed-out visitor is asked to sign in for a private screen, but only if that will do any good.
-pub fn Visit.needs_sign_in(self, start: ScreenId) -> Bool {
-  claim result
-    == (@visitor is :signed_out
-      and start < @screens.size
-      and @screens[start].is_private
-      and Visit { ..self, visitor: :signed_in }.is_workable(start, []))
-
-  if not @screens[start].is_private or @visitor is :signed_in { return false }
-  Visit { ..self, visitor: :signed_in }.trail(start) is not none
 }

@@ -8,17 +8,19 @@ spec fn are_lookups_of(app: Registry, chain: [LookupId], run: [Lookup]) -> Bool 
 
 proof fn holds_the_same(
   open: OpenLink,
+  visitor: Visitor,
   chain: [LookupId],
   run: [Lookup],
   name: Text,
   number: Size,
 ) {
   require are_lookups_of(open.graph.named, chain, run)
-  require open.graph.parameter_names.position(name) == number, open.supply.is_held(chain, number)
+  require open.graph.parameter_names.position(name) == number,
+    open.visit(visitor).supply.is_held(chain, number)
   claim rules.is_held(open.link, run, name)
 }
 
-proof fn runs_the_same(open: OpenLink, chain: [LookupId], run: [Lookup]) {
-  require are_lookups_of(open.graph.named, chain, run), open.supply.can_run(chain)
-  claim rules.can_run(open.graph.named, open.link, run)
+proof fn runs_the_same(open: OpenLink, visitor: Visitor, chain: [LookupId], run: [Lookup]) {
+  require are_lookups_of(open.graph.named, chain, run), open.visit(visitor).supply.can_run(chain)
+  claim open.by_name(visitor).can_run(run)
 }

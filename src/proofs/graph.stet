@@ -1,50 +1,61 @@
 // Why what the search finds by number is true by name.
 part of graph
 
-proof fn gets_the_same_within(open: OpenLink, name: Text, number: Size, depth: Int) {
+proof fn gets_the_same_within(
+  open: OpenLink,
+  visitor: Visitor,
+  name: Text,
+  number: Size,
+  depth: Int,
+) {
+  spec (all, given) = (open.graph.lookups.all, open.signed_in.given)
+
   require open.graph.parameter_names.position(name) == number
-  claim rules.can_get_within(open.graph.named, open.link, name, depth)
-    == supply.can_get_within(open.supply.lookups, open.supply.given, number, depth)
+
+  claim open.by_name(visitor).can_get_within(name, depth)
+    == supply.can_get_within(all, visitor, given, number, depth)
+
   decreases depth
 
   if depth > 0 {
-    prove every id, lookup in open.supply.lookups {
+    prove every id, lookup in all {
       every at, need in lookup.needs {
-        rules.can_get_within(
-          open.graph.named,
-          open.link,
-          open.graph.named.lookups[id].needs[at],
-          depth - 1,
-        ) == supply.can_get_within(open.supply.lookups, open.supply.given, need, depth - 1)
+        open.by_name(visitor).can_get_within(open.graph.named.lookups[id].needs[at], depth - 1)
+          == supply.can_get_within(all, visitor, given, need, depth - 1)
       }
     } by {
-      gets_the_same_within(open, open.graph.named.lookups[id].needs[at], need, depth - 1)
+      gets_the_same_within(open, visitor, open.graph.named.lookups[id].needs[at], need, depth - 1)
     }
   }
 }
 
-proof fn gets_the_same(open: OpenLink, name: Text, number: Size) {
+proof fn gets_the_same(open: OpenLink, visitor: Visitor, name: Text, number: Size) {
+  spec (all, given) = (open.graph.lookups.all, open.signed_in.given)
+
   require open.graph.parameter_names.position(name) == number
-  claim rules.can_get(open.graph.named, open.link, name)
-    == supply.can_get(open.supply.lookups, open.supply.given, number)
+
+  claim open.by_name(visitor).can_get(name) == supply.can_get(all, visitor, given, number)
 
   prove every depth: Size {
-    rules.can_get_within(open.graph.named, open.link, name, depth)
-      == supply.can_get_within(open.supply.lookups, open.supply.given, number, depth)
+    open.by_name(visitor).can_get_within(name, depth)
+      == supply.can_get_within(all, visitor, given, number, depth)
   } by {
-    gets_the_same_within(open, name, number, depth)
+    gets_the_same_within(open, visitor, name, number, depth)
   }
 }
 
 proof fn allows_the_same(open: OpenLink, visitor: Visitor, name: Text, id: ScreenId) {
+  spec (all, given) = (open.graph.lookups.all, open.signed_in.given)
+
   require open.graph.screen_names.position(name) == id
+
   claim open.by_name(visitor).is_allowed(name) == open.visit(visitor).is_allowed(id)
 
   prove every at, parameter in open.graph.named.screens[name].requires {
-    rules.can_get(open.graph.named, open.link, parameter)
-      == supply.can_get(open.supply.lookups, open.supply.given, open.graph.screens[id].requires[at])
+    open.by_name(visitor).can_get(parameter)
+      == supply.can_get(all, visitor, given, open.graph.screens[id].requires[at])
   } by {
-    gets_the_same(open, parameter, open.graph.screens[id].requires[at])
+    gets_the_same(open, visitor, parameter, open.graph.screens[id].requires[at])
   }
 }
 

@@ -5,22 +5,26 @@ proof fn adding_gets_no_less(
   current: Registry,
   changed: Registry,
   link: Link,
+  visitor: Visitor,
   parameter: Text,
   depth: Int,
 ) {
-  require only_adds(current, changed), can_get_within(current, link, parameter, depth)
-  claim can_get_within(changed, link, parameter, depth)
+  spec before = Visit { app: current, link, visitor }
+  spec after = Visit { app: changed, link, visitor }
+
+  require only_adds(current, changed), before.can_get_within(parameter, depth)
+
+  claim after.can_get_within(parameter, depth)
+
   decreases depth
 
   if depth > 0 {
     prove every lookup in current.lookups {
       every need in lookup.needs {
-        if can_get_within(current, link, need, depth - 1) {
-          can_get_within(changed, link, need, depth - 1)
-        }
+        if before.can_get_within(need, depth - 1) { after.can_get_within(need, depth - 1) }
       }
     } by {
-      adding_gets_no_less(current, changed, link, need, depth - 1)
+      adding_gets_no_less(current, changed, link, visitor, need, depth - 1)
     }
   }
 }
@@ -35,12 +39,10 @@ proof fn adding_keeps_trail(current: Registry, changed: Registry, link: Link, vi
 
   prove every parameter: Text {
     every depth: Size {
-      if can_get_within(current, link, parameter, depth) {
-        can_get_within(changed, link, parameter, depth)
-      }
+      if before.can_get_within(parameter, depth) { after.can_get_within(parameter, depth) }
     }
   } by {
-    adding_gets_no_less(current, changed, link, parameter, depth)
+    adding_gets_no_less(current, changed, link, visitor, parameter, depth)
   }
 
   prove every way: Way {
