@@ -59,8 +59,8 @@ fn last_owner(edit tx: Tx, name: Str) -> Int? {
 
 pub fn add_lookup(edit tx: Tx, team: Team, lookup: Lookup) -> Bool {
   added = tx.execute_and_count("""
-    insert into {access.own_lookups(team)} (name, team_id, needs, gives)
-    values ({lookup.name}, {team.id}, {lookup.needs}::text[], {lookup.gives})
+    insert into {access.own_lookups(team)} (name, team_id, is_private, needs, gives)
+    values ({lookup.name}, {team.id}, {lookup.is_private}, {lookup.needs}::text[], {lookup.gives})
     on conflict (name) do nothing
     """)
   added > 0

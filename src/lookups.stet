@@ -18,24 +18,30 @@ pub fn add_routes(edit router: http.Router<Bearer>) {
   router.with(guard.options(), group => group.change("DELETE /lookups/:name", remove))
 }
 
-data Listed is Json, Row { name: Text, team: Text, needs: List<Text>, gives: Text }
+data Listed is Json, Row {
+  name: Text,
+  team: Text,
+  is_private: Bool,
+  needs: List<Text>,
+  gives: Text,
+}
 
 fn list_lookups(_: Team, paging: owned.Wanted<100>) -> Page<Listed> {
   rows: sql.Rows<Listed> = """
-    select lookup.name, team.name as team, needs, gives
+    select lookup.name, team.name as team, is_private, needs, gives
     from {access.all_lookups()} join {access.team_names()} on team.id = team_id
     """
   db.page<Listed>(rows, "name", paging.page())
 }
 
-data NewLookup is Json { name: Name, needs: Needs, gives: Name }
+data NewLookup is Json { name: Name, is_private: Bool = false, needs: Needs, gives: Name }
 
 fn register(team: Team, edit tx: Tx, new: NewLookup) -> http.Response {
   if new.needs.has(new.gives) {
     fail error.with_field(error.bad_request("a lookup can't need what it gives"), "gives")
   }
 
-  lookup = Lookup { name: new.name, needs: new.needs, gives: new.gives }
+  lookup = Lookup { name: new.name, needs: new.needs, gives: new.gives, is_private: new.is_private }
   if not guard.add_lookup(edit tx, team, lookup) {
     fail error.conflict("a lookup has that name", code: "name_taken")
   }

@@ -56,11 +56,17 @@ fn add_screen(
   team.post("/screens", definition(parents, requires, is_private).put("name", name).finish())
 }
 
-fn add_lookup(team: TestClient, name: Str, needs: List<Text>, gives: Str) -> Reply {
-  team.post(
-    "/lookups",
-    json.object().put("name", name).put("needs", needs).put("gives", gives).finish(),
-  )
+// `is_private` is left out if it's none.
+fn add_lookup(
+  team: TestClient,
+  name: Str,
+  needs: List<Text>,
+  gives: Str,
+  is_private: Bool? = none,
+) -> Reply {
+  var body = json.object().put("name", name).put("needs", needs).put("gives", gives)
+  if is_private is some(said) { body = body.put("is_private", said) }
+  team.post("/lookups", body.finish())
 }
 
 fn publish(team: TestClient, name: Str, screen: Str, parameters: List<Text> = []) -> Reply {
@@ -254,7 +260,8 @@ test "a team registers a lookup, which gets one parameter from others" {
     expect add_lookup(team, "from_nothing", [], "shop_id").status() == 400
     expect add_lookup(team, "from_itself", ["shop_id"], "shop_id").status() == 400
     expect platform().get("/lookups").json_at("items")
-      == `[{"name":"shop_of_order","team":"orders","needs":["order_id"],"gives":"shop_id"}]`
+      == `[{"name":"shop_of_order","team":"orders","is_private":false,"needs":["order_id"],`
+        + `"gives":"shop_id"}]`
   })
 }
 
@@ -620,6 +627,96 @@ fn links_in(report: Reply) -> List<Text> {
   })
 }
 
+// ## Private lookups
+
+// Returns the orders and shops teams. Only `account` is private, and by default `shop_of_order`.
+fn set_up_tracking(is_private: Bool = true) -> (TestClient, TestClient) {
+  (orders, shops) = (add_team("orders"), add_team("shops"))
+  expect add_screen(shops, "shop", ["home"], ["shop_id"]).status() == 201
+  expect add_screen(shops, "offer", ["home"], ["shop_id", "coupon"]).status() == 201
+  expect add_screen(orders, "account", ["home"], is_private: true).status() == 201
+  expect add_screen(orders, "tracking", ["shop", "home"], ["order_id"]).status() == 201
+  expect add_screen(orders, "label", ["shop"], ["order_id"]).status() == 201
+  expect add_screen(orders, "refund", ["account"], ["shop_id"]).status() == 201
+  expect add_lookup(orders, "shop_of_order", ["order_id"], "shop_id", is_private).status() == 201
+  (orders, shops)
+}
+
+// What a link that carries `order_id` gets. A trail has each screen's lookups in brackets.
+fn told(screen: Str, visitor: Visitor, more: Str = "") -> Text {
+  reply = platform().get("/trail?screen={screen}&has=order_id{more}&visitor={visitor.name}")
+  match reply.text_at("outcome") {
+    "stranded" => "{reply.text_at("reason")} {reply.json_at("missing")}"
+    "trail" => List
+      .filled_by(reply.int_at("steps.size"), at => {
+        lookups = json.decode<List<Lookup>>(reply.json_at("steps.{at}.lookups"))
+        "{reply.text_at("steps.{at}.screen")}[{lookups.map(lookup => copy lookup.name).join(" ")}]"
+      })
+      .join(" ")
+    else => reply.text_at("outcome")
+  }
+}
+
+// Each lookup's name, its team, and whether it's private.
+fn listed_lookups() -> List<Text> {
+  listed = platform().get("/lookups")
+  List.filled_by(listed.int_at("items.size"), at => {
+    names = ["name", "team"].map(field => listed.text_at("items.{at}.{field}")).join(" ")
+    "{names} {listed.json_at("items.{at}.is_private")}"
+  })
+}
+
+test "only a signed-in trail runs a private lookup, which is shown like any other" {
+  with_server(() => {
+    _ = set_up_tracking()
+    expect told("tracking", :signed_in) == "tracking[] shop[shop_of_order] home[]"
+    expect told("tracking", :signed_out) == "tracking[] home[]"
+    expect told("tracking", :signed_out, "&has=shop_id") == "tracking[] shop[] home[]"
+    signed_in = platform().get("/trail?screen=tracking&has=order_id&visitor=signed_in")
+    expect signed_in.json_at("steps.1.lookups")
+      == `[{"name":"shop_of_order","needs":["order_id"],"gives":"shop_id"}]`
+  })
+}
+
+test "a signed-out trail takes a deeper chain if that one is public" {
+  with_server(() => {
+    (orders, _) = set_up_tracking()
+    expect add_lookup(orders, "parcel_of_order", ["order_id"], "parcel_id").status() == 201
+    expect add_lookup(orders, "shop_of_parcel", ["parcel_id"], "shop_id").status() == 201
+    expect listed_lookups() == [
+      "parcel_of_order orders false",
+      "shop_of_order orders true",
+      "shop_of_parcel orders false",
+    ]
+    expect told("tracking", :signed_in) == "tracking[] shop[shop_of_order] home[]"
+    expect told("tracking", :signed_out) == "tracking[] shop[parcel_of_order shop_of_parcel] home[]"
+  })
+}
+
+test "a visitor is asked to sign in for a private lookup only if the link's own screen needs it" {
+  with_server(() => {
+    (orders, _) = set_up_tracking()
+    expect publish(orders, "reorder", "shop", ["order_id"]).status() == 201
+    expect trail_of("reorder") == "shop home"
+      and trail_of("reorder", "signed_out") == "sign_in_first"
+
+    expect told("label", :signed_in) == "label[] shop[shop_of_order] home[]"
+    expect told("label", :signed_out) == "no_way_home []"
+    refused = publish(orders, "print", "label", ["order_id"])
+    expect refused.status() == 422 and refused.text_at("code") == "stranded"
+
+    for visitor in Visitor.all {
+      expect told("offer", visitor) == `missing_parameters ["coupon"]`
+    }
+
+    // Signing in would show this screen, but lead nowhere.
+    expect add_screen(orders, "voucher", ["offer"], ["shop_id"]).status() == 201
+    for visitor in Visitor.all { expect told("voucher", visitor) == "no_way_home []" }
+  })
+}
+
+// ## Races
+
 // Returns the statuses of two requests that are sent at once. The test is run in many orders.
 fn race(send: fn(Int) -> Reply) -> List<Int> {
   simulate(only: [], () => tasks.map_index(2, at => send(at).status()))
@@ -876,7 +973,8 @@ fn Model.register(edit self, caller: Caller, name: Str, new: Screen) {
 fn Model.add_lookup(edit self, caller: Caller, new: Lookup) {
   path = "lookups/{new.name}"
   status = if new.needs.has(new.gives) { 400 } else if @owners.has(path) { 409 } else { 201 }
-  expect add_lookup(@client(caller), new.name, new.needs, new.gives).status() == status
+  expect add_lookup(@client(caller), new.name, new.needs, new.gives, new.is_private).status()
+    == status
   if status != 201 { return }
 
   @app.lookups.push(new)
@@ -982,8 +1080,7 @@ fn Model.apply(edit self, caller: Caller, proposed: Proposed, named: List<Int>) 
 fn Model.act(edit self, action: Action) {
   match action {
     :register(caller, place, drawn) => @register(caller, place.name, drawn.build())
-    :add_lookup(caller, slot, drawn) =>
-      @add_lookup(caller, Lookup { ..drawn.build(slot.name), is_private: false })
+    :add_lookup(caller, slot, drawn) => @add_lookup(caller, drawn.build(slot.name))
     :remove_lookup(caller, slot) => @remove_lookup(caller, slot.name)
     :publish(caller, slot, place, letters) =>
       @publish(caller, slot.name, Link { screen: place.name, parameters: plain.names_in(letters) })
@@ -1008,6 +1105,14 @@ data ScreenShown is json.Json {
   parents: List<Text>,
 }
 
+data LookupShown is json.Json {
+  name: Text,
+  team: Text,
+  is_private: Bool,
+  needs: List<Text>,
+  gives: Text,
+}
+
 fn Model.expect_server_agrees(self) {
   shown = @app.screens.keys().sorted().map(name => {
     Screen { is_private, requires, parents } = @app.screens[name]
@@ -1015,8 +1120,12 @@ fn Model.expect_server_agrees(self) {
   })
 
   expect platform().get("/screens").json_at("items") == json.encode(shown)
-  expect json.decode<List<Lookup>>(platform().get("/lookups").json_at("items"))
-    == @app.lookups.sorted_by(lookup => lookup.name[..])
+  lookups = @app.lookups.sorted_by(lookup => lookup.name[..]).map(lookup => {
+    Lookup { name, needs, gives, is_private } = lookup
+    LookupShown { name, team: @owners["lookups/{name}"].name, is_private, needs, gives }
+  })
+
+  expect platform().get("/lookups").json_at("items") == json.encode(lookups)
   expect platform().get("/links").int_at("items.size") == @published.size
   for name, link in @published {
     for visitor in Visitor.all {
