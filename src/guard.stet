@@ -28,9 +28,10 @@ pub fn options() -> http.Options {
 
 // ## Additions
 //
-// These need no check (`rules.adding_strands_nobody`), as long as they never replace a row. Each
-// returns false if a row has the name.
+// These need no check (`rules.adding_strands_nobody`), as long as they never replace a row. A
+// public lookup does need one, and is added by `change`.
 
+// Returns false if a screen has the name.
 pub fn add_screen(edit tx: Tx, team: Team, name: Str, screen: Screen) -> Bool {
   Screen { is_private, requires, parents } = screen
   added = tx.execute_and_count("""
@@ -57,13 +58,18 @@ fn last_owner(edit tx: Tx, name: Str) -> Int? {
     """)
 }
 
-pub fn add_lookup(edit tx: Tx, team: Team, lookup: Lookup) -> Bool {
-  added = tx.execute_and_count("""
+pub fn add_private_lookup(edit tx: Tx, team: Team, lookup: Lookup) {
+  proved require lookup.is_private
+
+  insert_lookup(edit tx, team, lookup)
+}
+
+fn insert_lookup(edit tx: Tx, team: Team, lookup: Lookup) {
+  Lookup { name, needs, gives, is_private } = lookup
+  tx.execute("""
     insert into {access.own_lookups(team)} (name, team_id, is_private, needs, gives)
-    values ({lookup.name}, {team.id}, {lookup.is_private}, {lookup.needs}::text[], {lookup.gives})
-    on conflict (name) do nothing
+    values ({name}, {team.id}, {is_private}, {needs}::text[], {gives})
     """)
-  added > 0
 }
 
 // ## Edits
@@ -158,6 +164,7 @@ fn write(edit tx: Tx, team: Team, wanted: Edit) {
       """)
     :remove_screen(name) =>
       tx.must_change("delete from {access.own_screens(team)} where name = {name}")
+    :add_lookup(lookup) => insert_lookup(edit tx, team, lookup)
     :remove_lookup(name) =>
       tx.must_change("delete from {access.own_lookups(team)} where name = {name}")
   }

@@ -14,7 +14,10 @@ import ./registry { Lookup }
 
 pub fn add_routes(edit router: http.Router<Bearer>) {
   router.read("GET /lookups", list_lookups)
-  router.change("POST /lookups", register)
+  router.with(
+    http.Options { cpu: guard.max_check_time },
+    group => group.change("POST /lookups", register),
+  )
   router.with(guard.options(), group => group.change("DELETE /lookups/:name", remove))
 }
 
@@ -41,19 +44,29 @@ fn register(team: Team, edit tx: Tx, new: NewLookup) -> http.Response {
     fail error.with_field(error.bad_request("a lookup can't need what it gives"), "gives")
   }
 
-  lookup = Lookup { name: new.name, needs: new.needs, gives: new.gives, is_private: new.is_private }
-  if not guard.add_lookup(edit tx, team, lookup) {
+  if find_owner(edit tx, new.name) is not none {
     fail error.conflict("a lookup has that name", code: "name_taken")
   }
 
-  quotas.check(edit tx, access.all_lookups(), quotas.max_lookups)
+  quotas.check(edit tx, access.all_lookups(), quotas.max_lookups, to_come: 1)
+  lookup = Lookup { name: new.name, needs: new.needs, gives: new.gives, is_private: new.is_private }
+  if lookup.is_private {
+    guard.add_private_lookup(edit tx, team, lookup)
+  } else {
+    // This may show a screen with no way home to a visitor who would have been asked to sign in.
+    reply = guard.change(edit tx, team, :add_lookup(lookup), Set<Int>())
+    if reply.status != 204 { return reply }
+  }
+
   http.empty(201)
+}
+
+fn find_owner(edit tx: Tx, name: Str) -> Int? {
+  tx.one<Int>("select team_id from {access.all_lookups()} where name = {name}")
 }
 
 // A lookup that a published link depends on stays, whoever asks.
 fn remove(team: Team, edit tx: Tx, name: Name) -> http.Response {
-  team.check_owns(
-    error.found(tx.one<Int>("select team_id from {access.all_lookups()} where name = {name}"))
-  )
+  team.check_owns(error.found(find_owner(edit tx, name)))
   guard.change(edit tx, team, :remove_lookup(name), Set<Int>())
 }

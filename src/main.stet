@@ -23,13 +23,13 @@ import ./turns
 
 // No route, now or later, can write a screen or a lookup without going through guard.stet.
 claim never uses access.own_screens except [guard.add_screen, guard.write]
-claim never uses access.own_lookups except [guard.add_lookup, guard.write]
+claim never uses access.own_lookups except [guard.add_private_lookup, guard.write]
 claim never uses guard.write except [guard.change]
 
 // An edit can take seconds, so each route that makes one is listed in turns.stet, and tried by
 // test/slow_edit.py and test/many_edits.py. The only other route that checks every link does so on
 // another thread.
-claim never uses guard.change except [lookups.remove, proposals.apply]
+claim never uses guard.change except [lookups.register, lookups.remove, proposals.apply]
 claim never uses impact.strandings except [guard.change, proposals.show_impact]
 
 // No route can add a link that hasn't been tried for both kinds of visitor.

@@ -715,6 +715,56 @@ test "a visitor is asked to sign in for a private lookup only if the link's own 
   })
 }
 
+// The rows of an impact or a refusal.
+fn rows_in(report: Reply) -> List<Text> {
+  json.decode<List<impact.Stranding>>(report.json_at("stranded")).map(row => {
+    why = row.why.map(why => ", {why.reason.name} [{why.missing.join(" ")}]") else ""
+    "{row.link} {row.visitor.name}: {row.before.name} to {row.after.name}{why}"
+  })
+}
+
+const claim_is_stranded: Str = "claim signed_out: sign_in_first to stranded, no_way_home []"
+
+test "a public lookup isn't registered if a visitor who could have signed in would be stranded" {
+  with_server(() => {
+    (orders, shops) = set_up_tracking()
+    expect publish(orders, "claim", "refund", ["order_id"]).status() == 201
+    expect trail_of("claim", "signed_out") == "sign_in_first"
+    for team in [shops, platform()] {
+      refused = add_lookup(team, "shop_by_order", ["order_id"], "shop_id", each(none, false))
+      expect refused.status() == 409 and refused.text_at("code") == "would_strand"
+      expect rows_in(refused) == [claim_is_stranded]
+    }
+
+    expect listed_lookups() == ["shop_of_order orders true"]
+    expect add_lookup(shops, "shop_of_order", ["order_id"], "shop_id").text_at("code")
+      == "name_taken"
+    expect add_lookup(shops, "shop_by_order", ["order_id"], "shop_id", true).status() == 201
+    expect trail_of("claim", "signed_out") == "sign_in_first"
+  })
+}
+
+test "a public lookup may be registered for a link that was stranded already" {
+  with_server(() => {
+    (orders, shops) = set_up_tracking()
+    expect publish(orders, "claim", "refund", ["order_id"]).status() == 201
+    id = propose(orders, "refund", replacement(["account"], ["sku"])).int_at("id")
+    expect apply(platform(), id, seen_in_impact(id)).status() == 204
+    expect add_lookup(shops, "sku_of_order", ["order_id"], "sku").status() == 201
+    expect trail_of("claim") == "refund account home"
+      and trail_of("claim", "signed_out") == "stranded"
+  })
+}
+
+// These sort one way by bytes, and another in most languages.
+test "lookups are registered in any order of name" {
+  with_server(() => {
+    for name in ["ab", "a_b", "a-c", "a0", "_z", "b", "a"] {
+      expect add_lookup(platform(), name, ["sku"], "price").status() == 201
+    }
+  })
+}
+
 // ## Races
 
 // Returns the statuses of two requests that are sent at once. The test is run in many orders.
@@ -776,6 +826,34 @@ test "a link that's published as its lookup is removed isn't stranded" {
     })
 
     expect statuses == [204, 422] or (statuses == [409, 201] and trail_of("sale") == "shop home")
+  })
+}
+
+test "a link that's published as a public lookup is registered isn't stranded" {
+  with_server(() => {
+    (orders, shops) = set_up_tracking()
+    statuses = race(at => if at == 0 {
+      add_lookup(shops, "shop_by_order", ["order_id"], "shop_id")
+    } else {
+      publish(orders, "claim", "refund", ["order_id"])
+    })
+
+    expect statuses == [201, 422]
+      or (statuses == [409, 201] and trail_of("claim", "signed_out") == "sign_in_first")
+  })
+}
+
+test "of two teams that register a lookup's name at once, one is told that it's taken" {
+  with_server(() => {
+    teams = [add_team("shops"), add_team("orders")]
+    is_private = [each(false, true), each(false, true)]
+    statuses = race(at => {
+      reply = add_lookup(teams[at], "price", ["sku"], "price", is_private[at])
+      expect reply.status() == 201 or reply.text_at("code") == "name_taken"
+      reply
+    })
+
+    expect statuses.sorted() == [201, 409]
   })
 }
 
@@ -854,10 +932,13 @@ test "a team with more edits than can be checked is told so, and doesn't hold up
   })
 }
 
-test "only an edit's body may be large" {
+test "only an approval's body may be large" {
   with_server(() => {
     team = add_team("shops")
     expect team.post("/links", `{"name":"a","screen":"home"}`.pad_end(65_537)).status() == 413
+    lookup = `{"name":"a","needs":["sku"],"gives":"price"}`
+    expect team.post("/lookups", lookup.pad_end(65_537)).status() == 413
+    expect team.post("/lookups", lookup.pad_end(65_536)).status() == 201
     expect team.post("/proposals/1/apply", `{}`.pad_end(1 << 20)).status() == 404
     expect team.post("/proposals/1/apply", `{}`.pad_end((1 << 20) + 1)).status() == 413
   })
@@ -972,12 +1053,15 @@ fn Model.register(edit self, caller: Caller, name: Str, new: Screen) {
 
 fn Model.add_lookup(edit self, caller: Caller, new: Lookup) {
   path = "lookups/{new.name}"
-  status = if new.needs.has(new.gives) { 400 } else if @owners.has(path) { 409 } else { 201 }
-  expect add_lookup(@client(caller), new.name, new.needs, new.gives, new.is_private).status()
-    == status
+  changed = Registry { screens: @app.screens, lookups: @app.lookups + [copy new] }
+  is_refused = @owners.has(path) or not @worse_off(changed).is_empty()
+  status = if new.needs.has(new.gives) { 400 } else if is_refused { 409 } else { 201 }
+  reply = add_lookup(@client(caller), new.name, new.needs, new.gives, new.is_private)
+  expect reply.status() == status
+  if status == 409 and not @owners.has(path) { expect stranded_in(reply) == @worse_off(changed) }
   if status != 201 { return }
 
-  @app.lookups.push(new)
+  @app = changed
   @owners[path] = caller
 }
 

@@ -13,6 +13,7 @@ pub data Lookup is Row { name: Text, needs: List<Text>, gives: Text, is_private:
 // As it's shown in a trail's step.
 pub Lookup is Json { skip is_private }
 
+// Its lookups are in order of name, which settles ties between chains.
 pub data Registry { screens: Map<Text, Screen>, lookups: List<Lookup> }
 
 // The screen that a link opens, and the names of the parameters that it carries.
@@ -22,12 +23,17 @@ pub data Link is Row { screen: Text, parameters: List<Text> }
 pub type Edit =
   | replace_screen(name: Text, screen: Screen)
   | remove_screen(name: Text)
+  | add_lookup(Lookup)
   | remove_lookup(name: Text)
 
 pub fn Edit.applied_to(self, take changed: Registry) -> Registry {
   match self {
     :replace_screen(name, screen) => changed.screens[name] = screen
     :remove_screen(name) => changed.screens.swap_remove(name)
+    :add_lookup(new) => {
+      changed.lookups.push(new)
+      changed.lookups.sort_by(lookup => lookup.name[..])
+    }
     :remove_lookup(name) => changed.lookups.retain(lookup => lookup.name != name)
   }
 

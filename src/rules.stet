@@ -115,8 +115,8 @@ pub spec fn is_stranded(
     and (before.has_trail() or (before.can_sign_in() and not after.can_sign_in()))
 }
 
-// Registering screens and lookups strands nobody, so guard.stet checks no links for that. This
-// holds even if a new screen takes the name of one that was removed.
+// Registering screens and private lookups strands nobody, so guard.stet checks no links for that.
+// This holds even if a new screen takes the name of one that was removed.
 pub proof fn adding_strands_nobody(
   current: Registry,
   changed: Registry,
@@ -124,6 +124,7 @@ pub proof fn adding_strands_nobody(
   visitor: Visitor,
 ) {
   require only_adds(current, changed)
+  require every lookup in changed.lookups { lookup.is_private or current.lookups.has(lookup) }
   claim not is_stranded(current, changed, link, visitor)
 
   adding_keeps_trail(current, changed, link, visitor)
