@@ -932,6 +932,36 @@ test "a team with more edits than can be checked is told so, and doesn't hold up
   })
 }
 
+test "a public lookup waits its turn, and a private one doesn't" {
+  with_server(() => {
+    (orders, shops) = set_up_tracking()
+    expect publish(orders, "claim", "refund", ["order_id"]).status() == 201
+
+    scenarios.set_peer("sql", :slow(200ms))
+    replies = tasks.map_index(21, at => {
+      if at > 0 {
+        return add_lookup(shops, "shop_by_order", ["order_id"], "shop_id")
+      }
+
+      _ = tasks.sleep(2s)
+      add_lookup(shops.with_timeout(5s), "price", ["sku"], "price", true)
+    })
+
+    expect replies[0].status() == 201
+    expect Set.of(replies[1..].map(reply => reply.text_at("code"))).keys().sorted()
+      == ["busy", "would_strand"]
+  })
+}
+
+// Otherwise it could skip its turn, and still be checked.
+test "a lookup can't say that it's both private and public" {
+  with_server(() => {
+    said = each(`true,"is_private":false`, `false,"is_private":true`, `null`)
+    body = `{"name":"a","needs":["sku"],"gives":"price","is_private":` + said + `}`
+    expect platform().post("/lookups", body).status() == 400
+  })
+}
+
 test "only an approval's body may be large" {
   with_server(() => {
     team = add_team("shops")

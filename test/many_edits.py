@@ -3,7 +3,7 @@
 wait is counted in the checks that end during it, so that the machine's speed doesn't matter."""
 import time
 from concurrent.futures import ThreadPoolExecutor
-from harness import LOOKUPS, SCREENS, call, expect, insert, link, lookup, name, run, screen
+from harness import LOOKUPS, SCREENS, call, expect, insert, link, lookup, name, psql, run, screen
 
 EDITS, VISITORS, LINKS = 40, 3, 800
 
@@ -48,6 +48,15 @@ def check():
     removal = {"screen": name("s", 1), "change": {"action": "remove"}}
     proposal = expect(201, "POST", "/proposals", removal)
     expect_trails_get_through("POST", f"/proposals/{proposal['id']}/apply", {})
+
+    # Now the links' screen needs signing in for one lookup, and so does the only way home. The same
+    # lookup, but public, would strand signed-out visitors. A full quota would be refused unchecked.
+    last = name("l", LOOKUPS - 1)
+    psql(f"update lookup set is_private = true where name = '{last}';"
+         f"update screen set is_private = true where name = '{name('s', 1)}';"
+         f"delete from lookup where name = '{name('l', 0)}';"
+         f"update link set parameters[20] = '{lookup(0)['gives']}'")
+    expect_trails_get_through("POST", "/lookups", {"name": "public", **lookup(LOOKUPS - 1)})
 
 
 run(check)
