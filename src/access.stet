@@ -142,7 +142,7 @@ pub type Lookups {}
 
 Lookups is tables.Shared {
   name = "lookup"
-  fixed = ["name", "team_id", "needs", "gives"]
+  fixed = ["name", "team_id"]
 }
 
 pub fn all_lookups() -> sql.Rows<Lookups> { Lookups.rows().read_only() }
@@ -159,13 +159,13 @@ Links is tables.Shared {
 pub fn all_links() -> sql.Rows<Links> { Links.rows().read_only() }
 pub fn own_links(team: Team) -> sql.Writable<Links, sql.Everyone> { writable_by<Links>(team) }
 
-// A proposal belongs to the team that owns its screen. An applied one has to be kept, since it's
-// what reserves a removed screen's name (`guard.last_owner`).
+// A proposal belongs to the team that owns its screen or lookup. An applied one has to be kept,
+// since it's what reserves a removed screen's name (`guard.last_owner`).
 pub type Proposals {}
 
 Proposals is tables.Shared {
   name = "proposal"
-  fixed = ["screen", "team_id", "change"]
+  fixed = ["screen", "lookup", "team_id", "change"]
 }
 
 pub fn all_proposals() -> sql.Rows<Proposals> { Proposals.rows().read_only() }

@@ -96,5 +96,15 @@ pub Migrations is db.Schema {
       "add_lookup_is_private",
       "alter table lookup add column is_private boolean not null default false",
     ).block_rollback(),
+    // A lookup has its own column, so that a proposal for it has no bearing on a screen of that
+    // name.
+    db.step(
+      "add_proposal_lookup",
+      """
+        alter table proposal add column lookup text, alter screen drop not null,
+          add constraint has_one_subject check ((screen is null) <> (lookup is null));
+        create unique index one_open_per_lookup on proposal (lookup) where status = 'open'
+        """,
+    ),
   ]
 }

@@ -165,6 +165,11 @@ fn write(edit tx: Tx, team: Team, wanted: Edit) {
     :remove_screen(name) =>
       tx.must_change("delete from {access.own_screens(team)} where name = {name}")
     :add_lookup(lookup) => insert_lookup(edit tx, team, lookup)
+    :replace_lookup(Lookup { name, needs, gives, is_private }) => tx.must_change("""
+      update {access.own_lookups(team)}
+      set is_private = {is_private}, needs = {needs}::text[], gives = {gives}
+      where name = {name}
+      """)
     :remove_lookup(name) =>
       tx.must_change("delete from {access.own_lookups(team)} where name = {name}")
   }

@@ -40,10 +40,7 @@ fn list_lookups(_: Team, paging: owned.Wanted<100>) -> Page<Listed> {
 data NewLookup is Json { name: Name, is_private: Bool = false, needs: Needs, gives: Name }
 
 fn register(team: Team, edit tx: Tx, new: NewLookup) -> http.Response {
-  if new.needs.has(new.gives) {
-    fail error.with_field(error.bad_request("a lookup can't need what it gives"), "gives")
-  }
-
+  check_gives(new.needs, new.gives, "gives")
   if find_owner(edit tx, new.name) is not none {
     fail error.conflict("a lookup has that name", code: "name_taken")
   }
@@ -61,11 +58,17 @@ fn register(team: Team, edit tx: Tx, new: NewLookup) -> http.Response {
   http.empty(201)
 }
 
-fn find_owner(edit tx: Tx, name: Str) -> Int? {
+pub fn check_gives(needs: Needs, gives: Name, field: Str) {
+  if needs.has(gives) {
+    fail error.with_field(error.bad_request("a lookup can't need what it gives"), field)
+  }
+}
+
+pub fn find_owner(edit tx: Tx, name: Str) -> Int? {
   tx.one<Int>("select team_id from {access.all_lookups()} where name = {name}")
 }
 
-// A lookup that a published link depends on stays, whoever asks.
+// A lookup that a published link depends on stays, whoever asks. Only a proposal can approve that.
 fn remove(team: Team, edit tx: Tx, name: Name) -> http.Response {
   team.check_owns(error.found(find_owner(edit tx, name)))
   guard.change(edit tx, team, :remove_lookup(name), Set<Int>())

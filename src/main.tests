@@ -86,6 +86,15 @@ fn propose(team: TestClient, screen: Str, change: Str) -> Reply {
   team.post("/proposals", "\{\"screen\":{json.quote(screen)},\"change\":{change}}")
 }
 
+fn lookup_replacement(needs: List<Text>, gives: Str, is_private: Bool) -> Text {
+  fields = json.object().put("action", "replace").put("is_private", is_private)
+  fields.put("needs", needs).put("gives", gives).finish()
+}
+
+fn propose_for_lookup(team: TestClient, lookup: Str, change: Str) -> Reply {
+  team.post("/proposals", "\{\"lookup\":{json.quote(lookup)},\"change\":{change}}")
+}
+
 fn apply(team: TestClient, id: Int, strand: List<Int> = []) -> Reply {
   team.post("/proposals/{id}/apply", json.object().put("strand", strand).finish())
 }
@@ -690,6 +699,11 @@ test "a signed-out trail takes a deeper chain if that one is public" {
     ]
     expect told("tracking", :signed_in) == "tracking[] shop[shop_of_order] home[]"
     expect told("tracking", :signed_out) == "tracking[] shop[parcel_of_order shop_of_parcel] home[]"
+
+    private = lookup_replacement(["order_id"], "parcel_id", true)
+    id = propose_for_lookup(orders, "parcel_of_order", private).int_at("id")
+    expect apply(orders, id).status() == 204
+    expect told("tracking", :signed_out) == "tracking[] home[]"
   })
 }
 
@@ -741,6 +755,12 @@ test "a public lookup isn't registered if a visitor who could have signed in wou
       == "name_taken"
     expect add_lookup(shops, "shop_by_order", ["order_id"], "shop_id", true).status() == 201
     expect trail_of("claim", "signed_out") == "sign_in_first"
+
+    public = lookup_replacement(["order_id"], "shop_id", false)
+    id = propose_for_lookup(shops, "shop_by_order", public).int_at("id")
+    expect rows_in(shops.get("/proposals/{id}/impact")) == [claim_is_stranded]
+    expect apply(platform(), id, seen_in_impact(id)).status() == 204
+    expect trail_of("claim", "signed_out") == "stranded"
   })
 }
 
@@ -762,6 +782,139 @@ test "lookups are registered in any order of name" {
     for name in ["ab", "a_b", "a-c", "a0", "_z", "b", "a"] {
       expect add_lookup(platform(), name, ["sku"], "price").status() == 201
     }
+  })
+}
+
+// ## Proposals for lookups
+
+test "a lookup is only made private if the platform team approves each link that it strands" {
+  with_server(() => {
+    (orders, _) = set_up_tracking(is_private: false)
+    expect publish(orders, "parcel", "tracking", ["order_id"]).status() == 201
+    print = publish(orders, "print", "label", ["order_id"]).int_at("id")
+    reorder = publish(orders, "reorder", "shop", ["order_id"]).int_at("id")
+    private = lookup_replacement(["order_id"], "shop_id", true)
+    id = propose_for_lookup(orders, "shop_of_order", private).int_at("id")
+    rows: List<Text> = [
+      "print signed_out: trail to stranded, no_way_home []",
+      "reorder signed_out: trail to sign_in_first",
+    ]
+    expect rows_in(orders.get("/proposals/{id}/impact")) == rows
+
+    refused = apply(orders, id)
+    expect refused.status() == 409 and refused.text_at("code") == "would_strand"
+    expect apply(orders, id, [print, reorder]).status() == 403
+    half = apply(platform(), id, [print])
+    expect half.status() == 409 and rows_in(half) == rows[1..]
+    expect listed_lookups() == ["shop_of_order orders false"]
+
+    expect apply(platform(), id, [print, reorder]).status() == 204
+    expect listed_lookups() == ["shop_of_order orders true"]
+    expect trail_of("parcel", "signed_out") == "tracking home"
+  })
+}
+
+test "the platform team can approve removing a lookup that links depend on, which frees its name" {
+  with_server(() => {
+    (orders, shops) = set_up_tracking()
+    reorder = publish(orders, "reorder", "shop", ["order_id"]).int_at("id")
+    expect propose_for_lookup(shops, "shop_of_order", removal).status() == 403
+    proposed = propose_for_lookup(platform(), "shop_of_order", removal)
+    expect proposed.status() == 201 and proposed.body == `{"id":1}`
+    expect shops.get("/proposals/1").body
+      == `{"id":1,"lookup":"shop_of_order","team":"orders","status":"open","change":{"action":"remove"}}`
+    again = propose_for_lookup(orders, "shop_of_order", removal)
+    expect again.status() == 409 and again.text_at("code") == "already_proposed"
+
+    expect rows_in(shops.get("/proposals/1/impact")) == [
+      "reorder signed_in: trail to stranded, missing_parameters [shop_id]",
+      "reorder signed_out: sign_in_first to stranded, missing_parameters [shop_id]",
+    ]
+    expect apply(platform(), 1, [reorder]).status() == 204
+    expect add_lookup(shops, "shop_of_order", ["order_id"], "shop_id").status() == 201
+    expect listed_lookups() == ["shop_of_order shops false"]
+  })
+}
+
+test "a proposal for a lookup is listed with the others, and is withdrawn or applied in full" {
+  with_server(() => {
+    (orders, shops) = set_up_tracking()
+    change = lookup_replacement(["sku", "order_id"], "coupon", false)
+    expect propose(shops, "offer", replacement(["home"])).int_at("id") == 1
+    expect propose_for_lookup(orders, "shop_of_order", change).int_at("id") == 2
+    expect shops.get("/proposals").json_at("items")
+      == `[{"id":1,"screen":"offer","team":"shops","status":"open","change":`
+        + `{"action":"replace","is_private":false,"requires":[],"parents":["home"]}},`
+        + `{"id":2,"lookup":"shop_of_order","team":"orders","status":"open","change":`
+        + "{change}}]"
+
+    expect shops.post("/proposals/2/withdraw", "").status() == 403
+    expect apply(shops, 2).status() == 403
+    expect orders.post("/proposals/2/withdraw", "").status() == 204
+    id = propose_for_lookup(orders, "shop_of_order", change).int_at("id")
+    expect apply(orders, id).status() == 204
+    expect shops.get("/lookups").json_at("items")
+      == `[{"name":"shop_of_order","team":"orders","is_private":false,"needs":["sku","order_id"],`
+        + `"gives":"coupon"}]`
+  })
+}
+
+test "a proposal for a lookup has no bearing on a screen with the same name" {
+  with_server(() => {
+    (orders, shops) = set_up_tracking()
+    expect remove_screen(shops, "offer").status() == 204
+    expect add_lookup(orders, "offer", ["order_id"], "coupon").status() == 201
+    expect apply(orders, propose_for_lookup(orders, "offer", removal).int_at("id")).status() == 204
+    refused = add_screen(orders, "offer", ["home"])
+    expect refused.status() == 409 and refused.text_at("code") == "name_taken"
+    expect add_screen(shops, "offer", ["home"]).status() == 201
+
+    expect add_lookup(orders, "tracking", ["order_id"], "parcel_id").status() == 201
+    first = propose_for_lookup(orders, "tracking", removal)
+    second = propose(orders, "tracking", removal)
+    expect first.status() == 201 and second.status() == 201
+    expect apply(orders, first.int_at("id")).status() == 204
+    expect listed_lookups() == ["shop_of_order orders true"]
+    expect orders.get("/screens/tracking").status() == 200
+    expect orders.get("/proposals/{second.int_at("id")}").text_at("status") == "open"
+
+    expect add_lookup(orders, "home", ["order_id"], "parcel_id").status() == 201
+    expect apply(orders, propose_for_lookup(orders, "home", removal).int_at("id")).status() == 204
+  })
+}
+
+test "a proposal names a screen or a lookup, and has just the fields of that kind" {
+  with_server(() => {
+    (orders, _) = set_up_tracking()
+    both = `{"screen":"tracking","lookup":"shop_of_order","change":{"action":"remove"}}`
+    for body in [both, `{"change":{"action":"remove"}}`, `{"lookup":"shop_of_order"}`, `[]`, `{`] {
+      expect orders.post("/proposals", body).status() == 400
+    }
+
+    changes: List<Text> = [
+      `{"action":"replace","needs":["order_id"],"gives":"shop_id"}`,
+      `{"action":"replace","is_private":true,"gives":"shop_id"}`,
+      `{"action":"replace","is_private":true,"needs":["order_id"]}`,
+      `{"action":"replace","is_private":true,"needs":["a"],"gives":"b","parents":["home"]}`,
+      `{"action":"remove","requires":[]}`,
+      replacement(["home"]),
+      lookup_replacement(["shop_id"], "shop_id", true),
+      lookup_replacement([], "shop_id", true),
+      lookup_replacement(["a", "a"], "shop_id", true),
+      lookup_replacement(["a", "b", "c", "d", "e", "f"], "shop_id", true),
+      lookup_replacement(["a"], "Shop", true),
+    ]
+    for change in changes {
+      expect propose_for_lookup(orders, "shop_of_order", change).status() == 400
+    }
+
+    expect propose(orders, "tracking", lookup_replacement(["a"], "b", true)).status() == 400
+    for name in ["nope", "tracking"] {
+      expect propose_for_lookup(orders, name, removal).status() == 404
+    }
+
+    expect propose(orders, "shop_of_order", removal).status() == 404
+    expect orders.get("/proposals").int_at("items.size") == 0
   })
 }
 

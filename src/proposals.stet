@@ -1,4 +1,4 @@
-// A registered screen changes only by a proposal, so that its effect on links can be seen first.
+// A screen or a lookup changes only by a proposal, so that its effect on links can be seen first.
 import error
 import json { Json }
 import sql { Row }
@@ -9,9 +9,10 @@ import server/verbs { Verbs }
 import ./access { Bearer, Team }
 import ./guard
 import ./impact { Stranding }
+import ./lookups
 import ./names { Name }
-import ./quotas { Parents, Requires }
-import ./registry { Edit, Screen, home }
+import ./quotas { Needs, Parents, Requires }
+import ./registry { Edit, Lookup, Screen, home }
 import ./screens
 import ./stored
 
@@ -37,37 +38,90 @@ Change is Json {
   is_saved = true
 }
 
+data LookupDefinition { is_private: Bool, needs: Needs, gives: Name }
+
+type LookupChange = replace(LookupDefinition) | remove
+
+LookupChange is Json {
+  tag = :member("action")
+  is_saved = true
+}
+
 type Status = open | applied | withdrawn
 Status is Json
 Status is Row
 
-data Listed is Json, Row {
+// It has a screen and its change, or else a lookup and its change.
+data Proposal is Row {
   id: Int,
-  screen: Text,
+  screen: Text?,
+  change: json.AsText<Change>?,
+  lookup: Text?,
+  lookup_change: json.AsText<LookupChange>?,
   team: Text,
+  team_id: Int,
   status: Status,
-  change: json.AsText<Change>,
 }
 
-fn listed() -> sql.Rows<Listed> {
+fn listed() -> sql.Rows<Proposal> {
   """
-    select proposal.id, screen, team.name as team, status, change
+    select proposal.id, team.name as team, team_id, status,
+      screen, case when screen is not null then change end as change,
+      lookup, case when lookup is not null then change end as lookup_change
     from {access.all_proposals()} join {access.team_names()} on team.id = team_id
     """
+}
+
+data Listed is Json {
+  id: Int,
+  screen: Text?,
+  lookup: Text?,
+  team: Text,
+  status: Status,
+  change: json.RawJson,
+}
+
+fn Proposal.shown(self) -> Listed {
+  change = if @screen is not none {
+    json.encode_raw(@change)
+  } else {
+    json.encode_raw(@lookup_change)
+  }
+
+  Listed { id: @id, screen: @screen, lookup: @lookup, team: @team, status: @status, change }
 }
 
 data Filter is http.Query { status: Status = :open }
 
 fn list_proposals(_: Team, filter: Filter, paging: owned.Wanted<100>) -> Page<Listed> {
-  db.page<Listed>(listed().where("status = {filter.status}"), "id", paging.page())
+  page = db.page<Proposal>(listed().where("status = {filter.status}"), "id", paging.page())
+  Page { items: page.items.map(proposal => proposal.shown()), next: page.next }
 }
 
-fn show_proposal(_: Team, id: Int) -> Listed { error.found(db.find<Listed>(listed(), id)) }
+fn show_proposal(_: Team, id: Int) -> Listed {
+  error.found(db.find<Proposal>(listed(), id)).shown()
+}
 
-data NewProposal is Json { screen: Name, change: Change }
+data ForScreen is Json { screen: Name, change: Change }
+data ForLookup is Json { lookup: Name, change: LookupChange }
 data Added is Json, Row { id: Int }
 
-fn propose(team: Team, edit tx: Tx, new: NewProposal) -> Created<Added> {
+// Each type refuses the other's fields, so a body that names both, or neither, is a 400.
+fn propose(
+  team: Team,
+  edit tx: Tx,
+  body: http.Later<json.Doc>,
+  for_lookup: http.Later<ForLookup>,
+  for_screen: http.Later<ForScreen>,
+) -> Created<Added> {
+  if body.read().at("lookup").has_value() {
+    Created(propose_for_lookup(team, edit tx, for_lookup.read()))
+  } else {
+    Created(propose_for_screen(team, edit tx, for_screen.read()))
+  }
+}
+
+fn propose_for_screen(team: Team, edit tx: Tx, new: ForScreen) -> Added {
   owner_id =
     error.found(tx.one<Int>("select team_id from {access.all_screens()} where name = {new.screen}"))
   team.check_owns(owner_id)
@@ -84,15 +138,26 @@ fn propose(team: Team, edit tx: Tx, new: NewProposal) -> Created<Added> {
     values ({new.screen}, {owner_id}, {json.AsText(new.change)})
     on conflict (screen) where status = 'open' do nothing returning id
     """)
-  Created(
-    added else fail error.conflict("that screen has an open proposal", code: "already_proposed")
-  )
+  added else fail error.conflict("that screen has an open proposal", code: "already_proposed")
 }
 
-data Proposal is Row { screen: Text, team_id: Int, status: Status, change: json.AsText<Change> }
+fn propose_for_lookup(team: Team, edit tx: Tx, new: ForLookup) -> Added {
+  if new.change is :replace(definition) {
+    lookups.check_gives(definition.needs, definition.gives, "change.gives")
+  }
+
+  owner_id = error.found(lookups.find_owner(edit tx, new.lookup))
+  team.check_owns(owner_id)
+  added = tx.execute_one<Added>("""
+    insert into {access.own_proposals(team)} (lookup, team_id, change)
+    values ({new.lookup}, {owner_id}, {json.AsText(new.change)})
+    on conflict (lookup) where status = 'open' do nothing returning id
+    """)
+  added else fail error.conflict("that lookup has an open proposal", code: "already_proposed")
+}
 
 fn find_open(edit tx: Tx, id: Int) -> Proposal {
-  proposal = error.found(tx.one<Proposal>("select * from {access.all_proposals()} where id = {id}"))
+  proposal = error.found(tx.find<Proposal>(listed(), id))
   if proposal.status is not :open {
     fail error.conflict("that proposal has been {proposal.status}", code: "closed")
   }
@@ -110,24 +175,43 @@ fn withdraw(team: Team, edit tx: Tx, id: Int) {
 }
 
 fn Proposal.as_edit(self) -> Edit {
+  if @screen is some(name) and @change is some(change) { return change.value.as_edit(name) }
+  if @lookup is some(name) and @lookup_change is some(change) { return change.value.as_edit(name) }
+  panic("the database has each proposal name a screen or a lookup")
+}
+
+fn Change.as_edit(self, name: Str) -> Edit {
   // An edit has all that was proposed.
-  claim match @change.value {
-    :replace(new) => result is :replace_screen(name, screen)
-      and name == @screen
+  claim match self {
+    :replace(new) => result is :replace_screen(edited, screen)
+      and edited == name
       and screen.is_private == new.is_private
       and screen.requires == new.requires
       and screen.parents == new.parents
-    :remove => result is :remove_screen(name) and name == @screen
+    :remove => result is :remove_screen(edited) and edited == name
   }
 
-  :replace(new) = @change.value else return :remove_screen(@screen)
-  Definition { is_private, requires, parents } = new
-  :replace_screen(@screen, Screen { is_private, requires, parents })
+  :replace(Definition { is_private, requires, parents }) = self else return :remove_screen(name)
+  :replace_screen(name, Screen { is_private, requires, parents })
+}
+
+fn LookupChange.as_edit(self, name: Str) -> Edit {
+  claim match self {
+    :replace(new) => result is :replace_lookup(lookup)
+      and lookup.name == name
+      and lookup.is_private == new.is_private
+      and lookup.needs == new.needs
+      and lookup.gives == new.gives
+    :remove => result is :remove_lookup(edited) and edited == name
+  }
+
+  :replace(LookupDefinition { is_private, needs, gives }) = self else return :remove_lookup(name)
+  :replace_lookup(Lookup { name, needs, gives, is_private })
 }
 
 data Impact is Json { stranded: List<Stranding> }
 
-// This is worked out afresh, since links and other screens may have changed since the proposal.
+// This is worked out afresh, since links, screens and lookups may have changed since the proposal.
 fn show_impact(_: Team, request: http.Request, id: Int) -> Impact {
   (proposal, current, links) = db.snapshot(tx => {
     (find_open(edit tx, id), stored.registry(edit tx), stored.published_links(edit tx))

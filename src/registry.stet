@@ -24,6 +24,7 @@ pub type Edit =
   | replace_screen(name: Text, screen: Screen)
   | remove_screen(name: Text)
   | add_lookup(Lookup)
+  | replace_lookup(Lookup)
   | remove_lookup(name: Text)
 
 pub fn Edit.applied_to(self, take changed: Registry) -> Registry {
@@ -33,6 +34,9 @@ pub fn Edit.applied_to(self, take changed: Registry) -> Registry {
     :add_lookup(new) => {
       changed.lookups.push(new)
       changed.lookups.sort_by(lookup => lookup.name[..])
+    }
+    :replace_lookup(new) => for edit lookup in changed.lookups {
+      if lookup.name == new.name { lookup = new }
     }
     :remove_lookup(name) => changed.lookups.retain(lookup => lookup.name != name)
   }
