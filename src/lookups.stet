@@ -71,5 +71,13 @@ pub fn find_owner(edit tx: Tx, name: Str) -> Int? {
 // A lookup that a published link depends on stays, whoever asks. Only a proposal can approve that.
 fn remove(team: Team, edit tx: Tx, name: Name) -> http.Response {
   team.check_owns(error.found(find_owner(edit tx, name)))
+
+  // Otherwise that proposal could be applied to the next team's lookup of this name.
+  proposal_id =
+    tx.one<Int>("select id from {access.all_proposals()} where lookup = {name} and status = 'open'")
+  if proposal_id is not none {
+    fail error.conflict("that lookup has an open proposal", code: "already_proposed")
+  }
+
   guard.change(edit tx, team, :remove_lookup(name), Set<Int>())
 }

@@ -825,6 +825,9 @@ test "the platform team can approve removing a lookup that links depend on, whic
       == `{"id":1,"lookup":"shop_of_order","team":"orders","status":"open","change":{"action":"remove"}}`
     again = propose_for_lookup(orders, "shop_of_order", removal)
     expect again.status() == 409 and again.text_at("code") == "already_proposed"
+    expect shops.delete("/lookups/shop_of_order").status() == 403
+    deleted = orders.delete("/lookups/shop_of_order")
+    expect deleted.status() == 409 and deleted.text_at("code") == "already_proposed"
 
     expect rows_in(shops.get("/proposals/1/impact")) == [
       "reorder signed_in: trail to stranded, missing_parameters [shop_id]",
@@ -880,6 +883,18 @@ test "a proposal for a lookup has no bearing on a screen with the same name" {
 
     expect add_lookup(orders, "home", ["order_id"], "parcel_id").status() == 201
     expect apply(orders, propose_for_lookup(orders, "home", removal).int_at("id")).status() == 204
+  })
+}
+
+test "only a lookup's own open proposal keeps it from being deleted" {
+  with_server(() => {
+    (orders, _) = set_up_tracking()
+    expect add_lookup(orders, "tracking", ["order_id"], "parcel_id").status() == 201
+    expect propose(orders, "tracking", removal).status() == 201
+    id = propose_for_lookup(orders, "tracking", removal).int_at("id")
+    expect platform().delete("/lookups/tracking").text_at("code") == "already_proposed"
+    expect orders.post("/proposals/{id}/withdraw", "").status() == 204
+    expect orders.delete("/lookups/tracking").status() == 204
   })
 }
 
@@ -1019,6 +1034,34 @@ test "a screen doesn't come to need a lookup as that's removed" {
     statuses =
       race(at => if at == 0 { orders.delete("/lookups/shop_of_order") } else { apply(shops, id) })
     expect statuses.sorted() == [204, 409] and trail_of("rate") == "review home"
+  })
+}
+
+test "a lookup that's deleted as a change to it is proposed leaves no proposal behind" {
+  with_server(() => {
+    (orders, _) = set_up_tracking()
+    statuses = race(at => if at == 0 {
+      orders.delete("/lookups/shop_of_order")
+    } else {
+      propose_for_lookup(orders, "shop_of_order", removal)
+    })
+
+    expect statuses == [204, 404] or statuses == [409, 201]
+  })
+}
+
+test "a link that's published as its lookup is made private isn't stranded" {
+  with_server(() => {
+    (orders, shops) = set_up_tracking(is_private: false)
+    private = lookup_replacement(["order_id"], "shop_id", true)
+    id = propose_for_lookup(orders, "shop_of_order", private).int_at("id")
+    statuses = race(at => if at == 0 {
+      apply(orders, id)
+    } else {
+      publish(shops, "print", "label", ["order_id"])
+    })
+
+    expect statuses == [204, 422] or statuses == [409, 201]
   })
 }
 
