@@ -1562,6 +1562,35 @@ test "a screen that an older build removed keeps its name for the team that last
   })
 }
 
+const rows_before_private_lookups: Sql = """
+  insert into team (name, role) values ('shops', 'feature'), ('orders', 'feature');
+  insert into screen values
+    ('shop', 2, false, array['shop_id'], array['home']),
+    ('account', 3, true, array[]::text[], array['home']),
+    ('label', 3, false, array['order_id'], array['shop']),
+    ('refund', 3, false, array['shop_id'], array['account']);
+  insert into lookup values ('shop_of_order', 3, array['order_id'], 'shop_id');
+  insert into link values ('print', 3, 'label', array['order_id']);
+  insert into proposal (screen, team_id, change) values
+    ('account', 3, jsonb_build_object('action', 'remove')),
+    ('refund', 3, jsonb_build_object(
+      'action', 'replace', 'is_private', true, 'requires', array['sku'], 'parents', array['home']))
+  """
+
+test "an older build's lookups are public, and its proposals read and apply as they did" {
+  test_db.run(main, database.Migrations.steps[..9], inserts: [rows_before_private_lookups], () => {
+    orders = with_new_token("orders")
+    expect listed_lookups() == ["shop_of_order orders false"]
+    for visitor in Visitor.all { expect trail_of("print", visitor.name) == "label shop home" }
+
+    expect orders.get("/proposals/1").body
+      == `{"id":1,"screen":"account","team":"orders","status":"open","change":{"action":"remove"}}`
+    expect orders.get("/proposals/2").json_at("change")
+      == `{"action":"replace","is_private":true,"requires":["sku"],"parents":["home"]}`
+    expect apply(orders, 1).status() == 204 and apply(orders, 2).status() == 204
+  })
+}
+
 // ## Access
 
 test "a closed proposal gives its team no hold on a screen that another has since registered" {
@@ -1593,6 +1622,8 @@ fn add_busy_team(name: Str) -> TestClient {
 
   expect propose(team, "{name}-a", replacement(["{name}-b", "home"])).status() == 201
   expect propose(team, "{name}-b", removal).status() == 201
+  private = lookup_replacement(["{name}-in"], "{name}-out", true)
+  expect propose_for_lookup(team, "{name}-a", private).status() == 201
   team
 }
 
