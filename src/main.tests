@@ -8,7 +8,7 @@ import server/db { Schema }
 import server/scenarios { Reply, TestClient, anonymous, as_user }
 import server/test_db
 import ./mall
-import ./plain { DrawnLookup, DrawnScreen, Letters, Place }
+import ./plain { DrawnLookup, DrawnScreen, Letter, Letters, Place }
 import ./registry { Link, Lookup, Registry, Screen }
 import ./trails { Visitor }
 
@@ -1213,12 +1213,19 @@ type Action =
   | unpublish(Caller, Slot)
   | publish_again(Caller, Slot)  // The link is deleted, and the caller publishes one just like it.
   | change(proposer: Caller, place: Place, to: DrawnScreen?, applier: Caller, naming: Naming)
+  | propose_for_lookup(Caller, Slot, to: DrawnLookup?)  // It stays open.
+  | change_lookup(proposer: Caller, slot: Slot, to: DrawnLookup?, applier: Caller, naming: Naming)
 
 type Actions = List<Action> where it.size <= 12
 type FewActions = List<Action> where it.size <= 5
 
-// `to` is none for a removal.
-data Proposed { id: Int, name: Text, to: Screen? }
+// A removal holds none.
+type Wanted = screen(Screen?) | lookup(Lookup?)
+data Proposed { id: Int, name: Text, to: Wanted }
+
+fn Proposed.path(self) -> Text {
+  if @to is :screen(_) { "screens/{@name}" } else { "lookups/{@name}" }
+}
 
 // Each method sends a request, expects the status that NOTES.md calls for, and follows its effect.
 data Model {
@@ -1227,8 +1234,8 @@ data Model {
   published: Map<Text, Link> = Map(),
   link_ids: List<(Int, Text)> = [],        // Every link that has been published, with its name.
   last_owners: Map<Text, Caller> = Map(),  // Of every screen that has been registered.
-  has_proposal: Set<Text> = Set(),
-  owners: Map<Text, Caller> = Map(),  // By path, such as "screens/a".
+  owners: Map<Text, Caller> = Map(),       // By path, such as "screens/a".
+  open: Map<Text, Proposed> = Map(),       // By path too.
 }
 
 fn Model.client(self, caller: Caller) -> TestClient { @clients[Int(caller)] }
@@ -1298,8 +1305,15 @@ fn Model.remove_lookup(edit self, caller: Caller, name: Str) {
     lookups: @app.lookups.filter(each => each.name != name),
   }
 
-  status = @refusal(caller, path) else if @worse_off(changed).is_empty() { 204 } else { 409 }
-  expect @client(caller).delete("/{path}").status() == status
+  is_free = not @open.has(path) and @worse_off(changed).is_empty()
+  status = @refusal(caller, path) else if is_free { 204 } else { 409 }
+  reply = @client(caller).delete("/{path}")
+  expect reply.status() == status
+  if status == 409 {
+    expect reply.text_at("code")
+      == if @open.has(path) { "already_proposed" } else { "would_strand" }
+  }
+
   if status != 204 { return }
 
   @app = changed
@@ -1333,14 +1347,31 @@ fn Model.unpublish(edit self, caller: Caller, name: Str) {
 fn Model.propose(edit self, caller: Caller, name: Str, to: Screen?) -> Proposed? {
   is_valid = name != "home" and (to.map(new => @are_parents_of(name, new)) else true)
   status = @refusal(caller, "screens/{name}")
-    else if not is_valid { 422 } else if @has_proposal.has(name) { 409 } else { 201 }
+    else if not is_valid { 422 } else if @open.has("screens/{name}") { 409 } else { 201 }
   body = to.map(new => replacement(new.parents, new.requires, new.is_private)) else removal
   reply = propose(@client(caller), name, body)
   expect reply.status() == status
   if status != 201 { return none }
 
-  @has_proposal.add(name)
-  Proposed { id: reply.int_at("id"), name, to }
+  proposed = Proposed { id: reply.int_at("id"), name, to: :screen(to) }
+  @open[proposed.path()] = proposed
+  proposed
+}
+
+fn Model.propose_for_lookup(edit self, caller: Caller, name: Str, to: Lookup?) {
+  path = "lookups/{name}"
+  status = if to is some(new) and new.needs.has(new.gives) {
+    400
+  } else {
+    @refusal(caller, path) else if @open.has(path) { 409 } else { 201 }
+  }
+
+  body = to.map(new => lookup_replacement(new.needs, new.gives, new.is_private)) else removal
+  reply = propose_for_lookup(@client(caller), name, body)
+  expect reply.status() == status
+  if status == 201 {
+    @open[path] = Proposed { id: reply.int_at("id"), name, to: :lookup(to) }
+  }
 }
 
 // The ids of these links, as things now are.
@@ -1356,13 +1387,21 @@ fn Model.named(self, naming: Naming) -> List<Int> {
 fn Model.apply(edit self, caller: Caller, proposed: Proposed, named: List<Int>) {
   Proposed { id, name, to } = proposed
   var changed = copy @app
-  if to is some(new) { changed.screens[name] = new } else { changed.screens.swap_remove(name) }
+  match to {
+    :screen(some(new)) => changed.screens[name] = new
+    :screen(none) => changed.screens.swap_remove(name)
+    :lookup(lookup) => {
+      changed.lookups.retain(each => each.name != name)
+      if lookup is some(new) { changed.lookups.push(new) }
+    }
+  }
+
   expect stranded_in(platform().get("/proposals/{id}/impact")) == @worse_off(changed)
 
-  path = "screens/{name}"
+  path = proposed.path()
   surprised = @worse_off(changed).filter(((link_id, _, _)) => not named.has(link_id))
   may_name = named.is_empty() or caller.is_platform()
-  is_stale = to is some(new) and not @are_parents_of(name, new)
+  is_stale = to is :screen(some(new)) and not @are_parents_of(name, new)
   status = @refusal(caller, path)
     else if not may_name {
       403
@@ -1377,14 +1416,14 @@ fn Model.apply(edit self, caller: Caller, proposed: Proposed, named: List<Int>) 
   reply = apply(@client(caller), id, named)
   expect reply.status() == status
   if status == 409 { expect stranded_in(reply) == surprised }
-  @has_proposal.swap_remove(name)
+  @open.swap_remove(path)
   if status != 204 {
     expect @client(@owners[path]).post("/proposals/{id}/withdraw", "").status() == 204
     return
   }
 
   @app = changed
-  if to is none { @owners.swap_remove(path) }
+  if to is :screen(none) | :lookup(none) { @owners.swap_remove(path) }
 }
 
 fn Model.act(edit self, action: Action) {
@@ -1402,6 +1441,15 @@ fn Model.act(edit self, action: Action) {
     }
     :change(proposer, place, drawn, applier, naming) => {
       proposed = @propose(proposer, place.name, drawn.map(screen => screen.build())) else return
+      @apply(applier, proposed, @named(naming))
+    }
+    :propose_for_lookup(caller, slot, drawn) =>
+      @propose_for_lookup(caller, slot.name, drawn.map(lookup => lookup.build(slot.name)))
+    :change_lookup(proposer, slot, drawn, applier, naming) => {
+      @propose_for_lookup(proposer, slot.name, drawn.map(lookup => lookup.build(slot.name)))
+
+      // If an earlier proposal is still open, it's that one.
+      proposed = @open.get("lookups/{slot.name}") else return
       @apply(applier, proposed, @named(naming))
     }
   }
@@ -1468,6 +1516,43 @@ test "the server saves, refuses and reports just what a plain model does" (actio
     var model = start_model()
     for action in actions {
       model.act(action)
+      model.expect_server_agrees()
+    }
+  })
+}
+
+type LookupAction =
+  | add(Caller, Slot, Letter, is_private: Bool)
+  | remove(Caller, Slot)
+  | change(Caller, Slot, Letter?, is_private: Bool, naming: Naming)
+
+type LookupActions = List<LookupAction> where it.size <= 8
+
+// Any other drawn lookup is seldom one that a link can run, or that gives what a screen lacks.
+fn LookupAction.widened(self) -> Action {
+  match self {
+    :add(caller, slot, gives, is_private) =>
+      :add_lookup(caller, slot, DrawnLookup { needs: [:v, :v], gives, is_private })
+    :remove(caller, slot) => :remove_lookup(caller, slot)
+    :change(caller, slot, letter, is_private, naming) => {
+      to = letter.map(gives => DrawnLookup { needs: [:v, :v], gives, is_private })
+      :change_lookup(:platform, slot, to, caller, naming)
+    }
+  }
+}
+
+test "no change to the lookups strands a link that wasn't approved, with private ones about" (
+  actions: LookupActions,
+) {
+  set_time_limit(5m)
+  with_server(() => {
+    // Signed out, the link `third` is sign_in_first, and a public lookup for z would strand it.
+    var model = start_model()
+    model.register(:orders, "d", mall.screen(["b"], ["z"]))
+    model.add_lookup(:orders, Lookup { name: "second", needs: ["v"], gives: "z", is_private: true })
+    model.publish(:orders, "third", mall.link("d", ["v"]))
+    for action in actions {
+      model.act(action.widened())
       model.expect_server_agrees()
     }
   })
@@ -1620,10 +1705,14 @@ fn add_busy_team(name: Str) -> TestClient {
     expect publish(team, "{name}-{suffix}", "{name}-a").status() == 201
   }
 
+  expect add_lookup(team, "{name}-c", ["{name}-in"], "{name}-out", true).status() == 201
+  public = lookup_replacement(["{name}-in"], "{name}-out", false)
+  expect propose_for_lookup(team, "{name}-c", public).status() == 201
   expect propose(team, "{name}-a", replacement(["{name}-b", "home"])).status() == 201
   expect propose(team, "{name}-b", removal).status() == 201
-  private = lookup_replacement(["{name}-in"], "{name}-out", true)
-  expect propose_for_lookup(team, "{name}-a", private).status() == 201
+  expect add_screen(team, "{name}-c", ["home"]).status() == 201
+  expect propose(team, "{name}-c", replacement(["home"], ["{name}-in", "{name}-out"])).status()
+    == 201
   team
 }
 
