@@ -14,6 +14,14 @@ def fill(table, count, make):
     assert len(expect(200, "GET", f"/{table}s")["items"]) == 100
 
 
+def change_lookup(lookup_name, change, row_count):
+    """Proposes it, and approves all that it strands."""
+    proposal = expect(201, "POST", "/proposals", {"lookup": lookup_name, "change": change})["id"]
+    stranded = expect(200, "GET", f"/proposals/{proposal}/impact")["stranded"]
+    assert len(stranded) == row_count
+    expect(204, "POST", f"/proposals/{proposal}/apply", {"strand": [each["link_id"] for each in stranded]})
+
+
 def check():
     fill("screen", SCREENS, screen)
     fill("lookup", LOOKUPS, lookup)
@@ -28,6 +36,16 @@ def check():
     assert expect(200, "GET", f"/trail?screen={link(0)['screen']}&visitor=signed_in{has}") == trail
 
     assert len(expect(409, "DELETE", f"/lookups/{name('l', LOOKUPS - 1)}")["stranded"]) == 2 * LINKS
+
+    # The links' own screen needs this lookup. It's removed, registered, and made private and public.
+    last = {"name": name("l", LOOKUPS - 1), **lookup(LOOKUPS - 1)}
+    change_lookup(last["name"], {"action": "remove"}, 2 * LINKS)
+    expect(201, "POST", "/lookups", last)
+    assert expect(200, "GET", trail_path) == trail
+    replacement = {"action": "replace", **lookup(LOOKUPS - 1)}
+    change_lookup(last["name"], {**replacement, "is_private": True}, LINKS)
+    assert expect(200, "GET", trail_path) == {"outcome": "sign_in_first"}
+    change_lookup(last["name"], {**replacement, "is_private": False}, 0)
 
     change = {**screen(1), "action": "replace", "requires": ["unheard_of"]}
     proposal = expect(201, "POST", "/proposals", {"screen": name("s", 1), "change": change})["id"]
