@@ -175,6 +175,22 @@ fn withdraw(team: Team, edit tx: Tx, id: Int) {
 }
 
 fn Proposal.as_edit(self) -> Edit {
+  // An edit is to just what the proposal names.
+  claim match result {
+    :replace_screen(name, _) | :remove_screen(name) => @screen == name
+    :replace_lookup(lookup) => @lookup == lookup.name
+    :remove_lookup(name) => @lookup == name
+    :add_lookup(_) => false
+  }
+
+  claim if @screen is some(name) and @change is some(change) {
+    result == change.value.as_edit(name)
+  }
+
+  claim if @screen is none and @lookup is some(name) and @lookup_change is some(change) {
+    result == change.value.as_edit(name)
+  }
+
   if @screen is some(name) and @change is some(change) { return change.value.as_edit(name) }
   if @lookup is some(name) and @lookup_change is some(change) { return change.value.as_edit(name) }
   panic("the database has each proposal name a screen or a lookup")

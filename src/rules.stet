@@ -131,9 +131,36 @@ pub proof fn adding_strands_nobody(
 
   // A visitor who could have signed in for a trail still can.
   adding_keeps_trail(current, changed, link, :signed_in)
+
+  // And they're still asked to, since they can get nothing new without it.
+  gets_no_less(
+    Visit { app: changed, link, visitor: :signed_out },
+    Visit { app: current, link, visitor: :signed_out },
+  )
 }
 
 pub spec fn only_adds(current: Registry, changed: Registry) -> Bool {
   every name, screen in current.screens { changed.screens.get(name) == screen }
     and every lookup in current.lookups { changed.lookups.has(lookup) }
+}
+
+// Until some lookup is private, both kinds of visitor get the same parameters, and only a private
+// screen has anyone sign in.
+pub proof fn public_lookups_ask_nothing(app: Registry, link: Link) {
+  spec signed_in = Visit { app, link, visitor: :signed_in }
+  spec signed_out = Visit { app, link, visitor: :signed_out }
+
+  require every lookup in app.lookups { not lookup.is_private }
+
+  claim every parameter: Text {
+    signed_out.can_get(parameter) == signed_in.can_get(parameter)
+  }
+
+  claim signed_out.can_sign_in()
+    == (signed_in.has_trail()
+      and app.screens.get(link.screen) is some(screen)
+      and screen.is_private)
+
+  gets_no_less(signed_in, signed_out)
+  gets_no_less(signed_out, signed_in)
 }

@@ -142,6 +142,14 @@ pub fn Lookups.supply(self, visitor: Visitor, take given: List<Parameter>) -> Su
 
       lookup = @all[id]
       if lookup.is_open_to(visitor) and lookup.needs.all(need => sources[need] is not none) {
+        prove can_get_within(@all, visitor, given, lookup.gives, queue.size) by {
+          prove every need in lookup.needs {
+            can_get_within(@all, visitor, given, need, queue.size - 1)
+          } by {
+            deeper_gets_no_less(@all, visitor, given, need, next - 1, queue.size - 1)
+          }
+        }
+
         queue.push((lookup.gives, :lookup(id)))
       }
     }

@@ -1,31 +1,41 @@
 // Why a way home is still one after more has been registered.
 part of rules
 
-proof fn adding_gets_no_less(
-  current: Registry,
-  changed: Registry,
-  link: Link,
-  visitor: Visitor,
-  parameter: Text,
-  depth: Int,
-) {
-  spec before = Visit { app: current, link, visitor }
-  spec after = Visit { app: changed, link, visitor }
+// Whether the second visitor has the same link, and may run every lookup that the first may.
+spec fn runs_no_less(first: Visit, second: Visit) -> Bool {
+  first.link == second.link and every lookup in first.app.lookups {
+    if first.may_run(lookup) { second.app.lookups.has(lookup) and second.may_run(lookup) }
+  }
+}
 
-  require only_adds(current, changed), before.can_get_within(parameter, depth)
-
-  claim after.can_get_within(parameter, depth)
-
+proof fn gets_no_less_within(first: Visit, second: Visit, parameter: Text, depth: Int) {
+  require runs_no_less(first, second), first.can_get_within(parameter, depth)
+  claim second.can_get_within(parameter, depth)
   decreases depth
 
   if depth > 0 {
-    prove every lookup in current.lookups {
+    prove every lookup in first.app.lookups {
       every need in lookup.needs {
-        if before.can_get_within(need, depth - 1) { after.can_get_within(need, depth - 1) }
+        if first.can_get_within(need, depth - 1) { second.can_get_within(need, depth - 1) }
       }
     } by {
-      adding_gets_no_less(current, changed, link, visitor, need, depth - 1)
+      gets_no_less_within(first, second, need, depth - 1)
     }
+  }
+}
+
+proof fn gets_no_less(first: Visit, second: Visit) {
+  require runs_no_less(first, second)
+  claim every parameter: Text {
+    if first.can_get(parameter) { second.can_get(parameter) }
+  }
+
+  prove every parameter: Text {
+    every depth: Size {
+      if first.can_get_within(parameter, depth) { second.can_get_within(parameter, depth) }
+    }
+  } by {
+    gets_no_less_within(first, second, parameter, depth)
   }
 }
 
@@ -37,14 +47,7 @@ proof fn adding_keeps_trail(current: Registry, changed: Registry, link: Link, vi
 
   claim if before.has_trail() { after.has_trail() }
 
-  prove every parameter: Text {
-    every depth: Size {
-      if before.can_get_within(parameter, depth) { after.can_get_within(parameter, depth) }
-    }
-  } by {
-    adding_gets_no_less(current, changed, link, visitor, parameter, depth)
-  }
-
+  gets_no_less(before, after)
   prove every way: Way {
     if before.is_way_home(link.screen, way.screens) { after.is_way_home(link.screen, way.screens) }
   }
