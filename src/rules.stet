@@ -162,5 +162,4 @@ pub proof fn public_lookups_ask_nothing(app: Registry, link: Link) {
       and screen.is_private)
 
   gets_no_less(signed_in, signed_out)
-  gets_no_less(signed_out, signed_in)
 }

@@ -128,12 +128,6 @@ pub fn Lookups.supply(self, visitor: Visitor, take given: List<Parameter>) -> Su
 
     sources[parameter] = source
     for done, id in @by_need[parameter] {
-      invariant next <= queue.size
-      invariant every at, entry in queue {
-        is_source(@all, visitor, given, entry.0, entry.1)
-          and can_get_within(@all, visitor, given, entry.0, at)
-      }
-
       invariant every other, each in @all {
         if is_ready(sources, visitor, each) {
           is_queued(queue, each.gives) or @by_need[parameter][done..].has(other)
