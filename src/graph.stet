@@ -106,14 +106,9 @@ pub type OpenLink {
 pub fn Graph.open(self, link: Link) -> OpenLink {
   claim identical(result.graph, self) and result.link == link
 
-  given = known_numbers(link.parameters, @parameter_names)
-  OpenLink {
-    graph: self,
-    link,
-    start: @screen_names.position(link.screen),
-    signed_in: @lookups.supply(:signed_in, given),
-    signed_out: @lookups.supply(:signed_out, given),
-  }
+  signed_in = @lookups.supply(:signed_in, known_numbers(link.parameters, @parameter_names))
+  signed_out = @lookups.when_signed_out(signed_in)
+  OpenLink { graph: self, link, start: @screen_names.position(link.screen), signed_in, signed_out }
 }
 
 pub fn OpenLink.visit(self, visitor: Visitor) -> Visit {

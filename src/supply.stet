@@ -160,6 +160,26 @@ pub fn Lookups.supply(self, visitor: Visitor, take given: List<Parameter>) -> Su
   Supply { lookups: @all, visitor, given, sources }
 }
 
+// Returns the same link's supply for a signed-out visitor. Checking a change asks this for every
+// link, so it only searches again if some lookup is private.
+pub fn Lookups.when_signed_out(self, take known: Supply) -> Supply {
+  proved require known.lookups == @all
+  claim result.lookups == @all and result.visitor is :signed_out and result.given == old known.given
+
+  if @all.any(lookup => lookup.is_private) { return @supply(:signed_out, known.given) }
+
+  prove every parameter: Parameter {
+    every depth: Size {
+      can_get_within(@all, :signed_out, known.given, parameter, depth)
+        == can_get_within(@all, known.visitor, known.given, parameter, depth)
+    }
+  } by {
+    public_gets_the_same(@all, known.visitor, known.given, parameter, depth)
+  }
+
+  Supply { lookups: @all, visitor: :signed_out, given: known.given, sources: known.sources }
+}
+
 pub fn Supply.has(self, parameter: Parameter) -> Bool {
   claim result == can_get(@lookups, @visitor, @given, parameter)
 

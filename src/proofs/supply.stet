@@ -64,3 +64,27 @@ proof fn nothing_is_missed(
     }
   }
 }
+
+proof fn public_gets_the_same(
+  all: [Lookup],
+  visitor: Visitor,
+  given: [Parameter],
+  parameter: Parameter,
+  depth: Int,
+) {
+  require every lookup in all { not lookup.is_private }
+  claim can_get_within(all, :signed_out, given, parameter, depth)
+    == can_get_within(all, visitor, given, parameter, depth)
+  decreases depth
+
+  if depth > 0 {
+    prove every lookup in all {
+      every need in lookup.needs {
+        can_get_within(all, :signed_out, given, need, depth - 1)
+          == can_get_within(all, visitor, given, need, depth - 1)
+      }
+    } by {
+      public_gets_the_same(all, visitor, given, need, depth - 1)
+    }
+  }
+}
