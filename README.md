@@ -19,6 +19,9 @@ answers to. To try it on a development database, run `kit/bin/with-database tmp/
 return. It may also say 503 during a long check of a change, as with the largest registry, so have
 a monitor ask again before it acts.
 
+A build from before private lookups would give them to signed-out visitors. It won't start on a
+database that this one has opened, but one that's already running goes on, so stop those first.
+
 ## An example
 
     api() { curl -s -H "Authorization: Bearer $ADMIN_TOKEN" "127.0.0.1:8080$@"; echo; }
@@ -39,8 +42,11 @@ The app runs each step's lookups in order before it shows that screen, and keeps
   {"screen":"home","requires":[],"lookups":[]}]}
 ```
 
-The other outcomes are `sign_in_first`, for a private screen, and `stranded`. That has a `reason`:
-`unknown_screen`, `no_way_home`, or `missing_parameters` with their names in `missing`.
+A lookup that's registered with `"is_private":true` needs signing in, and no signed-out trail uses it.
+
+The other outcomes are `sign_in_first`, if the link's screen is private or needs a private lookup,
+and `stranded`. That has a `reason`: `unknown_screen`, `no_way_home`, or `missing_parameters` with
+their names in `missing`.
 
 Now propose that the shop needs a region too:
 
@@ -57,6 +63,10 @@ Now propose that the shop needs a region too:
    "after":"stranded","why":{"reason":"no_way_home","missing":[]}}]}
 ```
 
+A lookup is changed or removed in the same way:
+
+    api /proposals --json '{"lookup":"shop_of_order","change":{"action":"replace","is_private":true,"needs":["order_id"],"gives":"shop_id"}}'
+
 ## Routes
 
 Every route but `GET /healthz` takes a team's bearer token. A team's role is `app`, `feature` or
@@ -68,10 +78,10 @@ changes its own. The platform team changes anyone's.
 | `GET /trail?screen=&has=&has=&visitor=` | The trail for any link. `has` names a parameter, and `visitor` is `signed_in` or `signed_out` |
 | `GET /links/:name/trail?visitor=` | The same, for a published link |
 | `GET`, `POST /screens`; `GET /screens/:name` | Screens. `parents` is in order of preference |
-| `GET`, `POST /lookups`; `DELETE /lookups/:name` | Lookups. One that a published link depends on can't be removed |
+| `GET`, `POST /lookups`; `DELETE /lookups/:name` | Lookups. Adding or deleting one is refused if that would strand a published link, and so is deleting one that has an open proposal |
 | `GET`, `POST /links`; `DELETE /links/:name` | Published links. Each gets an `id` that no other ever has. One that would strand a visitor is refused |
 | `GET /proposals?status=`, `GET /proposals/:id` | Proposals that are `open` (the default), `applied` or `withdrawn` |
-| `POST /proposals` | Proposes a `replace`, as above, or `{"action":"remove"}` |
+| `POST /proposals` | Proposes a `replace`, as above, or `{"action":"remove"}`, for a `screen` or a `lookup` |
 | `GET /proposals/:id/impact` | The links that it would strand now |
 | `POST /proposals/:id/apply`, `/withdraw` | Closes it. `strand` lists the ids of the links that may be stranded |
 | `GET`, `POST /teams` | Platform only. A new team is `{"name":"orders","role":"feature"}` |
@@ -93,23 +103,26 @@ src/rules.stet states the rules by name. The numbers below are those of the rule
 **Proved,** for any registry, link and visitor, of the answer that the trail routes send:
 
 - A trail starts at the link's screen, goes from parent to parent, ends at home, and has no screen
-  twice. A signed-out trail has no private screen. (1, 2, 5)
+  twice. A signed-out trail has no private screen, and lists no private lookup. (1, 2, 5)
 - Each screen's parameters come from the link or from the lookups listed up to that screen, and
   each of those is registered, and has what it needs by its turn. (3)
 - Each parent is the first one from which the trail could have been finished, and a trail is found
-  whenever there is one. (4)
-- A visitor is told `sign_in_first` just when the screen is private and signing in would get them a
-  trail. A stranded one is given the right `reason`, and just the parameters that are `missing`.
+  whenever there is one. For a signed-out visitor, that counts public lookups alone. (4)
+- A visitor is told `sign_in_first` just when the link's screen can't be shown without signing in,
+  and that would get them a trail. A stranded one is given the right `reason`, and just the
+  parameters that would be `missing` even after signing in.
+- Until some lookup is private, both kinds of visitor can get the same parameters, and only a
+  private screen has anyone sign in. (11)
 
 **Proved** about stranding (6):
 
 - Comparing two registries lists every link and visitor that the change strands, and no others,
   each once if the links' names differ. Every field of each row is right.
-- A screen is only replaced or removed, and a lookup only removed, if every link that this would
-  strand has its id in `strand`, and the caller who listed any is the platform team. `would_strand`
-  is only the reply if some link's id is missing.
+- A screen or a lookup is only replaced or removed, and a public lookup only registered, if every
+  link that this would strand has its id in `strand`, and the caller who listed any is the platform
+  team. `would_strand` is only the reply if some link's id is missing.
 - A screen is only replaced if each of its new parents is registered.
-- A registry that only gains screens and lookups strands nobody.
+- A registry that only gains screens and private lookups strands nobody.
 - A link is only published if each kind of visitor gets a trail, or can sign in for one.
 - The compiler refuses a new route that takes the rows of screens, lookups or links from
   src/access.stet in order to write them. It has to go through src/guard.stet, or the two handlers
@@ -121,23 +134,29 @@ from the caller's role as sign-in found it, and they end before the JSON. They c
 statement does, or what another program writes to the database. They take the registry after a change
 to be what `Edit.applied_to` returns.
 
-**Checked on every call:** after a screen is replaced or removed, or a lookup removed, the registry
-is read back. Unless it's the one that was checked, nothing is saved. The database keeps home public
-and free of requirements, and allows one open proposal for a screen.
+**Checked on every call:** after a screen or a lookup is replaced or removed, or a public lookup
+registered, the registry is read back. Unless it's the one that was checked, nothing is saved. The
+database keeps home public and free of requirements, has each proposal name a screen or a lookup,
+and allows one open proposal for each.
 
 **Only tested:**
 
 - That the routes read the whole registry, pass on what was asked and send what was found, and that
-  registering a screen or a lookup only adds to the registry. Drawn requests from four teams go to
-  both the server and a plain model, which tries every path (src/plain.tests). Drawn registries go
-  to both the search and that model.
+  registering a screen or a private lookup only adds that to the registry. Drawn requests from four
+  teams go to both the server and a plain model, which tries every path (src/plain.tests). Drawn
+  registries go to both the search and that model.
 - That no two links ever have the same id, which a Postgres sequence sees to. Drawn requests come
   between an impact and its apply, and the model says what that approval still covers.
-- That requests which race can't strand a link between them, take a removed screen's name, or close
-  a proposal twice. This relies on Postgres's serializable transactions, and six pairs are raced.
+- That requests which race can't strand a link between them, take a removed screen's name, close a
+  proposal twice, or leave one open for a deleted lookup. This relies on Postgres's serializable
+  transactions, and ten pairs are raced.
 - That a change which takes seconds is saved while links keep being published (test/slow_edit.py),
   and that trails are still answered while a team sends many changes at once (test/many_edits.py).
-- That an apply gets any 403 first, then `unknown_parent`, and then `would_strand`.
+- That an apply gets any 403 first, then `unknown_parent`, and then `would_strand`, and the order
+  of refusals for registering and deleting a lookup.
+- That a proposal for a lookup has no bearing on a screen with the same name.
+- That a private lookup never changes which chain a signed-out trail takes, and that a signed-in one
+  takes the chain that it would if all were public (11).
 - Who may read and change what (7). Every route is tried as a feature team and as an app.
 - That a removed screen's name stays with its team (9). Drawn teams register and remove one in turn.
 - That a token ends when it's replaced (8). Every route is tried with one that's replaced while the
