@@ -29,7 +29,8 @@ None.
   and can't be changed or removed.
 - A signed-out visitor is told `sign_in_first` just when signing in would get them a trail, and the
   link's own screen can't be shown without it: it's private, or it requires a parameter that the
-  link and public lookups can't supply. If it can be shown but has no way home, that's `no_way_home`.
+  link and public lookups can't supply. If it can be shown but has no way home, that's
+  `no_way_home`.
 - A stranded visitor's `reason` and `missing` count every lookup, so `missing` never names what
   signing in would supply.
 - A parent is workable if it can be shown, and also leads on to home without repeating a screen.

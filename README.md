@@ -42,7 +42,8 @@ The app runs each step's lookups in order before it shows that screen, and keeps
   {"screen":"home","requires":[],"lookups":[]}]}
 ```
 
-A lookup that's registered with `"is_private":true` needs signing in, and no signed-out trail uses it.
+A lookup that's registered with `"is_private":true` needs signing in, and no signed-out trail uses
+it.
 
 The other outcomes are `sign_in_first`, if the link's screen is private or needs a private lookup,
 and `stranded`. That has a `reason`: `unknown_screen`, `no_way_home`, or `missing_parameters` with
@@ -78,7 +79,7 @@ changes its own. The platform team changes anyone's.
 | `GET /trail?screen=&has=&has=&visitor=` | The trail for any link. `has` names a parameter, and `visitor` is `signed_in` or `signed_out` |
 | `GET /links/:name/trail?visitor=` | The same, for a published link |
 | `GET`, `POST /screens`; `GET /screens/:name` | Screens. `parents` is in order of preference |
-| `GET`, `POST /lookups`; `DELETE /lookups/:name` | Lookups. Adding or deleting one is refused if that would strand a published link, and so is deleting one that has an open proposal |
+| `GET`, `POST /lookups`; `DELETE /lookups/:name` | Lookups. Adding or deleting one can't strand a published link, and one with an open proposal can't be deleted |
 | `GET`, `POST /links`; `DELETE /links/:name` | Published links. Each gets an `id` that no other ever has. One that would strand a visitor is refused |
 | `GET /proposals?status=`, `GET /proposals/:id` | Proposals that are `open` (the default), `applied` or `withdrawn` |
 | `POST /proposals` | Proposes a `replace`, as above, or `{"action":"remove"}`, for a `screen` or a `lookup` |

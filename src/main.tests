@@ -822,7 +822,8 @@ test "the platform team can approve removing a lookup that links depend on, whic
     proposed = propose_for_lookup(platform(), "shop_of_order", removal)
     expect proposed.status() == 201 and proposed.body == `{"id":1}`
     expect shops.get("/proposals/1").body
-      == `{"id":1,"lookup":"shop_of_order","team":"orders","status":"open","change":{"action":"remove"}}`
+      == `{"id":1,"lookup":"shop_of_order","team":"orders","status":"open",`
+        + `"change":{"action":"remove"}}`
     again = propose_for_lookup(orders, "shop_of_order", removal)
     expect again.status() == 409 and again.text_at("code") == "already_proposed"
     expect shops.delete("/lookups/shop_of_order").status() == 403
