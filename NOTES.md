@@ -1,7 +1,11 @@
 # Notes
 
 ## Open questions about the spec
-None.
+- Where should `back` lead if the rest of the signed-in trail has a private screen, or needs a
+  private lookup? The ticket asks for the rest of that trail, but whoever presses back is still
+  signed out, so that would break rule 5. In just those cases, `back` takes the first parent that's
+  workable while signed out, with public lookups, or is `home` alone if there's none. So if `order`'s
+  only parent is the private `account`, `back` is `home`, even if `account` has a public parent.
 
 ## What must always hold
 1. Back always gets me home: a trail starts at the link's screen, goes from each screen to one of
@@ -23,6 +27,9 @@ None.
 10. A parameter that no screen or lookup uses never changes my trail, within the limits of 100
     parameters and of 32 KB for a request's address and headers.
 11. Until some lookup is private, every trail is what it was before lookups could be private.
+12. If I press back instead of signing in, I get home, and never land on the screen that asked me to
+    sign in. I'm still signed out, so rules 2, 3 and 5 hold for `back` too.
+13. Every link has the outcome that it had before answers had `back`, for both kinds of visitor.
 
 ## Other rules
 - One service holds one app's screens. Its home screen is `home`, which is public, needs nothing,
@@ -31,6 +38,11 @@ None.
   link's own screen can't be shown without it: it's private, or it requires a parameter that the
   link and public lookups can't supply. If it can be shown but has no way home, that's
   `no_way_home`.
+- Every `sign_in_first` answer has `back`, and no other does. It's the rest of the signed-in trail,
+  after the link's own screen, if a signed-out visitor can follow that. Otherwise, see the open
+  question. It's never empty, and may be `home` alone even if `home` isn't one of the screen's parents.
+- The link's own screen isn't shown before `back`, so none of its lookups have been run. One that a
+  screen in `back` needs is listed in the first step that needs it, and the others are left out.
 - A stranded visitor's `reason` and `missing` count every lookup, so `missing` never names what
   signing in would supply.
 - A parent is workable if it can be shown, and also leads on to home without repeating a screen.
@@ -59,8 +71,8 @@ None.
   one, and a visitor who was asked to sign in and now meets a dead end.
 - A proposal that strands links may go ahead, but only if the platform team applies it, and lists
   each of those links' ids in `strand`.
-- A report leaves out a link that only takes another way home, and a visitor who was stranded
-  already. A stranded link stays published until it's deleted.
+- A report leaves out a link that only takes another way home or gets another `back`, and a visitor
+  who was stranded already. A stranded link stays published until it's deleted.
 - An id in `strand` covers both kinds of visitor. One that isn't a stranded link's is ignored, but a
   feature team that lists any gets 403. A name there is a 400, even if it's all digits.
 - Applying a proposal, deleting a lookup and registering a public one take turns. Each copy of the
