@@ -9,10 +9,13 @@ import ./rules
 import ./supply { LookupId }
 import ./trails { ScreenId, Visit, Visitor }
 
-pub type Answer = trail(Trail) | sign_in_first | stranded(Why)
+pub type Answer = trail(Trail) | sign_in_first(SignIn) | stranded(Why)
 pub Answer is Json { tag = :member("outcome") }
 
 pub data Trail { steps: List<Step> }
+
+// Where back leads from the sign-in screen, which stands in for the link's own.
+pub data SignIn { back: List<Step> }
 
 // The app runs a step's lookups in order before it shows the screen, and keeps what they give for
 // the later steps. So the first screen never waits for what only its parents need.
@@ -49,7 +52,7 @@ pub spec fn explains(app: Registry, link: Link, why: Why) -> Bool {
 pub fn answer(named: Registry, link: Link, visitor: Visitor) -> Answer {
   spec visit = rules.Visit { app: named, link, visitor }
   claim (result is :trail(_)) == visit.has_trail()
-  claim (result is :sign_in_first) == visit.can_sign_in()
+  claim (result is :sign_in_first(_)) == visit.can_sign_in()
   claim if result is :trail(trail) { visit.is_trail(trail.steps.map(step => step.screen)) }
   claim if result is :trail(trail) { can_follow(visit, trail.steps) }
   claim if result is :stranded(why) { explains(named, link, why) }
@@ -72,7 +75,8 @@ pub fn answer(named: Registry, link: Link, visitor: Visitor) -> Answer {
     return :trail(Trail { steps: steps_of(open, visitor, trail) })
   }
 
-  if open.needs_sign_in(visitor) { :sign_in_first } else { :stranded(why_stranded(open)) }
+  if not open.needs_sign_in(visitor) { return :stranded(why_stranded(open)) }
+  :sign_in_first(SignIn { back: steps_of(open, :signed_out, open.back()) })
 }
 
 // Returns the lookups to run before each screen of a trail.

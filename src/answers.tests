@@ -1,12 +1,16 @@
 import ./mall { link }
 
-// A trail is shown as its screens, each with its lookups in brackets.
+// Each screen, with its lookups in brackets.
+fn shown(steps: [Step]) -> Text {
+  steps
+    .map(step => "{step.screen}[{step.lookups.map(lookup => copy lookup.name).join(" ")}]")
+    .join(" ")
+}
+
 fn told(link: Link, visitor: Visitor) -> Text {
   match answer(mall.registry(), link, visitor) {
-    :trail(trail) => trail.steps
-      .map(step => "{step.screen}[{step.lookups.map(lookup => copy lookup.name).join(" ")}]")
-      .join(" ")
-    :sign_in_first => "sign in first"
+    :trail(trail) => shown(trail.steps)
+    :sign_in_first(sign_in) => "sign in, or {shown(sign_in.back)}"
     :stranded(why) => "{why.reason.name}[{why.missing.join(" ")}]"
   }
 }
@@ -24,7 +28,8 @@ test "a signed-out visitor's trail leaves out the private screen" {
 }
 
 test "a visitor is only asked to sign in for a private screen that would then open" {
-  expect told(link("order", ["order_id"]), :signed_out) == "sign in first"
+  expect told(link("order", ["order_id"]), :signed_out)
+    == "sign in, or shop[shop_of_order] mall[mall_of_shop] home[]"
   expect told(link("order"), each(Visitor.all)) == "missing_parameters[order_id]"
 }
 

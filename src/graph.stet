@@ -138,6 +138,13 @@ pub fn OpenLink.needs_sign_in(self, visitor: Visitor) -> Bool {
   visitor is :signed_out and not @visit(visitor).can_show(start) and @trail(:signed_in) is not none
 }
 
+// Returns where back leads from the sign-in screen. Whoever presses it is still signed out, so it's
+// only the rest of the signed-in trail if they may be shown all of that.
+pub fn OpenLink.back(self) -> List<ScreenId> {
+  start = @start else panic("only a registered screen asks anyone to sign in")
+  @visit(:signed_out).back_from(start)
+}
+
 // For a parameter that some screen or lookup names. This counts every lookup.
 pub fn OpenLink.can_get(self, parameter: Text) -> Bool {
   claim result == @by_name(:signed_in).can_get(parameter)

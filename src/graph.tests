@@ -43,7 +43,7 @@ test "an app that follows an answer takes the plain trail, and never lacks a par
           expect why.reason.name == plain.reason(app, link)
           expect why.missing == plain.missing(app, link)
         }
-        :sign_in_first => expect plain.outcome(app, link, visitor) == "sign_in_first"
+        :sign_in_first(_) => expect plain.outcome(app, link, visitor) == "sign_in_first"
         :trail(trail) => {
           expect plain.trail(app, link, visitor) == trail.steps.map(step => copy step.screen)
           var held = Set.of(link.parameters)

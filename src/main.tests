@@ -129,6 +129,11 @@ fn screens_in(reply: Reply) -> Text {
 
 const unknown_screen: Str = `{"outcome":"stranded","reason":"unknown_screen","missing":[]}`
 
+const back_to_shop: Text = `{"outcome":"sign_in_first","back":[`
+  + `{"screen":"shop","requires":["shop_id"],`
+  + `"lookups":[{"name":"shop_of_order","needs":["order_id"],"gives":"shop_id"}]},`
+  + `{"screen":"home","requires":[],"lookups":[]}]}`
+
 fn trail_of(link: Str, visitor: Str = "signed_in") -> Text {
   screens_in(platform().get("/links/{link}/trail?visitor={visitor}"))
 }
@@ -314,8 +319,7 @@ test "an app is told why a link has no trail" {
   with_server(() => {
     _ = set_up_shop()
     app = add_team("ios", "app")
-    expect app.get("/trail?screen=order&has=order_id&visitor=signed_out").body
-      == `{"outcome":"sign_in_first"}`
+    expect app.get("/trail?screen=order&has=order_id&visitor=signed_out").body == back_to_shop
     expect app.get("/trail?screen=order&visitor=signed_in").body
       == `{"outcome":"stranded","reason":"missing_parameters","missing":["order_id"]}`
   })
@@ -651,17 +655,23 @@ fn set_up_tracking(is_private: Bool = true) -> (TestClient, TestClient) {
   (orders, shops)
 }
 
-// What a link that carries `order_id` gets. A trail has each screen's lookups in brackets.
+// Each screen of a reply's `steps` or `back`, with its lookups in brackets.
+fn steps_in(reply: Reply, field: Str) -> Text {
+  List
+    .filled_by(reply.int_at("{field}.size"), at => {
+      lookups = json.decode<List<Lookup>>(reply.json_at("{field}.{at}.lookups"))
+      names = lookups.map(lookup => copy lookup.name).join(" ")
+      "{reply.text_at("{field}.{at}.screen")}[{names}]"
+    })
+    .join(" ")
+}
+
+// What a link that carries `order_id` gets.
 fn told(screen: Str, visitor: Visitor, more: Str = "") -> Text {
   reply = platform().get("/trail?screen={screen}&has=order_id{more}&visitor={visitor.name}")
   match reply.text_at("outcome") {
     "stranded" => "{reply.text_at("reason")} {reply.json_at("missing")}"
-    "trail" => List
-      .filled_by(reply.int_at("steps.size"), at => {
-        lookups = json.decode<List<Lookup>>(reply.json_at("steps.{at}.lookups"))
-        "{reply.text_at("steps.{at}.screen")}[{lookups.map(lookup => copy lookup.name).join(" ")}]"
-      })
-      .join(" ")
+    "trail" => steps_in(reply, "steps")
     else => reply.text_at("outcome")
   }
 }
@@ -931,6 +941,96 @@ test "a proposal names a screen or a lookup, and has just the fields of that kin
 
     expect propose(orders, "shop_of_order", removal).status() == 404
     expect orders.get("/proposals").int_at("items.size") == 0
+  })
+}
+
+// ## Back from the sign-in screen
+
+// Returns the orders team. `account`, `order`, `basket` and `parcel_of_order` are private.
+fn set_up_basket() -> TestClient {
+  orders = add_team("orders")
+  expect add_screen(orders, "shop", ["home"], ["shop_id"]).status() == 201
+  expect add_screen(orders, "help", ["home"]).status() == 201
+  expect add_screen(orders, "offer", ["shop"], ["coupon"]).status() == 201
+  expect add_screen(orders, "tracking", ["help"], ["parcel_id"]).status() == 201
+  expect add_screen(orders, "account", ["home"], is_private: true).status() == 201
+  expect add_screen(orders, "order", ["shop", "home"], ["order_id"], true).status() == 201
+  expect add_screen(orders, "basket", ["offer", "help"], is_private: true).status() == 201
+  expect add_lookup(orders, "shop_of_order", ["order_id"], "shop_id").status() == 201
+  expect add_lookup(orders, "parcel_of_order", ["order_id"], "parcel_id", true).status() == 201
+  orders
+}
+
+fn ask(screen: Str, has: List<Text> = [], visitor: Visitor = :signed_out) -> Reply {
+  query = has.map(name => "&has={name}").join("")
+  platform().get("/trail?screen={screen}&visitor={visitor.name}{query}")
+}
+
+fn back_in(reply: Reply) -> Text {
+  expect reply.text_at("outcome") == "sign_in_first"
+  steps_in(reply, "back")
+}
+
+test "back from the sign-in screen leads where it would have from the link's own screen" {
+  with_server(() => {
+    _ = set_up_basket()
+    expect ask("order", ["order_id"]).body == back_to_shop
+    expect back_in(ask("order", ["order_id", "shop_id"])) == "shop[] home[]"
+    expect back_in(ask("account")) == "home[]"
+    expect back_in(ask("tracking", ["order_id"])) == "help[] home[]"
+  })
+}
+
+test "back from the sign-in screen takes the first workable parent" {
+  with_server(() => {
+    _ = set_up_basket()
+    expect back_in(ask("basket")) == "help[] home[]"
+    expect back_in(ask("basket", ["coupon"])) == "help[] home[]"
+    expect back_in(ask("basket", ["coupon", "order_id"])) == "offer[] shop[shop_of_order] home[]"
+  })
+}
+
+test "a visitor who has a trail, or is stranded, gets no `back`" {
+  with_server(() => {
+    _ = set_up_basket()
+    tracking = ask("tracking", ["parcel_id"])
+    expect screens_in(tracking) == "tracking help home" and not tracking.body.contains("back")
+    order = ask("order", ["order_id"], :signed_in)
+    expect screens_in(order) == "order shop home" and not order.body.contains("back")
+    for visitor in Visitor.all {
+      expect ask("order", [], visitor).body
+        == `{"outcome":"stranded","reason":"missing_parameters","missing":["order_id"]}`
+    }
+  })
+}
+
+test "a change that only alters a published link's `back` strands nobody" {
+  with_server(() => {
+    (orders, app) = (set_up_basket(), add_team("ios", "app"))
+    expect publish(orders, "receipt", "order", ["order_id"]).status() == 201
+    receipt = "/links/receipt/trail?visitor=signed_out"
+    expect app.get(receipt).body == back_to_shop
+
+    id = propose(orders, "order", replacement(["help"], ["order_id"], true)).int_at("id")
+    expect orders.get("/proposals/{id}/impact").body == `{"stranded":[]}`
+    expect apply(orders, id).status() == 204
+    expect back_in(app.get(receipt)) == "help[] home[]"
+  })
+}
+
+test "an impact's rows have no `back`" {
+  with_server(() => {
+    orders = set_up_basket()
+    receipt = publish(orders, "receipt", "order", ["order_id"]).int_at("id")
+    id = propose(orders, "order", removal).int_at("id")
+    link = `{"link":"receipt","link_id":1,"team":"orders",`
+    after = `"after":"stranded","why":{"reason":"unknown_screen","missing":[]}}`
+    signed_in = link + `"visitor":"signed_in","before":"trail",` + after
+    signed_out = link + `"visitor":"signed_out","before":"sign_in_first",` + after
+    expect orders.get("/proposals/{id}/impact").json_at("stranded") == "[{signed_in},{signed_out}]"
+
+    expect apply(platform(), id, [receipt]).status() == 204
+    expect orders.get("/links/receipt/trail?visitor=signed_out").body == unknown_screen
   })
 }
 

@@ -92,6 +92,20 @@ pub fn Visit.trail(self, start: ScreenId) -> List<ScreenId>? {
   if @walk_home(start, edit trail, edit tried) { trail } else { none }
 }
 
+// Returns where back leads from the sign-in screen, which stands in for `start`: the way home by
+// its first workable parent, or else straight there.
+pub fn Visit.back_from(self, start: ScreenId) -> List<ScreenId> {
+  require @can_show(home)  // The database keeps it public, and free of requirements.
+
+  var trail: List<ScreenId> = [start], tried = List.filled(@screens.size, false)
+  tried[start] = true
+  for parent in @screens[start].parents {
+    if @walk_home(parent, edit trail, edit tried) { return trail[1..] }
+  }
+
+  [home]
+}
+
 // Extends `trail` from `id` to home, or returns false and leaves it as it was.
 //
 // No screen is tried twice, which keeps this linear. That loses nothing: a screen that was given

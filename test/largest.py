@@ -44,7 +44,9 @@ def check():
     assert expect(200, "GET", trail_path) == trail
     replacement = {"action": "replace", **lookup(LOOKUPS - 1)}
     change_lookup(last["name"], {**replacement, "is_private": True}, LINKS)
-    assert expect(200, "GET", trail_path) == {"outcome": "sign_in_first"}
+    own, parent, *rest = trail["steps"]
+    back = [{**parent, "lookups": own["lookups"][:-1]}, *rest]
+    assert expect(200, "GET", trail_path) == {"outcome": "sign_in_first", "back": back}
     change_lookup(last["name"], {**replacement, "is_private": False}, 0)
 
     change = {**screen(1), "action": "replace", "requires": ["unheard_of"]}
