@@ -30,6 +30,21 @@ fn links_with(letters: Letters) -> List<Link> {
   })
 }
 
+// Does what an app would with these steps.
+fn follow(app: Registry, link: Link, visitor: Visitor, steps: [answers.Step]) {
+  var held = Set.of(link.parameters)
+  for step in steps {
+    for lookup in step.lookups {
+      expect app.lookups.has(lookup) and lookup.needs.all(need => held.has(need))
+      expect visitor is :signed_in or not lookup.is_private
+      expect held.add(lookup.gives)  // No lookup is run for what's already held.
+    }
+
+    expect step.requires == app.screens[step.screen].requires
+    expect step.requires.all(parameter => held.has(parameter))
+  }
+}
+
 test "an app that follows an answer takes the plain trail, and never lacks a parameter" (
   drawn: Drawn,
   letters: Letters,
@@ -43,20 +58,14 @@ test "an app that follows an answer takes the plain trail, and never lacks a par
           expect why.reason.name == plain.reason(app, link)
           expect why.missing == plain.missing(app, link)
         }
-        :sign_in_first(_) => expect plain.outcome(app, link, visitor) == "sign_in_first"
+        :sign_in_first(sign_in) => {
+          expect plain.outcome(app, link, visitor) == "sign_in_first"
+          expect plain.back(app, link) == sign_in.back.map(step => copy step.screen)
+          follow(app, link, visitor, sign_in.back)
+        }
         :trail(trail) => {
           expect plain.trail(app, link, visitor) == trail.steps.map(step => copy step.screen)
-          var held = Set.of(link.parameters)
-          for step in trail.steps {
-            for lookup in step.lookups {
-              expect app.lookups.has(lookup) and lookup.needs.all(need => held.has(need))
-              expect visitor is :signed_in or not lookup.is_private
-              expect held.add(lookup.gives)  // No lookup is run for what's already held.
-            }
-
-            expect step.requires == app.screens[step.screen].requires
-            expect step.requires.all(parameter => held.has(parameter))
-          }
+          follow(app, link, visitor, trail.steps)
         }
       }
     }
@@ -81,6 +90,23 @@ test "a trail is what it would be if the lookups that its visitor may run were a
 fn trail_sent(app: Registry, link: Link, visitor: Visitor) -> Text? {
   answer = answers.answer(app, link, visitor)
   if answer is :trail(_) { json.encode(answer) } else { none }
+}
+
+// The link's own screen requires nothing, so none of its lookups have to move to a later step.
+test "back is the rest of the signed-in trail, step for step, if nothing there is private" (
+  drawn: Drawn,
+  letters: Letters,
+  own: DrawnScreen,
+) {
+  var app = drawn.build()
+  app.screens["own"] = Screen { ..own.build(), is_private: true, requires: [] }
+  link = Link { screen: "own", parameters: plain.names_in(letters) }
+  :trail(signed_in) = answers.answer(app, link, :signed_in) else return
+  rest = signed_in.steps[1..]
+  if rest.any(step => app.screens[step.screen].is_private) { return }
+  if rest.any(step => step.lookups.any(lookup => lookup.is_private)) { return }
+
+  expect answers.answer(app, link, :signed_out) == :sign_in_first(answers.SignIn { back: rest })
 }
 
 test "a report lists just the visitors who'd be worse off" (

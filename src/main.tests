@@ -7,6 +7,7 @@ import server/access_test { Customer }
 import server/db { Schema }
 import server/scenarios { Reply, TestClient, anonymous, as_user }
 import server/test_db
+import ./answers
 import ./mall
 import ./plain { DrawnLookup, DrawnScreen, Letter, Letters, Place }
 import ./registry { Link, Lookup, Registry, Screen }
@@ -990,6 +991,54 @@ test "back from the sign-in screen takes the first workable parent" {
   })
 }
 
+test "back goes round a private screen, or straight home if there's no way round" {
+  with_server(() => {
+    orders = set_up_basket()
+    expect add_screen(orders, "terms", ["account"]).status() == 201
+    expect add_screen(orders, "cards", ["account", "terms", "help"], [], true).status() == 201
+    expect screens_in(ask("cards", [], :signed_in)) == "cards account home"
+    expect back_in(ask("cards")) == "help[] home[]"
+
+    expect add_screen(orders, "checkout", ["basket"], [], true).status() == 201
+    expect screens_in(ask("checkout", [], :signed_in)) == "checkout basket help home"
+    expect back_in(ask("checkout")) == "home[]"
+    expect publish(orders, "pay", "checkout").status() == 201
+  })
+}
+
+test "back runs no private lookup, and passes over a screen that needs one" {
+  with_server(() => {
+    orders = set_up_basket()
+    expect add_screen(orders, "delay", ["tracking", "shop"], ["parcel_id"], true).status() == 201
+    expect back_in(ask("delay", ["order_id"])) == "shop[shop_of_order] home[]"
+
+    expect add_lookup(orders, "parcel_of_shop", ["shop_id"], "parcel_id").status() == 201
+    expect steps_in(ask("delay", ["order_id"], :signed_in), "steps")
+      == "delay[parcel_of_order] tracking[] help[] home[]"
+    expect back_in(ask("delay", ["order_id"]))
+      == "tracking[shop_of_order parcel_of_shop] help[] home[]"
+  })
+}
+
+test "back lists the lookups that it needs, even if the link's own screen would have run them" {
+  with_server(() => {
+    orders = set_up_basket()
+    expect add_screen(orders, "review", ["shop"], ["shop_id", "parcel_id"]).status() == 201
+    expect steps_in(ask("review", ["order_id"], :signed_in), "steps")
+      == "review[shop_of_order parcel_of_order] shop[] home[]"
+    expect ask("review", ["order_id"]).body == back_to_shop
+  })
+}
+
+test "back never returns to the screen that asked for signing in" {
+  with_server(() => {
+    orders = set_up_basket()
+    id = propose(orders, "help", replacement(["tracking", "basket", "home"])).int_at("id")
+    expect apply(orders, id).status() == 204
+    expect back_in(ask(each("tracking", "basket"), ["order_id"])) == "help[] home[]"
+  })
+}
+
 test "a visitor who has a trail, or is stranded, gets no `back`" {
   with_server(() => {
     _ = set_up_basket()
@@ -1589,7 +1638,11 @@ fn Model.expect_server_agrees(self) {
   for name, link in @published {
     for visitor in Visitor.all {
       trail = plain.trail(@app, link, visitor).map(found => found.join(" "))
-      expect trail_of(name, visitor.name) == (trail else plain.outcome(@app, link, visitor))
+      reply = platform().get("/links/{name}/trail?visitor={visitor.name}")
+      expect screens_in(reply) == (trail else plain.outcome(@app, link, visitor))
+      if json.decode<answers.Answer>(reply.body) is :sign_in_first(sign_in) {
+        expect plain.back(@app, link) == sign_in.back.map(step => copy step.screen)
+      }
     }
   }
 }

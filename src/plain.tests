@@ -62,6 +62,18 @@ pub fn trail(app: Registry, link: Link, visitor: Visitor, behind: List<Text> = [
   none
 }
 
+// The rest of the signed-in trail, unless that can't be shown to a visitor who's still signed out.
+pub fn back(app: Registry, link: Link) -> List<Text>? {
+  rest = copy (try trail(app, link, :signed_in))[1..]
+  if rest.all(screen => can_show(app, Link { ..link, screen }, :signed_out)) { return rest }
+
+  for parent in app.screens[link.screen].parents {
+    if trail(app, Link { ..link, screen: parent }, :signed_out) is some(found) { return found }
+  }
+
+  ["home"]
+}
+
 pub fn outcome(app: Registry, link: Link, visitor: Visitor) -> Str {
   if trail(app, link, visitor) is not none { return "trail" }
   can_open = trail(app, link, :signed_in) is not none
