@@ -69,6 +69,24 @@ pub fn answer(named: Registry, link: Link, visitor: Visitor) -> Answer {
     every lookup in lookups_in(trail.steps) { named.lookups.has(lookup) and not lookup.is_private }
   }
 
+  claim if result is :sign_in_first(SignIn { back }) {
+    visit.is_back(back.map(step => step.screen)) and can_follow(visit, back)
+  }
+
+  // Whoever presses back instead of signing in gets home, and never lands on the screen that asked.
+  claim if result is :sign_in_first(SignIn { back }) {
+    back.last() is some(last)
+      and last.screen == registry.home
+      and every step in back { step.screen != link.screen }
+  }
+
+  // They're still signed out, so they meet nothing private on the way.
+  claim if result is :sign_in_first(SignIn { back }) {
+    every step in back {
+      named.screens.get(step.screen) is some(screen) and not screen.is_private
+    } and every lookup in lookups_in(back) { named.lookups.has(lookup) and not lookup.is_private }
+  }
+
   graph = Graph(named)
   open = graph.open(link)
   if open.trail(visitor) is some(trail) {

@@ -141,8 +141,14 @@ pub fn OpenLink.needs_sign_in(self, visitor: Visitor) -> Bool {
 // Returns where back leads from the sign-in screen. Whoever presses it is still signed out, so it's
 // only the rest of the signed-in trail if they may be shown all of that.
 pub fn OpenLink.back(self) -> List<ScreenId> {
+  proved require @by_name(:signed_out).can_sign_in()
+  claim @by_name(:signed_out).is_back(@graph.names_of(result))
+
   start = @start else panic("only a registered screen asks anyone to sign in")
-  @visit(:signed_out).back_from(start)
+  proof allows_the_same(self, :signed_out, @link.screen, start)
+  found = @visit(:signed_out).back_from(start)
+  proof is_the_same_back(self, :signed_out, start, found)
+  found
 }
 
 // For a parameter that some screen or lookup names. This counts every lookup.

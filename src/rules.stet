@@ -99,6 +99,20 @@ pub spec fn Visit.can_sign_in(self) -> Bool {
     and Visit { ..self, visitor: :signed_in }.has_trail()
 }
 
+// Whether these screens are where back leads from the sign-in screen. They go on from the link's
+// own screen as a trail would, or are home alone if none of its parents is workable.
+pub spec fn Visit.is_back(self, back: [Text]) -> Bool {
+  own = @app.screens.get(@link.screen) else return false
+  back.size > 0
+    and @is_way_home(back[0], back)
+    and not back.has(@link.screen)
+    and if any parent in own.parents { @is_workable(parent, [@link.screen]) } {
+      every at, name in back { @is_first_choice([@link.screen] + back[..at], name) }
+    } else {
+      back.size == 1
+    }
+}
+
 pub spec fn Visit.leads_somewhere(self) -> Bool { @has_trail() or @can_sign_in() }
 
 // Whether the visitor loses their trail, or could have signed in for one and now meets a dead end.
@@ -142,6 +156,19 @@ pub proof fn adding_strands_nobody(
 pub spec fn only_adds(current: Registry, changed: Registry) -> Bool {
   every name, screen in current.screens { changed.screens.get(name) == screen }
     and every lookup in current.lookups { changed.lookups.has(lookup) }
+}
+
+// Back is the rest of the signed-in trail, whenever a signed-out visitor may be shown all of that.
+pub proof fn back_is_rest_of_trail(app: Registry, link: Link, trail: [Text], back: [Text]) {
+  spec signed_in = Visit { app, link, visitor: :signed_in }
+  spec signed_out = Visit { app, link, visitor: :signed_out }
+
+  require signed_in.is_trail(trail), signed_out.is_back(back)
+  require every at in 1..trail.size { signed_out.is_allowed(trail[at]) }
+
+  claim trail == [link.screen] + back
+
+  agrees_so_far(app, link, trail, back, min(trail.size - 1, back.size))
 }
 
 // Until some lookup is private, both kinds of visitor get the same parameters, and only a private

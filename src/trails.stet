@@ -65,6 +65,19 @@ pub spec fn Visit.is_first_choice(self, behind: [ScreenId], chosen: ScreenId) ->
   }
 }
 
+// Whether `back` goes on from `start` as a trail would, or is home alone if no parent is workable.
+pub spec fn Visit.is_back(self, start: ScreenId, back: [ScreenId]) -> Bool {
+  start < @screens.size
+    and back.size > 0
+    and @is_way_home(back[0], back)
+    and not back.has(start)
+    and if any parent in @screens[start].parents { @is_workable(parent, [start]) } {
+      every at, id in back { @is_first_choice([start] + back[..at], id) }
+    } else {
+      back.size == 1
+    }
+}
+
 // ## Finding it
 
 pub fn Visit.can_show(self, id: ScreenId) -> Bool {
@@ -96,10 +109,17 @@ pub fn Visit.trail(self, start: ScreenId) -> List<ScreenId>? {
 // its first workable parent, or else straight there.
 pub fn Visit.back_from(self, start: ScreenId) -> List<ScreenId> {
   require @can_show(home)  // The database keeps it public, and free of requirements.
+  proved require not @is_allowed(start)
+  claim @is_back(start, result)
 
   var trail: List<ScreenId> = [start], tried = List.filled(@screens.size, false)
   tried[start] = true
-  for parent in @screens[start].parents {
+  for rank, parent in @screens[start].parents {
+    invariant trail == [start] and @are_dead_ends(tried, trail)
+    invariant every preferred in @screens[start].parents[..rank] {
+      not @is_workable(preferred, trail)
+    }
+
     if @walk_home(parent, edit trail, edit tried) { return trail[1..] }
   }
 

@@ -191,3 +191,26 @@ proof fn is_the_same_trail(open: OpenLink, visitor: Visitor, way: [ScreenId]) {
     chooses_the_same(open, visitor, way[..at], names[..at], way[at], names[at])
   }
 }
+
+proof fn is_the_same_back(open: OpenLink, visitor: Visitor, start: ScreenId, back: [ScreenId]) {
+  require open.start == start, open.visit(visitor).is_back(start, back)
+  claim open.by_name(visitor).is_back(open.graph.names_of(back))
+
+  (own, names) = (open.link.screen, open.graph.names_of(back))
+  is_the_same_way(open, visitor, back, names)
+  prove every parent in open.graph.named.screens[own].parents {
+    open.by_name(visitor).is_workable(parent, [own])
+      == (open.graph.screen_names.position(parent) is some(id)
+        and open.visit(visitor).is_workable(id, [start]))
+  } by {
+    works_the_same(open, visitor, parent, [start], [own])
+  }
+
+  prove every at, id in back {
+    if open.visit(visitor).is_first_choice([start] + back[..at], id) {
+      open.by_name(visitor).is_first_choice([own] + names[..at], names[at])
+    }
+  } by {
+    chooses_the_same(open, visitor, [start] + back[..at], [own] + names[..at], id, names[at])
+  }
+}

@@ -1,4 +1,4 @@
-// Why a way home is still one after more has been registered.
+// Why a way home is still one after more has been registered, or after signing in.
 part of rules
 
 // Whether the second visitor has the same link, and may run every lookup that the first may.
@@ -50,5 +50,55 @@ proof fn adding_keeps_trail(current: Registry, changed: Registry, link: Link, vi
   gets_no_less(before, after)
   prove every way: Way {
     if before.is_way_home(link.screen, way.screens) { after.is_way_home(link.screen, way.screens) }
+  }
+}
+
+proof fn signing_in_keeps_way(app: Registry, link: Link, start: Text, way: [Text]) {
+  spec signed_in = Visit { app, link, visitor: :signed_in }
+  spec signed_out = Visit { app, link, visitor: :signed_out }
+
+  require signed_out.is_way_home(start, way)
+
+  claim signed_in.is_way_home(start, way)
+
+  gets_no_less(signed_out, signed_in)
+}
+
+// Each screen of a way home is workable for a trail that has come along it from `own`.
+proof fn goes_on_from(visit: Visit, own: Text, way: [Text], at: Int) {
+  require 0 <= at < way.size, visit.is_way_home(way[0], way), not way.has(own)
+  claim visit.is_workable(way[at], [own] + way[..at])
+
+  rest = Way { screens: way[at..] }
+  prove visit.is_way_home(way[at], rest.screens)
+  prove every each in rest.screens { not ([own] + way[..at]).has(each) }
+}
+
+// Each visitor's next screen is workable for the other, so neither can have preferred another.
+proof fn agrees_so_far(app: Registry, link: Link, trail: [Text], back: [Text], count: Int) {
+  spec signed_in = Visit { app, link, visitor: :signed_in }
+  spec signed_out = Visit { app, link, visitor: :signed_out }
+
+  require signed_in.is_trail(trail), signed_out.is_back(back)
+  require every at in 1..trail.size { signed_out.is_allowed(trail[at]) }
+  require 0 <= count < trail.size, count <= back.size
+
+  claim trail[..count + 1] == [link.screen] + back[..count]
+
+  decreases count
+
+  if count > 0 {
+    (at, rest) = (count - 1, trail[1..])
+    agrees_so_far(app, link, trail, back, at)
+    prove signed_out.is_way_home(rest[0], rest) and not rest.has(link.screen)
+    goes_on_from(signed_out, link.screen, rest, 0)
+    goes_on_from(signed_out, link.screen, rest, at)
+    signing_in_keeps_way(app, link, back[0], back)
+    goes_on_from(signed_in, link.screen, back, at)
+    prove [link.screen] + rest[..at] == trail[..count]
+    prove signed_out.is_workable(rest[0], [link.screen]) and is_parent(app, link.screen, rest[0])
+    prove signed_out.is_first_choice(trail[..count], back[at])
+    prove signed_in.is_first_choice(trail[..count], trail[count])
+    prove back[at] == trail[count]
   }
 }
