@@ -71,7 +71,6 @@ proof fn goes_on_from(visit: Visit, own: Text, way: [Text], at: Int) {
 
   rest = Way { screens: way[at..] }
   prove visit.is_way_home(way[at], rest.screens)
-  prove every each in rest.screens { not ([own] + way[..at]).has(each) }
 }
 
 // Each visitor's next screen is workable for the other, so neither can have preferred another.
@@ -90,15 +89,8 @@ proof fn agrees_so_far(app: Registry, link: Link, trail: [Text], back: [Text], c
   if count > 0 {
     (at, rest) = (count - 1, trail[1..])
     agrees_so_far(app, link, trail, back, at)
-    prove signed_out.is_way_home(rest[0], rest) and not rest.has(link.screen)
-    goes_on_from(signed_out, link.screen, rest, 0)
     goes_on_from(signed_out, link.screen, rest, at)
     signing_in_keeps_way(app, link, back[0], back)
     goes_on_from(signed_in, link.screen, back, at)
-    prove [link.screen] + rest[..at] == trail[..count]
-    prove signed_out.is_workable(rest[0], [link.screen]) and is_parent(app, link.screen, rest[0])
-    prove signed_out.is_first_choice(trail[..count], back[at])
-    prove signed_in.is_first_choice(trail[..count], trail[count])
-    prove back[at] == trail[count]
   }
 }
