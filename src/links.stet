@@ -9,6 +9,7 @@ import server/verbs { Verbs }
 import ./access { AnyTeam, Bearer, Team }
 import ./answers { Answer }
 import ./carried
+import ./graph { Graph }
 import ./names { Name }
 import ./quotas { Parameters }
 import ./registry { Link }
@@ -67,12 +68,15 @@ fn publish(team: Team, edit tx: Tx, new: NewLink) -> Created<Added> {
   quotas.check(edit tx, access.all_links(), quotas.max_links)
   current = stored.registry(edit tx)
   link = Link { screen: new.screen, parameters: new.parameters }
+  graph = Graph(current)
+  open = graph.open(link)
   for at, visitor in Visitor.all {
     invariant every tried in Visitor.all[..at] {
       rules.Visit { app: current, link, visitor: tried }.leads_somewhere()
     }
 
-    if answers.answer(current, link, visitor) is :stranded(why) {
+    if open.trail(visitor) is none and not open.needs_sign_in(visitor) {
+      why = answers.why_stranded(open)
       fail error.new(422, "a {visitor} visitor would be stranded: {why.reason}", code: "stranded")
     }
   }
