@@ -49,6 +49,20 @@ The other outcomes are `sign_in_first`, if the link's screen is private or needs
 and `stranded`. That has a `reason`: `unknown_screen`, `no_way_home`, or `missing_parameters` with
 their names in `missing`.
 
+For `sign_in_first`, the app shows its sign-in screen in place of the link's own, and `back` says
+where back leads from there. The app follows it as it does `steps`. Signed out, `receipt` gets:
+
+```json
+{"outcome":"sign_in_first","back":[
+  {"screen":"shop","requires":["shop_id"],
+   "lookups":[{"name":"shop_of_order","needs":["order_id"],"gives":"shop_id"}]},
+  {"screen":"home","requires":[],"lookups":[]}]}
+```
+
+That's the rest of the signed-in trail, with every lookup that those screens need. But whoever
+presses back is still signed out, so `back` never has a private screen or lookup. If the rest of that
+trail needs one, `back` takes the first parent that works without, or else is `home` alone.
+
 Now propose that the shop needs a region too:
 
     api /proposals --json '{"screen":"shop","change":{"action":"replace","is_private":false,"requires":["shop_id","region"],"parents":["home"]}}'
@@ -111,7 +125,12 @@ src/rules.stet states the rules by name. The numbers below are those of the rule
   whenever there is one. For a signed-out visitor, that counts public lookups alone. (4)
 - A visitor is told `sign_in_first` just when the link's screen can't be shown without signing in,
   and that would get them a trail. A stranded one is given the right `reason`, and just the
-  parameters that would be `missing` even after signing in.
+  parameters that would be `missing` even after signing in. Having `back` plays no part in that. (13)
+- `back` ends at home, has no screen twice, and never has the link's own. It has no private screen
+  or lookup, and its screens get their parameters as a trail's do. (12)
+- `back` takes the first parent that's workable while signed out, each time, or is `home` alone if
+  the link's screen has none. Its screens are the rest of the signed-in trail whenever all of those
+  can be shown while signed out.
 - Until some lookup is private, both kinds of visitor can get the same parameters, and only a
   private screen has anyone sign in. (11)
 
@@ -138,7 +157,7 @@ to be what `Edit.applied_to` returns.
 **Checked on every call:** after a screen or a lookup is replaced or removed, or a public lookup
 registered, the registry is read back. Unless it's the one that was checked, nothing is saved. The
 database keeps home public and free of requirements, has each proposal name a screen or a lookup,
-and allows one open proposal for each.
+and allows one open proposal for each. The search for `back` checks again that home can be shown.
 
 **Only tested:**
 
@@ -158,6 +177,7 @@ and allows one open proposal for each.
 - That a proposal for a lookup has no bearing on a screen with the same name.
 - That a private lookup never changes which chain a signed-out trail takes, and that a signed-in one
   takes the chain that it would if all were public (11).
+- That `back` keeps the signed-in trail's chains of lookups, if those are public.
 - Who may read and change what (7). Every route is tried as a feature team and as an app.
 - That a removed screen's name stays with its team (9). Drawn teams register and remove one in turn.
 - That a token ends when it's replaced (8). Every route is tried with one that's replaced while the
@@ -168,4 +188,4 @@ and allows one open proposal for each.
   the built program (test/outage.py).
 - That chains of lookups are as shallow as they can be, that none is run for what's already held,
   and that no request panics or runs too long. With every quota full and every trail 1,000 screens
-  long, a trail takes about 30 ms and checking a change about 1.3 s (test/largest.py).
+  long, a trail or a `back` takes 30 to 40 ms, and checking a change about 1.3 s (test/largest.py).
