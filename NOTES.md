@@ -4,8 +4,8 @@
 - Where should `back` lead if the rest of the signed-in trail has a private screen, or needs a
   private lookup? The ticket asks for the rest of that trail, but whoever presses back is still
   signed out, so that would break rule 5. In just those cases, `back` takes the first parent that's
-  workable while signed out, with public lookups, or is `home` alone if there's none. So if `order`'s
-  only parent is the private `account`, `back` is `home`, even if `account` has a public parent.
+  workable while signed out, with public lookups, or is `home` alone if there's none. So if
+  `order`'s only parent is the private `account`, it's `home`, even if `account` has a public parent.
 
 ## What must always hold
 1. Back always gets me home: a trail starts at the link's screen, goes from each screen to one of
@@ -40,7 +40,7 @@
   `no_way_home`.
 - Every `sign_in_first` answer has `back`, and no other does. It's the rest of the signed-in trail,
   after the link's own screen, if a signed-out visitor can follow that. Otherwise, see the open
-  question. It's never empty, and may be `home` alone even if `home` isn't one of the screen's parents.
+  question. It's never empty, and may be `home` alone even if that isn't one of the screen's parents.
 - The link's own screen isn't shown before `back`, so none of its lookups have been run. One that a
   screen in `back` needs is listed in the first step that needs it, and the others are left out.
 - A stranded visitor's `reason` and `missing` count every lookup, so `missing` never names what

@@ -60,8 +60,8 @@ where back leads from there. The app follows it as it does `steps`. Signed out, 
 ```
 
 That's the rest of the signed-in trail, with every lookup that those screens need. But whoever
-presses back is still signed out, so `back` never has a private screen or lookup. If the rest of that
-trail needs one, `back` takes the first parent that works without, or else is `home` alone.
+presses back is still signed out, so `back` never has a private screen or lookup. If the rest of
+that trail needs one, `back` takes the first parent that works without, or else is `home` alone.
 
 Now propose that the shop needs a region too:
 
@@ -125,7 +125,7 @@ src/rules.stet states the rules by name. The numbers below are those of the rule
   whenever there is one. For a signed-out visitor, that counts public lookups alone. (4)
 - A visitor is told `sign_in_first` just when the link's screen can't be shown without signing in,
   and that would get them a trail. A stranded one is given the right `reason`, and just the
-  parameters that would be `missing` even after signing in. Having `back` plays no part in that. (13)
+  parameters that would be `missing` even after signing in. None of that depends on `back`. (13)
 - `back` ends at home, has no screen twice, and never has the link's own. It has no private screen
   or lookup, and its screens get their parameters as a trail's do. (12)
 - `back` takes the first parent that's workable while signed out, each time, or is `home` alone if
