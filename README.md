@@ -115,7 +115,7 @@ app can pass on whatever a link carries.
 
 src/rules.stet states the rules by name. The numbers below are those of the rules in NOTES.md.
 
-**Proved,** for any registry, link and visitor, of the answer that the trail routes send:
+**Proved** about a link's answer, for any visitor and any registry (all the screens and lookups):
 
 - A trail starts at the link's screen, goes from parent to parent, ends at home, and has no screen
   twice. A signed-out trail has no private screen, and lists no private lookup. (1, 2, 5)
@@ -123,9 +123,10 @@ src/rules.stet states the rules by name. The numbers below are those of the rule
   each of those is registered, and has what it needs by its turn. (3)
 - Each parent is the first one from which the trail could have been finished, and a trail is found
   whenever there is one. For a signed-out visitor, that counts public lookups alone. (4)
-- A visitor is told `sign_in_first` just when the link's screen can't be shown without signing in,
-  and that would get them a trail. A stranded one is given the right `reason`, and just the
-  parameters that would be `missing` even after signing in. None of that depends on `back`. (13)
+- A visitor is told `sign_in_first` just when the link's screen can't be shown while they're signed
+  out, and signing in would get them a trail. Where `back` would lead has no part in that. (13)
+- A stranded visitor is given the right `reason`, and just the parameters that would be `missing`
+  even after signing in.
 - `back` ends at home, has no screen twice, and never has the link's own. It has no private screen
   or lookup, and its screens get their parameters as a trail's do. (12)
 - `back` takes the first parent that's workable while signed out, each time, or is `home` alone if
@@ -134,30 +135,32 @@ src/rules.stet states the rules by name. The numbers below are those of the rule
 - Until some lookup is private, both kinds of visitor can get the same parameters, and only a
   private screen has anyone sign in. (11)
 
-**Proved** about stranding (6):
+**Proved** about published links (6). A change strands a visitor if they lose their trail, even
+where signing in would get them one, or if they could have signed in for one and no longer can.
 
-- Comparing two registries lists every link and visitor that the change strands, and no others,
-  each once if the links' names differ. Every field of each row is right.
-- A screen or a lookup is only replaced or removed, and a public lookup only registered, if every
-  link that this would strand has its id in `strand`, and the caller who listed any is the platform
-  team. `would_strand` is only the reply if some link's id is missing.
+- An impact lists every published link and visitor that the change strands, once each, and no
+  others. Every field of each row is right.
+- A change to a screen or a lookup only strands a published link if the platform team listed its id
+  in `strand`. That id approves any stranding of the link, for both kinds of visitor, even if it's
+  worse than the impact showed earlier.
+- A change is only refused with `would_strand` if it would strand a link whose id isn't listed.
 - A screen is only replaced if each of its new parents is registered.
-- A registry that only gains screens and private lookups strands nobody.
+- Adding a screen or a private lookup strands nobody. Adding a public lookup is checked as a change.
 - A link is only published if each kind of visitor gets a trail, or can sign in for one.
-- The compiler refuses a new route that takes the rows of screens, lookups or links from
-  src/access.stet in order to write them. It has to go through src/guard.stet, or the two handlers
-  that publish and delete links.
+- A new route can't use the writable screens, lookups or links of src/access.stet by itself. It has
+  to go through src/guard.stet, or the two handlers that publish and delete links.
 
 **Where the proofs stop.** They're about calls that return, so they don't rule out a panic, or a
 server that fails every request. They start from the registry and the links as they were read, and
 from the caller's role as sign-in found it, and they end before the JSON. They can't see what a SQL
-statement does, or what another program writes to the database. They take the registry after a change
-to be what `Edit.applied_to` returns.
+statement does, or what another program writes to the database. Working out what the registry would
+be after a change (`Edit.applied_to`) is only tested, and both impacts and refusals rely on it.
 
 **Checked on every call:** after a screen or a lookup is replaced or removed, or a public lookup
 registered, the registry is read back. Unless it's the one that was checked, nothing is saved. The
-database keeps home public and free of requirements, has each proposal name a screen or a lookup,
-and allows one open proposal for each. The search for `back` checks again that home can be shown.
+database keeps home public and free of requirements, keeps links' names distinct, has each proposal
+name a screen or a lookup, and allows one open proposal for each. The search for `back` checks again
+that home can be shown.
 
 **Only tested:**
 
@@ -165,6 +168,8 @@ and allows one open proposal for each. The search for `back` checks again that h
   registering a screen or a private lookup only adds that to the registry. Drawn requests from four
   teams go to both the server and a plain model, which tries every path (src/plain.tests). Drawn
   registries go to both the search and that model.
+- That a refused request saves nothing, so that a refused link isn't left published, and that a
+  `would_strand` reply lists the right rows.
 - That no two links ever have the same id, which a Postgres sequence sees to. Drawn requests come
   between an impact and its apply, and the model says what that approval still covers.
 - That requests which race can't strand a link between them, take a removed screen's name, close a
