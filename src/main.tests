@@ -634,6 +634,38 @@ test "approving a link doesn't approve the next one to have its name" {
   })
 }
 
+// Returns the shops and orders teams, and the id of a proposal that would have signed-out visitors
+// sign in for `promo`, whose id is 1.
+fn set_up_private_sale() -> (TestClient, TestClient, Int) {
+  (shops, orders) = (add_team("shops"), add_team("orders"))
+  expect add_screen(shops, "sale", ["home"]).status() == 201
+  expect publish(shops, "promo", "sale").int_at("id") == 1
+  expect add_screen(orders, "hub", ["home"]).status() == 201
+  id = propose(shops, "sale", replacement(["hub"], is_private: true)).int_at("id")
+  expect rows_in(shops.get("/proposals/{id}/impact"))
+    == ["promo signed_out: trail to sign_in_first"]
+  (shops, orders, id)
+}
+
+test "an approval doesn't cover harm that has grown since the impact was read" {
+  with_server(() => {
+    (shops, orders, id) = set_up_private_sale()
+    seen = seen_in_impact(id)
+    between = propose(orders, "hub", replacement(["home"], ["region"])).int_at("id")
+    expect apply(orders, between).status() == 204
+
+    rows: List<Text> = [
+      "promo signed_in: trail to stranded, no_way_home []",
+      "promo signed_out: trail to stranded, no_way_home []",
+    ]
+    refused = apply(platform(), id, seen)
+    expect refused.status() == 409 and refused.text_at("code") == "would_strand"
+    expect rows_in(refused) == rows
+    expect shops.get("/proposals/{id}").text_at("status") == "open"
+    expect trail_of("promo") == "sale home"
+  })
+}
+
 // The name, id and team in each row of an impact or a refusal.
 fn links_in(report: Reply) -> List<Text> {
   List.filled_by(report.int_at("stranded.size"), at => {
