@@ -5,7 +5,7 @@ import json { Json }
 import server/db { Tx }
 import server/http
 import ./access { Team }
-import ./impact { Published, Stranding }
+import ./impact { Approval, Published, Stranding }
 import ./registry { Edit, Lookup, Registry, Screen }
 import ./rules
 import ./screens
@@ -74,17 +74,24 @@ fn insert_lookup(edit tx: Tx, team: Team, lookup: Lookup) {
 
 // ## Edits
 
-// Whether each link that the edit would strand has been approved, by its id.
+// Whether each visitor whom the edit would strand has an approval for that link. One that only
+// accepts signing in doesn't count unless they can.
 spec fn is_no_surprise(
   wanted: Edit,
   current: Registry,
   links: [Published],
-  approved: Set<Int>,
+  approved: Set<Approval>,
 ) -> Bool {
+  changed = wanted.applied_to(current)
   every published in links {
     every visitor: Visitor {
-      if rules.is_stranded(current, wanted.applied_to(current), published.link, visitor) {
-        approved.has(published.id)
+      if rules.is_stranded(current, changed, published.link, visitor) {
+        any approval in approved {
+          approval.link_id == published.id
+            and approval.visitor == visitor
+            and (approval.after is :stranded
+              or rules.Visit { app: changed, link: published.link, visitor }.can_sign_in())
+        }
       }
     }
   }
@@ -98,10 +105,11 @@ spec fn has_its_parents(wanted: Edit, current: Registry) -> Bool {
 
 data Refusal is Json { error: Text, code: Text, stranded: List<Stranding> }
 
-// Saves an edit, and returns the reply to it. If it would strand a link whose id isn't in
-// `accepted`, that's a 409, and the library rolls back whatever else the handler has written.
-pub fn change(edit tx: Tx, team: Team, wanted: Edit, accepted: Set<Int>) -> http.Response {
-  // Nothing strands a link unless the platform team has approved that very link.
+// Saves an edit, and returns the reply to it. If it would do harm that `accepted` doesn't
+// cover, that's a 409, and the library rolls back whatever else the handler has written.
+pub fn change(edit tx: Tx, team: Team, wanted: Edit, accepted: Set<Approval>) -> http.Response {
+  // Nothing strands a visitor unless the platform team has approved that outcome, or a worse one,
+  // for that very link and visitor.
   claim before write(_, _, saved) {
     (team.is_platform or accepted.is_empty())
       and last stored.registry(_) returned current
@@ -139,8 +147,8 @@ pub fn change(edit tx: Tx, team: Team, wanted: Edit, accepted: Set<Int>) -> http
 
   changed = wanted.applied_to(current)
   links = stored.published_links(edit tx)
-  stranded =
-    impact.strandings(current, changed, links).filter(each => not accepted.has(each.link_id))
+  ids = Set.of(accepted.map(approval => approval.link_id))
+  stranded = impact.strandings(current, changed, links).filter(each => not ids.has(each.link_id))
   if not stranded.is_empty() {
     refusal = Refusal { error: "this would strand published links", code: "would_strand", stranded }
     return http.json(409, json.encode(refusal))

@@ -24,6 +24,11 @@ pub data Stranding is Json {
 // From worst to best.
 pub type Outcome = stranded | sign_in_first | trail
 
+pub type Harm = Outcome where it is not :trail, "must be stranded or sign_in_first"
+
+// Three fields of a row, by which the platform team accepts that outcome or a better one.
+pub data Approval is Json { link_id: Int, visitor: Visitor, after: Harm }
+
 spec fn outcome_of(visit: rules.Visit) -> Outcome {
   if visit.has_trail() { :trail } else if visit.can_sign_in() { :sign_in_first } else { :stranded }
 }

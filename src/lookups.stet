@@ -8,6 +8,7 @@ import server/owned
 import server/verbs { Verbs }
 import ./access { Bearer, Team }
 import ./guard
+import ./impact { Approval }
 import ./names { Name }
 import ./quotas { Needs }
 import ./registry { Lookup }
@@ -51,7 +52,7 @@ fn register(team: Team, edit tx: Tx, new: NewLookup) -> http.Response {
     guard.add_private_lookup(edit tx, team, lookup)
   } else {
     // This may show a screen with no way home to a visitor who would have been asked to sign in.
-    reply = guard.change(edit tx, team, :add_lookup(lookup), Set<Int>())
+    reply = guard.change(edit tx, team, :add_lookup(lookup), Set<Approval>())
     if reply.status != 204 { return reply }
   }
 
@@ -79,5 +80,5 @@ fn remove(team: Team, edit tx: Tx, name: Name) -> http.Response {
     fail error.conflict("that lookup has an open proposal", code: "already_proposed")
   }
 
-  guard.change(edit tx, team, :remove_lookup(name), Set<Int>())
+  guard.change(edit tx, team, :remove_lookup(name), Set<Approval>())
 }

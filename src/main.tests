@@ -96,14 +96,24 @@ fn propose_for_lookup(team: TestClient, lookup: Str, change: Str) -> Reply {
   team.post("/proposals", "\{\"lookup\":{json.quote(lookup)},\"change\":{change}}")
 }
 
-fn apply(team: TestClient, id: Int, strand: List<Int> = []) -> Reply {
+data Entry is json.Json { link_id: Int, visitor: Visitor, after: Text }
+
+// What goes in `strand` to approve any harm to these links.
+fn any_harm_to(link_ids: [Int]) -> List<Entry> {
+  link_ids.flat_map(link_id => Visitor.all.map(visitor => Entry {
+    link_id,
+    visitor,
+    after: "stranded",
+  }))
+}
+
+fn apply(team: TestClient, id: Int, strand: List<Entry> = []) -> Reply {
   team.post("/proposals/{id}/apply", json.object().put("strand", strand).finish())
 }
 
 // What goes in `strand` to approve all that a proposal would strand now.
-fn seen_in_impact(id: Int) -> List<Int> {
-  impact = platform().get("/proposals/{id}/impact")
-  List.filled_by(impact.int_at("stranded.size"), at => impact.int_at("stranded.{at}.link_id"))
+fn seen_in_impact(id: Int) -> List<Entry> {
+  json.decode<List<Entry>>(platform().get("/proposals/{id}/impact").json_at("stranded"))
 }
 
 // Proposes to remove a screen and applies that, approving whatever it strands.
@@ -567,7 +577,7 @@ test "a proposal isn't applied while a parent that it names has been removed" {
     id = propose(orders, "order", replacement(["home", "shop"])).int_at("id")
     expect remove_screen(shops, "shop").status() == 204
     expect orders.get("/proposals/{id}/impact").body == `{"stranded":[]}`
-    expect apply(ads, id).status() == 403 and apply(orders, id, [1]).status() == 403
+    expect apply(ads, id).status() == 403 and apply(orders, id, any_harm_to([1])).status() == 403
 
     refused = apply(orders, id)
     expect refused.status() == 422 and refused.text_at("code") == "unknown_parent"
@@ -587,15 +597,15 @@ test "a link is only stranded if the platform team approves it" {
     id = propose(shops, "shop", removal).int_at("id")
     expect apply(shops, id).json_at("stranded")
       == platform().get("/proposals/{id}/impact").json_at("stranded")
-    expect apply(shops, id, [sale]).status() == 403
+    expect apply(shops, id, any_harm_to([sale])).status() == 403
 
     // This one is published after the platform team has looked.
     parcel = publish(orders, "parcel", "tracking", ["order_id"]).int_at("id")
-    refused = apply(platform(), id, [sale])
+    refused = apply(platform(), id, any_harm_to([sale]))
     expect refused.status() == 409 and refused.text_at("stranded.0.link") == "parcel"
     expect trail_of("sale") == "shop home"
 
-    expect apply(platform(), id, [sale, parcel]).status() == 204
+    expect apply(platform(), id, any_harm_to([sale, parcel])).status() == 204
     expect trail_of("sale") == "stranded" and trail_of("parcel") == "stranded"
     expect shops.get("/screens/shop").status() == 404
 
@@ -629,7 +639,7 @@ test "approving a link doesn't approve the next one to have its name" {
       expect platform().post("/proposals/{id}/apply", by_name).status() == 400
     }
 
-    expect apply(platform(), id, [first, second, 0, -1]).status() == 204
+    expect apply(platform(), id, any_harm_to([first, second, 0, -1])).status() == 204
     expect platform().get("/links/promo/trail?visitor=signed_in").body == unknown_screen
   })
 }
@@ -663,6 +673,52 @@ test "an approval doesn't cover harm that has grown since the impact was read" {
     expect rows_in(refused) == rows
     expect shops.get("/proposals/{id}").text_at("status") == "open"
     expect trail_of("promo") == "sale home"
+
+    half = apply(platform(), id, [Entry { link_id: 1, visitor: :signed_out, after: "stranded" }])
+    expect half.status() == 409 and rows_in(half) == rows[..1]
+    expect apply(platform(), id, any_harm_to([1])).status() == 204
+  })
+}
+
+test "approving a dead end covers having to sign in, but only for the same visitor" {
+  with_server(() => {
+    (shops, _, id) = set_up_private_sale()
+    signed_in = Entry { link_id: 1, visitor: :signed_in, after: "stranded" }
+    signed_out = Entry { ..signed_in, visitor: :signed_out }
+    expect apply(shops, id, seen_in_impact(id)).status() == 403
+    expect apply(shops, id, [signed_in]).status() == 403
+
+    refused = apply(platform(), id, [signed_in])
+    expect refused.status() == 409
+    expect rows_in(refused) == ["promo signed_out: trail to sign_in_first"]
+    expect apply(platform(), id, [signed_in, signed_out, signed_out]).status() == 204
+    expect trail_of("promo") == "sale hub home"
+    expect trail_of("promo", "signed_out") == "sign_in_first"
+  })
+}
+
+test "an entry of `strand` is exactly a row's `link_id`, `visitor` and `after`" {
+  with_server(() => {
+    (_, _, id) = set_up_private_sale()
+    entries = [
+      `1`,
+      `null`,
+      `[1,"signed_out","stranded"]`,
+      `{"link_id":1,"visitor":"signed_out"}`,
+      `{"link_id":1,"after":"stranded"}`,
+      `{"visitor":"signed_out","after":"stranded"}`,
+      `{"link_id":"1","visitor":"signed_out","after":"stranded"}`,
+      `{"link_id":1,"visitor":"anyone","after":"stranded"}`,
+      `{"link_id":1,"visitor":"signed_out","after":"trail"}`,
+      `{"link_id":1,"visitor":"signed_out","after":{"stranded":[]}}`,
+      `{"link_id":1,"visitor":"signed_out","after":"stranded","link":"promo"}`,
+      `{"link_id":1,"visitor":"signed_out","after":"sign_in_first","after":"stranded"}`,
+    ]
+    for entry in entries {
+      expect platform().post("/proposals/{id}/apply", "\{\"strand\":[{entry}]}").status() == 400
+    }
+
+    expect apply(platform(), id, seen_in_impact(id)).status() == 204
   })
 }
 
@@ -846,12 +902,12 @@ test "a lookup is only made private if the platform team approves each link that
 
     refused = apply(orders, id)
     expect refused.status() == 409 and refused.text_at("code") == "would_strand"
-    expect apply(orders, id, [print, reorder]).status() == 403
-    half = apply(platform(), id, [print])
+    expect apply(orders, id, any_harm_to([print, reorder])).status() == 403
+    half = apply(platform(), id, any_harm_to([print]))
     expect half.status() == 409 and rows_in(half) == rows[1..]
     expect listed_lookups() == ["shop_of_order orders false"]
 
-    expect apply(platform(), id, [print, reorder]).status() == 204
+    expect apply(platform(), id, any_harm_to([print, reorder])).status() == 204
     expect listed_lookups() == ["shop_of_order orders true"]
     expect trail_of("parcel", "signed_out") == "tracking home"
   })
@@ -877,7 +933,7 @@ test "the platform team can approve removing a lookup that links depend on, whic
       "reorder signed_in: trail to stranded, missing_parameters [shop_id]",
       "reorder signed_out: sign_in_first to stranded, missing_parameters [shop_id]",
     ]
-    expect apply(platform(), 1, [reorder]).status() == 204
+    expect apply(platform(), 1, any_harm_to([reorder])).status() == 204
     expect add_lookup(shops, "shop_of_order", ["order_id"], "shop_id").status() == 201
     expect listed_lookups() == ["shop_of_order shops false"]
   })
@@ -1110,7 +1166,7 @@ test "an impact's rows have no `back`" {
     signed_out = link + `"visitor":"signed_out","before":"sign_in_first",` + after
     expect orders.get("/proposals/{id}/impact").json_at("stranded") == "[{signed_in},{signed_out}]"
 
-    expect apply(platform(), id, [receipt]).status() == 204
+    expect apply(platform(), id, any_harm_to([receipt])).status() == 204
     expect orders.get("/links/receipt/trail?visitor=signed_out").body == unknown_screen
   })
 }
@@ -1556,17 +1612,17 @@ fn Model.propose_for_lookup(edit self, caller: Caller, name: Str, to: Lookup?) {
   }
 }
 
-// The ids of these links, as things now are.
-fn Model.named(self, naming: Naming) -> List<Int> {
+// Approves any harm to these links, by the ids that they now have.
+fn Model.named(self, naming: Naming) -> List<Entry> {
   match naming {
     :no_link => []
-    :first_link => [@id_of("first")]
-    :every_link => @published.keys().map(name => @id_of(name))
+    :first_link => any_harm_to([@id_of("first")])
+    :every_link => any_harm_to(@published.keys().map(name => @id_of(name)))
   }
 }
 
 // A proposal that isn't applied is withdrawn.
-fn Model.apply(edit self, caller: Caller, proposed: Proposed, named: List<Int>) {
+fn Model.apply(edit self, caller: Caller, proposed: Proposed, named: List<Entry>) {
   Proposed { id, name, to } = proposed
   var changed = copy @app
   match to {
@@ -1581,7 +1637,11 @@ fn Model.apply(edit self, caller: Caller, proposed: Proposed, named: List<Int>) 
   expect stranded_in(platform().get("/proposals/{id}/impact")) == @worse_off(changed)
 
   path = proposed.path()
-  surprised = @worse_off(changed).filter(((link_id, _, _)) => not named.has(link_id))
+  surprised = @worse_off(changed).filter(((link_id, link, visitor)) => {
+    enough = [plain.outcome(changed, @published[link], visitor), "stranded"]
+    not enough.any(after => named.has(Entry { link_id, visitor, after }))
+  })
+
   may_name = named.is_empty() or caller.is_platform()
   is_stale = to is :screen(some(new)) and not @are_parents_of(name, new)
   status = @refusal(caller, path)
@@ -1757,6 +1817,30 @@ test "an approval covers just the links that were seen, whatever happens before 
     for action in meanwhile { model.act(action) }
 
     model.apply(:platform, proposed, seen)
+    model.expect_server_agrees()
+  })
+}
+
+// The link `first` opens `c`, whose only way home would be by `d`. So as `d` changes, each visitor
+// meets every outcome that they can, under every approval.
+test "a visitor only meets an outcome that was approved for them, or a better one" {
+  set_time_limit(5m)
+  with_server(() => {
+    var model = start_model()
+    model.register(:shops, "d", mall.screen(["home"]))
+    to = mall.screen(["d"], is_private: each(false, true))
+    proposed = model.propose(:orders, "c", to) else panic("refused")
+
+    meanwhile = mall.screen(["home"], [each("v", "z")], is_private: each(false, true))
+    model.apply(:shops, model.propose(:shops, "d", meanwhile) else panic("refused"), [])
+
+    var strand = any_harm_to([model.id_of("second")])
+    for visitor in Visitor.all {
+      after = ["sign_in_first", "stranded"].get(each(0..3)) else continue
+      strand.push(Entry { link_id: model.id_of("first"), visitor, after })
+    }
+
+    model.apply(:platform, proposed, strand)
     model.expect_server_agrees()
   })
 }

@@ -8,7 +8,7 @@ import server/owned
 import server/verbs { Verbs }
 import ./access { Bearer, Team }
 import ./guard
-import ./impact { Stranding }
+import ./impact { Approval, Stranding }
 import ./lookups
 import ./names { Name }
 import ./quotas { Needs, Parents, Requires }
@@ -240,13 +240,13 @@ fn show_impact(_: Team, request: http.Request, id: Int) -> Impact {
   }
 }
 
-// Links are approved one by one, by id, so that one published since the impact was read isn't
-// stranded unseen.
-data Approval is Json { strand: List<Int> = [] }
+// An impact's rows are approved one by one, so that harm which has come since it was read isn't
+// done unseen.
+data Approved is Json { strand: List<Approval> = [] }
 
-fn apply(team: Team, edit tx: Tx, id: Int, approval: Approval) -> http.Response {
+fn apply(team: Team, edit tx: Tx, id: Int, approved: Approved) -> http.Response {
   proposal = find_open(edit tx, id)
   team.check_owns(proposal.team_id)
   close(team, edit tx, id, :applied)
-  guard.change(edit tx, team, proposal.as_edit(), Set.of(approval.strand))
+  guard.change(edit tx, team, proposal.as_edit(), Set.of(approved.strand))
 }

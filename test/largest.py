@@ -1,7 +1,7 @@
 #!/usr/bin/env python3
-"""Runs the built program with every quota full and the longest names. Every link's trail has every
-screen on it and needs every lookup, and the change strands every link."""
-from harness import LINKS, LOOKUPS, SCREENS, expect, insert, link, lookup, name, run, screen
+"""Runs the built program with every quota full and the longest names and ids. Every link's trail has
+every screen on it and needs every lookup, and the change strands every link."""
+from harness import LINKS, LOOKUPS, SCREENS, expect, insert, link, lookup, name, psql, run, screen
 
 
 def fill(table, count, make):
@@ -14,17 +14,22 @@ def fill(table, count, make):
     assert len(expect(200, "GET", f"/{table}s")["items"]) == 100
 
 
+def approval(rows):
+    return {"strand": [{field: row[field] for field in ["link_id", "visitor", "after"]} for row in rows]}
+
+
 def change_lookup(lookup_name, change, row_count):
     """Proposes it, and approves all that it strands."""
     proposal = expect(201, "POST", "/proposals", {"lookup": lookup_name, "change": change})["id"]
     stranded = expect(200, "GET", f"/proposals/{proposal}/impact")["stranded"]
     assert len(stranded) == row_count
-    expect(204, "POST", f"/proposals/{proposal}/apply", {"strand": [each["link_id"] for each in stranded]})
+    expect(204, "POST", f"/proposals/{proposal}/apply", approval(stranded))
 
 
 def check():
     fill("screen", SCREENS, screen)
     fill("lookup", LOOKUPS, lookup)
+    psql(f"alter sequence link_id_seq restart with {2**63 - 2 * LINKS}")
     fill("link", LINKS, link)
 
     trail_path = f"/links/{name('l', 0)}/trail?visitor=signed_out"
@@ -53,7 +58,7 @@ def check():
     proposal = expect(201, "POST", "/proposals", {"screen": name("s", 1), "change": change})["id"]
     stranded = expect(200, "GET", f"/proposals/{proposal}/impact")["stranded"]
     assert len(stranded) == 2 * LINKS
-    expect(204, "POST", f"/proposals/{proposal}/apply", {"strand": [each["link_id"] for each in stranded]})
+    expect(204, "POST", f"/proposals/{proposal}/apply", approval(stranded))
     assert expect(200, "GET", trail_path)["reason"] == "no_way_home"
 
     # A removed screen's name is kept, but takes up none of the quota.
