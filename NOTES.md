@@ -18,8 +18,9 @@
 5. While I'm signed out, my trail has no private screen and never has my app run a private lookup,
    and each of its screens still gets what it needs.
 6. No published link is stranded by surprise: a proposal lists exactly the links that it would
-   strand, and nothing strands a link unless the platform team has approved that very link. That
-   includes registering, changing or removing a lookup.
+   strand, and a change only strands a link's visitor if the platform team approved that outcome,
+   or a worse one, for that very link and visitor. That includes registering, changing or removing
+   a lookup.
 7. Only my team and the platform team can change or remove what my team registered.
 8. Once my team's token has been replaced, the old one starts no more work, even for a request that
    was already arriving.
@@ -69,12 +70,12 @@
   `would_strand`.
 - A change strands a visitor who had a trail and now has none, even if signing in would get them
   one, and a visitor who was asked to sign in and now meets a dead end.
-- A proposal that strands links may go ahead, but only if the platform team applies it, and lists
-  each of those links' ids in `strand`.
+- A proposal that strands links may go ahead, but only if the platform team applies it, and
+  `strand` covers each row of its impact as that then is. `would_strand` lists just the other rows.
 - A report leaves out a link that only takes another way home or gets another `back`, and a visitor
   who was stranded already. A stranded link stays published until it's deleted.
-- An id in `strand` covers both kinds of visitor. One that isn't a stranded link's is ignored, but a
-  feature team that lists any gets 403. A name there is a 400, even if it's all digits.
+- An entry of `strand` that covers nothing is ignored, and so is a repeat, but a feature team that
+  sends any gets 403. A bare id, a missing or extra field, or an `after` of `trail` is a 400.
 - Applying a proposal, deleting a lookup and registering a public one take turns. Each copy of the
   server runs two at once, and one for each team. One that waits 10 s for its team's turn, or for a
   free one, gets 429 `busy`. Registering a private lookup doesn't wait for a turn.

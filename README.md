@@ -67,8 +67,7 @@ Now propose that the shop needs a region too:
 
     api /proposals --json '{"screen":"shop","change":{"action":"replace","is_private":false,"requires":["shop_id","region"],"parents":["home"]}}'
     api /proposals/1/impact
-    api /proposals/1/apply --json '{}'              # 409, with the same list
-    api /proposals/1/apply --json '{"strand":[1]}'  # only the platform team may say this
+    api /proposals/1/apply --json '{}'    # 409, with the same list
 
 ```json
 {"stranded":[
@@ -77,6 +76,16 @@ Now propose that the shop needs a region too:
   {"link":"receipt","link_id":1,"team":"platform","visitor":"signed_out","before":"sign_in_first",
    "after":"stranded","why":{"reason":"no_way_home","missing":[]}}]}
 ```
+
+Only the platform team can go ahead, by sending back three fields of each row:
+
+    api /proposals/1/apply --json '{"strand":[
+      {"link_id":1,"visitor":"signed_in","after":"stranded"},
+      {"link_id":1,"visitor":"signed_out","after":"stranded"}]}'
+
+An entry covers that link and visitor's row, unless its `after` has since become worse. So
+`stranded` covers `sign_in_first`, but not the reverse. The body may be 1 MiB, and the largest impact
+takes up to 800 KB without spaces.
 
 A lookup is changed or removed in the same way:
 
@@ -98,7 +107,7 @@ changes its own. The platform team changes anyone's.
 | `GET /proposals?status=`, `GET /proposals/:id` | Proposals that are `open` (the default), `applied` or `withdrawn` |
 | `POST /proposals` | Proposes a `replace`, as above, or `{"action":"remove"}`, for a `screen` or a `lookup` |
 | `GET /proposals/:id/impact` | The links that it would strand now |
-| `POST /proposals/:id/apply`, `/withdraw` | Closes it. `strand` lists the ids of the links that may be stranded |
+| `POST /proposals/:id/apply`, `/withdraw` | Closes it. `strand` approves rows of its impact, as above |
 | `GET`, `POST /teams` | Platform only. A new team is `{"name":"orders","role":"feature"}` |
 | `POST /teams/:name/token` | Platform only. Returns a new token, and ends the last one |
 
@@ -140,10 +149,9 @@ where signing in would get them one, or if they could have signed in for one and
 
 - An impact lists every published link and visitor that the change strands, once each, and no
   others. Every field of each row is right.
-- A change to a screen or a lookup only strands a published link if the platform team listed its id
-  in `strand`. That id approves any stranding of the link, for both kinds of visitor, even if it's
-  worse than the impact showed earlier.
-- A change is only refused with `would_strand` if it would strand a link whose id isn't listed.
+- A change to a screen or a lookup only strands a published link's visitor if the platform team's
+  `strand` has that link's id and that visitor, with the outcome that they'd get or a worse one.
+- A change is only refused with `would_strand` if it would strand a visitor who has no such entry.
 - A screen is only replaced if each of its new parents is registered.
 - Adding a screen or a private lookup strands nobody. Adding a public lookup is checked as a change.
 - A link is only published if each kind of visitor gets a trail, or can sign in for one.

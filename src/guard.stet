@@ -147,8 +147,8 @@ pub fn change(edit tx: Tx, team: Team, wanted: Edit, accepted: Set<Approval>) ->
 
   changed = wanted.applied_to(current)
   links = stored.published_links(edit tx)
-  ids = Set.of(accepted.map(approval => approval.link_id))
-  stranded = impact.strandings(current, changed, links).filter(each => not ids.has(each.link_id))
+  stranded =
+    impact.strandings(current, changed, links).filter(each => not each.is_covered_by(accepted))
   if not stranded.is_empty() {
     refusal = Refusal { error: "this would strand published links", code: "would_strand", stranded }
     return http.json(409, json.encode(refusal))

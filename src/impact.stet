@@ -24,10 +24,16 @@ pub data Stranding is Json {
 // From worst to best.
 pub type Outcome = stranded | sign_in_first | trail
 
-pub type Harm = Outcome where it is not :trail, "must be stranded or sign_in_first"
+pub type Harm = stranded | sign_in_first
 
 // Three fields of a row, by which the platform team accepts that outcome or a better one.
 pub data Approval is Json { link_id: Int, visitor: Visitor, after: Harm }
+
+pub fn Stranding.is_covered_by(self, approvals: Set<Approval>) -> Bool {
+  worst = Approval { link_id: @link_id, visitor: @visitor, after: :stranded }
+  approvals.has(worst)
+    or (@after is :sign_in_first and approvals.has(Approval { ..worst, after: :sign_in_first }))
+}
 
 spec fn outcome_of(visit: rules.Visit) -> Outcome {
   if visit.has_trail() { :trail } else if visit.can_sign_in() { :sign_in_first } else { :stranded }
@@ -81,7 +87,7 @@ pub fn strandings(current: Registry, changed: Registry, links: [Published]) -> L
     every visitor: Visitor {
       if is_stranded(current, changed, published.link, visitor) {
         any each in result {
-          each.link == published.name and each.link_id == published.id and each.visitor == visitor
+          each.visitor == visitor and each.is_true_of(published, current, changed)
         }
       }
     }

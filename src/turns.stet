@@ -19,8 +19,9 @@ const turns_at_once = 2
 // An edit waits twice, which leaves a third of a request's 30 s for its own check.
 const max_wait = 10s
 
-// An edit may name every link. This has to be the server's own limit, since a route that raises
-// that reads its body late, and a slow sender would then hold a turn.
+// An edit may approve both visitors of every link, at up to 80 bytes each. This has to be the
+// server's own limit, since a route that raises that reads its body late, and a slow sender would
+// then hold a turn.
 pub const max_body = 1 << 20
 
 pub data ForEdits {}
