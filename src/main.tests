@@ -174,6 +174,24 @@ test "only the platform team hands out tokens, and a new token ends the last one
   })
 }
 
+test "nobody can make a token for the team `platform`, which signs in by ADMIN_TOKEN" {
+  with_server(() => {
+    (shops, ops) = (add_team("shops"), add_team("ops", "platform"))
+    for team in [ops, platform()] {
+      refused = team.post("/teams/platform/token", "")
+      expect refused.status() == 409 and refused.text_at("code") == "uses_admin_token"
+    }
+
+    expect shops.post("/teams/platform/token", "").status() == 403
+    expect platform().get("/teams").status() == 200
+
+    replaced = ops.post("/teams/ops/token", "")
+    expect replaced.status() == 201
+    expect with_token("ops", replaced.text_at("token")).get("/teams").status() == 200
+    expect ops.get("/teams").status() == 401
+  })
+}
+
 // Begins a request, and replaces its team's token before the last of the body has arrived.
 fn send_as_token_ends(team: TestClient, method: Str, path: Str, body: Str) -> Reply {
   replies = tasks.map_index(2, at => {
@@ -1943,6 +1961,21 @@ test "an older build's lookups are public, and its proposals read and apply as t
     expect orders.get("/proposals/2").json_at("change")
       == `{"action":"replace","is_private":true,"requires":["sku"],"parents":["home"]}`
     expect apply(orders, 1).status() == 204 and apply(orders, 2).status() == 204
+  })
+}
+
+const old_tokens: Sql = """
+  insert into team (name, role) values ('shops', 'feature'), ('ops', 'platform');
+  update team set token_hash = sha256(convert_to('an old token for ' || name, 'UTF8'))
+  """
+
+test "a token that an older build made for `platform` has ended, and the other teams' haven't" {
+  test_db.run(main, database.Migrations.steps[..11], inserts: [old_tokens], () => {
+    for (team, status) in [("shops", 200), ("ops", 200), ("platform", 401)] {
+      expect with_token(team, "an old token for {team}").get("/links").status() == status
+    }
+
+    expect platform().get("/teams").status() == 200
   })
 }
 
