@@ -192,6 +192,45 @@ test "nobody can make a token for the team `platform`, which signs in by ADMIN_T
   })
 }
 
+// README.md's steps for a leaked platform token.
+fn shut_out_holder() {
+  new_token = "the admin's next token for tests"
+  scenarios.kill()
+  Keys.put("ADMIN_TOKEN", new_token.bytes)
+  scenarios.start([])
+
+  admin = with_token("platform", new_token)
+  teams = admin.get("/teams")
+  for at in 0..teams.int_at("items.size") {
+    name = teams.text_at("items.{at}.name")
+    if name != "platform" { expect admin.post("/teams/{name}/token", "").status() == 201 }
+  }
+}
+
+type Foothold = platform | ops | shops | spare
+
+test "whoever had a leaked platform token can be shut out, whatever teams and tokens they made" (
+  is_admin_token: Bool,
+  footholds: [(Foothold, Role); 4],
+) {
+  set_time_limit(5m)
+  with_server(() => {
+    (_, ops) = (add_team("shops"), add_team("ops", "platform"))
+    var held: List<TestClient> = [if is_admin_token { platform() } else { ops }]
+    for (team, role) in footholds {
+      holder = held.last_where(each => each.get("/teams").status() == 200) else panic("none works")
+      _ = holder.post("/teams", json.object().put("name", team.name).put("role", role).finish())
+      made = holder.post("/teams/{team.name}/token", "")
+      if made.status() == 201 { held.push(with_token(team.name, made.text_at("token"))) }
+    }
+
+    shut_out_holder()
+    for holder in held {
+      expect holder.get("/trail?screen=home&visitor=signed_in").status() == 401
+    }
+  })
+}
+
 // Begins a request, and replaces its team's token before the last of the body has arrived.
 fn send_as_token_ends(team: TestClient, method: Str, path: Str, body: Str) -> Reply {
   replies = tasks.map_index(2, at => {
