@@ -89,5 +89,6 @@
 - A link isn't edited. To change one, add another and delete the first.
 - Teams are trusted, and have no limits of their own. One can fill the quotas that all share, and
   nothing limits how often an app's token asks for trails.
-- Teams aren't deleted, and what they register stays theirs. ADMIN_TOKEN always works as the team
-  `platform`.
+- Teams aren't deleted, and what they register stays theirs.
+- The team `platform` signs in by ADMIN_TOKEN alone, and a token that an older build made for it
+  gets 401. Asking for one is 409 `uses_admin_token`, after any 403.

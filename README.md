@@ -22,6 +22,19 @@ a monitor ask again before it acts.
 A build from before private lookups would give them to signed-out visitors. It won't start on a
 database that this one has opened, but one that's already running goes on, so stop those first.
 
+### If a platform token leaks
+
+Whoever has ADMIN_TOKEN, or the token of any team whose role is `platform`, can add teams and make
+other teams' tokens. So replacing the one that leaked isn't enough. To shut them out:
+
+1. Stop every copy of the server, and start one that only you can reach, with a new ADMIN_TOKEN.
+   While they can reach a copy, they can make new tokens as fast as you end the old ones.
+2. With that ADMIN_TOKEN, read every page of `GET /teams`.
+3. Call `POST /teams/:name/token` for each team but `platform`, whatever its role. Give your own
+   teams their new tokens. A team that you don't know can't be deleted, so throw its token away.
+4. Look through the screens, lookups, links and proposals for what they changed.
+5. Start the other copies, each with the new ADMIN_TOKEN.
+
 ## An example
 
     api() { curl -s -H "Authorization: Bearer $ADMIN_TOKEN" "127.0.0.1:8080$@"; echo; }
@@ -109,7 +122,7 @@ changes its own. The platform team changes anyone's.
 | `GET /proposals/:id/impact` | The links that it would strand now |
 | `POST /proposals/:id/apply`, `/withdraw` | Closes it. `strand` approves rows of its impact, as above |
 | `GET`, `POST /teams` | Platform only. A new team is `{"name":"orders","role":"feature"}` |
-| `POST /teams/:name/token` | Platform only. Returns a new token, and ends the last one |
+| `POST /teams/:name/token` | Platform only. Returns a new token, and ends the last one. For `platform` itself, it's 409 `uses_admin_token` |
 
 A list has up to 100 `items`, and its `next` goes in `?after=`. An error is `{"error": …}`, often
 with a `code`. A write that's repeated under the same `idempotency-key` header is done once, apart
@@ -167,8 +180,8 @@ be after a change (`Edit.applied_to`) is only tested, and both impacts and refus
 **Checked on every call:** after a screen or a lookup is replaced or removed, or a public lookup
 registered, the registry is read back. Unless it's the one that was checked, nothing is saved. The
 database keeps home public and free of requirements, keeps links' names distinct, has each proposal
-name a screen or a lookup, and allows one open proposal for each. The search for `back` checks again
-that home can be shown.
+name a screen or a lookup, allows one open proposal for each, and stores no token for the team
+`platform`. The search for `back` checks again that home can be shown.
 
 **Only tested:**
 
@@ -195,6 +208,7 @@ that home can be shown.
 - That a removed screen's name stays with its team (9). Drawn teams register and remove one in turn.
 - That a token ends when it's replaced (8). Every route is tried with one that's replaced while the
   request's body arrives. A transaction that has already begun may still finish.
+- That the steps for a leaked token end every token that its holder made. Their teams are drawn.
 - That an unused parameter never changes a trail (10), so long as the request's address and headers
   fit in 32 KB. Drawn bytes are sent as `has` values.
 - That `/healthz` follows a database that refuses, drops or stalls connections, in scenes and on

@@ -29,7 +29,7 @@ fn Bearer.account(self) -> Text { "{@team_id}" }
 
 data TokenOwner is Row { id: Int, role: Role }
 
-// The platform team's first token is a setting. Every other is stored, as its hash.
+// The only token of the team `platform` is a setting. Every other team's is stored, as its hash.
 pub fn sign_in(request: http.SignInRequest, admin_token: keys.Key) -> auth.SignIn<Bearer> {
   proof = auth.verify_key("ADMIN_TOKEN", request.bearer(), admin_token) catch e {
     return auth.key_unavailable(e)

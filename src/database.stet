@@ -106,5 +106,14 @@ pub Migrations is db.Schema {
         create unique index one_open_per_lookup on proposal (lookup) where status = 'open'
         """,
     ),
+    // A stored token for this team would outlast a change of ADMIN_TOKEN.
+    db.step(
+      "end_platform_token",
+      """
+        update team set token_hash = null where name = 'platform';
+        alter table team add constraint platform_has_no_token
+          check (name <> 'platform' or token_hash is null)
+        """,
+    ),
   ]
 }

@@ -37,6 +37,10 @@ fn add_team(platform: Platform, edit tx: Tx, new: NewTeam) -> Created<Added> {
 
 // The team's last token stops working.
 fn replace_token(platform: Platform, edit tx: Tx, name: Name) -> http.Response {
+  if name == "platform" {
+    fail error.conflict("that team signs in by ADMIN_TOKEN alone", code: "uses_admin_token")
+  }
+
   token = auth.new_token()
   teams = access.teams(platform)
   tx.must_change("update {teams} set token_hash = {token.hash} where name = {name}")
