@@ -1228,6 +1228,60 @@ test "an impact's rows have no `back`" {
   })
 }
 
+// ## Ties between lookups
+
+// The steps of a published link's trail, signed in and then signed out.
+fn steps_of(link: Str) -> List<Text> {
+  Visitor.all.map(visitor => {
+    steps_in(platform().get("/links/{link}/trail?visitor={visitor.name}"), "steps")
+  })
+}
+
+test "a link keeps its lookup when another is registered that's no shallower" {
+  with_server(() => {
+    (shops, orders) = (add_team("shops"), add_team("orders"))
+    expect add_screen(shops, "shop", ["home"], ["shop_id"]).status() == 201
+    expect add_lookup(orders, "shop_of_order", ["order_id"], "shop_id").status() == 201
+    expect publish(orders, "reorder", "shop", ["order_id"]).status() == 201
+    expect add_lookup(shops, "a_shop", ["order_id"], "shop_id").status() == 201
+    expect steps_of("reorder") == ["shop[shop_of_order] home[]"; 2]
+
+    private = lookup_replacement(["order_id"], "shop_id", true)
+    id = propose_for_lookup(orders, "shop_of_order", private).int_at("id")
+    expect seen_in_impact(id).is_empty() and apply(orders, id).status() == 204
+    expect steps_of("reorder") == ["shop[shop_of_order] home[]", "shop[a_shop] home[]"]
+
+    expect orders.delete("/lookups/shop_of_order").status() == 204
+    expect add_lookup(orders, "shop_of_order", ["order_id"], "shop_id").status() == 201
+    expect steps_of("reorder") == ["shop[a_shop] home[]"; 2]
+  })
+}
+
+test "each parameter comes from the first of its shallowest lookups, in a trail and in `back`" {
+  with_server(() => {
+    shops = add_team("shops")
+    expect add_screen(shops, "shop", ["home"], ["shop_id"]).status() == 201
+    expect add_screen(shops, "order", ["shop"], is_private: true).status() == 201
+    for need in ["product", "order", "parcel", "basket"] {
+      expect add_lookup(shops, "shop_of_{need}", ["{need}_id"], "shop_id").status() == 201
+    }
+
+    for given in ["basket", "parcel"] {
+      expect add_lookup(shops, "{given}_of_user", ["user_id"], "{given}_id").status() == 201
+    }
+
+    for (first, second) in [("order_id", "product_id"), ("product_id", "order_id")] {
+      expect steps_in(ask("shop", [first, second]), "steps") == "shop[shop_of_product] home[]"
+      expect back_in(ask("order", [first, second])) == "shop[shop_of_product] home[]"
+    }
+
+    expect steps_in(ask("shop", ["user_id"]), "steps")
+      == "shop[parcel_of_user shop_of_parcel] home[]"
+    expect add_lookup(shops, "shop_of_user", ["user_id"], "shop_id").status() == 201
+    expect steps_in(ask("shop", ["user_id"]), "steps") == "shop[shop_of_user] home[]"
+  })
+}
+
 // ## Races
 
 // Returns the statuses of two requests that are sent at once. The test is run in many orders.
@@ -2015,6 +2069,33 @@ test "a token that an older build made for `platform` has ended, and the other t
     }
 
     expect platform().get("/teams").status() == 200
+  })
+}
+
+// By bytes, `shop_of_order` is the first of these. In most languages it would be `shopa`.
+const old_lookups: Sql = """
+  insert into team (name, role) values ('shops', 'feature');
+  insert into screen values ('shop', 2, false, array['shop_id'], array['home']);
+  insert into lookup values
+    ('shop_of_product', 2, array['product_id'], 'shop_id'),
+    ('shopa', 2, array['order_id'], 'shop_id'),
+    ('shop_of_order', 2, array['order_id'], 'shop_id');
+  insert into link values ('both', 2, 'shop', array['product_id', 'order_id'])
+  """
+
+test "an older build's lookups rank by name, ahead of all new ones" {
+  test_db.run(main, database.Migrations.steps[..11], inserts: [old_lookups], () => {
+    expect platform().get("/links").int_at("items.0.id") == 1
+    expect steps_of("both") == ["shop[shop_of_order] home[]"; 2]
+    expect add_lookup(add_team("ads"), "a_shop", ["order_id"], "shop_id").status() == 201
+    expect steps_of("both") == ["shop[shop_of_order] home[]"; 2]
+
+    scenarios.kill()
+    scenarios.start([])
+    for name in ["shop_of_order", "shop_of_product", "shopa"] {
+      expect steps_of("both") == List.filled(2, "shop[{name}] home[]")
+      expect platform().delete("/lookups/{name}").status() == 204
+    }
   })
 }
 
