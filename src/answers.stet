@@ -87,6 +87,11 @@ pub fn answer(named: Registry, link: Link, visitor: Visitor) -> Answer {
     } and every lookup in lookups_in(back) { named.lookups.has(lookup) and not lookup.is_private }
   }
 
+  // Neither a lookup's name nor the order of the link's parameters has a part in which is run.
+  claim if result is :trail(Trail { steps }) | :sign_in_first(SignIn { back: steps }) {
+    every lookup in lookups_in(steps) { visit.is_first_shallowest(lookup) }
+  }
+
   graph = Graph(named)
   open = graph.open(link)
   if open.trail(visitor) is some(trail) {

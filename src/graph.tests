@@ -3,7 +3,8 @@
 import json
 import ./answers
 import ./impact { Published }
-import ./plain { DrawnLookup, DrawnScreen, Letters, Place }
+import ./mall
+import ./plain { DrawnLookup, DrawnScreen, Letter, Letters, Place }
 import ./registry { Screen }
 
 data Drawn { screens: [DrawnScreen?; 4], lookups: List<DrawnLookup> }
@@ -24,7 +25,7 @@ fn Drawn.build(self) -> Registry {
 fn links_with(letters: Letters) -> List<Link> {
   drawn = plain.names_in(letters)
   var choices = List.filled_by(drawn.size + 1, count => copy drawn[..count])
-  choices.push(plain.Letter.all.map(letter => "{letter.name}"))
+  choices.push(Letter.all.map(letter => "{letter.name}"))
   choices.flat_map(names => {
     Place.all.map(place => Link { screen: place.name, parameters: ["unused"] + names })
   })
@@ -32,12 +33,14 @@ fn links_with(letters: Letters) -> List<Link> {
 
 // Does what an app would with these steps.
 fn follow(app: Registry, link: Link, visitor: Visitor, steps: [answers.Step]) {
+  chosen = plain.chosen_lookups(app, link, visitor)
   var held = Set.of(link.parameters)
   for step in steps {
     for lookup in step.lookups {
       expect app.lookups.has(lookup) and lookup.needs.all(need => held.has(need))
       expect visitor is :signed_in or not lookup.is_private
       expect held.add(lookup.gives)  // No lookup is run for what's already held.
+      expect lookup.name == chosen[lookup.gives]
     }
 
     expect step.requires == app.screens[step.screen].requires
@@ -66,6 +69,37 @@ test "an app that follows an answer takes the plain trail, and never lacks a par
         :trail(trail) => {
           expect plain.trail(app, link, visitor) == trail.steps.map(step => copy step.screen)
           follow(app, link, visitor, trail.steps)
+        }
+      }
+    }
+  }
+}
+
+// With this many lookups, most parameters have several that tie.
+test "an answer runs the plain lookups, in whatever order the link has its parameters" (
+  lookups: [DrawnLookup; 14],
+  letters: Letters,
+  is_private: Bool,
+) {
+  var app = Registry {
+    screens: Map.of_pairs<Text, Screen>([("home", mall.screen([]))]),
+    lookups: List.filled_by(lookups.size, at => lookups[at].build("lookup{at}")),
+  }
+
+  for wanted in Letter.all {
+    app.screens["parent"] = mall.screen(["home"], [wanted.name])
+    app.screens["own"] = mall.screen(["parent"], [], is_private)
+    link = mall.link("own", plain.names_in(letters))
+    for visitor in Visitor.all {
+      answer = answers.answer(app, link, visitor)
+      if answer is :trail(trail) { follow(app, link, visitor, trail.steps) }
+      if answer is :sign_in_first(sign_in) { follow(app, link, visitor, sign_in.back) }
+
+      // These are all the orders of up to three.
+      for at in 0..link.parameters.size {
+        turned = link.parameters[at..] + link.parameters[..at]
+        for parameters in [turned, turned.reversed()] {
+          expect answers.answer(app, Link { ..link, parameters }, visitor) == answer
         }
       }
     }

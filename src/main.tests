@@ -1739,10 +1739,9 @@ fn Model.apply(edit self, caller: Caller, proposed: Proposed, named: List<Entry>
   match to {
     :screen(some(new)) => changed.screens[name] = new
     :screen(none) => changed.screens.swap_remove(name)
-    :lookup(lookup) => {
-      changed.lookups.retain(each => each.name != name)
-      if lookup is some(new) { changed.lookups.push(new) }
-    }
+    :lookup(some(new)) => changed.lookups =
+      @app.lookups.map(each => if each.name == name { copy new } else { copy each })
+    :lookup(none) => changed.lookups.retain(each => each.name != name)
   }
 
   expect stranded_in(platform().get("/proposals/{id}/impact")) == @worse_off(changed)
@@ -1843,8 +1842,18 @@ fn Model.expect_server_agrees(self) {
       trail = plain.trail(@app, link, visitor).map(found => found.join(" "))
       reply = platform().get("/links/{name}/trail?visitor={visitor.name}")
       expect screens_in(reply) == (trail else plain.outcome(@app, link, visitor))
-      if json.decode<answers.Answer>(reply.body) is :sign_in_first(sign_in) {
-        expect plain.back(@app, link) == sign_in.back.map(step => copy step.screen)
+      steps = match json.decode<answers.Answer>(reply.body) {
+        :stranded(_) => continue
+        :trail(found) => found.steps
+        :sign_in_first(sign_in) => {
+          expect plain.back(@app, link) == sign_in.back.map(step => copy step.screen)
+          sign_in.back
+        }
+      }
+
+      chosen = plain.chosen_lookups(@app, link, visitor)
+      for step in steps {
+        expect step.lookups.all(lookup => lookup.name == chosen[lookup.gives])
       }
     }
   }
@@ -1909,6 +1918,33 @@ test "no change to the lookups strands a link that wasn't approved, with private
     model.add_lookup(:orders, Lookup { name: "second", needs: ["v"], gives: "z", is_private: true })
     model.publish(:orders, "third", mall.link("d", ["v"]))
     for action in actions {
+      model.act(action.widened())
+      model.expect_server_agrees()
+    }
+  })
+}
+
+type Churn = add | replace | remove | remove_by_proposal
+
+test "a lookup keeps its rank until it's removed, however the others come and go" (
+  churn: [(Churn, Slot, Bool); 8],
+) {
+  set_time_limit(5m)
+  with_server(() => {
+    // Every lookup gets w from v, as `first` does, so they all tie.
+    var model = start_model()
+    for name in ["third", "second"] {
+      model.add_lookup(:orders, Lookup { name, needs: ["v"], gives: "w" })
+    }
+
+    for (kind, slot, is_private) in churn {
+      action: LookupAction = match kind {
+        :add => :add(:orders, slot, :w, is_private)
+        :replace => :change(:platform, slot, :w, is_private, :no_link)
+        :remove => :remove(:platform, slot)
+        :remove_by_proposal => :change(:platform, slot, none, is_private, :no_link)
+      }
+
       model.act(action.widened())
       model.expect_server_agrees()
     }

@@ -43,6 +43,20 @@ pub fn missing(app: Registry, link: Link) -> List<Text> {
   screen.requires.filter(parameter => not held.has(parameter))
 }
 
+// The name of the lookup for each parameter that the link lacks. Each round goes one deeper.
+pub fn chosen_lookups(app: Registry, link: Link, visitor: Visitor) -> Map<Text, Text> {
+  open = app.lookups.filter(lookup => visitor is :signed_in or not lookup.is_private)
+  var held = Set.of(link.parameters), chosen = Map<Text, Text>()
+  for _ in open {
+    ready = open.filter(lookup => lookup.needs.all(need => held.has(need)))
+    for lookup in ready {
+      if held.add(lookup.gives) { chosen[lookup.gives] = lookup.name }
+    }
+  }
+
+  chosen
+}
+
 fn can_show(app: Registry, link: Link, visitor: Visitor) -> Bool {
   screen = app.screens.get(link.screen) else return false
   if visitor is :signed_in { return missing(app, link).is_empty() }

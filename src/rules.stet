@@ -28,6 +28,25 @@ pub spec fn Visit.can_get(self, parameter: Text) -> Bool {
   any depth: Size { @can_get_within(parameter, depth) }
 }
 
+// Whether the visitor may run the lookup, and none of its needs is deeper than `depth`.
+pub spec fn Visit.is_ready_at(self, lookup: Lookup, depth: Int) -> Bool {
+  @may_run(lookup) and every need in lookup.needs { @can_get_within(need, depth) }
+}
+
+// Whether there's no shallower way to get what this lookup gives, and no lookup as shallow that was
+// registered before it.
+pub spec fn Visit.is_first_shallowest(self, lookup: Lookup) -> Bool {
+  any rank, registered in @app.lookups {
+    registered == lookup and any depth: Size {
+      @is_ready_at(lookup, depth)
+        and not @can_get_within(lookup.gives, depth)
+        and every earlier in @app.lookups[..rank] {
+          earlier.gives != lookup.gives or not @is_ready_at(earlier, depth)
+        }
+    }
+  }
+}
+
 // Whether an app that has run these lookups holds the parameter.
 pub spec fn is_held(link: Link, run: [Lookup], parameter: Text) -> Bool {
   link.parameters.has(parameter) or any lookup in run { lookup.gives == parameter }
