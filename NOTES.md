@@ -27,10 +27,12 @@
 9. Only my team and the platform team can put a screen where my team's was.
 10. A parameter that no screen or lookup uses never changes my trail, within the limits of 100
     parameters and of 32 KB for a request's address and headers.
-11. Until some lookup is private, every trail is what it was before lookups could be private.
+11. Until some lookup is private, every trail is what it was before lookups could be private, apart
+    from which of two equally shallow lookups it runs.
 12. If I press back instead of signing in, I get home, and never land on the screen that asked me to
     sign in. I'm still signed out, so rules 2, 3 and 5 hold for `back` too.
 13. Every link has the outcome that it had before answers had `back`, for both kinds of visitor.
+14. The order of my link's parameters never changes my answer.
 
 ## Other rules
 - One service holds one app's screens. Its home screen is `home`, which is public, needs nothing,
@@ -84,7 +86,7 @@
   It never respells one, and a repeat adds nothing. All of those count toward the 100. More is a
   400, and so is a `has` with a `%` that two hex digits don't follow.
 - A request whose address and headers come to over 32 KB gets 414 or 431, on any route.
-- Of two chains of lookups, the shallower is used. A parameter that the link has is never looked up.
+- A parameter that the link has is never looked up. README.md says which lookup gets any other.
 - A lookup needs at least one parameter, and not the one that it gives.
 - A link isn't edited. To change one, add another and delete the first.
 - Teams are trusted, and have no limits of their own. One can fill the quotas that all share, and

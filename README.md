@@ -104,6 +104,18 @@ A lookup is changed or removed in the same way:
 
     api /proposals --json '{"lookup":"shop_of_order","change":{"action":"replace","is_private":true,"needs":["order_id"],"gives":"shop_id"}}'
 
+## Which lookup is run
+
+Each parameter comes from the shallowest lookup that the visitor may use. What the link carries has
+depth zero, and a lookup is one deeper than its deepest need. Of equally shallow ones, the one that
+was registered first wins, in `back` as in a trail.
+
+A replaced lookup keeps its place, and one that's removed and registered again is new. Lookups from
+a build that didn't record this order rank by name, in byte order, ahead of all newer ones.
+
+A new lookup can still change a published link's chain, even another team's: it may be shallower, or
+let an older lookup run sooner. No report shows that, since an impact only lists who'd be stranded.
+
 ## Routes
 
 Every route but `GET /healthz` takes a team's bearer token. A team's role is `app`, `feature` or

@@ -140,9 +140,10 @@ pub fn own_screens(team: Team) -> sql.Writable<Screens, sql.Everyone> { writable
 
 pub type Lookups {}
 
+// A lookup's rank is its place in the order of registering, and it keeps that if it's replaced.
 Lookups is tables.Shared {
   name = "lookup"
-  fixed = ["name", "team_id"]
+  fixed = ["name", "team_id", "rank"]
 }
 
 pub fn all_lookups() -> sql.Rows<Lookups> { Lookups.rows().read_only() }

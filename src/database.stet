@@ -115,5 +115,20 @@ pub Migrations is db.Schema {
           check (name <> 'platform' or token_hash is null)
         """,
     ),
+    // Nothing recorded when the lookups so far were registered, so they rank by the bytes of their
+    // names. As with links' ids, a bigserial would rewrite the table.
+    db.step(
+      "add_lookup_rank",
+      """
+        alter table lookup add column rank bigint unique;
+        create sequence lookup_rank_seq owned by lookup.rank;
+        update lookup set rank = named.rank
+        from (select name, row_number() over (order by name collate "C") as rank from lookup) named
+        where named.name = lookup.name;
+        select setval('lookup_rank_seq', count(*) + 1, false) from lookup;
+        alter table lookup alter rank set default nextval('lookup_rank_seq'),
+          alter rank set not null
+        """,
+    ),
   ]
 }

@@ -13,7 +13,7 @@ pub data Lookup is Row { name: Text, needs: List<Text>, gives: Text, is_private:
 // As it's shown in a trail's step.
 pub Lookup is Json { skip is_private }
 
-// Its lookups are in order of name, which settles ties between chains.
+// Its lookups are in the order they were registered, which settles ties between them.
 pub data Registry { screens: Map<Text, Screen>, lookups: List<Lookup> }
 
 // The screen that a link opens, and the names of the parameters that it carries.
@@ -31,10 +31,7 @@ pub fn Edit.applied_to(self, take changed: Registry) -> Registry {
   match self {
     :replace_screen(name, screen) => changed.screens[name] = screen
     :remove_screen(name) => changed.screens.swap_remove(name)
-    :add_lookup(new) => {
-      changed.lookups.push(new)
-      changed.lookups.sort_by(lookup => lookup.name[..])
-    }
+    :add_lookup(new) => changed.lookups.push(new)
     :replace_lookup(new) => for edit lookup in changed.lookups {
       if lookup.name == new.name { lookup = new }
     }

@@ -13,8 +13,7 @@ pub fn registry(edit tx: Tx) -> Registry {
     screens[named.name] = take named.screen
   }
 
-  // The order settles ties between chains, so it mustn't depend on the database's collation.
-  lookups = tx.all<Lookup>("select * from {access.all_lookups()} order by name collate \"C\"")
+  lookups = tx.all<Lookup>("select * from {access.all_lookups()} order by rank")
   Registry { screens, lookups }
 }
 

@@ -41,6 +41,34 @@ pub spec fn can_get(
   any depth: Size { can_get_within(all, visitor, given, parameter, depth) }
 }
 
+// Whether the visitor may run the lookup, and none of its needs is deeper than `depth`.
+pub spec fn is_ready_at(
+  all: [Lookup],
+  visitor: Visitor,
+  given: [Parameter],
+  lookup: Lookup,
+  depth: Int,
+) -> Bool {
+  lookup.is_open_to(visitor)
+    and every need in lookup.needs { can_get_within(all, visitor, given, need, depth) }
+}
+
+// Whether there's no shallower way to get what this lookup gives, and no earlier lookup as shallow.
+pub spec fn is_first_shallowest(
+  all: [Lookup],
+  visitor: Visitor,
+  given: [Parameter],
+  id: LookupId,
+) -> Bool {
+  id < all.size and any depth: Size {
+    is_ready_at(all, visitor, given, all[id], depth)
+      and not can_get_within(all, visitor, given, all[id].gives, depth)
+      and every earlier in all[..id] {
+        earlier.gives != all[id].gives or not is_ready_at(all, visitor, given, earlier, depth)
+      }
+  }
+}
+
 pub type Lookups {
   pub readonly all: List<Lookup>,
   by_need: List<List<LookupId>>,  // For each parameter, the lookups that need it.
@@ -87,77 +115,104 @@ spec fn is_source(
 ) -> Bool {
   match source {
     :link => given.has(parameter)
-    :lookup(id) => id < all.size and all[id].gives == parameter and all[id].is_open_to(visitor)
+    :lookup(id) => is_first_shallowest(all, visitor, given, id) and all[id].gives == parameter
   }
 }
 
-// Searches breadth first, so each parameter gets a chain that's as shallow as it can be.
+// Searches one depth at a time, so each parameter comes from the first of its shallowest lookups.
 pub fn Lookups.supply(self, visitor: Visitor, take given: List<Parameter>) -> Supply {
   claim result.lookups == @all and result.visitor == visitor and result.given == old given
 
   var sources = List<Source?>.filled(@by_need.size, none)
-  var queue = given.map(parameter => (parameter, Source.link))
-  var next = 0
-  while next < queue.size {
-    invariant every at, entry in queue {
-      is_source(@all, visitor, given, entry.0, entry.1)
-        and can_get_within(@all, visitor, given, entry.0, at)
+  for parameter in given { sources[parameter] = :link }
+
+  // These two lists are used again at each depth, since there may be 1,000 for every link.
+  var newest = copy given, ready = List<LookupId>()
+  spec var depth = 0
+  while not newest.is_empty() {
+    invariant depth >= 0 and every parameter: Parameter {
+      is_found(sources, parameter) == can_get_within(@all, visitor, given, parameter, depth)
     }
 
     invariant every each, known in sources {
-      if known is some(it) {
-        is_source(@all, visitor, given, each, it)
-          and can_get_within(@all, visitor, given, each, next - 1)
-      }
+      if known is some(it) { is_source(@all, visitor, given, each, it) }
     }
 
-    invariant every entry in queue[..next] { is_found(sources, entry.0) }
     invariant every lookup in @all {
-      if is_ready(sources, visitor, lookup) { is_queued(queue, lookup.gives) }
-    }
-
-    prove every each, known in sources {
-      if known is not none { can_get_within(@all, visitor, given, each, next) }
-    } by {
-      deeper_gets_no_less(@all, visitor, given, each, next - 1, next)
-    }
-
-    (parameter, source) = queue[next]
-    next += 1
-    if sources[parameter] is not none { continue }
-
-    sources[parameter] = source
-    for done, id in @by_need[parameter] {
-      invariant every other, each in @all {
-        if is_ready(sources, visitor, each) {
-          is_queued(queue, each.gives) or @by_need[parameter][done..].has(other)
-        }
-      }
-
-      lookup = @all[id]
-      if lookup.is_open_to(visitor) and lookup.needs.all(need => sources[need] is not none) {
-        prove can_get_within(@all, visitor, given, lookup.gives, queue.size) by {
-          prove every need in lookup.needs {
-            can_get_within(@all, visitor, given, need, queue.size - 1)
-          } by {
-            deeper_gets_no_less(@all, visitor, given, need, next - 1, queue.size - 1)
-          }
-        }
-
-        queue.push((lookup.gives, :lookup(id)))
+      if is_useful(sources, visitor, lookup) {
+        any need in lookup.needs { newest.has(need) }
       }
     }
+
+    spec before = sources
+    @list_ready(visitor, sources, newest, edit ready)
+    @choose_first(ready, edit sources, edit newest)
+    proof goes_one_deeper(@all, visitor, given, depth, before, ready, sources)
+    spec depth += 1
   }
 
   prove every each, known in sources {
     if known is none { not can_get(@all, visitor, given, each) }
   } by {
-    prove every depth: Size { not can_get_within(@all, visitor, given, each, depth) } by {
-      nothing_is_missed(@all, visitor, given, sources, each, depth)
+    prove every limit: Size { not can_get_within(@all, visitor, given, each, limit) } by {
+      nothing_is_missed(@all, visitor, given, sources, each, limit)
     }
   }
 
   Supply { lookups: @all, visitor, given, sources }
+}
+
+// Sets `ready` to the lookups that the newest parameters let the visitor run, for something new.
+fn Lookups.list_ready(
+  self,
+  visitor: Visitor,
+  sources: [Source?],
+  newest: [Parameter],
+  edit ready: List<LookupId>,
+) {
+  claim every id in ready { id < @all.size and is_useful(sources, visitor, @all[id]) }
+  claim every id, lookup in @all {
+    if is_useful(sources, visitor, lookup) and any need in lookup.needs { newest.has(need) } {
+      ready.has(id)
+    }
+  }
+
+  ready.clear()
+  for parameter in newest {
+    for id in @by_need[parameter] {
+      lookup = @all[id]
+      if sources[lookup.gives] is not none or not lookup.is_open_to(visitor) { continue }
+      if lookup.needs.all(need => sources[need] is not none) { ready.push(id) }
+    }
+  }
+}
+
+// Has each parameter that these lookups give come from the one that was registered first, and sets
+// `newest` to those parameters.
+fn Lookups.choose_first(
+  self,
+  ready: [LookupId],
+  edit sources: List<Source?>,
+  edit newest: List<Parameter>,
+) {
+  proved require every id in ready { id < @all.size and not is_found(sources, @all[id].gives) }
+  claim are_first_of(@all, ready, old sources, sources)
+  claim every parameter, source in sources {
+    if source != (old sources)[parameter] { newest.has(parameter) }
+  }
+
+  newest.clear()
+  for done, id in ready {
+    invariant are_first_of(@all, ready[..done], old sources, sources)
+
+    parameter = @all[id].gives
+    if sources[parameter] is some(:lookup(rival)) {
+      sources[parameter] = :lookup(min(id, rival))
+    } else {
+      sources[parameter] = :lookup(id)
+      newest.push(parameter)
+    }
+  }
 }
 
 // Returns the same link's supply for a signed-out visitor. Checking a change asks this for every
@@ -201,10 +256,15 @@ pub spec fn Supply.can_run(self, chain: [LookupId]) -> Bool {
   }
 }
 
+pub spec fn Supply.are_chosen(self, chain: [LookupId]) -> Bool {
+  every id in chain { is_first_shallowest(@lookups, @visitor, @given, id) }
+}
+
 // Adds to `chain` the lookups that it still lacks for getting `parameter`, in an order that works.
 pub fn Supply.extend_chain(self, edit chain: List<LookupId>, parameter: Parameter) {
   claim (old chain).is_prefix_of(chain) and @is_held(chain, parameter)
   claim if @can_run(old chain) { @can_run(chain) }
+  claim if @are_chosen(old chain) { @are_chosen(chain) }
 
   source = @sources[parameter] else panic("a screen is only shown if its parameters can be had")
   :lookup(id) = source else return
@@ -212,6 +272,7 @@ pub fn Supply.extend_chain(self, edit chain: List<LookupId>, parameter: Paramete
 
   for need in @lookups[id].needs {
     invariant if @can_run(old chain) { @can_run(chain) }
+    invariant if @are_chosen(old chain) { @are_chosen(chain) }
 
     // allow(may-not-terminate): `supply` found each need before the parameter that it leads to.
     @extend_chain(edit chain, need)

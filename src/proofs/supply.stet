@@ -1,4 +1,5 @@
-// Why the search in `Lookups.supply` finds every parameter that can be had, and no other.
+// Why the search in `Lookups.supply` finds just the parameters that can be had, each by the first
+// of its shallowest lookups.
 part of supply
 
 spec fn is_found(sources: [Source?], parameter: Parameter) -> Bool {
@@ -9,8 +10,73 @@ spec fn is_ready(sources: [Source?], visitor: Visitor, lookup: Lookup) -> Bool {
   lookup.is_open_to(visitor) and every need in lookup.needs { is_found(sources, need) }
 }
 
-spec fn is_queued(queue: [(Parameter, Source)], parameter: Parameter) -> Bool {
-  any entry in queue { entry.0 == parameter }
+spec fn is_useful(sources: [Source?], visitor: Visitor, lookup: Lookup) -> Bool {
+  is_ready(sources, visitor, lookup) and not is_found(sources, lookup.gives)
+}
+
+// Whether each parameter that's given by one of `ready` now comes from the first of those, and
+// nothing else has changed.
+spec fn are_first_of(
+  all: [Lookup],
+  ready: [LookupId],
+  before: [Source?],
+  after: [Source?],
+) -> Bool {
+  after.size == before.size
+    and every id in ready {
+      id < all.size
+        and all[id].gives < after.size
+        and after[all[id].gives] is some(:lookup(first))
+        and first <= id
+    }
+    and every parameter, source in after {
+      source == before[parameter]
+        or (source is some(:lookup(id))
+          and ready.has(id)
+          and id < all.size
+          and all[id].gives == parameter)
+    }
+}
+
+proof fn goes_one_deeper(
+  all: [Lookup],
+  visitor: Visitor,
+  given: [Parameter],
+  depth: Int,
+  before: [Source?],
+  ready: [LookupId],
+  after: [Source?],
+) {
+  require depth >= 0 and every parameter: Parameter {
+    is_found(before, parameter) == can_get_within(all, visitor, given, parameter, depth)
+  }
+
+  require every id in ready { id < all.size and is_useful(before, visitor, all[id]) }
+  require every id, lookup in all {
+    if is_useful(before, visitor, lookup) { ready.has(id) }
+  }
+
+  require are_first_of(all, ready, before, after)
+
+  claim every parameter: Parameter {
+    is_found(after, parameter) == can_get_within(all, visitor, given, parameter, depth + 1)
+  }
+
+  claim every parameter, source in after {
+    if source != before[parameter] and source is some(it) {
+      is_source(all, visitor, given, parameter, it)
+    }
+  }
+
+  prove every parameter: Parameter {
+    if is_found(before, parameter) { can_get_within(all, visitor, given, parameter, depth + 1) }
+  } by {
+    deeper_gets_no_less(all, visitor, given, parameter, depth, depth + 1)
+  }
+
+  prove every lookup in all {
+    is_ready(before, visitor, lookup) == is_ready_at(all, visitor, given, lookup, depth)
+  }
 }
 
 proof fn deeper_gets_no_less(
