@@ -155,6 +155,8 @@ src/rules.stet states the rules by name. The numbers below are those of the rule
   twice. A signed-out trail has no private screen, and lists no private lookup. (1, 2, 5)
 - Each screen's parameters come from the link or from the lookups listed up to that screen, and
   each of those is registered, and has what it needs by its turn. (3)
+- Each lookup in a trail or in `back` is the first, in the registry's order, of the shallowest that
+  the visitor may use for its parameter. None gives what the link carries.
 - Each parent is the first one from which the trail could have been finished, and a trail is found
   whenever there is one. For a signed-out visitor, that counts public lookups alone. (4)
 - A visitor is told `sign_in_first` just when the link's screen can't be shown while they're signed
@@ -225,6 +227,9 @@ name a screen or a lookup, allows one open proposal for each, and stores no toke
   fit in 32 KB. Drawn bytes are sent as `has` values.
 - That `/healthz` follows a database that refuses, drops or stalls connections, in scenes and on
   the built program (test/outage.py).
-- That chains of lookups are as shallow as they can be, that none is run for what's already held,
-  and that no request panics or runs too long. With every quota full and every trail 1,000 screens
-  long, a trail or a `back` takes 30 to 40 ms, and checking a change about 1.3 s (test/largest.py).
+- That the registry has its lookups in the order they were registered. Drawn ones come and go.
+- That the order of a link's parameters changes nothing in its answer (14). Drawn links are asked
+  for in every order.
+- That no lookup is run twice, and that no request panics or runs too long. With every quota full
+  and every trail 1,000 screens long, a trail or a `back` takes 30 to 40 ms, and checking a change
+  about 1.3 s (test/largest.py).

@@ -105,6 +105,7 @@ pub fn answer(named: Registry, link: Link, visitor: Visitor) -> Answer {
 // Returns the lookups to run before each screen of a trail.
 fn lookups_along(visit: Visit, trail: [ScreenId]) -> List<List<LookupId>> {
   claim result.size == trail.size and visit.supply.can_run(in_turn(result))
+  claim visit.supply.are_chosen(in_turn(result))
   claim every at, id in trail { is_supplied(visit, id, in_turn(result[..at + 1])) }
 
   var batches = List<List<LookupId>>(), chain = List<LookupId>()
@@ -136,6 +137,7 @@ spec fn is_supplied(visit: Visit, id: ScreenId, chain: [LookupId]) -> Bool {
 fn steps_of(open: OpenLink, visitor: Visitor, trail: [ScreenId]) -> List<Step> {
   claim result.map(step => step.screen) == open.graph.names_of(trail)
   claim can_follow(open.by_name(visitor), result)
+  claim every lookup in lookups_in(result) { open.by_name(visitor).is_first_shallowest(lookup) }
 
   named = open.graph.named
   batches = lookups_along(open.visit(visitor), trail)
@@ -150,6 +152,7 @@ fn steps_of(open: OpenLink, visitor: Visitor, trail: [ScreenId]) -> List<Step> {
   }
 
   proof runs_the_same(open, visitor, in_turn(batches), lookups_in(steps))
+  proof are_chosen_the_same(open, visitor, in_turn(batches), lookups_in(steps))
   prove every at, step in steps {
     every rank, parameter in step.requires {
       rules.is_held(open.link, lookups_in(steps[..at + 1]), parameter)

@@ -128,9 +128,9 @@ pub fn Lookups.supply(self, visitor: Visitor, take given: List<Parameter>) -> Su
 
   // These two lists are used again at each depth, since there may be 1,000 for every link.
   var newest = copy given, ready = List<LookupId>()
-  spec var depth = 0
+  var depth: Size = 0
   while not newest.is_empty() {
-    invariant depth >= 0 and every parameter: Parameter {
+    invariant every parameter: Parameter {
       is_found(sources, parameter) == can_get_within(@all, visitor, given, parameter, depth)
     }
 
@@ -148,7 +148,7 @@ pub fn Lookups.supply(self, visitor: Visitor, take given: List<Parameter>) -> Su
     @list_ready(visitor, sources, newest, edit ready)
     @choose_first(ready, edit sources, edit newest)
     proof goes_one_deeper(@all, visitor, given, depth, before, ready, sources)
-    spec depth += 1
+    depth += 1
   }
 
   prove every each, known in sources {
@@ -178,8 +178,20 @@ fn Lookups.list_ready(
   }
 
   ready.clear()
-  for parameter in newest {
-    for id in @by_need[parameter] {
+  for at, parameter in newest {
+    invariant every other, each in @all {
+      if is_useful(sources, visitor, each) and any need in each.needs { newest[..at].has(need) } {
+        ready.has(other)
+      }
+    }
+
+    spec listed = ready
+    for done, id in @by_need[parameter] {
+      invariant every other in listed { ready.has(other) }
+      invariant every other in @by_need[parameter][..done] {
+        if other < @all.size and is_useful(sources, visitor, @all[other]) { ready.has(other) }
+      }
+
       lookup = @all[id]
       if sources[lookup.gives] is not none or not lookup.is_open_to(visitor) { continue }
       if lookup.needs.all(need => sources[need] is not none) { ready.push(id) }

@@ -24,3 +24,12 @@ proof fn runs_the_same(open: OpenLink, visitor: Visitor, chain: [LookupId], run:
   require are_lookups_of(open.graph.named, chain, run), open.visit(visitor).supply.can_run(chain)
   claim open.by_name(visitor).can_run(run)
 }
+
+proof fn are_chosen_the_same(open: OpenLink, visitor: Visitor, chain: [LookupId], run: [Lookup]) {
+  require are_lookups_of(open.graph.named, chain, run), open.visit(visitor).supply.are_chosen(chain)
+  claim every lookup in run { open.by_name(visitor).is_first_shallowest(lookup) }
+
+  prove every at, lookup in run { open.by_name(visitor).is_first_shallowest(lookup) } by {
+    graph.ranks_the_same(open, visitor, chain[at])
+  }
+}

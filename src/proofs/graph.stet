@@ -44,6 +44,48 @@ proof fn gets_the_same(open: OpenLink, visitor: Visitor, name: Text, number: Siz
   }
 }
 
+proof fn is_ready_the_same(open: OpenLink, visitor: Visitor, id: Size, depth: Int) {
+  spec (all, given, named) =
+    (open.graph.lookups.all, open.signed_in.given, open.graph.named.lookups)
+
+  require id < all.size
+
+  claim open.by_name(visitor).is_ready_at(named[id], depth)
+    == supply.is_ready_at(all, visitor, given, all[id], depth)
+
+  prove every at, need in all[id].needs {
+    open.by_name(visitor).can_get_within(named[id].needs[at], depth)
+      == supply.can_get_within(all, visitor, given, need, depth)
+  } by {
+    gets_the_same_within(open, visitor, named[id].needs[at], need, depth)
+  }
+}
+
+pub proof fn ranks_the_same(open: OpenLink, visitor: Visitor, id: Size) {
+  spec (all, given, named) =
+    (open.graph.lookups.all, open.signed_in.given, open.graph.named.lookups)
+
+  require supply.is_first_shallowest(all, visitor, given, id)
+
+  claim open.by_name(visitor).is_first_shallowest(named[id])
+
+  prove every depth: Size {
+    open.by_name(visitor).can_get_within(named[id].gives, depth)
+      == supply.can_get_within(all, visitor, given, all[id].gives, depth)
+  } by {
+    gets_the_same_within(open, visitor, named[id].gives, all[id].gives, depth)
+  }
+
+  prove every depth: Size {
+    every other, lookup in all {
+      open.by_name(visitor).is_ready_at(named[other], depth)
+        == supply.is_ready_at(all, visitor, given, lookup, depth)
+    }
+  } by {
+    is_ready_the_same(open, visitor, other, depth)
+  }
+}
+
 proof fn allows_the_same(open: OpenLink, visitor: Visitor, name: Text, id: ScreenId) {
   spec (all, given) = (open.graph.lookups.all, open.signed_in.given)
 

@@ -42,12 +42,12 @@ proof fn goes_one_deeper(
   all: [Lookup],
   visitor: Visitor,
   given: [Parameter],
-  depth: Int,
+  depth: Size,
   before: [Source?],
   ready: [LookupId],
   after: [Source?],
 ) {
-  require depth >= 0 and every parameter: Parameter {
+  require every parameter: Parameter {
     is_found(before, parameter) == can_get_within(all, visitor, given, parameter, depth)
   }
 
