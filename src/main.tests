@@ -1374,6 +1374,21 @@ test "of two teams that register a lookup's name at once, one is told that it's 
   })
 }
 
+test "of two lookups that tie and are registered at once, the first to be run stays first" {
+  with_server(() => {
+    teams = [add_team("shops"), add_team("orders")]
+    expect add_screen(teams[0], "shop", ["home"], ["shop_id"]).status() == 201
+    is_private = [each(false, true), each(false, true)]
+    answered = simulate(only: [], () => tasks.map_index(2, at => {
+      expect add_lookup(teams[at], "shop{at}", ["order_id"], "shop_id", is_private[at]).status()
+        == 201
+      told("shop", :signed_in)
+    }))
+
+    expect answered[0] == answered[1]
+  })
+}
+
 test "a screen doesn't come to need a lookup as that's removed" {
   with_server(() => {
     (orders, shops) = set_up_shop()
