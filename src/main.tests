@@ -493,6 +493,37 @@ test "a published link has a trail until its own team takes it down" {
   })
 }
 
+test "another team can't publish a link where a deleted one was" {
+  with_server(() => {
+    (shops, orders, ads) = (add_team("shops"), add_team("orders"), add_team("ads"))
+    expect add_screen(shops, "sale", ["home"]).status() == 201
+    first = publish(orders, "receipt", "home").int_at("id")
+    in_use = publish(shops, "receipt", "sale")
+    expect in_use.text_at("code") == "name_taken"
+    expect platform().delete("/links/receipt").status() == 204
+    for screen in ["sale", "nope"] {
+      refused = publish(shops, "receipt", screen)
+      expect refused.status() == 409 and refused.body == in_use.body
+    }
+
+    expect shops.get("/links").int_at("items.size") == 0
+    expect shops.get("/links/receipt/trail?visitor=signed_in").status() == 404
+    for team in [shops, orders] { expect team.delete("/links/receipt").status() == 404 }
+    expect publish(platform(), "receipt", "nope").status() == 422
+    expect publish(shops, "receipt", "sale").status() == 409
+
+    again = publish(orders, "receipt", "sale")
+    expect again.status() == 201 and again.int_at("id") != first
+    expect orders.delete("/links/receipt").status() == 204
+    expect publish(platform(), "receipt", "sale").status() == 201
+    expect platform().delete("/links/receipt").status() == 204
+    expect publish(orders, "receipt", "sale").status() == 409
+
+    expect publish(shops, "fresh", "nope").status() == 422
+    expect publish(ads, "fresh", "sale").status() == 201
+  })
+}
+
 test "a link's id is never another's, even once it's deleted and the server has restarted" {
   with_server(() => {
     team = add_team("shops")
