@@ -1345,6 +1345,20 @@ test "another team can't slip in a screen as the one with its name is removed" {
   })
 }
 
+test "another team can't slip in a link as the one with its name is deleted" {
+  with_server(() => {
+    (orders, ads) = (add_team("orders"), add_team("ads"))
+    expect publish(orders, "receipt", "home").status() == 201
+    statuses = race(at => if at == 0 {
+      orders.delete("/links/receipt")
+    } else {
+      publish(ads, "receipt", "home")
+    })
+
+    expect statuses == [204, 409]
+  })
+}
+
 test "of two changes at once that each leave one way home, only one is applied" {
   with_server(() => {
     team = add_team("shops")
@@ -1628,8 +1642,8 @@ data Model {
   app: Registry,
   published: Map<Text, Link> = Map(),
   link_ids: List<(Int, Text)> = [],        // Every link that has been published, with its name.
-  last_owners: Map<Text, Caller> = Map(),  // Of every screen that has been registered.
   owners: Map<Text, Caller> = Map(),       // By path, such as "screens/a".
+  last_owners: Map<Text, Caller> = Map(),  // The same, of every screen and link there has been.
   open: Map<Text, Proposed> = Map(),       // By path too.
 }
 
@@ -1639,6 +1653,11 @@ fn Model.client(self, caller: Caller) -> TestClient { @clients[Int(caller)] }
 fn Model.refusal(self, caller: Caller, path: Str) -> Int? {
   owner = @owners.get(path) else return 404
   if caller == owner or caller.is_platform() { none } else { 403 }
+}
+
+fn Model.is_taken_for(self, caller: Caller, path: Str) -> Bool {
+  was_anothers = @last_owners.get(path) is some(owner) and owner != caller
+  @owners.has(path) or (was_anothers and not caller.is_platform())
 }
 
 fn Model.are_parents_of(self, name: Str, screen: Screen) -> Bool {
@@ -1667,8 +1686,7 @@ fn stranded_in(reply: Reply) -> List<(Int, Text, Visitor)> {
 }
 
 fn Model.register(edit self, caller: Caller, name: Str, new: Screen) {
-  was_anothers = @last_owners.get(name) is some(owner) and owner != caller
-  is_taken = @app.screens.has(name) or (was_anothers and not caller.is_platform())
+  is_taken = @is_taken_for(caller, "screens/{name}")
   status = if is_taken { 409 } else if @are_parents_of(name, new) { 201 } else { 422 }
   expect add_screen(@client(caller), name, new.parents, new.requires, new.is_private).status()
     == status
@@ -1676,7 +1694,7 @@ fn Model.register(edit self, caller: Caller, name: Str, new: Screen) {
 
   @app.screens[name] = new
   @owners["screens/{name}"] = caller
-  @last_owners[name] = caller
+  @last_owners["screens/{name}"] = caller
 }
 
 fn Model.add_lookup(edit self, caller: Caller, new: Lookup) {
@@ -1717,7 +1735,8 @@ fn Model.remove_lookup(edit self, caller: Caller, name: Str) {
 
 fn Model.publish(edit self, caller: Caller, name: Str, link: Link) {
   is_stranded = Visitor.all.any(visitor => plain.outcome(@app, link, visitor) == "stranded")
-  status = if @published.has(name) { 409 } else if is_stranded { 422 } else { 201 }
+  is_taken = @is_taken_for(caller, "links/{name}")
+  status = if is_taken { 409 } else if is_stranded { 422 } else { 201 }
   reply = publish(@client(caller), name, link.screen, link.parameters)
   expect reply.status() == status
   if status != 201 { return }
@@ -1726,6 +1745,7 @@ fn Model.publish(edit self, caller: Caller, name: Str, link: Link) {
   @link_ids.push((reply.int_at("id"), name))
   @published[name] = link
   @owners["links/{name}"] = caller
+  @last_owners["links/{name}"] = caller
 }
 
 fn Model.unpublish(edit self, caller: Caller, name: Str) {
@@ -2070,6 +2090,23 @@ test "a screen's name only passes to a platform team, however often it's removed
     }
 
     for caller in Caller.all { model.register(caller, "d", mall.screen(["home"])) }
+    model.expect_server_agrees()
+  })
+}
+
+test "a link's name only passes to a platform team, however often it's deleted or refused" (
+  tenancies: [(Tenancy, Bool); 5],
+) {
+  set_time_limit(5m)
+  with_server(() => {
+    var model = start_model()
+    for (tenancy, is_stranded) in tenancies {
+      model.publish(tenancy.registrant, "third", mall.link(if is_stranded { "d" } else { "home" }))
+      remover = if tenancy.is_ended_by_platform { Caller.platform } else { tenancy.registrant }
+      model.unpublish(remover, "third")
+    }
+
+    for caller in Caller.all { model.publish(caller, "third", mall.link("home")) }
     model.expect_server_agrees()
   })
 }
