@@ -33,6 +33,7 @@
     sign in. I'm still signed out, so rules 2, 3 and 5 hold for `back` too.
 13. Every link has the outcome that it had before answers had `back`, for both kinds of visitor.
 14. The order of my link's parameters never changes my answer.
+15. Only my team and the platform team can publish a link where my team's was.
 
 ## Other rules
 - One service holds one app's screens. Its home screen is `home`, which is public, needs nothing,
@@ -88,7 +89,12 @@
 - A request whose address and headers come to over 32 KB gets 414 or 431, on any route.
 - A parameter that the link has is never looked up. README.md says which lookup gets any other.
 - A lookup needs at least one parameter, and not the one that it gives.
-- A link isn't edited. To change one, add another and delete the first.
+- A link isn't edited. To change one, delete it and publish it again. Its trail is 404 meanwhile.
+- A deleted link's name stays with the team that last owned it, whoever deleted it. Any other
+  feature team gets 409 `name_taken`, just as if it were in use, so before `full` or a 422. It isn't
+  listed, and doesn't count toward the 5,000 links. Names that an older build deleted are free.
+- If that team or a platform team publishes the name again, the link is theirs, with a new id. A
+  refused link neither reserves nor frees a name.
 - Teams are trusted, and have no limits of their own. One can fill the quotas that all share, and
   nothing limits how often an app's token asks for trails.
 - Teams aren't deleted, and what they register stays theirs.

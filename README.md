@@ -21,6 +21,8 @@ a monitor ask again before it acts.
 
 A build from before private lookups would give them to signed-out visitors. It won't start on a
 database that this one has opened, but one that's already running goes on, so stop those first.
+A build from before deleted links kept their names does start, but it neither keeps nor respects
+those names, takes a bare id as an approval, and settles ties its own way. Don't run one beside this.
 
 ### If a platform token leaks
 
@@ -128,7 +130,7 @@ changes its own. The platform team changes anyone's.
 | `GET /links/:name/trail?visitor=` | The same, for a published link |
 | `GET`, `POST /screens`; `GET /screens/:name` | Screens. `parents` is in order of preference |
 | `GET`, `POST /lookups`; `DELETE /lookups/:name` | Lookups. Adding or deleting one can't strand a published link, and one with an open proposal can't be deleted |
-| `GET`, `POST /links`; `DELETE /links/:name` | Published links. Each gets an `id` that no other ever has. One that would strand a visitor is refused |
+| `GET`, `POST /links`; `DELETE /links/:name` | Published links. Each gets an `id` that no other ever has. One that would strand a visitor is refused. A deleted one's name stays with its team |
 | `GET /proposals?status=`, `GET /proposals/:id` | Proposals that are `open` (the default), `applied` or `withdrawn` |
 | `POST /proposals` | Proposes a `replace`, as above, or `{"action":"remove"}`, for a `screen` or a `lookup` |
 | `GET /proposals/:id/impact` | The links that it would strand now |
@@ -207,9 +209,9 @@ name a screen or a lookup, allows one open proposal for each, and stores no toke
   `would_strand` reply lists the right rows.
 - That no two links ever have the same id, which a Postgres sequence sees to. Drawn requests come
   between an impact and its apply, and the model says what that approval still covers.
-- That requests which race can't strand a link between them, take a removed screen's name, close a
-  proposal twice, or leave one open for a deleted lookup. This relies on Postgres's serializable
-  transactions, and ten pairs are raced.
+- That requests which race can't strand a link between them, take a removed screen's or link's name,
+  rank a lookup ahead of one that's in use, close a proposal twice, or leave one open for a deleted
+  lookup. This relies on Postgres's serializable transactions, and twelve pairs are raced.
 - That a change which takes seconds is saved while links keep being published (test/slow_edit.py),
   and that trails are still answered while a team sends many changes at once (test/many_edits.py).
 - That an apply gets any 403 first, then `unknown_parent`, and then `would_strand`, and the order
@@ -220,6 +222,7 @@ name a screen or a lookup, allows one open proposal for each, and stores no toke
 - That `back` keeps the signed-in trail's chains of lookups, if those are public.
 - Who may read and change what (7). Every route is tried as a feature team and as an app.
 - That a removed screen's name stays with its team (9). Drawn teams register and remove one in turn.
+- That a deleted link's name does too (15). Drawn teams publish and delete one in turn.
 - That a token ends when it's replaced (8). Every route is tried with one that's replaced while the
   request's body arrives. A transaction that has already begun may still finish.
 - That the steps for a leaked token end every token that its holder made. Their teams are drawn.

@@ -160,6 +160,20 @@ Links is tables.Shared {
 pub fn all_links() -> sql.Rows<Links> { Links.rows().read_only() }
 pub fn own_links(team: Team) -> sql.Writable<Links, sql.Everyone> { writable_by<Links>(team) }
 
+// These have to be kept, since they're what reserves a deleted link's name (`links.last_owner`).
+pub type DeletedLinks {}
+
+DeletedLinks is tables.Shared {
+  name = "deleted_link"
+  fixed = ["id", "name", "team_id"]
+}
+
+pub fn all_deleted_links() -> sql.Rows<DeletedLinks> { DeletedLinks.rows().read_only() }
+
+pub fn own_deleted_links(team: Team) -> sql.Writable<DeletedLinks, sql.Everyone> {
+  writable_by<DeletedLinks>(team)
+}
+
 // A proposal belongs to the team that owns its screen or lookup. An applied one has to be kept,
 // since it's what reserves a removed screen's name (`guard.last_owner`).
 pub type Proposals {}

@@ -130,5 +130,16 @@ pub Migrations is db.Schema {
           alter rank set not null
         """,
     ),
+    // The id is the one that the link had, so a name's highest is its last.
+    db.step(
+      "create_deleted_link",
+      """
+        create table deleted_link (
+          name text not null,
+          id bigint not null,
+          team_id bigint not null references team,
+          primary key (name, id))
+        """,
+    ),
   ]
 }

@@ -58,12 +58,17 @@ fn publish(team: Team, edit tx: Tx, new: NewLink) -> Created<Added> {
     }
   }
 
+  // Apps go on asking for a deleted link by its name, so that stays its team's.
+  if last_owner(edit tx, new.name) is some(owner_id) and not team.may_act_for(owner_id) {
+    fail name_taken()
+  }
+
   added = tx.execute_one<Added>("""
     insert into {access.own_links(team)} (name, team_id, screen, parameters)
     values ({new.name}, {team.id}, {new.screen}, {new.parameters}::text[])
     on conflict (name) do nothing returning id
     """)
-    else fail error.conflict("a link has that name", code: "name_taken")
+    else fail name_taken()
 
   quotas.check(edit tx, access.all_links(), quotas.max_links)
   current = stored.registry(edit tx)
@@ -84,11 +89,25 @@ fn publish(team: Team, edit tx: Tx, new: NewLink) -> Created<Added> {
   Created(added)
 }
 
-fn unpublish(team: Team, edit tx: Tx, name: Name) {
-  team.check_owns(
-    error.found(tx.one<Int>("select team_id from {access.all_links()} where name = {name}"))
+fn name_taken() -> error.Error { error.conflict("a link has that name", code: "name_taken") }
+
+// Returns the team whose link last had this name, if one has been deleted.
+fn last_owner(edit tx: Tx, name: Str) -> Int? {
+  tx.one<Int>(
+    "select team_id from {access.all_deleted_links()} where name = {name} order by id desc limit 1"
   )
+}
+
+data Owned is Row { id: Int, team_id: Int }
+
+fn unpublish(team: Team, edit tx: Tx, name: Name) {
+  link = error.found(tx.one<Owned>("select * from {access.all_links()} where name = {name}"))
+  team.check_owns(link.team_id)
   tx.must_change("delete from {access.own_links(team)} where name = {name}")
+  tx.execute("""
+    insert into {access.own_deleted_links(team)} (name, id, team_id)
+    values ({name}, {link.id}, {link.team_id})
+    """)
 }
 
 data ForVisitor is http.Query { visitor: Visitor }

@@ -32,8 +32,9 @@ claim never uses guard.write except [guard.change]
 claim never uses guard.change except [lookups.register, lookups.remove, proposals.apply]
 claim never uses impact.strandings except [guard.change, proposals.show_impact]
 
-// No route can add a link that hasn't been tried for both kinds of visitor.
+// No route can add a link that hasn't been tried for both kinds of visitor, or free a link's name.
 claim never uses access.own_links except [links.publish, links.unpublish]
+claim never uses access.own_deleted_links except [links.unpublish]
 
 fn add_routes(edit router: http.Router<Bearer>) {
   router.with(http.Options { max_body: 65_536 }, group => {

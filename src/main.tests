@@ -704,7 +704,7 @@ test "a link is only stranded if the platform team approves it" {
 
 test "approving a link doesn't approve the next one to have its name" {
   with_server(() => {
-    (shops, ads) = (add_team("shops"), add_team("ads"))
+    (shops, ops) = (add_team("shops"), add_team("ops", "platform"))
     expect add_screen(shops, "sale", ["home"]).status() == 201
     first = publish(shops, "promo", "sale").int_at("id")
     id = propose(shops, "sale", removal).int_at("id")
@@ -712,7 +712,7 @@ test "approving a link doesn't approve the next one to have its name" {
     seen = seen_in_impact(id)
 
     expect shops.delete("/links/promo").status() == 204
-    publisher = [ads, shops][each(0, 1)]
+    publisher = [ops, shops][each(0, 1)]
     second = publish(publisher, "promo", "sale").int_at("id")
     expect second != first
 
@@ -2137,6 +2137,20 @@ test "links that were published before there were ids each get their own" {
   })
 }
 
+test "an older build's link keeps its name for its team once it's deleted" {
+  with_old_rows(() => {
+    (shops, ads) = (with_new_token("shops"), with_new_token("ads"))
+    expect shops.delete("/links/promo").status() == 204
+    scenarios.kill()
+    scenarios.start([])
+    expect publish(ads, "promo", "home").text_at("code") == "name_taken"
+    expect publish(shops, "promo", "home").status() == 201
+
+    // A removed screen's name has no bearing on a link's.
+    expect publish(ads, "invoice", "home").status() == 201
+  })
+}
+
 test "a screen that an older build removed keeps its name for the team that last had it" {
   with_old_rows(() => {
     (orders, ads) = (with_new_token("orders"), with_new_token("ads"))
@@ -2247,6 +2261,8 @@ fn add_busy_team(name: Str) -> TestClient {
     expect publish(team, "{name}-{suffix}", "{name}-a").status() == 201
   }
 
+  expect publish(team, "{name}-c", "{name}-a").status() == 201
+  expect team.delete("/links/{name}-c").status() == 204
   expect add_lookup(team, "{name}-c", ["{name}-in"], "{name}-out", true).status() == 201
   public = lookup_replacement(["{name}-in"], "{name}-out", false)
   expect propose_for_lookup(team, "{name}-c", public).status() == 201
@@ -2278,6 +2294,10 @@ fn set_up_team(name: Str) -> Customer {
         "select * from lookup where team_id not in (select id from team where name = {name})",
       ),
       ([team], "select * from link where team_id not in (select id from team where name = {name})"),
+      (
+        [team],
+        "select * from deleted_link where team_id not in (select id from team where name = {name})",
+      ),
       (
         [team],
         "select * from proposal where team_id not in (select id from team where name = {name})",

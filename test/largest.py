@@ -66,5 +66,9 @@ def check():
     expect(204, "POST", f"/proposals/{removal['id']}/apply", {})
     expect(201, "POST", "/screens", {"name": "more", "is_private": False, "parents": ["home"]})
 
+    # The same goes for a deleted link's.
+    expect(204, "DELETE", f"/links/{name('l', 0)}")
+    expect(201, "POST", "/links", {"name": "more", "screen": "home"})
+
 
 run(check)
