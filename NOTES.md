@@ -1,11 +1,7 @@
 # Notes
 
 ## Open questions about the spec
-- Where should `back` lead if the rest of the signed-in trail has a private screen, or needs a
-  private lookup? The ticket asks for the rest of that trail, but whoever presses back is still
-  signed out, so that would break rule 5. In just those cases, `back` takes the first parent that's
-  workable while signed out, with public lookups, or is `home` alone if there's none. So if
-  `order`'s only parent is the private `account`, it's `home`, even if `account` has a public parent.
+None.
 
 ## What must always hold
 1. Back always gets me home: a trail starts at the link's screen, goes from each screen to one of
@@ -43,8 +39,11 @@
   link and public lookups can't supply. If it can be shown but has no way home, that's
   `no_way_home`.
 - Every `sign_in_first` answer has `back`, and no other does. It's the rest of the signed-in trail,
-  after the link's own screen, if a signed-out visitor can follow that. Otherwise, see the open
-  question. It's never empty, and may be `home` alone even if that isn't one of the screen's parents.
+  after the link's own screen, if a signed-out visitor can follow that. Otherwise it takes the first
+  parent that's workable while signed out, with public lookups, or is `home` alone if there's none,
+  even if that isn't one of the screen's parents.
+- `back` doesn't skip over a private parent. If `order`'s only parent is the private `account`, it's
+  `home`, even if `account` has a public parent.
 - The link's own screen isn't shown before `back`, so none of its lookups have been run. One that a
   screen in `back` needs is listed in the first step that needs it, and the others are left out.
 - A stranded visitor's `reason` and `missing` count every lookup, so `missing` never names what
@@ -55,6 +54,9 @@
 - Registering a public lookup can turn `sign_in_first` into `no_way_home`. If it would for a
   published link, that's 409 `would_strand`, whoever asks, after any 400, `name_taken` or `full`.
   The team can register it as private, and then propose making it public.
+- Any team's public lookup may spare a visitor signing in, even where another team's private lookup
+  had asked for that. Nobody is told. If a published link then depends on it, only the platform team
+  can approve taking it back.
 - A parent has to be another registered screen when it's named, and again when a proposal that names
   it is applied, or that's a 422 `unknown_parent`. If it's removed after that, trails pass over it.
 - An apply gets any 403 before `unknown_parent`, and that before `would_strand`. A refused proposal
@@ -75,6 +77,8 @@
   one, and a visitor who was asked to sign in and now meets a dead end.
 - A proposal that strands links may go ahead, but only if the platform team applies it, and
   `strand` covers each row of its impact as that then is. `would_strand` lists just the other rows.
+- Only published links are protected. A change that strands any other is in no impact, and needs no
+  approval.
 - A report leaves out a link that only takes another way home or gets another `back`, and a visitor
   who was stranded already. A stranded link stays published until it's deleted.
 - An entry of `strand` that covers nothing is ignored, and so is a repeat, but a feature team that
@@ -82,7 +86,8 @@
 - Applying a proposal, deleting a lookup and registering a public one take turns. Each copy of the
   server runs two at once, and one for each team. One that waits 10 s for its team's turn, or for a
   free one, gets 429 `busy`. Registering a private lookup doesn't wait for a turn.
-- If other writes keep making a change start over, they wait for it, for up to 10 s.
+- If other writes keep making a change start over, they wait for it, for up to 10 s. In a crowded,
+  busy registry it may still get 503, and can be retried.
 - `GET /trail` ignores a `has` that isn't a name, even one that's empty or, like `%FC`, isn't UTF-8.
   It never respells one, and a repeat adds nothing. All of those count toward the 100. More is a
   400, and so is a `has` with a `%` that two hex digits don't follow.

@@ -1,5 +1,7 @@
 # Reviews
 
+The owner has decided every case in the two reviews of 2027-01-07. NOTES.md has today's rules.
+
 ## 2027-01-07, at da99cdd: no bug found
 
 **Tried,** on the running server with Postgres:
