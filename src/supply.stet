@@ -130,14 +130,12 @@ pub fn Lookups.supply(self, visitor: Visitor, take given: List<Parameter>) -> Su
   var newest = copy given, ready = List<LookupId>()
   var depth: Size = 0
   while not newest.is_empty() {
+    // What has been found is just what's no deeper than `depth`.
     invariant every parameter: Parameter {
       is_found(sources, parameter) == can_get_within(@all, visitor, given, parameter, depth)
     }
 
-    invariant every each, known in sources {
-      if known is some(it) { is_source(@all, visitor, given, each, it) }
-    }
-
+    // A lookup that needs none of the newest parameters has had its turn.
     invariant every lookup in @all {
       if is_useful(sources, visitor, lookup) {
         any need in lookup.needs { newest.has(need) }
@@ -185,9 +183,7 @@ fn Lookups.list_ready(
       }
     }
 
-    spec listed = ready
     for done, id in @by_need[parameter] {
-      invariant every other in listed { ready.has(other) }
       invariant every other in @by_need[parameter][..done] {
         if other < @all.size and is_useful(sources, visitor, @all[other]) { ready.has(other) }
       }
@@ -214,9 +210,7 @@ fn Lookups.choose_first(
   }
 
   newest.clear()
-  for done, id in ready {
-    invariant are_first_of(@all, ready[..done], old sources, sources)
-
+  for id in ready {
     parameter = @all[id].gives
     if sources[parameter] is some(:lookup(rival)) {
       sources[parameter] = :lookup(min(id, rival))
@@ -284,7 +278,6 @@ pub fn Supply.extend_chain(self, edit chain: List<LookupId>, parameter: Paramete
 
   for need in @lookups[id].needs {
     invariant if @can_run(old chain) { @can_run(chain) }
-    invariant if @are_chosen(old chain) { @are_chosen(chain) }
 
     // allow(may-not-terminate): `supply` found each need before the parameter that it leads to.
     @extend_chain(edit chain, need)

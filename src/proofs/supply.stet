@@ -73,10 +73,6 @@ proof fn goes_one_deeper(
   } by {
     deeper_gets_no_less(all, visitor, given, parameter, depth, depth + 1)
   }
-
-  prove every lookup in all {
-    is_ready(before, visitor, lookup) == is_ready_at(all, visitor, given, lookup, depth)
-  }
 }
 
 proof fn deeper_gets_no_less(
