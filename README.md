@@ -22,7 +22,7 @@ a monitor ask again before it acts.
 A build from before private lookups would give them to signed-out visitors. It won't start on a
 database that this one has opened, but one that's already running goes on, so stop those first.
 A build from before deleted links kept their names does start, but it neither keeps nor respects
-those names, takes a bare id as an approval, and settles ties its own way. Don't run one beside this.
+those names, takes a bare id as an approval, and settles ties its own way. So stop those too.
 
 ### If a platform token leaks
 
@@ -99,8 +99,8 @@ Only the platform team can go ahead, by sending back three fields of each row:
       {"link_id":1,"visitor":"signed_out","after":"stranded"}]}'
 
 An entry covers that link and visitor's row, unless its `after` has since become worse. So
-`stranded` covers `sign_in_first`, but not the reverse. The body may be 1 MiB, and the largest impact
-takes up to 800 KB without spaces.
+`stranded` covers `sign_in_first`, but not the reverse. The body may be 1 MiB, and approving the
+largest impact takes up to 800 KB without spaces.
 
 A lookup is changed or removed in the same way:
 
