@@ -162,16 +162,16 @@ src/rules.stet states the rules by name. The numbers below are those of the rule
 - Each parent is the first one from which the trail could have been finished, and a trail is found
   whenever there is one. For a signed-out visitor, that counts public lookups alone. (4)
 - A visitor is told `sign_in_first` just when the link's screen can't be shown while they're signed
-  out, and signing in would get them a trail. Where `back` would lead has no part in that. (13)
+  out, and signing in would get them a trail. Where `back` would lead has no part in that.
 - A stranded visitor is given the right `reason`, and just the parameters that would be `missing`
   even after signing in.
 - `back` ends at home, has no screen twice, and never has the link's own. It has no private screen
-  or lookup, and its screens get their parameters as a trail's do. (12)
+  or lookup, and its screens get their parameters as a trail's do. (11)
 - `back` takes the first parent that's workable while signed out, each time, or is `home` alone if
   the link's screen has none. Its screens are the rest of the signed-in trail whenever all of those
   can be shown while signed out.
 - Until some lookup is private, both kinds of visitor can get the same parameters, and only a
-  private screen has anyone sign in. (11)
+  private screen has anyone sign in.
 
 **Proved** about published links (6). A change strands a visitor if they lose their trail, even
 where signing in would get them one, or if they could have signed in for one and no longer can.
@@ -218,11 +218,11 @@ name a screen or a lookup, allows one open proposal for each, and stores no toke
   of refusals for registering and deleting a lookup.
 - That a proposal for a lookup has no bearing on a screen with the same name.
 - That a private lookup never changes which chain a signed-out trail takes, and that a signed-in one
-  takes the chain that it would if all were public (11).
+  takes the chain that it would if all were public.
 - That `back` keeps the signed-in trail's chains of lookups, if those are public.
 - Who may read and change what (7). Every route is tried as a feature team and as an app.
 - That a removed screen's name stays with its team (9). Drawn teams register and remove one in turn.
-- That a deleted link's name does too (15). Drawn teams publish and delete one in turn.
+- That a deleted link's name does too (9). Drawn teams publish and delete one in turn.
 - That a token ends when it's replaced (8). Every route is tried with one that's replaced while the
   request's body arrives. A transaction that has already begun may still finish.
 - That the steps for a leaked token end every token that its holder made. Their teams are drawn.
@@ -231,7 +231,7 @@ name a screen or a lookup, allows one open proposal for each, and stores no toke
 - That `/healthz` follows a database that refuses, drops or stalls connections, in scenes and on
   the built program (test/outage.py).
 - That the registry has its lookups in the order they were registered. Drawn ones come and go.
-- That the order of a link's parameters changes nothing in its answer (14). Drawn links are asked
+- That the order of a link's parameters changes nothing in its answer (10). Drawn links are asked
   for in every order.
 - That no lookup is run twice, and that no request panics or runs too long. With every quota full
   and every trail 1,000 screens long, a trail or a `back` takes 30 to 40 ms, and checking a change
