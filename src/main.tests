@@ -2,152 +2,33 @@
 import json
 import keys { FakeKeys }
 import sql
-import tasks
 import server/access_test { Customer }
 import server/db { Schema }
-import server/scenarios { Reply, TestClient, anonymous, as_user }
+import server/scenarios { Reply, TestClient, anonymous }
 import server/test_db
 import ./answers
 import ./mall
 import ./plain { DrawnLookup, DrawnScreen, Letter, Letters, Place }
 import ./registry { Link, Lookup, Registry, Screen }
 import ./trails { Visitor }
+import ./scenes/replies {
+  back_in, back_to_shop, links_in, listed_lookups, rows_in, screens_in, steps_in, steps_of,
+  stranded_in, told, trail_of, unknown_screen,
+}
+import ./scenes/requests {
+  Entry, add_lookup, add_screen, add_team, admin_token, any_harm_to, apply, ask, lookup_replacement,
+  platform, propose, propose_for_lookup, publish, removal, remove_screen, replacement,
+  seen_in_impact, with_new_token, with_token,
+}
+import ./scenes/set_ups { set_up_shop, set_up_tracking }
 
 with scenarios
-
-const admin_token: Str = "the admin's token for tests"
 
 // The test database accepts any client, so its password is empty.
 with Keys, KeyChecks =
   FakeKeys.with_keys([("DATABASE_URL", "".bytes), ("ADMIN_TOKEN", admin_token.bytes)])
 
 fn with_server(scene: fn()) { test_db.run(main, database.Migrations.steps, scene) }
-
-fn with_token(name: Str, token: Str) -> TestClient {
-  as_user(name).with_header("authorization", "Bearer {token}")
-}
-
-fn platform() -> TestClient { with_token("platform", admin_token) }
-
-fn with_new_token(team: Str) -> TestClient {
-  with_token(team, platform().post("/teams/{team}/token", "").text_at("token"))
-}
-
-fn add_team(name: Str, role: Str = "feature") -> TestClient {
-  body = json.object().put("name", name).put("role", role).finish()
-  expect platform().post("/teams", body).status() == 201
-  with_new_token(name)
-}
-
-fn definition(
-  parents: List<Text>,
-  requires: List<Text> = [],
-  is_private: Bool = false,
-) -> json.Writer {
-  json.object().put("is_private", is_private).put("requires", requires).put("parents", parents)
-}
-
-fn add_screen(
-  team: TestClient,
-  name: Str,
-  parents: List<Text>,
-  requires: List<Text> = [],
-  is_private: Bool = false,
-) -> Reply {
-  team.post("/screens", definition(parents, requires, is_private).put("name", name).finish())
-}
-
-// `is_private` is left out if it's none.
-fn add_lookup(
-  team: TestClient,
-  name: Str,
-  needs: List<Text>,
-  gives: Str,
-  is_private: Bool? = none,
-) -> Reply {
-  var body = json.object().put("name", name).put("needs", needs).put("gives", gives)
-  if is_private is some(said) { body = body.put("is_private", said) }
-  team.post("/lookups", body.finish())
-}
-
-fn publish(team: TestClient, name: Str, screen: Str, parameters: List<Text> = []) -> Reply {
-  team.post(
-    "/links",
-    json.object().put("name", name).put("screen", screen).put("parameters", parameters).finish(),
-  )
-}
-
-const removal: Str = `{"action":"remove"}`
-
-fn replacement(parents: List<Text>, requires: List<Text> = [], is_private: Bool = false) -> Text {
-  definition(parents, requires, is_private).put("action", "replace").finish()
-}
-
-fn propose(team: TestClient, screen: Str, change: Str) -> Reply {
-  team.post("/proposals", "\{\"screen\":{json.quote(screen)},\"change\":{change}}")
-}
-
-fn lookup_replacement(needs: List<Text>, gives: Str, is_private: Bool) -> Text {
-  fields = json.object().put("action", "replace").put("is_private", is_private)
-  fields.put("needs", needs).put("gives", gives).finish()
-}
-
-fn propose_for_lookup(team: TestClient, lookup: Str, change: Str) -> Reply {
-  team.post("/proposals", "\{\"lookup\":{json.quote(lookup)},\"change\":{change}}")
-}
-
-data Entry is json.Json { link_id: Int, visitor: Visitor, after: Text }
-
-// What goes in `strand` to approve any harm to these links.
-fn any_harm_to(link_ids: [Int]) -> List<Entry> {
-  link_ids.flat_map(link_id => Visitor.all.map(visitor => Entry {
-    link_id,
-    visitor,
-    after: "stranded",
-  }))
-}
-
-fn apply(team: TestClient, id: Int, strand: List<Entry> = []) -> Reply {
-  team.post("/proposals/{id}/apply", json.object().put("strand", strand).finish())
-}
-
-// What goes in `strand` to approve all that a proposal would strand now.
-fn seen_in_impact(id: Int) -> List<Entry> {
-  json.decode<List<Entry>>(platform().get("/proposals/{id}/impact").json_at("stranded"))
-}
-
-// Proposes to remove a screen and applies that, approving whatever it strands.
-fn remove_screen(team: TestClient, name: Str) -> Reply {
-  id = propose(team, name, removal).int_at("id")
-  apply(team, id, seen_in_impact(id))
-}
-
-// The orders team has a private screen, whose parent belongs to the shops team.
-fn set_up_shop() -> (TestClient, TestClient) {
-  (orders, shops) = (add_team("orders"), add_team("shops"))
-  expect add_screen(shops, "shop", ["home"], ["shop_id"]).status() == 201
-  expect add_screen(orders, "order", ["shop"], ["order_id"], is_private: true).status() == 201
-  expect add_screen(orders, "tracking", ["order", "shop"], ["order_id"]).status() == 201
-  expect add_lookup(orders, "shop_of_order", ["order_id"], "shop_id").status() == 201
-  (orders, shops)
-}
-
-// The screens of a reply's trail, or else its outcome.
-fn screens_in(reply: Reply) -> Text {
-  if reply.text_at("outcome") != "trail" { return reply.text_at("outcome") }
-  List.filled_by(reply.int_at("steps.size"), at => reply.text_at("steps.{at}.screen")).join(" ")
-}
-
-const unknown_screen: Str = `{"outcome":"stranded","reason":"unknown_screen","missing":[]}`
-
-const back_to_shop: Text = `{"outcome":"sign_in_first","back":[`
-  + `{"screen":"shop","requires":["shop_id"],`
-  + `"lookups":[{"name":"shop_of_order","needs":["order_id"],"gives":"shop_id"}]},`
-  + `{"screen":"home","requires":[],"lookups":[]}]}`
-
-fn trail_of(link: Str, visitor: Str = "signed_in") -> Text {
-  screens_in(platform().get("/links/{link}/trail?visitor={visitor}"))
-}
 
 // ## Teams
 
@@ -810,57 +691,7 @@ test "an entry of `strand` is exactly a row's `link_id`, `visitor` and `after`" 
   })
 }
 
-// The name, id and team in each row of an impact or a refusal.
-fn links_in(report: Reply) -> List<Text> {
-  List.filled_by(report.int_at("stranded.size"), at => {
-    ["link", "link_id", "team"].map(field => report.text_at("stranded.{at}.{field}")).join(" ")
-  })
-}
-
 // ## Private lookups
-
-// Returns the orders and shops teams. Only `account` is private, and by default `shop_of_order`.
-fn set_up_tracking(is_private: Bool = true) -> (TestClient, TestClient) {
-  (orders, shops) = (add_team("orders"), add_team("shops"))
-  expect add_screen(shops, "shop", ["home"], ["shop_id"]).status() == 201
-  expect add_screen(shops, "offer", ["home"], ["shop_id", "coupon"]).status() == 201
-  expect add_screen(orders, "account", ["home"], is_private: true).status() == 201
-  expect add_screen(orders, "tracking", ["shop", "home"], ["order_id"]).status() == 201
-  expect add_screen(orders, "label", ["shop"], ["order_id"]).status() == 201
-  expect add_screen(orders, "refund", ["account"], ["shop_id"]).status() == 201
-  expect add_lookup(orders, "shop_of_order", ["order_id"], "shop_id", is_private).status() == 201
-  (orders, shops)
-}
-
-// Each screen of a reply's `steps` or `back`, with its lookups in brackets.
-fn steps_in(reply: Reply, field: Str) -> Text {
-  List
-    .filled_by(reply.int_at("{field}.size"), at => {
-      lookups = json.decode<List<Lookup>>(reply.json_at("{field}.{at}.lookups"))
-      names = lookups.map(lookup => copy lookup.name).join(" ")
-      "{reply.text_at("{field}.{at}.screen")}[{names}]"
-    })
-    .join(" ")
-}
-
-// What a link that carries `order_id` gets.
-fn told(screen: Str, visitor: Visitor, more: Str = "") -> Text {
-  reply = platform().get("/trail?screen={screen}&has=order_id{more}&visitor={visitor.name}")
-  match reply.text_at("outcome") {
-    "stranded" => "{reply.text_at("reason")} {reply.json_at("missing")}"
-    "trail" => steps_in(reply, "steps")
-    else => reply.text_at("outcome")
-  }
-}
-
-// Each lookup's name, its team, and whether it's private.
-fn listed_lookups() -> List<Text> {
-  listed = platform().get("/lookups")
-  List.filled_by(listed.int_at("items.size"), at => {
-    names = ["name", "team"].map(field => listed.text_at("items.{at}.{field}")).join(" ")
-    "{names} {listed.json_at("items.{at}.is_private")}"
-  })
-}
 
 test "only a signed-in trail runs a private lookup, which is shown like any other" {
   with_server(() => {
@@ -913,14 +744,6 @@ test "a visitor is asked to sign in for a private lookup only if the link's own 
     // Signing in would show this screen, but lead nowhere.
     expect add_screen(orders, "voucher", ["offer"], ["shop_id"]).status() == 201
     for visitor in Visitor.all { expect told("voucher", visitor) == "no_way_home []" }
-  })
-}
-
-// The rows of an impact or a refusal.
-fn rows_in(report: Reply) -> List<Text> {
-  json.decode<List<impact.Stranding>>(report.json_at("stranded")).map(row => {
-    why = row.why.map(why => ", {why.reason.name} [{why.missing.join(" ")}]") else ""
-    "{row.link} {row.visitor.name}: {row.before.name} to {row.after.name}{why}"
   })
 }
 
@@ -1138,16 +961,6 @@ fn set_up_basket() -> TestClient {
   orders
 }
 
-fn ask(screen: Str, has: List<Text> = [], visitor: Visitor = :signed_out) -> Reply {
-  query = has.map(name => "&has={name}").join("")
-  platform().get("/trail?screen={screen}&visitor={visitor.name}{query}")
-}
-
-fn back_in(reply: Reply) -> Text {
-  expect reply.text_at("outcome") == "sign_in_first"
-  steps_in(reply, "back")
-}
-
 test "back from the sign-in screen leads where it would have from the link's own screen" {
   with_server(() => {
     _ = set_up_basket()
@@ -1260,13 +1073,6 @@ test "an impact's rows have no `back`" {
 }
 
 // ## Ties between lookups
-
-// The steps of a published link's trail, signed in and then signed out.
-fn steps_of(link: Str) -> List<Text> {
-  Visitor.all.map(visitor => {
-    steps_in(platform().get("/links/{link}/trail?visitor={visitor.name}"), "steps")
-  })
-}
 
 test "a link keeps its lookup when another is registered that's no shallower" {
   with_server(() => {
@@ -1675,13 +1481,6 @@ fn Model.worse_off(self, changed: Registry) -> List<(Int, Text, Visitor)> {
     Visitor.all
       .filter(visitor => plain.is_worse_off(@app, changed, @published[name], visitor))
       .map(visitor => (@id_of(name), copy name, visitor))
-  })
-}
-
-fn stranded_in(reply: Reply) -> List<(Int, Text, Visitor)> {
-  List.filled_by(reply.int_at("stranded.size"), at => {
-    visitor = Visitor.from_name(reply.text_at("stranded.{at}.visitor")) else panic("not a visitor")
-    (reply.int_at("stranded.{at}.link_id"), reply.text_at("stranded.{at}.link"), visitor)
   })
 }
 

@@ -1,0 +1,92 @@
+// Reads what the server says, in forms that are short enough for a scene to spell out.
+import json
+import server/scenarios { Reply }
+import ../impact
+import ../registry { Lookup }
+import ../trails { Visitor }
+import ./requests { platform }
+
+// ## Answers
+
+// The screens of a reply's trail, or else its outcome.
+pub fn screens_in(reply: Reply) -> Text {
+  if reply.text_at("outcome") != "trail" { return reply.text_at("outcome") }
+  List.filled_by(reply.int_at("steps.size"), at => reply.text_at("steps.{at}.screen")).join(" ")
+}
+
+// Each screen of a reply's `steps` or `back`, with its lookups in brackets.
+pub fn steps_in(reply: Reply, field: Str) -> Text {
+  List
+    .filled_by(reply.int_at("{field}.size"), at => {
+      lookups = json.decode<List<Lookup>>(reply.json_at("{field}.{at}.lookups"))
+      names = lookups.map(lookup => copy lookup.name).join(" ")
+      "{reply.text_at("{field}.{at}.screen")}[{names}]"
+    })
+    .join(" ")
+}
+
+pub fn back_in(reply: Reply) -> Text {
+  expect reply.text_at("outcome") == "sign_in_first"
+  steps_in(reply, "back")
+}
+
+pub fn trail_of(link: Str, visitor: Str = "signed_in") -> Text {
+  screens_in(platform().get("/links/{link}/trail?visitor={visitor}"))
+}
+
+// The steps of a published link's trail, signed in and then signed out.
+pub fn steps_of(link: Str) -> List<Text> {
+  Visitor.all.map(visitor => {
+    steps_in(platform().get("/links/{link}/trail?visitor={visitor.name}"), "steps")
+  })
+}
+
+// What a link that carries `order_id` gets.
+pub fn told(screen: Str, visitor: Visitor, more: Str = "") -> Text {
+  reply = platform().get("/trail?screen={screen}&has=order_id{more}&visitor={visitor.name}")
+  match reply.text_at("outcome") {
+    "stranded" => "{reply.text_at("reason")} {reply.json_at("missing")}"
+    "trail" => steps_in(reply, "steps")
+    else => reply.text_at("outcome")
+  }
+}
+
+pub const unknown_screen: Str = `{"outcome":"stranded","reason":"unknown_screen","missing":[]}`
+
+pub const back_to_shop: Text = `{"outcome":"sign_in_first","back":[`
+  + `{"screen":"shop","requires":["shop_id"],`
+  + `"lookups":[{"name":"shop_of_order","needs":["order_id"],"gives":"shop_id"}]},`
+  + `{"screen":"home","requires":[],"lookups":[]}]}`
+
+// ## Lists and reports
+
+// Each lookup's name, its team, and whether it's private.
+pub fn listed_lookups() -> List<Text> {
+  listed = platform().get("/lookups")
+  List.filled_by(listed.int_at("items.size"), at => {
+    names = ["name", "team"].map(field => listed.text_at("items.{at}.{field}")).join(" ")
+    "{names} {listed.json_at("items.{at}.is_private")}"
+  })
+}
+
+// The rows of an impact or a refusal.
+pub fn rows_in(report: Reply) -> List<Text> {
+  json.decode<List<impact.Stranding>>(report.json_at("stranded")).map(row => {
+    why = row.why.map(why => ", {why.reason.name} [{why.missing.join(" ")}]") else ""
+    "{row.link} {row.visitor.name}: {row.before.name} to {row.after.name}{why}"
+  })
+}
+
+// The name, id and team in each row of an impact or a refusal.
+pub fn links_in(report: Reply) -> List<Text> {
+  List.filled_by(report.int_at("stranded.size"), at => {
+    ["link", "link_id", "team"].map(field => report.text_at("stranded.{at}.{field}")).join(" ")
+  })
+}
+
+pub fn stranded_in(reply: Reply) -> List<(Int, Text, Visitor)> {
+  List.filled_by(reply.int_at("stranded.size"), at => {
+    visitor = Visitor.from_name(reply.text_at("stranded.{at}.visitor")) else panic("not a visitor")
+    (reply.int_at("stranded.{at}.link_id"), reply.text_at("stranded.{at}.link"), visitor)
+  })
+}
