@@ -12,13 +12,13 @@ import ./plain { DrawnLookup, DrawnScreen, Letter, Letters, Place }
 import ./registry { Link, Lookup, Registry, Screen }
 import ./trails { Visitor }
 import ./scenes/replies {
-  back_in, back_to_shop, links_in, listed_lookups, rows_in, screens_in, steps_in, steps_of,
-  stranded_in, told, trail_of, unknown_screen,
+  answer_in, back_in, back_to_shop, links_in, listed_lookups, rows_in, screens_in, steps_of,
+  stranded_in, trail_of, unknown_screen,
 }
 import ./scenes/requests {
-  Entry, add_lookup, add_screen, add_team, admin_token, any_harm_to, apply, ask, lookup_replacement,
-  platform, propose, propose_for_lookup, publish, removal, remove_screen, replacement,
-  seen_in_impact, with_new_token, with_token,
+  Entry, add_lookup, add_screen, add_team, admin_token, any_harm_to, apply, ask, ask_for_link,
+  lookup_replacement, platform, propose, propose_for_lookup, publish, removal, remove_screen,
+  replacement, seen_in_impact, with_new_token, with_token,
 }
 import ./scenes/set_ups { set_up_shop, set_up_tracking }
 
@@ -195,7 +195,7 @@ test "another team can't put a screen where a removed one was" {
     expect ads.get("/links/bill/trail?visitor=signed_out").body == unknown_screen
 
     expect add_screen(orders, "invoice", ["home"], is_private: true).status() == 201
-    expect trail_of("bill") == "invoice home" and trail_of("bill", "signed_out") == "sign_in_first"
+    expect trail_of("bill") == "invoice home" and trail_of("bill", :signed_out) == "sign_in_first"
   })
 }
 
@@ -274,33 +274,27 @@ test "an app is told why a link has no trail" {
   })
 }
 
-// Each value goes into the query as it is.
-fn ask_for_product(visitor: Visitor, has: [Text]) -> Reply {
-  query = has.map(value => "&has={value}").join("")
-  platform().get("/trail?screen=product&visitor={visitor.name}{query}")
-}
-
 test "an app may pass on up to 100 parameters, whatever they're called" {
   with_server(() => {
     shops = add_team("shops")
     expect add_screen(shops, "product", ["home"], ["product_id"]).status() == 201
     for visitor in Visitor.all {
-      mixed = ask_for_product(visitor, ["utm.source", "product_id", "", "product_id", "tags%5B%5D"])
+      mixed = ask("product", ["utm.source", "product_id", "", "product_id", "tags%5B%5D"], visitor)
       expect mixed.status() == 200 and screens_in(mixed) == "product home"
 
       hundred = List.filled_by(99, at => "x{at + 1}") + ["product_id"]
-      expect screens_in(ask_for_product(visitor, hundred)) == "product home"
+      expect screens_in(ask("product", hundred, visitor)) == "product home"
       for one_more in ["x100", "product_id", "utm.source", ""] {
-        expect ask_for_product(visitor, hundred + [copy one_more]).status() == 400
+        expect ask("product", hundred + [copy one_more], visitor).status() == 400
       }
 
       for misspelled in ["Product_id", "+product_id", "product_id%00", "product_id%FF"] {
-        expect ask_for_product(visitor, [copy misspelled]).body
+        expect ask("product", [copy misspelled], visitor).body
           == `{"outcome":"stranded","reason":"missing_parameters","missing":["product_id"]}`
       }
 
       for malformed in ["%", "%4", "%zz"] {
-        expect ask_for_product(visitor, ["product_id", copy malformed]).status() == 400
+        expect ask("product", ["product_id", copy malformed], visitor).status() == 400
       }
     }
   })
@@ -366,7 +360,7 @@ test "a published link has a trail until its own team takes it down" {
     expect shops.get("/links").json_at("items")
       == `[{"id":1,"name":"receipt","team":"orders","screen":"order","parameters":["order_id"]}]`
     expect trail_of("receipt") == "order shop home"
-    expect trail_of("receipt", "signed_out") == "sign_in_first"
+    expect trail_of("receipt", :signed_out) == "sign_in_first"
 
     expect shops.delete("/links/receipt").status() == 403
     expect orders.delete("/links/receipt").status() == 204
@@ -514,11 +508,11 @@ test "a screen that's made private leaves signed-out trails, as its impact said 
         + `{"link":"sale","link_id":1,"team":"shops","visitor":"signed_out","before":"trail",`
         + `"after":"sign_in_first"}]`
     expect apply(shops, id).json_at("stranded") == stranded
-    expect trail_of("parcel", "signed_out") == "tracking shop home"
+    expect trail_of("parcel", :signed_out) == "tracking shop home"
 
     expect apply(platform(), id, seen_in_impact(id)).status() == 204
-    expect trail_of("parcel", "signed_out") == "stranded"
-    expect trail_of("sale", "signed_out") == "sign_in_first"
+    expect trail_of("parcel", :signed_out) == "stranded"
+    expect trail_of("sale", :signed_out) == "sign_in_first"
     expect trail_of("parcel") == "tracking order shop home"
   })
 }
@@ -609,7 +603,7 @@ test "approving a link doesn't approve the next one to have its name" {
     }
 
     expect apply(platform(), id, any_harm_to([first, second, 0, -1])).status() == 204
-    expect platform().get("/links/promo/trail?visitor=signed_in").body == unknown_screen
+    expect ask_for_link("promo", :signed_in).body == unknown_screen
   })
 }
 
@@ -662,7 +656,7 @@ test "approving a dead end covers having to sign in, but only for the same visit
     expect rows_in(refused) == ["promo signed_out: trail to sign_in_first"]
     expect apply(platform(), id, [signed_in, signed_out, signed_out]).status() == 204
     expect trail_of("promo") == "sale hub home"
-    expect trail_of("promo", "signed_out") == "sign_in_first"
+    expect trail_of("promo", :signed_out) == "sign_in_first"
   })
 }
 
@@ -696,10 +690,12 @@ test "an entry of `strand` is exactly a row's `link_id`, `visitor` and `after`" 
 test "only a signed-in trail runs a private lookup, which is shown like any other" {
   with_server(() => {
     _ = set_up_tracking()
-    expect told("tracking", :signed_in) == "tracking[] shop[shop_of_order] home[]"
-    expect told("tracking", :signed_out) == "tracking[] home[]"
-    expect told("tracking", :signed_out, "&has=shop_id") == "tracking[] shop[] home[]"
-    signed_in = platform().get("/trail?screen=tracking&has=order_id&visitor=signed_in")
+    expect answer_in(ask("tracking", ["order_id"], :signed_in))
+      == "tracking[] shop[shop_of_order] home[]"
+    expect answer_in(ask("tracking", ["order_id"], :signed_out)) == "tracking[] home[]"
+    expect answer_in(ask("tracking", ["order_id", "shop_id"], :signed_out))
+      == "tracking[] shop[] home[]"
+    signed_in = ask("tracking", ["order_id"], :signed_in)
     expect signed_in.json_at("steps.1.lookups")
       == `[{"name":"shop_of_order","needs":["order_id"],"gives":"shop_id"}]`
   })
@@ -715,13 +711,15 @@ test "a signed-out trail takes a deeper chain if that one is public" {
       "shop_of_order orders true",
       "shop_of_parcel orders false",
     ]
-    expect told("tracking", :signed_in) == "tracking[] shop[shop_of_order] home[]"
-    expect told("tracking", :signed_out) == "tracking[] shop[parcel_of_order shop_of_parcel] home[]"
+    expect answer_in(ask("tracking", ["order_id"], :signed_in))
+      == "tracking[] shop[shop_of_order] home[]"
+    expect answer_in(ask("tracking", ["order_id"], :signed_out))
+      == "tracking[] shop[parcel_of_order shop_of_parcel] home[]"
 
     private = lookup_replacement(["order_id"], "parcel_id", true)
     id = propose_for_lookup(orders, "parcel_of_order", private).int_at("id")
     expect apply(orders, id).status() == 204
-    expect told("tracking", :signed_out) == "tracking[] home[]"
+    expect answer_in(ask("tracking", ["order_id"], :signed_out)) == "tracking[] home[]"
   })
 }
 
@@ -730,20 +728,22 @@ test "a visitor is asked to sign in for a private lookup only if the link's own 
     (orders, _) = set_up_tracking()
     expect publish(orders, "reorder", "shop", ["order_id"]).status() == 201
     expect trail_of("reorder") == "shop home"
-      and trail_of("reorder", "signed_out") == "sign_in_first"
+      and trail_of("reorder", :signed_out) == "sign_in_first"
 
-    expect told("label", :signed_in) == "label[] shop[shop_of_order] home[]"
-    expect told("label", :signed_out) == "no_way_home []"
+    expect answer_in(ask("label", ["order_id"], :signed_in)) == "label[] shop[shop_of_order] home[]"
+    expect answer_in(ask("label", ["order_id"], :signed_out)) == "no_way_home []"
     refused = publish(orders, "print", "label", ["order_id"])
     expect refused.status() == 422 and refused.text_at("code") == "stranded"
 
     for visitor in Visitor.all {
-      expect told("offer", visitor) == `missing_parameters ["coupon"]`
+      expect answer_in(ask("offer", ["order_id"], visitor)) == `missing_parameters ["coupon"]`
     }
 
     // Signing in would show this screen, but lead nowhere.
     expect add_screen(orders, "voucher", ["offer"], ["shop_id"]).status() == 201
-    for visitor in Visitor.all { expect told("voucher", visitor) == "no_way_home []" }
+    for visitor in Visitor.all {
+      expect answer_in(ask("voucher", ["order_id"], visitor)) == "no_way_home []"
+    }
   })
 }
 
@@ -753,7 +753,7 @@ test "a public lookup isn't registered if a visitor who could have signed in wou
   with_server(() => {
     (orders, shops) = set_up_tracking()
     expect publish(orders, "claim", "refund", ["order_id"]).status() == 201
-    expect trail_of("claim", "signed_out") == "sign_in_first"
+    expect trail_of("claim", :signed_out) == "sign_in_first"
     for team in [shops, platform()] {
       refused = add_lookup(team, "shop_by_order", ["order_id"], "shop_id", each(none, false))
       expect refused.status() == 409 and refused.text_at("code") == "would_strand"
@@ -764,13 +764,13 @@ test "a public lookup isn't registered if a visitor who could have signed in wou
     expect add_lookup(shops, "shop_of_order", ["order_id"], "shop_id").text_at("code")
       == "name_taken"
     expect add_lookup(shops, "shop_by_order", ["order_id"], "shop_id", true).status() == 201
-    expect trail_of("claim", "signed_out") == "sign_in_first"
+    expect trail_of("claim", :signed_out) == "sign_in_first"
 
     public = lookup_replacement(["order_id"], "shop_id", false)
     id = propose_for_lookup(shops, "shop_by_order", public).int_at("id")
     expect rows_in(shops.get("/proposals/{id}/impact")) == [claim_is_stranded]
     expect apply(platform(), id, seen_in_impact(id)).status() == 204
-    expect trail_of("claim", "signed_out") == "stranded"
+    expect trail_of("claim", :signed_out) == "stranded"
   })
 }
 
@@ -782,7 +782,7 @@ test "a public lookup may be registered for a link that was stranded already" {
     expect apply(platform(), id, seen_in_impact(id)).status() == 204
     expect add_lookup(shops, "sku_of_order", ["order_id"], "sku").status() == 201
     expect trail_of("claim") == "refund account home"
-      and trail_of("claim", "signed_out") == "stranded"
+      and trail_of("claim", :signed_out) == "stranded"
   })
 }
 
@@ -820,7 +820,7 @@ test "a lookup is only made private if the platform team approves each link that
 
     expect apply(platform(), id, any_harm_to([print, reorder])).status() == 204
     expect listed_lookups() == ["shop_of_order orders true"]
-    expect trail_of("parcel", "signed_out") == "tracking home"
+    expect trail_of("parcel", :signed_out) == "tracking home"
   })
 }
 
@@ -964,19 +964,20 @@ fn set_up_basket() -> TestClient {
 test "back from the sign-in screen leads where it would have from the link's own screen" {
   with_server(() => {
     _ = set_up_basket()
-    expect ask("order", ["order_id"]).body == back_to_shop
-    expect back_in(ask("order", ["order_id", "shop_id"])) == "shop[] home[]"
-    expect back_in(ask("account")) == "home[]"
-    expect back_in(ask("tracking", ["order_id"])) == "help[] home[]"
+    expect ask("order", ["order_id"], :signed_out).body == back_to_shop
+    expect back_in(ask("order", ["order_id", "shop_id"], :signed_out)) == "shop[] home[]"
+    expect back_in(ask("account", [], :signed_out)) == "home[]"
+    expect back_in(ask("tracking", ["order_id"], :signed_out)) == "help[] home[]"
   })
 }
 
 test "back from the sign-in screen takes the first workable parent" {
   with_server(() => {
     _ = set_up_basket()
-    expect back_in(ask("basket")) == "help[] home[]"
-    expect back_in(ask("basket", ["coupon"])) == "help[] home[]"
-    expect back_in(ask("basket", ["coupon", "order_id"])) == "offer[] shop[shop_of_order] home[]"
+    expect back_in(ask("basket", [], :signed_out)) == "help[] home[]"
+    expect back_in(ask("basket", ["coupon"], :signed_out)) == "help[] home[]"
+    expect back_in(ask("basket", ["coupon", "order_id"], :signed_out))
+      == "offer[] shop[shop_of_order] home[]"
   })
 }
 
@@ -986,11 +987,11 @@ test "back goes round a private screen, or straight home if there's no way round
     expect add_screen(orders, "terms", ["account"]).status() == 201
     expect add_screen(orders, "cards", ["account", "terms", "help"], [], true).status() == 201
     expect screens_in(ask("cards", [], :signed_in)) == "cards account home"
-    expect back_in(ask("cards")) == "help[] home[]"
+    expect back_in(ask("cards", [], :signed_out)) == "help[] home[]"
 
     expect add_screen(orders, "checkout", ["basket"], [], true).status() == 201
     expect screens_in(ask("checkout", [], :signed_in)) == "checkout basket help home"
-    expect back_in(ask("checkout")) == "home[]"
+    expect back_in(ask("checkout", [], :signed_out)) == "home[]"
     expect publish(orders, "pay", "checkout").status() == 201
   })
 }
@@ -999,12 +1000,12 @@ test "back runs no private lookup, and passes over a screen that needs one" {
   with_server(() => {
     orders = set_up_basket()
     expect add_screen(orders, "delay", ["tracking", "shop"], ["parcel_id"], true).status() == 201
-    expect back_in(ask("delay", ["order_id"])) == "shop[shop_of_order] home[]"
+    expect back_in(ask("delay", ["order_id"], :signed_out)) == "shop[shop_of_order] home[]"
 
     expect add_lookup(orders, "parcel_of_shop", ["shop_id"], "parcel_id").status() == 201
-    expect steps_in(ask("delay", ["order_id"], :signed_in), "steps")
+    expect answer_in(ask("delay", ["order_id"], :signed_in))
       == "delay[parcel_of_order] tracking[] help[] home[]"
-    expect back_in(ask("delay", ["order_id"]))
+    expect back_in(ask("delay", ["order_id"], :signed_out))
       == "tracking[shop_of_order parcel_of_shop] help[] home[]"
   })
 }
@@ -1013,9 +1014,9 @@ test "back lists the lookups that it needs, even if the link's own screen would 
   with_server(() => {
     orders = set_up_basket()
     expect add_screen(orders, "review", ["shop"], ["shop_id", "parcel_id"]).status() == 201
-    expect steps_in(ask("review", ["order_id"], :signed_in), "steps")
+    expect answer_in(ask("review", ["order_id"], :signed_in))
       == "review[shop_of_order parcel_of_order] shop[] home[]"
-    expect ask("review", ["order_id"]).body == back_to_shop
+    expect ask("review", ["order_id"], :signed_out).body == back_to_shop
   })
 }
 
@@ -1024,14 +1025,14 @@ test "back never returns to the screen that asked for signing in" {
     orders = set_up_basket()
     id = propose(orders, "help", replacement(["tracking", "basket", "home"])).int_at("id")
     expect apply(orders, id).status() == 204
-    expect back_in(ask(each("tracking", "basket"), ["order_id"])) == "help[] home[]"
+    expect back_in(ask(each("tracking", "basket"), ["order_id"], :signed_out)) == "help[] home[]"
   })
 }
 
 test "a visitor who has a trail, or is stranded, gets no `back`" {
   with_server(() => {
     _ = set_up_basket()
-    tracking = ask("tracking", ["parcel_id"])
+    tracking = ask("tracking", ["parcel_id"], :signed_out)
     expect screens_in(tracking) == "tracking help home" and not tracking.body.contains("back")
     order = ask("order", ["order_id"], :signed_in)
     expect screens_in(order) == "order shop home" and not order.body.contains("back")
@@ -1108,14 +1109,14 @@ test "each parameter comes from the first of its shallowest lookups, in a trail 
     }
 
     for (first, second) in [("order_id", "product_id"), ("product_id", "order_id")] {
-      expect steps_in(ask("shop", [first, second]), "steps") == "shop[shop_of_product] home[]"
-      expect back_in(ask("order", [first, second])) == "shop[shop_of_product] home[]"
+      expect answer_in(ask("shop", [first, second], :signed_out)) == "shop[shop_of_product] home[]"
+      expect back_in(ask("order", [first, second], :signed_out)) == "shop[shop_of_product] home[]"
     }
 
-    expect steps_in(ask("shop", ["user_id"]), "steps")
+    expect answer_in(ask("shop", ["user_id"], :signed_out))
       == "shop[parcel_of_user shop_of_parcel] home[]"
     expect add_lookup(shops, "shop_of_user", ["user_id"], "shop_id").status() == 201
-    expect steps_in(ask("shop", ["user_id"]), "steps") == "shop[shop_of_user] home[]"
+    expect answer_in(ask("shop", ["user_id"], :signed_out)) == "shop[shop_of_user] home[]"
   })
 }
 
@@ -1207,7 +1208,7 @@ test "a link that's published as a public lookup is registered isn't stranded" {
     })
 
     expect statuses == [201, 422]
-      or (statuses == [409, 201] and trail_of("claim", "signed_out") == "sign_in_first")
+      or (statuses == [409, 201] and trail_of("claim", :signed_out) == "sign_in_first")
   })
 }
 
@@ -1233,7 +1234,7 @@ test "of two lookups that tie and are registered at once, the first to be run st
     answered = simulate(only: [], () => tasks.map_index(2, at => {
       expect add_lookup(teams[at], "shop{at}", ["order_id"], "shop_id", is_private[at]).status()
         == 201
-      told("shop", :signed_in)
+      answer_in(ask("shop", ["order_id"], :signed_in))
     }))
 
     expect answered[0] == answered[1]
@@ -1407,7 +1408,7 @@ test "/healthz says 503 while the database is down, and 200 once it's back" {
 
     scenarios.set_peer("sql", :ok)
     expect health_turns(200)
-    expect screens_in(platform().get("/trail?screen=home&visitor=signed_out")) == "home"
+    expect screens_in(ask("home", [], :signed_out)) == "home"
   })
 }
 
@@ -1705,7 +1706,7 @@ fn Model.expect_server_agrees(self) {
   for name, link in @published {
     for visitor in Visitor.all {
       trail = plain.trail(@app, link, visitor).map(found => found.join(" "))
-      reply = platform().get("/links/{name}/trail?visitor={visitor.name}")
+      reply = ask_for_link(name, visitor)
       expect screens_in(reply) == (trail else plain.outcome(@app, link, visitor))
       steps = match json.decode<answers.Answer>(reply.body) {
         :stranded(_) => continue
@@ -1932,7 +1933,7 @@ test "links that were published before there were ids each get their own" {
     expect publish(platform(), "new", "shop").status() == 201
     listed = platform().get("/links")
     expect Set.of(List.filled_by(3, at => listed.int_at("items.{at}.id"))).size == 3
-    expect trail_of(each("promo", "sale"), each("signed_in", "signed_out")) == "shop home"
+    expect trail_of(each("promo", "sale"), each(Visitor.all)) == "shop home"
   })
 }
 
@@ -1979,7 +1980,7 @@ test "an older build's lookups are public, and its proposals read and apply as t
   test_db.run(main, database.Migrations.steps[..9], inserts: [rows_before_private_lookups], () => {
     orders = with_new_token("orders")
     expect listed_lookups() == ["shop_of_order orders false"]
-    for visitor in Visitor.all { expect trail_of("print", visitor.name) == "label shop home" }
+    for visitor in Visitor.all { expect trail_of("print", visitor) == "label shop home" }
 
     expect orders.get("/proposals/1").body
       == `{"id":1,"screen":"account","team":"orders","status":"open","change":{"action":"remove"}}`

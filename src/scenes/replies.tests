@@ -4,7 +4,7 @@ import server/scenarios { Reply }
 import ../impact
 import ../registry { Lookup }
 import ../trails { Visitor }
-import ./requests { platform }
+import ./requests { ask_for_link, platform }
 
 // ## Answers
 
@@ -15,7 +15,7 @@ pub fn screens_in(reply: Reply) -> Text {
 }
 
 // Each screen of a reply's `steps` or `back`, with its lookups in brackets.
-pub fn steps_in(reply: Reply, field: Str) -> Text {
+fn steps_in(reply: Reply, field: Str) -> Text {
   List
     .filled_by(reply.int_at("{field}.size"), at => {
       lookups = json.decode<List<Lookup>>(reply.json_at("{field}.{at}.lookups"))
@@ -25,30 +25,28 @@ pub fn steps_in(reply: Reply, field: Str) -> Text {
     .join(" ")
 }
 
-pub fn back_in(reply: Reply) -> Text {
-  expect reply.text_at("outcome") == "sign_in_first"
-  steps_in(reply, "back")
-}
-
-pub fn trail_of(link: Str, visitor: Str = "signed_in") -> Text {
-  screens_in(platform().get("/links/{link}/trail?visitor={visitor}"))
-}
-
-// The steps of a published link's trail, signed in and then signed out.
-pub fn steps_of(link: Str) -> List<Text> {
-  Visitor.all.map(visitor => {
-    steps_in(platform().get("/links/{link}/trail?visitor={visitor.name}"), "steps")
-  })
-}
-
-// What a link that carries `order_id` gets.
-pub fn told(screen: Str, visitor: Visitor, more: Str = "") -> Text {
-  reply = platform().get("/trail?screen={screen}&has=order_id{more}&visitor={visitor.name}")
+// A trail's steps, or why the visitor is stranded, or "sign_in_first".
+pub fn answer_in(reply: Reply) -> Text {
   match reply.text_at("outcome") {
     "stranded" => "{reply.text_at("reason")} {reply.json_at("missing")}"
     "trail" => steps_in(reply, "steps")
     else => reply.text_at("outcome")
   }
+}
+
+pub fn back_in(reply: Reply) -> Text {
+  expect reply.text_at("outcome") == "sign_in_first"
+  steps_in(reply, "back")
+}
+
+// The screens of a published link's trail, or else its outcome.
+pub fn trail_of(link: Str, visitor: Visitor = :signed_in) -> Text {
+  screens_in(ask_for_link(link, visitor))
+}
+
+// The steps of a published link's trail, signed in and then signed out.
+pub fn steps_of(link: Str) -> List<Text> {
+  Visitor.all.map(visitor => answer_in(ask_for_link(link, visitor)))
 }
 
 pub const unknown_screen: Str = `{"outcome":"stranded","reason":"unknown_screen","missing":[]}`

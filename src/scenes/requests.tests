@@ -116,7 +116,12 @@ pub fn remove_screen(team: TestClient, name: Str) -> Reply {
 
 // ## Asking for trails
 
-pub fn ask(screen: Str, has: List<Text> = [], visitor: Visitor = :signed_out) -> Reply {
-  query = has.map(name => "&has={name}").join("")
+// Each of `has` goes into the query as it is.
+pub fn ask(screen: Str, has: List<Text>, visitor: Visitor) -> Reply {
+  query = has.map(value => "&has={value}").join("")
   platform().get("/trail?screen={screen}&visitor={visitor.name}{query}")
+}
+
+pub fn ask_for_link(link: Str, visitor: Visitor) -> Reply {
+  platform().get("/links/{link}/trail?visitor={visitor.name}")
 }
