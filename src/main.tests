@@ -12,8 +12,8 @@ import ./plain { DrawnLookup, DrawnScreen, Letter, Letters, Place }
 import ./registry { Link, Lookup, Registry, Screen }
 import ./trails { Visitor }
 import ./scenes/replies {
-  answer_in, back_in, back_to_shop, links_in, listed_lookups, rows_in, screens_in, steps_of,
-  stranded_in, trail_of, unknown_screen,
+  answer_in, back_in, back_to_shop, harm_in, listed_lookups, rows_in, screens_in, steps_of,
+  trail_of, unknown_screen,
 }
 import ./scenes/requests {
   Entry, add_lookup, add_screen, add_team, admin_token, any_harm_to, apply, ask, ask_for_link,
@@ -583,7 +583,9 @@ test "approving a link doesn't approve the next one to have its name" {
     expect add_screen(shops, "sale", ["home"]).status() == 201
     first = publish(shops, "promo", "sale").int_at("id")
     id = propose(shops, "sale", removal).int_at("id")
-    expect links_in(platform().get("/proposals/{id}/impact")) == ["promo {first} shops"; 2]
+    expect rows_in(platform().get("/proposals/{id}/impact"))
+        .map(row => "{row.link} {row.link_id} {row.team}")
+      == ["promo {first} shops"; 2]
     seen = seen_in_impact(id)
 
     expect shops.delete("/links/promo").status() == 204
@@ -593,7 +595,8 @@ test "approving a link doesn't approve the next one to have its name" {
 
     refused = apply(platform(), id, seen)
     expect refused.status() == 409 and refused.text_at("code") == "would_strand"
-    expect links_in(refused) == ["promo {second} {publisher.name}"; 2]
+    expect rows_in(refused).map(row => "{row.link} {row.link_id} {row.team}")
+      == ["promo {second} {publisher.name}"; 2]
     expect trail_of("promo") == "sale home"
 
     // A link's name may be all digits, and is still not an id.
@@ -615,7 +618,7 @@ fn set_up_private_sale() -> (TestClient, TestClient, Int) {
   expect publish(shops, "promo", "sale").int_at("id") == 1
   expect add_screen(orders, "hub", ["home"]).status() == 201
   id = propose(shops, "sale", replacement(["hub"], is_private: true)).int_at("id")
-  expect rows_in(shops.get("/proposals/{id}/impact"))
+  expect harm_in(shops.get("/proposals/{id}/impact"))
     == ["promo signed_out: trail to sign_in_first"]
   (shops, orders, id)
 }
@@ -633,12 +636,12 @@ test "an approval doesn't cover harm that has grown since the impact was read" {
     ]
     refused = apply(platform(), id, seen)
     expect refused.status() == 409 and refused.text_at("code") == "would_strand"
-    expect rows_in(refused) == rows
+    expect harm_in(refused) == rows
     expect shops.get("/proposals/{id}").text_at("status") == "open"
     expect trail_of("promo") == "sale home"
 
     half = apply(platform(), id, [Entry { link_id: 1, visitor: :signed_out, after: "stranded" }])
-    expect half.status() == 409 and rows_in(half) == rows[..1]
+    expect half.status() == 409 and harm_in(half) == rows[..1]
     expect apply(platform(), id, any_harm_to([1])).status() == 204
   })
 }
@@ -653,7 +656,7 @@ test "approving a dead end covers having to sign in, but only for the same visit
 
     refused = apply(platform(), id, [signed_in])
     expect refused.status() == 409
-    expect rows_in(refused) == ["promo signed_out: trail to sign_in_first"]
+    expect harm_in(refused) == ["promo signed_out: trail to sign_in_first"]
     expect apply(platform(), id, [signed_in, signed_out, signed_out]).status() == 204
     expect trail_of("promo") == "sale hub home"
     expect trail_of("promo", :signed_out) == "sign_in_first"
@@ -757,7 +760,7 @@ test "a public lookup isn't registered if a visitor who could have signed in wou
     for team in [shops, platform()] {
       refused = add_lookup(team, "shop_by_order", ["order_id"], "shop_id", each(none, false))
       expect refused.status() == 409 and refused.text_at("code") == "would_strand"
-      expect rows_in(refused) == [claim_is_stranded]
+      expect harm_in(refused) == [claim_is_stranded]
     }
 
     expect listed_lookups() == ["shop_of_order orders true"]
@@ -768,7 +771,7 @@ test "a public lookup isn't registered if a visitor who could have signed in wou
 
     public = lookup_replacement(["order_id"], "shop_id", false)
     id = propose_for_lookup(shops, "shop_by_order", public).int_at("id")
-    expect rows_in(shops.get("/proposals/{id}/impact")) == [claim_is_stranded]
+    expect harm_in(shops.get("/proposals/{id}/impact")) == [claim_is_stranded]
     expect apply(platform(), id, seen_in_impact(id)).status() == 204
     expect trail_of("claim", :signed_out) == "stranded"
   })
@@ -809,13 +812,13 @@ test "a lookup is only made private if the platform team approves each link that
       "print signed_out: trail to stranded, no_way_home []",
       "reorder signed_out: trail to sign_in_first",
     ]
-    expect rows_in(orders.get("/proposals/{id}/impact")) == rows
+    expect harm_in(orders.get("/proposals/{id}/impact")) == rows
 
     refused = apply(orders, id)
     expect refused.status() == 409 and refused.text_at("code") == "would_strand"
     expect apply(orders, id, any_harm_to([print, reorder])).status() == 403
     half = apply(platform(), id, any_harm_to([print]))
-    expect half.status() == 409 and rows_in(half) == rows[1..]
+    expect half.status() == 409 and harm_in(half) == rows[1..]
     expect listed_lookups() == ["shop_of_order orders false"]
 
     expect apply(platform(), id, any_harm_to([print, reorder])).status() == 204
@@ -840,7 +843,7 @@ test "the platform team can approve removing a lookup that links depend on, whic
     deleted = orders.delete("/lookups/shop_of_order")
     expect deleted.status() == 409 and deleted.text_at("code") == "already_proposed"
 
-    expect rows_in(shops.get("/proposals/1/impact")) == [
+    expect harm_in(shops.get("/proposals/1/impact")) == [
       "reorder signed_in: trail to stranded, missing_parameters [shop_id]",
       "reorder signed_out: sign_in_first to stranded, missing_parameters [shop_id]",
     ]
@@ -1485,6 +1488,10 @@ fn Model.worse_off(self, changed: Registry) -> List<(Int, Text, Visitor)> {
   })
 }
 
+fn expect_lists(report: Reply, worse_off: List<(Int, Text, Visitor)>) {
+  expect rows_in(report).map(row => (row.link_id, copy row.link, row.visitor)) == worse_off
+}
+
 fn Model.register(edit self, caller: Caller, name: Str, new: Screen) {
   is_taken = @is_taken_for(caller, "screens/{name}")
   status = if is_taken { 409 } else if @are_parents_of(name, new) { 201 } else { 422 }
@@ -1504,7 +1511,7 @@ fn Model.add_lookup(edit self, caller: Caller, new: Lookup) {
   status = if new.needs.has(new.gives) { 400 } else if is_refused { 409 } else { 201 }
   reply = add_lookup(@client(caller), new.name, new.needs, new.gives, new.is_private)
   expect reply.status() == status
-  if status == 409 and not @owners.has(path) { expect stranded_in(reply) == @worse_off(changed) }
+  if status == 409 and not @owners.has(path) { expect_lists(reply, @worse_off(changed)) }
   if status != 201 { return }
 
   @app = changed
@@ -1610,7 +1617,7 @@ fn Model.apply(edit self, caller: Caller, proposed: Proposed, named: List<Entry>
     :lookup(none) => changed.lookups.retain(each => each.name != name)
   }
 
-  expect stranded_in(platform().get("/proposals/{id}/impact")) == @worse_off(changed)
+  expect_lists(platform().get("/proposals/{id}/impact"), @worse_off(changed))
 
   path = proposed.path()
   surprised = @worse_off(changed).filter(((link_id, link, visitor)) => {
@@ -1633,7 +1640,7 @@ fn Model.apply(edit self, caller: Caller, proposed: Proposed, named: List<Entry>
 
   reply = apply(@client(caller), id, named)
   expect reply.status() == status
-  if status == 409 { expect stranded_in(reply) == surprised }
+  if status == 409 { expect_lists(reply, surprised) }
   @open.swap_remove(path)
   if status != 204 {
     expect @client(@owners[path]).post("/proposals/{id}/withdraw", "").status() == 204

@@ -1,7 +1,7 @@
 // Reads what the server says, in forms that are short enough for a scene to spell out.
 import json
 import server/scenarios { Reply }
-import ../impact
+import ../impact { Stranding }
 import ../registry { Lookup }
 import ../trails { Visitor }
 import ./requests { ask_for_link, platform }
@@ -68,23 +68,14 @@ pub fn listed_lookups() -> List<Text> {
 }
 
 // The rows of an impact or a refusal.
-pub fn rows_in(report: Reply) -> List<Text> {
-  json.decode<List<impact.Stranding>>(report.json_at("stranded")).map(row => {
+pub fn rows_in(report: Reply) -> List<Stranding> {
+  json.decode<List<Stranding>>(report.json_at("stranded"))
+}
+
+// What each of those rows says that its visitor would lose.
+pub fn harm_in(report: Reply) -> List<Text> {
+  rows_in(report).map(row => {
     why = row.why.map(why => ", {why.reason.name} [{why.missing.join(" ")}]") else ""
     "{row.link} {row.visitor.name}: {row.before.name} to {row.after.name}{why}"
-  })
-}
-
-// The name, id and team in each row of an impact or a refusal.
-pub fn links_in(report: Reply) -> List<Text> {
-  List.filled_by(report.int_at("stranded.size"), at => {
-    ["link", "link_id", "team"].map(field => report.text_at("stranded.{at}.{field}")).join(" ")
-  })
-}
-
-pub fn stranded_in(reply: Reply) -> List<(Int, Text, Visitor)> {
-  List.filled_by(reply.int_at("stranded.size"), at => {
-    visitor = Visitor.from_name(reply.text_at("stranded.{at}.visitor")) else panic("not a visitor")
-    (reply.int_at("stranded.{at}.link_id"), reply.text_at("stranded.{at}.link"), visitor)
   })
 }
