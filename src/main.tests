@@ -20,7 +20,7 @@ import ./scenes/requests {
   lookup_replacement, platform, propose, propose_for_lookup, publish, removal, remove_screen,
   replacement, seen_in_impact, with_new_token, with_token,
 }
-import ./scenes/set_ups { set_up_shop, set_up_tracking }
+import ./scenes/set_ups { set_up_basket, set_up_delivery, set_up_shop }
 
 with scenarios
 
@@ -692,13 +692,13 @@ test "an entry of `strand` is exactly a row's `link_id`, `visitor` and `after`" 
 
 test "only a signed-in trail runs a private lookup, which is shown like any other" {
   with_server(() => {
-    _ = set_up_tracking()
-    expect answer_in(ask("tracking", ["order_id"], :signed_in))
-      == "tracking[] shop[shop_of_order] home[]"
-    expect answer_in(ask("tracking", ["order_id"], :signed_out)) == "tracking[] home[]"
-    expect answer_in(ask("tracking", ["order_id", "shop_id"], :signed_out))
-      == "tracking[] shop[] home[]"
-    signed_in = ask("tracking", ["order_id"], :signed_in)
+    _ = set_up_delivery()
+    expect answer_in(ask("delivery", ["order_id"], :signed_in))
+      == "delivery[] shop[shop_of_order] home[]"
+    expect answer_in(ask("delivery", ["order_id"], :signed_out)) == "delivery[] home[]"
+    expect answer_in(ask("delivery", ["order_id", "shop_id"], :signed_out))
+      == "delivery[] shop[] home[]"
+    signed_in = ask("delivery", ["order_id"], :signed_in)
     expect signed_in.json_at("steps.1.lookups")
       == `[{"name":"shop_of_order","needs":["order_id"],"gives":"shop_id"}]`
   })
@@ -706,7 +706,7 @@ test "only a signed-in trail runs a private lookup, which is shown like any othe
 
 test "a signed-out trail takes a deeper chain if that one is public" {
   with_server(() => {
-    (orders, _) = set_up_tracking()
+    (orders, _) = set_up_delivery()
     expect add_lookup(orders, "parcel_of_order", ["order_id"], "parcel_id").status() == 201
     expect add_lookup(orders, "shop_of_parcel", ["parcel_id"], "shop_id").status() == 201
     expect listed_lookups() == [
@@ -714,21 +714,21 @@ test "a signed-out trail takes a deeper chain if that one is public" {
       "shop_of_order orders true",
       "shop_of_parcel orders false",
     ]
-    expect answer_in(ask("tracking", ["order_id"], :signed_in))
-      == "tracking[] shop[shop_of_order] home[]"
-    expect answer_in(ask("tracking", ["order_id"], :signed_out))
-      == "tracking[] shop[parcel_of_order shop_of_parcel] home[]"
+    expect answer_in(ask("delivery", ["order_id"], :signed_in))
+      == "delivery[] shop[shop_of_order] home[]"
+    expect answer_in(ask("delivery", ["order_id"], :signed_out))
+      == "delivery[] shop[parcel_of_order shop_of_parcel] home[]"
 
     private = lookup_replacement(["order_id"], "parcel_id", true)
     id = propose_for_lookup(orders, "parcel_of_order", private).int_at("id")
     expect apply(orders, id).status() == 204
-    expect answer_in(ask("tracking", ["order_id"], :signed_out)) == "tracking[] home[]"
+    expect answer_in(ask("delivery", ["order_id"], :signed_out)) == "delivery[] home[]"
   })
 }
 
 test "a visitor is asked to sign in for a private lookup only if the link's own screen needs it" {
   with_server(() => {
-    (orders, _) = set_up_tracking()
+    (orders, _) = set_up_delivery()
     expect publish(orders, "reorder", "shop", ["order_id"]).status() == 201
     expect trail_of("reorder") == "shop home"
       and trail_of("reorder", :signed_out) == "sign_in_first"
@@ -754,7 +754,7 @@ const claim_is_stranded: Str = "claim signed_out: sign_in_first to stranded, no_
 
 test "a public lookup isn't registered if a visitor who could have signed in would be stranded" {
   with_server(() => {
-    (orders, shops) = set_up_tracking()
+    (orders, shops) = set_up_delivery()
     expect publish(orders, "claim", "refund", ["order_id"]).status() == 201
     expect trail_of("claim", :signed_out) == "sign_in_first"
     for team in [shops, platform()] {
@@ -779,7 +779,7 @@ test "a public lookup isn't registered if a visitor who could have signed in wou
 
 test "a public lookup may be registered for a link that was stranded already" {
   with_server(() => {
-    (orders, shops) = set_up_tracking()
+    (orders, shops) = set_up_delivery()
     expect publish(orders, "claim", "refund", ["order_id"]).status() == 201
     id = propose(orders, "refund", replacement(["account"], ["sku"])).int_at("id")
     expect apply(platform(), id, seen_in_impact(id)).status() == 204
@@ -802,8 +802,8 @@ test "lookups are registered in any order of name" {
 
 test "a lookup is only made private if the platform team approves each link that it strands" {
   with_server(() => {
-    (orders, _) = set_up_tracking(is_private: false)
-    expect publish(orders, "parcel", "tracking", ["order_id"]).status() == 201
+    (orders, _) = set_up_delivery(is_private: false)
+    expect publish(orders, "parcel", "delivery", ["order_id"]).status() == 201
     print = publish(orders, "print", "label", ["order_id"]).int_at("id")
     reorder = publish(orders, "reorder", "shop", ["order_id"]).int_at("id")
     private = lookup_replacement(["order_id"], "shop_id", true)
@@ -823,13 +823,13 @@ test "a lookup is only made private if the platform team approves each link that
 
     expect apply(platform(), id, any_harm_to([print, reorder])).status() == 204
     expect listed_lookups() == ["shop_of_order orders true"]
-    expect trail_of("parcel", :signed_out) == "tracking home"
+    expect trail_of("parcel", :signed_out) == "delivery home"
   })
 }
 
 test "the platform team can approve removing a lookup that links depend on, which frees its name" {
   with_server(() => {
-    (orders, shops) = set_up_tracking()
+    (orders, shops) = set_up_delivery()
     reorder = publish(orders, "reorder", "shop", ["order_id"]).int_at("id")
     expect propose_for_lookup(shops, "shop_of_order", removal).status() == 403
     proposed = propose_for_lookup(platform(), "shop_of_order", removal)
@@ -855,7 +855,7 @@ test "the platform team can approve removing a lookup that links depend on, whic
 
 test "a proposal for a lookup is listed with the others, and is withdrawn or applied in full" {
   with_server(() => {
-    (orders, shops) = set_up_tracking()
+    (orders, shops) = set_up_delivery()
     change = lookup_replacement(["sku", "order_id"], "coupon", false)
     expect propose(shops, "offer", replacement(["home"])).int_at("id") == 1
     expect propose_for_lookup(orders, "shop_of_order", change).int_at("id") == 2
@@ -878,7 +878,7 @@ test "a proposal for a lookup is listed with the others, and is withdrawn or app
 
 test "a proposal for a lookup has no bearing on a screen with the same name" {
   with_server(() => {
-    (orders, shops) = set_up_tracking()
+    (orders, shops) = set_up_delivery()
     expect remove_screen(shops, "offer").status() == 204
     expect add_lookup(orders, "offer", ["order_id"], "coupon").status() == 201
     expect apply(orders, propose_for_lookup(orders, "offer", removal).int_at("id")).status() == 204
@@ -886,13 +886,13 @@ test "a proposal for a lookup has no bearing on a screen with the same name" {
     expect refused.status() == 409 and refused.text_at("code") == "name_taken"
     expect add_screen(shops, "offer", ["home"]).status() == 201
 
-    expect add_lookup(orders, "tracking", ["order_id"], "parcel_id").status() == 201
-    first = propose_for_lookup(orders, "tracking", removal)
-    second = propose(orders, "tracking", removal)
+    expect add_lookup(orders, "delivery", ["order_id"], "parcel_id").status() == 201
+    first = propose_for_lookup(orders, "delivery", removal)
+    second = propose(orders, "delivery", removal)
     expect first.status() == 201 and second.status() == 201
     expect apply(orders, first.int_at("id")).status() == 204
     expect listed_lookups() == ["shop_of_order orders true"]
-    expect orders.get("/screens/tracking").status() == 200
+    expect orders.get("/screens/delivery").status() == 200
     expect orders.get("/proposals/{second.int_at("id")}").text_at("status") == "open"
 
     expect add_lookup(orders, "home", ["order_id"], "parcel_id").status() == 201
@@ -902,20 +902,20 @@ test "a proposal for a lookup has no bearing on a screen with the same name" {
 
 test "only a lookup's own open proposal keeps it from being deleted" {
   with_server(() => {
-    (orders, _) = set_up_tracking()
-    expect add_lookup(orders, "tracking", ["order_id"], "parcel_id").status() == 201
-    expect propose(orders, "tracking", removal).status() == 201
-    id = propose_for_lookup(orders, "tracking", removal).int_at("id")
-    expect platform().delete("/lookups/tracking").text_at("code") == "already_proposed"
+    (orders, _) = set_up_delivery()
+    expect add_lookup(orders, "delivery", ["order_id"], "parcel_id").status() == 201
+    expect propose(orders, "delivery", removal).status() == 201
+    id = propose_for_lookup(orders, "delivery", removal).int_at("id")
+    expect platform().delete("/lookups/delivery").text_at("code") == "already_proposed"
     expect orders.post("/proposals/{id}/withdraw", "").status() == 204
-    expect orders.delete("/lookups/tracking").status() == 204
+    expect orders.delete("/lookups/delivery").status() == 204
   })
 }
 
 test "a proposal names a screen or a lookup, and has just the fields of that kind" {
   with_server(() => {
-    (orders, _) = set_up_tracking()
-    both = `{"screen":"tracking","lookup":"shop_of_order","change":{"action":"remove"}}`
+    (orders, _) = set_up_delivery()
+    both = `{"screen":"delivery","lookup":"shop_of_order","change":{"action":"remove"}}`
     for body in [both, `{"change":{"action":"remove"}}`, `{"lookup":"shop_of_order"}`, `[]`, `{`] {
       expect orders.post("/proposals", body).status() == 400
     }
@@ -937,8 +937,8 @@ test "a proposal names a screen or a lookup, and has just the fields of that kin
       expect propose_for_lookup(orders, "shop_of_order", change).status() == 400
     }
 
-    expect propose(orders, "tracking", lookup_replacement(["a"], "b", true)).status() == 400
-    for name in ["nope", "tracking"] {
+    expect propose(orders, "delivery", lookup_replacement(["a"], "b", true)).status() == 400
+    for name in ["nope", "delivery"] {
       expect propose_for_lookup(orders, name, removal).status() == 404
     }
 
@@ -949,28 +949,13 @@ test "a proposal names a screen or a lookup, and has just the fields of that kin
 
 // ## Back from the sign-in screen
 
-// Returns the orders team. `account`, `order`, `basket` and `parcel_of_order` are private.
-fn set_up_basket() -> TestClient {
-  orders = add_team("orders")
-  expect add_screen(orders, "shop", ["home"], ["shop_id"]).status() == 201
-  expect add_screen(orders, "help", ["home"]).status() == 201
-  expect add_screen(orders, "offer", ["shop"], ["coupon"]).status() == 201
-  expect add_screen(orders, "tracking", ["help"], ["parcel_id"]).status() == 201
-  expect add_screen(orders, "account", ["home"], is_private: true).status() == 201
-  expect add_screen(orders, "order", ["shop", "home"], ["order_id"], true).status() == 201
-  expect add_screen(orders, "basket", ["offer", "help"], is_private: true).status() == 201
-  expect add_lookup(orders, "shop_of_order", ["order_id"], "shop_id").status() == 201
-  expect add_lookup(orders, "parcel_of_order", ["order_id"], "parcel_id", true).status() == 201
-  orders
-}
-
 test "back from the sign-in screen leads where it would have from the link's own screen" {
   with_server(() => {
     _ = set_up_basket()
-    expect ask("order", ["order_id"], :signed_out).body == back_to_shop
-    expect back_in(ask("order", ["order_id", "shop_id"], :signed_out)) == "shop[] home[]"
+    expect ask("invoice", ["order_id"], :signed_out).body == back_to_shop
+    expect back_in(ask("invoice", ["order_id", "shop_id"], :signed_out)) == "shop[] home[]"
     expect back_in(ask("account", [], :signed_out)) == "home[]"
-    expect back_in(ask("tracking", ["order_id"], :signed_out)) == "help[] home[]"
+    expect back_in(ask("parcel", ["order_id"], :signed_out)) == "help[] home[]"
   })
 }
 
@@ -980,7 +965,7 @@ test "back from the sign-in screen takes the first workable parent" {
     expect back_in(ask("basket", [], :signed_out)) == "help[] home[]"
     expect back_in(ask("basket", ["coupon"], :signed_out)) == "help[] home[]"
     expect back_in(ask("basket", ["coupon", "order_id"], :signed_out))
-      == "offer[] shop[shop_of_order] home[]"
+      == "deal[] shop[shop_of_order] home[]"
   })
 }
 
@@ -1002,14 +987,14 @@ test "back goes round a private screen, or straight home if there's no way round
 test "back runs no private lookup, and passes over a screen that needs one" {
   with_server(() => {
     orders = set_up_basket()
-    expect add_screen(orders, "delay", ["tracking", "shop"], ["parcel_id"], true).status() == 201
+    expect add_screen(orders, "delay", ["parcel", "shop"], ["parcel_id"], true).status() == 201
     expect back_in(ask("delay", ["order_id"], :signed_out)) == "shop[shop_of_order] home[]"
 
     expect add_lookup(orders, "parcel_of_shop", ["shop_id"], "parcel_id").status() == 201
     expect answer_in(ask("delay", ["order_id"], :signed_in))
-      == "delay[parcel_of_order] tracking[] help[] home[]"
+      == "delay[parcel_of_order] parcel[] help[] home[]"
     expect back_in(ask("delay", ["order_id"], :signed_out))
-      == "tracking[shop_of_order parcel_of_shop] help[] home[]"
+      == "parcel[shop_of_order parcel_of_shop] help[] home[]"
   })
 }
 
@@ -1026,21 +1011,21 @@ test "back lists the lookups that it needs, even if the link's own screen would 
 test "back never returns to the screen that asked for signing in" {
   with_server(() => {
     orders = set_up_basket()
-    id = propose(orders, "help", replacement(["tracking", "basket", "home"])).int_at("id")
+    id = propose(orders, "help", replacement(["parcel", "basket", "home"])).int_at("id")
     expect apply(orders, id).status() == 204
-    expect back_in(ask(each("tracking", "basket"), ["order_id"], :signed_out)) == "help[] home[]"
+    expect back_in(ask(each("parcel", "basket"), ["order_id"], :signed_out)) == "help[] home[]"
   })
 }
 
 test "a visitor who has a trail, or is stranded, gets no `back`" {
   with_server(() => {
     _ = set_up_basket()
-    tracking = ask("tracking", ["parcel_id"], :signed_out)
-    expect screens_in(tracking) == "tracking help home" and not tracking.body.contains("back")
-    order = ask("order", ["order_id"], :signed_in)
-    expect screens_in(order) == "order shop home" and not order.body.contains("back")
+    parcel = ask("parcel", ["parcel_id"], :signed_out)
+    expect screens_in(parcel) == "parcel help home" and not parcel.body.contains("back")
+    invoice = ask("invoice", ["order_id"], :signed_in)
+    expect screens_in(invoice) == "invoice shop home" and not invoice.body.contains("back")
     for visitor in Visitor.all {
-      expect ask("order", [], visitor).body
+      expect ask("invoice", [], visitor).body
         == `{"outcome":"stranded","reason":"missing_parameters","missing":["order_id"]}`
     }
   })
@@ -1049,11 +1034,11 @@ test "a visitor who has a trail, or is stranded, gets no `back`" {
 test "a change that only alters a published link's `back` strands nobody" {
   with_server(() => {
     (orders, app) = (set_up_basket(), add_team("ios", "app"))
-    expect publish(orders, "receipt", "order", ["order_id"]).status() == 201
+    expect publish(orders, "receipt", "invoice", ["order_id"]).status() == 201
     receipt = "/links/receipt/trail?visitor=signed_out"
     expect app.get(receipt).body == back_to_shop
 
-    id = propose(orders, "order", replacement(["help"], ["order_id"], true)).int_at("id")
+    id = propose(orders, "invoice", replacement(["help"], ["order_id"], true)).int_at("id")
     expect orders.get("/proposals/{id}/impact").body == `{"stranded":[]}`
     expect apply(orders, id).status() == 204
     expect back_in(app.get(receipt)) == "help[] home[]"
@@ -1063,8 +1048,8 @@ test "a change that only alters a published link's `back` strands nobody" {
 test "an impact's rows have no `back`" {
   with_server(() => {
     orders = set_up_basket()
-    receipt = publish(orders, "receipt", "order", ["order_id"]).int_at("id")
-    id = propose(orders, "order", removal).int_at("id")
+    receipt = publish(orders, "receipt", "invoice", ["order_id"]).int_at("id")
+    id = propose(orders, "invoice", removal).int_at("id")
     link = `{"link":"receipt","link_id":1,"team":"orders",`
     after = `"after":"stranded","why":{"reason":"unknown_screen","missing":[]}}`
     signed_in = link + `"visitor":"signed_in","before":"trail",` + after
@@ -1203,7 +1188,7 @@ test "a link that's published as its lookup is removed isn't stranded" {
 
 test "a link that's published as a public lookup is registered isn't stranded" {
   with_server(() => {
-    (orders, shops) = set_up_tracking()
+    (orders, shops) = set_up_delivery()
     statuses = race(at => if at == 0 {
       add_lookup(shops, "shop_by_order", ["order_id"], "shop_id")
     } else {
@@ -1258,7 +1243,7 @@ test "a screen doesn't come to need a lookup as that's removed" {
 
 test "a lookup that's deleted as a change to it is proposed leaves no proposal behind" {
   with_server(() => {
-    (orders, _) = set_up_tracking()
+    (orders, _) = set_up_delivery()
     statuses = race(at => if at == 0 {
       orders.delete("/lookups/shop_of_order")
     } else {
@@ -1271,7 +1256,7 @@ test "a lookup that's deleted as a change to it is proposed leaves no proposal b
 
 test "a link that's published as its lookup is made private isn't stranded" {
   with_server(() => {
-    (orders, shops) = set_up_tracking(is_private: false)
+    (orders, shops) = set_up_delivery(is_private: false)
     private = lookup_replacement(["order_id"], "shop_id", true)
     id = propose_for_lookup(orders, "shop_of_order", private).int_at("id")
     statuses = race(at => if at == 0 {
@@ -1349,7 +1334,7 @@ test "a team with more edits than can be checked is told so, and doesn't hold up
 
 test "a public lookup waits its turn, and a private one doesn't" {
   with_server(() => {
-    (orders, shops) = set_up_tracking()
+    (orders, shops) = set_up_delivery()
     expect publish(orders, "claim", "refund", ["order_id"]).status() == 201
 
     scenarios.set_peer("sql", :slow(200ms))
