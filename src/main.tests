@@ -16,7 +16,7 @@ import ./scenes/replies {
   trail_of, unknown_screen,
 }
 import ./scenes/requests {
-  Entry, add_lookup, add_screen, add_team, admin_token, any_harm_to, apply, ask, ask_for_link,
+  Approval, add_lookup, add_screen, add_team, admin_token, any_harm_to, apply, ask, ask_for_link,
   lookup_replacement, platform, propose, propose_for_lookup, publish, removal, remove_screen,
   replacement, seen_in_impact, with_new_token, with_token,
 }
@@ -640,7 +640,7 @@ test "an approval doesn't cover harm that has grown since the impact was read" {
     expect shops.get("/proposals/{id}").text_at("status") == "open"
     expect trail_of("promo") == "sale home"
 
-    half = apply(platform(), id, [Entry { link_id: 1, visitor: :signed_out, after: "stranded" }])
+    half = apply(platform(), id, [Approval { link_id: 1, visitor: :signed_out, after: "stranded" }])
     expect half.status() == 409 and harm_in(half) == rows[..1]
     expect apply(platform(), id, any_harm_to([1])).status() == 204
   })
@@ -649,8 +649,8 @@ test "an approval doesn't cover harm that has grown since the impact was read" {
 test "approving a dead end covers having to sign in, but only for the same visitor" {
   with_server(() => {
     (shops, _, id) = set_up_private_sale()
-    signed_in = Entry { link_id: 1, visitor: :signed_in, after: "stranded" }
-    signed_out = Entry { ..signed_in, visitor: :signed_out }
+    signed_in = Approval { link_id: 1, visitor: :signed_in, after: "stranded" }
+    signed_out = Approval { ..signed_in, visitor: :signed_out }
     expect apply(shops, id, seen_in_impact(id)).status() == 403
     expect apply(shops, id, [signed_in]).status() == 403
 
@@ -789,8 +789,8 @@ test "a public lookup may be registered for a link that was stranded already" {
   })
 }
 
-// These sort one way by bytes, and another in most languages.
-test "lookups are registered in any order of name" {
+// A public lookup is only saved if the registry reads back as it was checked, with that one last.
+test "a new lookup is read back after the older ones, wherever its name would sort" {
   with_server(() => {
     for name in ["ab", "a_b", "a-c", "a0", "_z", "b", "a"] {
       expect add_lookup(platform(), name, ["sku"], "price").status() == 201
@@ -1407,7 +1407,7 @@ type Caller = shops | orders | platform | deputy
 fn Caller.is_platform(self) -> Bool { self is :platform | :deputy }
 
 type Slot = first | second | third  // The name of a lookup or a link.
-type Naming = no_link | first_link | every_link
+type Approving = no_link | first_link | every_link
 
 type Action =
   | register(Caller, Place, DrawnScreen)
@@ -1416,9 +1416,15 @@ type Action =
   | publish(Caller, Slot, Place, Letters)
   | unpublish(Caller, Slot)
   | publish_again(Caller, Slot)  // The link is deleted, and the caller publishes one just like it.
-  | change(proposer: Caller, place: Place, to: DrawnScreen?, applier: Caller, naming: Naming)
+  | change(proposer: Caller, place: Place, to: DrawnScreen?, applier: Caller, approving: Approving)
   | propose_for_lookup(Caller, Slot, to: DrawnLookup?)  // It stays open.
-  | change_lookup(proposer: Caller, slot: Slot, to: DrawnLookup?, applier: Caller, naming: Naming)
+  | change_lookup(
+    proposer: Caller,
+    slot: Slot,
+    to: DrawnLookup?,
+    applier: Caller,
+    approving: Approving,
+  )
 
 type Actions = List<Action> where it.size <= 12
 type FewActions = List<Action> where it.size <= 5
@@ -1582,8 +1588,8 @@ fn Model.propose_for_lookup(edit self, caller: Caller, name: Str, to: Lookup?) {
 }
 
 // Approves any harm to these links, by the ids that they now have.
-fn Model.named(self, naming: Naming) -> List<Entry> {
-  match naming {
+fn Model.approvals(self, approving: Approving) -> List<Approval> {
+  match approving {
     :no_link => []
     :first_link => any_harm_to([@id_of("first")])
     :every_link => any_harm_to(@published.keys().map(name => @id_of(name)))
@@ -1591,7 +1597,7 @@ fn Model.named(self, naming: Naming) -> List<Entry> {
 }
 
 // A proposal that isn't applied is withdrawn.
-fn Model.apply(edit self, caller: Caller, proposed: Proposed, named: List<Entry>) {
+fn Model.apply(edit self, caller: Caller, proposed: Proposed, approvals: List<Approval>) {
   Proposed { id, name, to } = proposed
   var changed = copy @app
   match to {
@@ -1607,13 +1613,13 @@ fn Model.apply(edit self, caller: Caller, proposed: Proposed, named: List<Entry>
   path = proposed.path()
   surprised = @worse_off(changed).filter(((link_id, link, visitor)) => {
     enough = [plain.outcome(changed, @published[link], visitor), "stranded"]
-    not enough.any(after => named.has(Entry { link_id, visitor, after }))
+    not enough.any(after => approvals.has(Approval { link_id, visitor, after }))
   })
 
-  may_name = named.is_empty() or caller.is_platform()
+  may_approve = approvals.is_empty() or caller.is_platform()
   is_stale = to is :screen(some(new)) and not @are_parents_of(name, new)
   status = @refusal(caller, path)
-    else if not may_name {
+    else if not may_approve {
       403
     } else if is_stale {
       422
@@ -1623,7 +1629,7 @@ fn Model.apply(edit self, caller: Caller, proposed: Proposed, named: List<Entry>
       409
     }
 
-  reply = apply(@client(caller), id, named)
+  reply = apply(@client(caller), id, approvals)
   expect reply.status() == status
   if status == 409 { expect_lists(reply, surprised) }
   @open.swap_remove(path)
@@ -1649,18 +1655,18 @@ fn Model.act(edit self, action: Action) {
       @unpublish(:platform, slot.name)
       @publish(caller, slot.name, link)
     }
-    :change(proposer, place, drawn, applier, naming) => {
+    :change(proposer, place, drawn, applier, approving) => {
       proposed = @propose(proposer, place.name, drawn.map(screen => screen.build())) else return
-      @apply(applier, proposed, @named(naming))
+      @apply(applier, proposed, @approvals(approving))
     }
     :propose_for_lookup(caller, slot, drawn) =>
       @propose_for_lookup(caller, slot.name, drawn.map(lookup => lookup.build(slot.name)))
-    :change_lookup(proposer, slot, drawn, applier, naming) => {
+    :change_lookup(proposer, slot, drawn, applier, approving) => {
       @propose_for_lookup(proposer, slot.name, drawn.map(lookup => lookup.build(slot.name)))
 
       // If an earlier proposal is still open, it's that one.
       proposed = @open.get("lookups/{slot.name}") else return
-      @apply(applier, proposed, @named(naming))
+      @apply(applier, proposed, @approvals(approving))
     }
   }
 }
@@ -1748,7 +1754,7 @@ test "the server saves, refuses and reports just what a plain model does" (actio
 type LookupAction =
   | add(Caller, Slot, Letter, is_private: Bool)
   | remove(Caller, Slot)
-  | change(Caller, Slot, Letter?, is_private: Bool, naming: Naming)
+  | change(Caller, Slot, Letter?, is_private: Bool, approving: Approving)
 
 type LookupActions = List<LookupAction> where it.size <= 8
 
@@ -1758,9 +1764,9 @@ fn LookupAction.widened(self) -> Action {
     :add(caller, slot, gives, is_private) =>
       :add_lookup(caller, slot, DrawnLookup { needs: [:v, :v], gives, is_private })
     :remove(caller, slot) => :remove_lookup(caller, slot)
-    :change(caller, slot, letter, is_private, naming) => {
+    :change(caller, slot, letter, is_private, approving) => {
       to = letter.map(gives => DrawnLookup { needs: [:v, :v], gives, is_private })
-      :change_lookup(:platform, slot, to, caller, naming)
+      :change_lookup(:platform, slot, to, caller, approving)
     }
   }
 }
@@ -1818,7 +1824,7 @@ test "an approval covers just the links that were seen, whatever happens before 
   with_server(() => {
     var model = start_model()
     proposed = model.propose(:platform, place.name, to.map(screen => screen.build())) else return
-    seen = model.named(:every_link)
+    seen = model.approvals(:every_link)
     for action in meanwhile { model.act(action) }
 
     model.apply(:platform, proposed, seen)
@@ -1842,7 +1848,7 @@ test "a visitor only meets an outcome that was approved for them, or a better on
     var strand = any_harm_to([model.id_of("second")])
     for visitor in Visitor.all {
       after = ["sign_in_first", "stranded"].get(each(0..3)) else continue
-      strand.push(Entry { link_id: model.id_of("first"), visitor, after })
+      strand.push(Approval { link_id: model.id_of("first"), visitor, after })
     }
 
     model.apply(:platform, proposed, strand)
@@ -1861,7 +1867,7 @@ test "a proposal is refused for any parent that has gone, after each 403 and bef
     model.apply(
       each(:shops, :orders, :platform),
       proposed,
-      model.named(each(:no_link, :every_link)),
+      model.approvals(each(:no_link, :every_link)),
     )
     model.expect_server_agrees()
   })

@@ -88,24 +88,25 @@ pub fn propose_for_lookup(team: TestClient, lookup: Str, change: Str) -> Reply {
   team.post("/proposals", "\{\"lookup\":{json.quote(lookup)},\"change\":{change}}")
 }
 
-pub data Entry is json.Json { link_id: Int, visitor: Visitor, after: Text }
+// An entry of `strand`, as a client writes it.
+pub data Approval is json.Json { link_id: Int, visitor: Visitor, after: Text }
 
 // What goes in `strand` to approve any harm to these links.
-pub fn any_harm_to(link_ids: [Int]) -> List<Entry> {
-  link_ids.flat_map(link_id => Visitor.all.map(visitor => Entry {
+pub fn any_harm_to(link_ids: [Int]) -> List<Approval> {
+  link_ids.flat_map(link_id => Visitor.all.map(visitor => Approval {
     link_id,
     visitor,
     after: "stranded",
   }))
 }
 
-pub fn apply(team: TestClient, id: Int, strand: List<Entry> = []) -> Reply {
+pub fn apply(team: TestClient, id: Int, strand: List<Approval> = []) -> Reply {
   team.post("/proposals/{id}/apply", json.object().put("strand", strand).finish())
 }
 
 // What goes in `strand` to approve all that a proposal would strand now.
-pub fn seen_in_impact(id: Int) -> List<Entry> {
-  json.decode<List<Entry>>(platform().get("/proposals/{id}/impact").json_at("stranded"))
+pub fn seen_in_impact(id: Int) -> List<Approval> {
+  json.decode<List<Approval>>(platform().get("/proposals/{id}/impact").json_at("stranded"))
 }
 
 // Proposes to remove a screen and applies that, approving whatever it strands.
