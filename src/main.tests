@@ -1,8 +1,6 @@
 // These tests run the real server beside an empty database, on a simulated network and clock.
 import json
-import keys { FakeKeys }
 import sql
-import server/access_test { Customer }
 import server/db { Schema }
 import server/scenarios { Reply, TestClient, anonymous }
 import server/test_db
@@ -16,141 +14,13 @@ import ./scenes/replies {
   trail_of, unknown_screen,
 }
 import ./scenes/requests {
-  Approval, add_lookup, add_screen, add_team, admin_token, any_harm_to, apply, ask, ask_for_link,
+  Approval, add_lookup, add_screen, add_team, any_harm_to, apply, ask, ask_for_link,
   lookup_replacement, platform, propose, propose_for_lookup, publish, removal, remove_screen,
   replacement, seen_in_impact, with_new_token, with_token,
 }
 import ./scenes/set_ups { set_up_basket, set_up_delivery, set_up_shop }
 
-with scenarios
-
-// The test database accepts any client, so its password is empty.
-with Keys, KeyChecks =
-  FakeKeys.with_keys([("DATABASE_URL", "".bytes), ("ADMIN_TOKEN", admin_token.bytes)])
-
-fn with_server(scene: fn()) { test_db.run(main, database.Migrations.steps, scene) }
-
-// ## Teams
-
-test "the platform team adds teams, each under its own name" {
-  with_server(() => {
-    orders = `{"name":"orders","role":"feature"}`
-    expect anonymous().post("/teams", orders).status() == 401
-    expect platform().post("/teams", orders).status() == 201
-    expect platform().post("/teams", orders).text_at("code") == "name_taken"
-    expect platform().post("/teams", `{"name":"Orders","role":"feature"}`).status() == 400
-  })
-}
-
-test "only the platform team hands out tokens, and a new token ends the last one" {
-  with_server(() => {
-    (orders, deputy) = (add_team("orders"), add_team("deputy", "platform"))
-    expect orders.get("/teams").status() == 403
-    expect orders.post("/teams", `{"name":"mine","role":"platform"}`).status() == 403
-    expect orders.post("/teams/orders/token", "").status() == 403
-    expect deputy.get("/teams").json_at("items.1") == `{"name":"orders","role":"feature"}`
-    expect deputy.post("/teams/nobody/token", "").status() == 404
-    expect deputy.post("/teams/orders/token", "").status() == 201
-    expect orders.get("/teams").status() == 401
-  })
-}
-
-test "nobody can make a token for the team `platform`, which signs in by ADMIN_TOKEN" {
-  with_server(() => {
-    (shops, ops) = (add_team("shops"), add_team("ops", "platform"))
-    for team in [ops, platform()] {
-      refused = team.post("/teams/platform/token", "")
-      expect refused.status() == 409 and refused.text_at("code") == "uses_admin_token"
-    }
-
-    expect shops.post("/teams/platform/token", "").status() == 403
-    expect platform().get("/teams").status() == 200
-
-    replaced = ops.post("/teams/ops/token", "")
-    expect replaced.status() == 201
-    expect with_token("ops", replaced.text_at("token")).get("/teams").status() == 200
-    expect ops.get("/teams").status() == 401
-  })
-}
-
-// README.md's steps for a leaked platform token.
-fn shut_out_holder() {
-  new_token = "the admin's next token for tests"
-  scenarios.kill()
-  Keys.put("ADMIN_TOKEN", new_token.bytes)
-  scenarios.start([])
-
-  admin = with_token("platform", new_token)
-  teams = admin.get("/teams")
-  for at in 0..teams.int_at("items.size") {
-    name = teams.text_at("items.{at}.name")
-    if name != "platform" { expect admin.post("/teams/{name}/token", "").status() == 201 }
-  }
-}
-
-type Foothold = platform | ops | shops | spare
-
-test "whoever had a leaked platform token can be shut out, whatever teams and tokens they made" (
-  is_admin_token: Bool,
-  footholds: [(Foothold, Role); 4],
-) {
-  set_time_limit(5m)
-  with_server(() => {
-    (_, ops) = (add_team("shops"), add_team("ops", "platform"))
-    var held: List<TestClient> = [if is_admin_token { platform() } else { ops }]
-    for (team, role) in footholds {
-      holder = held.last_where(each => each.get("/teams").status() == 200) else panic("none works")
-      _ = holder.post("/teams", json.object().put("name", team.name).put("role", role).finish())
-      made = holder.post("/teams/{team.name}/token", "")
-      if made.status() == 201 { held.push(with_token(team.name, made.text_at("token"))) }
-    }
-
-    shut_out_holder()
-    for holder in held {
-      expect holder.get("/trail?screen=home&visitor=signed_in").status() == 401
-    }
-  })
-}
-
-// Begins a request, and replaces its team's token before the last of the body has arrived.
-fn send_as_token_ends(team: TestClient, method: Str, path: Str, body: Str) -> Reply {
-  replies = tasks.map_index(2, at => {
-    if at == 0 { return team.with_slow_body(2s).call(method, path, body) }
-
-    _ = tasks.sleep(1s)
-    platform().post("/teams/{team.name}/token", "")
-  })
-
-  expect replies[1].status() == 201
-  replies[0]
-}
-
-test "a token that has ended can't get a new one by a request that it had already begun" {
-  with_server(() => {
-    deputy = add_team("deputy", "platform")
-    expect send_as_token_ends(deputy, "POST", "/teams/deputy/token", `{ }`).status() == 401
-  })
-}
-
-// This finds each route by itself, including any that's added later.
-test "no route goes on with a request once its token has ended" {
-  with_server(() => {
-    expect not scenarios.served_routes().is_empty()
-    var went_on = List<Text>()
-    for at, (method, pattern) in scenarios.served_routes() {
-      if pattern == "/healthz" { continue }
-
-      // Its role may use every route, and "1" is both a name and an id.
-      team = add_team("deputy{at}", "platform")
-      path = scenarios.fill_in_path(pattern, ["1"])[0]
-      if send_as_token_ends(team, method, path, `{ }`).status() != 401 {
-        went_on.push("{method} {pattern}")
-      }
-    }
-
-    expect went_on == []
-  })
-}
+with main
 
 // ## Screens
 
@@ -1374,32 +1244,6 @@ test "only an approval's body may be large" {
   })
 }
 
-// ## Health
-
-fn health() -> Int { anonymous().get("/healthz").status() }
-
-// Whether a monitor that keeps asking has been sent this status within ten seconds.
-fn health_turns(status: Int) -> Bool {
-  began = Clock.monotonic()
-  scenarios.becomes_true(10s, () => health() == status) and Clock.monotonic() - began <= 10s
-}
-
-test "/healthz says 503 while the database is down, and 200 once it's back" {
-  with_server(() => {
-    expect health() == 200
-    scenarios.set_peer("sql", each(:down, :stall, :drop))
-    expect health_turns(503)
-    for _ in 0..each(0, 20) {
-      scenarios.wait(7s)
-      expect health() == 503
-    }
-
-    scenarios.set_peer("sql", :ok)
-    expect health_turns(200)
-    expect screens_in(ask("home", [], :signed_out)) == "home"
-  })
-}
-
 // ## The server against a plain model
 
 type Caller = shops | orders | platform | deputy
@@ -2028,85 +1872,4 @@ test "an older build's lookups rank by name, ahead of all new ones" {
       expect platform().delete("/lookups/{name}").status() == 204
     }
   })
-}
-
-// ## Access
-
-test "a closed proposal gives its team no hold on a screen that another has since registered" {
-  with_server(() => {
-    (deputy, shops) = (add_team("deputy", "platform"), add_team("shops"))
-    expect add_screen(shops, "shop", ["home"]).status() == 201
-    withdrawn = propose(shops, "shop", removal).int_at("id")
-    expect shops.post("/proposals/{withdrawn}/withdraw", "").status() == 204
-    applied = propose(shops, "shop", removal).int_at("id")
-    expect apply(shops, applied).status() == 204
-
-    expect add_screen(deputy, "shop", ["home"]).status() == 201
-    for id in [withdrawn, applied] { expect apply(shops, id).text_at("code") == "closed" }
-    expect propose(shops, "shop", removal).status() == 403
-    expect shops.get("/screens/shop").text_at("team") == "deputy"
-  })
-}
-
-// Adds a team that has some of everything. Its proposals stay open: if the set-up applied or
-// withdrew one, the access test would copy that request, which only works once, and skip the route.
-fn add_busy_team(name: Str) -> TestClient {
-  team = add_team(name)
-  expect add_screen(team, "{name}-a", ["home"]).status() == 201
-  expect add_screen(team, "{name}-b", ["{name}-a", "home"]).status() == 201
-  for suffix in ["a", "b"] {
-    expect add_lookup(team, "{name}-{suffix}", ["{name}-in"], "{name}-out").status() == 201
-    expect publish(team, "{name}-{suffix}", "{name}-a").status() == 201
-  }
-
-  expect publish(team, "{name}-c", "{name}-a").status() == 201
-  expect team.delete("/links/{name}-c").status() == 204
-  expect add_lookup(team, "{name}-c", ["{name}-in"], "{name}-out", true).status() == 201
-  public = lookup_replacement(["{name}-in"], "{name}-out", false)
-  expect propose_for_lookup(team, "{name}-c", public).status() == 201
-  expect propose(team, "{name}-a", replacement(["{name}-b", "home"])).status() == 201
-  expect propose(team, "{name}-b", removal).status() == 201
-  expect add_screen(team, "{name}-c", ["home"]).status() == 201
-  expect propose(team, "{name}-c", replacement(["home"], ["{name}-in", "{name}-out"])).status()
-    == 201
-  team
-}
-
-fn set_up_team(name: Str) -> Customer {
-  _ = add_busy_team("{name}-neighbor")
-  (team, app) = (add_busy_team(name), add_team("{name}-app", "app"))
-  _ = team.get("/trail?screen={name}-a&visitor=signed_in")
-  _ = team.get("/links/{name}-a/trail?visitor=signed_in")
-
-  Customer {
-    people: [team, app],
-    staff: [platform()],
-    staff_only: ["/teams/*"],
-    never_changes: [
-      (
-        [team],
-        "select * from screen where team_id not in (select id from team where name = {name})",
-      ),
-      (
-        [team],
-        "select * from lookup where team_id not in (select id from team where name = {name})",
-      ),
-      ([team], "select * from link where team_id not in (select id from team where name = {name})"),
-      (
-        [team],
-        "select * from deleted_link where team_id not in (select id from team where name = {name})",
-      ),
-      (
-        [team],
-        "select * from proposal where team_id not in (select id from team where name = {name})",
-      ),
-    ],
-    refused: [(app, "/* except /trail /links/:name/trail /healthz")],
-  }
-}
-
-// This finds each route by itself, including any that's added later. Teams share what they read.
-test "no route lets a team change another's rows, or an app do more than ask for trails" {
-  set_time_limit(5m)
-  access_test.run(with_server, set_up_team, [:shared("/*")], read_rows: test_db.rows)
 }

@@ -1,11 +1,10 @@
 // The callers and the requests that the scenes share.
 import json
 import server/scenarios { Reply, TestClient, as_user }
+import ../main { admin_token }
 import ../trails { Visitor }
 
 // ## Callers
-
-pub const admin_token: Str = "the admin's token for tests"
 
 pub fn with_token(name: Str, token: Str) -> TestClient {
   as_user(name).with_header("authorization", "Bearer {token}")
