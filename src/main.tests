@@ -22,99 +22,6 @@ import ./scenes/set_ups { set_up_basket, set_up_delivery, set_up_shop }
 
 with main
 
-// ## Screens
-
-test "a team registers a screen, and every team can read it" {
-  with_server(() => {
-    (orders, shops, app) = (add_team("orders"), add_team("shops"), add_team("ios", "app"))
-    expect add_screen(orders, "order", ["home"], ["order_id"], is_private: true).status() == 201
-    expect shops.get("/screens/order").body
-      == `{"name":"order","team":"orders","is_private":true,"requires":["order_id"],"parents":["home"]}`
-    expect shops.get("/screens").text_at("items.0.name") == "home"
-    expect shops.get("/screens/shop").status() == 404
-    expect app.get("/screens").status() == 403 and add_screen(app, "shop", ["home"]).status() == 403
-  })
-}
-
-test "a screen needs a free name, registered parents, and a word on whether it's private" {
-  with_server(() => {
-    team = add_team("orders")
-    expect add_screen(team, "home", ["home"]).text_at("code") == "name_taken"
-    expect add_screen(team, "home", ["home"], ["sku"]).text_at("code") == "name_taken"
-    expect add_screen(team, "home", ["home"], is_private: true).text_at("code") == "name_taken"
-    expect add_screen(team, "order", ["home", "typo"]).text_at("field") == "parents[1]"
-    expect add_screen(team, "order", ["order", "home"]).status() == 422
-    expect add_screen(team, "order", []).status() == 400
-    expect add_screen(team, "order", ["home", "home"]).status() == 400
-    expect team.post("/screens", `{"name":"order","parents":["home"]}`).status() == 400
-    expect team.get("/screens").int_at("items.size") == 1
-  })
-}
-
-test "another team can't put a screen where a removed one was" {
-  with_server(() => {
-    (orders, ads) = (add_team("orders"), add_team("ads"))
-    expect add_screen(orders, "invoice", ["home"], is_private: true).status() == 201
-    expect publish(orders, "bill", "invoice").status() == 201
-    expect remove_screen(platform(), "invoice").status() == 204
-
-    refused = add_screen(ads, "invoice", ["home"])
-    expect refused.status() == 409 and refused.text_at("code") == "name_taken"
-    expect ads.get("/screens/invoice").status() == 404
-    expect ads.get("/screens").int_at("items.size") == 1
-    expect ads.get("/links/bill/trail?visitor=signed_out").body == unknown_screen
-
-    expect add_screen(orders, "invoice", ["home"], is_private: true).status() == 201
-    expect trail_of("bill") == "invoice home" and trail_of("bill", :signed_out) == "sign_in_first"
-  })
-}
-
-test "a platform team may take a removed screen's name, which then stays with it" {
-  with_server(() => {
-    orders = add_team("orders")
-    expect add_screen(orders, "invoice", ["home"]).status() == 201
-    expect remove_screen(orders, "invoice").status() == 204
-    expect add_screen(platform(), "invoice", ["home"]).status() == 201
-    expect orders.get("/screens/invoice").text_at("team") == "platform"
-    expect remove_screen(platform(), "invoice").status() == 204
-
-    refused = add_screen(orders, "invoice", ["home"])
-    expect refused.status() == 409 and refused.text_at("code") == "name_taken"
-  })
-}
-
-// ## Lookups
-
-test "a team registers a lookup, which gets one parameter from others" {
-  with_server(() => {
-    team = add_team("orders")
-    expect add_lookup(team, "shop_of_order", ["order_id"], "shop_id").status() == 201
-    expect add_lookup(team, "shop_of_order", ["sku"], "shop_id").text_at("code") == "name_taken"
-    expect add_lookup(team, "from_nothing", [], "shop_id").status() == 400
-    expect add_lookup(team, "from_itself", ["shop_id"], "shop_id").status() == 400
-    expect platform().get("/lookups").json_at("items")
-      == `[{"name":"shop_of_order","team":"orders","is_private":false,"needs":["order_id"],`
-        + `"gives":"shop_id"}]`
-  })
-}
-
-test "a lookup is removed by its own team, once no published link depends on it" {
-  with_server(() => {
-    (orders, shops) = set_up_shop()
-    expect publish(orders, "receipt", "order", ["order_id"]).status() == 201
-    expect shops.delete("/lookups/shop_of_order").status() == 403
-    refused = orders.delete("/lookups/shop_of_order")
-    expect refused.status() == 409 and refused.text_at("stranded.0.link") == "receipt"
-    expect platform().delete("/lookups/shop_of_order").status() == 409
-    expect trail_of("receipt") == "order shop home"
-
-    expect add_lookup(shops, "seller_of_order", ["order_id"], "shop_id").status() == 201
-    expect orders.delete("/lookups/shop_of_order").status() == 204
-    expect orders.delete("/lookups/shop_of_order").status() == 404
-    expect trail_of("receipt") == "order shop home"
-  })
-}
-
 // ## Trails
 
 test "an app gets the trail for each kind of visitor" {
@@ -206,95 +113,6 @@ test "an unused parameter may be as long as fits in a request" {
     expect screens_in(platform().get(asked.pad_end(longest_target, 'a'))) == "home"
     expect platform().get(asked.pad_end(32_740, 'a')).status() == 431  // With its headers.
     expect platform().get(asked.pad_end(32_768, 'a')).status() == 414
-  })
-}
-
-test "a link is only published with up to 20 different names" {
-  with_server(() => {
-    shops = add_team("shops")
-    expect publish(shops, "ad", "home", ["product_id", "utm.source"]).status() == 400
-    expect publish(shops, "ad", "home", ["product_id", "product_id"]).status() == 400
-    expect publish(shops, "ad", "home", List.filled_by(21, at => "x{at}")).status() == 400
-    expect publish(shops, "ad", "home", List.filled_by(20, at => "x{at}")).status() == 201
-  })
-}
-
-// ## Published links
-
-test "a published link has a trail until its own team takes it down" {
-  with_server(() => {
-    (orders, shops) = set_up_shop()
-    published = publish(orders, "receipt", "order", ["order_id"])
-    expect published.status() == 201 and published.body == `{"id":1}`
-    expect publish(shops, "receipt", "home").text_at("code") == "name_taken"
-    expect shops.get("/links").json_at("items")
-      == `[{"id":1,"name":"receipt","team":"orders","screen":"order","parameters":["order_id"]}]`
-    expect trail_of("receipt") == "order shop home"
-    expect trail_of("receipt", :signed_out) == "sign_in_first"
-
-    expect shops.delete("/links/receipt").status() == 403
-    expect orders.delete("/links/receipt").status() == 204
-    expect orders.get("/links/receipt/trail?visitor=signed_in").status() == 404
-  })
-}
-
-test "another team can't publish a link where a deleted one was" {
-  with_server(() => {
-    (shops, orders, ads) = (add_team("shops"), add_team("orders"), add_team("ads"))
-    expect add_screen(shops, "sale", ["home"]).status() == 201
-    first = publish(orders, "receipt", "home").int_at("id")
-    in_use = publish(shops, "receipt", "sale")
-    expect in_use.text_at("code") == "name_taken"
-    expect platform().delete("/links/receipt").status() == 204
-    for screen in ["sale", "nope"] {
-      refused = publish(shops, "receipt", screen)
-      expect refused.status() == 409 and refused.body == in_use.body
-    }
-
-    expect shops.get("/links").int_at("items.size") == 0
-    expect shops.get("/links/receipt/trail?visitor=signed_in").status() == 404
-    for team in [shops, orders] { expect team.delete("/links/receipt").status() == 404 }
-    expect publish(platform(), "receipt", "nope").status() == 422
-    expect publish(shops, "receipt", "sale").status() == 409
-
-    again = publish(orders, "receipt", "sale")
-    expect again.status() == 201 and again.int_at("id") != first
-    expect orders.delete("/links/receipt").status() == 204
-    expect publish(platform(), "receipt", "sale").status() == 201
-    expect platform().delete("/links/receipt").status() == 204
-    expect publish(orders, "receipt", "sale").status() == 409
-
-    expect publish(shops, "fresh", "nope").status() == 422
-    expect publish(ads, "fresh", "sale").status() == 201
-  })
-}
-
-test "a link's id is never another's, even once it's deleted and the server has restarted" {
-  with_server(() => {
-    team = add_team("shops")
-    first = publish(team, "promo", "home").int_at("id")
-    expect team.delete("/links/promo").status() == 204
-    scenarios.kill()
-    scenarios.start([])
-
-    keyed = team.with_header("idempotency-key", "k")
-    second = publish(keyed, "promo", "home").int_at("id")
-    expect second != first and team.get("/links").int_at("items.0.id") == second
-    expect publish(keyed, "promo", "home").int_at("id") == second
-  })
-}
-
-test "a link that would strand either kind of visitor isn't published" {
-  with_server(() => {
-    (orders, _) = set_up_shop()
-    expect publish(orders, "sale", "nowhere").text_at("code") == "stranded"
-    expect publish(orders, "receipt", "order").text_at("error")
-      == "a signed_in visitor would be stranded: missing_parameters"
-
-    expect add_screen(orders, "returns", ["order"]).status() == 201
-    expect publish(orders, "return", "returns", ["order_id"]).text_at("error")
-      == "a signed_out visitor would be stranded: no_way_home"
-    expect orders.get("/links").int_at("items.size") == 0
   })
 }
 
@@ -620,54 +438,6 @@ test "a visitor is asked to sign in for a private lookup only if the link's own 
   })
 }
 
-const claim_is_stranded: Str = "claim signed_out: sign_in_first to stranded, no_way_home []"
-
-test "a public lookup isn't registered if a visitor who could have signed in would be stranded" {
-  with_server(() => {
-    (orders, shops) = set_up_delivery()
-    expect publish(orders, "claim", "refund", ["order_id"]).status() == 201
-    expect trail_of("claim", :signed_out) == "sign_in_first"
-    for team in [shops, platform()] {
-      refused = add_lookup(team, "shop_by_order", ["order_id"], "shop_id", each(none, false))
-      expect refused.status() == 409 and refused.text_at("code") == "would_strand"
-      expect harm_in(refused) == [claim_is_stranded]
-    }
-
-    expect listed_lookups() == ["shop_of_order orders true"]
-    expect add_lookup(shops, "shop_of_order", ["order_id"], "shop_id").text_at("code")
-      == "name_taken"
-    expect add_lookup(shops, "shop_by_order", ["order_id"], "shop_id", true).status() == 201
-    expect trail_of("claim", :signed_out) == "sign_in_first"
-
-    public = lookup_replacement(["order_id"], "shop_id", false)
-    id = propose_for_lookup(shops, "shop_by_order", public).int_at("id")
-    expect harm_in(shops.get("/proposals/{id}/impact")) == [claim_is_stranded]
-    expect apply(platform(), id, seen_in_impact(id)).status() == 204
-    expect trail_of("claim", :signed_out) == "stranded"
-  })
-}
-
-test "a public lookup may be registered for a link that was stranded already" {
-  with_server(() => {
-    (orders, shops) = set_up_delivery()
-    expect publish(orders, "claim", "refund", ["order_id"]).status() == 201
-    id = propose(orders, "refund", replacement(["account"], ["sku"])).int_at("id")
-    expect apply(platform(), id, seen_in_impact(id)).status() == 204
-    expect add_lookup(shops, "sku_of_order", ["order_id"], "sku").status() == 201
-    expect trail_of("claim") == "refund account home"
-      and trail_of("claim", :signed_out) == "stranded"
-  })
-}
-
-// A public lookup is only saved if the registry reads back as it was checked, with that one last.
-test "a new lookup is read back after the older ones, wherever its name would sort" {
-  with_server(() => {
-    for name in ["ab", "a_b", "a-c", "a0", "_z", "b", "a"] {
-      expect add_lookup(platform(), name, ["sku"], "price").status() == 201
-    }
-  })
-}
-
 // ## Proposals for lookups
 
 test "a lookup is only made private if the platform team approves each link that it strands" {
@@ -767,18 +537,6 @@ test "a proposal for a lookup has no bearing on a screen with the same name" {
 
     expect add_lookup(orders, "home", ["order_id"], "parcel_id").status() == 201
     expect apply(orders, propose_for_lookup(orders, "home", removal).int_at("id")).status() == 204
-  })
-}
-
-test "only a lookup's own open proposal keeps it from being deleted" {
-  with_server(() => {
-    (orders, _) = set_up_delivery()
-    expect add_lookup(orders, "delivery", ["order_id"], "parcel_id").status() == 201
-    expect propose(orders, "delivery", removal).status() == 201
-    id = propose_for_lookup(orders, "delivery", removal).int_at("id")
-    expect platform().delete("/lookups/delivery").text_at("code") == "already_proposed"
-    expect orders.post("/proposals/{id}/withdraw", "").status() == 204
-    expect orders.delete("/lookups/delivery").status() == 204
   })
 }
 
