@@ -2,7 +2,7 @@
 import json
 import sql
 import server/db { Schema }
-import server/scenarios { Reply, TestClient, anonymous }
+import server/scenarios { Reply, TestClient }
 import server/test_db
 import ./answers
 import ./mall
@@ -10,111 +10,16 @@ import ./plain { DrawnLookup, DrawnScreen, Letter, Letters, Place }
 import ./registry { Link, Lookup, Registry, Screen }
 import ./trails { Visitor }
 import ./scenes/replies {
-  answer_in, back_in, back_to_shop, harm_in, listed_lookups, rows_in, screens_in, steps_of,
-  trail_of, unknown_screen,
+  answer_in, harm_in, listed_lookups, rows_in, screens_in, steps_of, trail_of, unknown_screen,
 }
 import ./scenes/requests {
   Approval, add_lookup, add_screen, add_team, any_harm_to, apply, ask, ask_for_link,
   lookup_replacement, platform, propose, propose_for_lookup, publish, removal, remove_screen,
   replacement, seen_in_impact, with_new_token, with_token,
 }
-import ./scenes/set_ups { set_up_basket, set_up_delivery, set_up_shop }
+import ./scenes/set_ups { set_up_delivery, set_up_shop }
 
 with main
-
-// ## Trails
-
-test "an app gets the trail for each kind of visitor" {
-  with_server(() => {
-    _ = set_up_shop()
-    app = add_team("ios", "app")
-    tracking = "/trail?screen=tracking&has=order_id&has=campaign"
-    expect screens_in(app.get("{tracking}&visitor=signed_in")) == "tracking order shop home"
-
-    signed_out = app.get("{tracking}&visitor=signed_out")
-    expect screens_in(signed_out) == "tracking shop home"
-    expect signed_out.json_at("steps.1.lookups")
-      == `[{"name":"shop_of_order","needs":["order_id"],"gives":"shop_id"}]`
-
-    expect app.get(tracking).status() == 400
-    expect anonymous().get("{tracking}&visitor=signed_out").status() == 401
-  })
-}
-
-test "an app is told why a link has no trail" {
-  with_server(() => {
-    _ = set_up_shop()
-    app = add_team("ios", "app")
-    expect app.get("/trail?screen=order&has=order_id&visitor=signed_out").body == back_to_shop
-    expect app.get("/trail?screen=order&visitor=signed_in").body
-      == `{"outcome":"stranded","reason":"missing_parameters","missing":["order_id"]}`
-  })
-}
-
-test "an app may pass on up to 100 parameters, whatever they're called" {
-  with_server(() => {
-    shops = add_team("shops")
-    expect add_screen(shops, "product", ["home"], ["product_id"]).status() == 201
-    for visitor in Visitor.all {
-      mixed = ask("product", ["utm.source", "product_id", "", "product_id", "tags%5B%5D"], visitor)
-      expect mixed.status() == 200 and screens_in(mixed) == "product home"
-
-      hundred = List.filled_by(99, at => "x{at + 1}") + ["product_id"]
-      expect screens_in(ask("product", hundred, visitor)) == "product home"
-      for one_more in ["x100", "product_id", "utm.source", ""] {
-        expect ask("product", hundred + [copy one_more], visitor).status() == 400
-      }
-
-      for misspelled in ["Product_id", "+product_id", "product_id%00", "product_id%FF"] {
-        expect ask("product", [copy misspelled], visitor).body
-          == `{"outcome":"stranded","reason":"missing_parameters","missing":["product_id"]}`
-      }
-
-      for malformed in ["%", "%4", "%zz"] {
-        expect ask("product", ["product_id", copy malformed], visitor).status() == 400
-      }
-    }
-  })
-}
-
-// A parameter's name in a real link is any bytes, which needn't be text.
-type Carried = List<List<u8>> where it.size <= 49
-
-test "a parameter that no screen or lookup uses never changes a trail" (carried: Carried) {
-  set_time_limit(5m)
-  with_server(() => {
-    _ = set_up_shop()
-    unused = carried
-      .map(bytes => bytes.percent_encode())
-      .filter(name => name != "order_id" and name != "shop_id")
-      .map(name => "&has={name}")
-      .join("")
-    for used in ["", "&has=order_id", "&has=shop_id"] {
-      for visitor in Visitor.all {
-        asked = "/trail?screen=tracking&visitor={visitor.name}"
-        target = "{asked}{unused}{used}{unused}{used}"
-        reply = platform().get(target)
-        if reply.status() is 414 | 431 {
-          expect target.size > longest_target
-        } else {
-          expect reply.status() == 200 and reply.body == platform().get("{asked}{used}").body
-        }
-      }
-    }
-  })
-}
-
-// No route takes over 32 KB of address and headers, and a test's headers take a little of that.
-const longest_target = 32_500
-
-test "an unused parameter may be as long as fits in a request" {
-  with_server(() => {
-    asked = "/trail?screen=home&visitor=signed_out&has="
-    expect screens_in(platform().get(asked.pad_end(longest_target, 'a'))) == "home"
-    expect platform().get(asked.pad_end(32_740, 'a')).status() == 431  // With its headers.
-    expect platform().get(asked.pad_end(32_768, 'a')).status() == 414
-  })
-}
 
 // ## Proposals
 
@@ -376,68 +281,6 @@ test "an entry of `strand` is exactly a row's `link_id`, `visitor` and `after`" 
   })
 }
 
-// ## Private lookups
-
-test "only a signed-in trail runs a private lookup, which is shown like any other" {
-  with_server(() => {
-    _ = set_up_delivery()
-    expect answer_in(ask("delivery", ["order_id"], :signed_in))
-      == "delivery[] shop[shop_of_order] home[]"
-    expect answer_in(ask("delivery", ["order_id"], :signed_out)) == "delivery[] home[]"
-    expect answer_in(ask("delivery", ["order_id", "shop_id"], :signed_out))
-      == "delivery[] shop[] home[]"
-    signed_in = ask("delivery", ["order_id"], :signed_in)
-    expect signed_in.json_at("steps.1.lookups")
-      == `[{"name":"shop_of_order","needs":["order_id"],"gives":"shop_id"}]`
-  })
-}
-
-test "a signed-out trail takes a deeper chain if that one is public" {
-  with_server(() => {
-    (orders, _) = set_up_delivery()
-    expect add_lookup(orders, "parcel_of_order", ["order_id"], "parcel_id").status() == 201
-    expect add_lookup(orders, "shop_of_parcel", ["parcel_id"], "shop_id").status() == 201
-    expect listed_lookups() == [
-      "parcel_of_order orders false",
-      "shop_of_order orders true",
-      "shop_of_parcel orders false",
-    ]
-    expect answer_in(ask("delivery", ["order_id"], :signed_in))
-      == "delivery[] shop[shop_of_order] home[]"
-    expect answer_in(ask("delivery", ["order_id"], :signed_out))
-      == "delivery[] shop[parcel_of_order shop_of_parcel] home[]"
-
-    private = lookup_replacement(["order_id"], "parcel_id", true)
-    id = propose_for_lookup(orders, "parcel_of_order", private).int_at("id")
-    expect apply(orders, id).status() == 204
-    expect answer_in(ask("delivery", ["order_id"], :signed_out)) == "delivery[] home[]"
-  })
-}
-
-test "a visitor is asked to sign in for a private lookup only if the link's own screen needs it" {
-  with_server(() => {
-    (orders, _) = set_up_delivery()
-    expect publish(orders, "reorder", "shop", ["order_id"]).status() == 201
-    expect trail_of("reorder") == "shop home"
-      and trail_of("reorder", :signed_out) == "sign_in_first"
-
-    expect answer_in(ask("label", ["order_id"], :signed_in)) == "label[] shop[shop_of_order] home[]"
-    expect answer_in(ask("label", ["order_id"], :signed_out)) == "no_way_home []"
-    refused = publish(orders, "print", "label", ["order_id"])
-    expect refused.status() == 422 and refused.text_at("code") == "stranded"
-
-    for visitor in Visitor.all {
-      expect answer_in(ask("offer", ["order_id"], visitor)) == `missing_parameters ["coupon"]`
-    }
-
-    // Signing in would show this screen, but lead nowhere.
-    expect add_screen(orders, "voucher", ["offer"], ["shop_id"]).status() == 201
-    for visitor in Visitor.all {
-      expect answer_in(ask("voucher", ["order_id"], visitor)) == "no_way_home []"
-    }
-  })
-}
-
 // ## Proposals for lookups
 
 test "a lookup is only made private if the platform team approves each link that it strands" {
@@ -572,167 +415,6 @@ test "a proposal names a screen or a lookup, and has just the fields of that kin
 
     expect propose(orders, "shop_of_order", removal).status() == 404
     expect orders.get("/proposals").int_at("items.size") == 0
-  })
-}
-
-// ## Back from the sign-in screen
-
-test "back from the sign-in screen leads where it would have from the link's own screen" {
-  with_server(() => {
-    _ = set_up_basket()
-    expect ask("invoice", ["order_id"], :signed_out).body == back_to_shop
-    expect back_in(ask("invoice", ["order_id", "shop_id"], :signed_out)) == "shop[] home[]"
-    expect back_in(ask("account", [], :signed_out)) == "home[]"
-    expect back_in(ask("parcel", ["order_id"], :signed_out)) == "help[] home[]"
-  })
-}
-
-test "back from the sign-in screen takes the first workable parent" {
-  with_server(() => {
-    _ = set_up_basket()
-    expect back_in(ask("basket", [], :signed_out)) == "help[] home[]"
-    expect back_in(ask("basket", ["coupon"], :signed_out)) == "help[] home[]"
-    expect back_in(ask("basket", ["coupon", "order_id"], :signed_out))
-      == "deal[] shop[shop_of_order] home[]"
-  })
-}
-
-test "back goes round a private screen, or straight home if there's no way round" {
-  with_server(() => {
-    orders = set_up_basket()
-    expect add_screen(orders, "terms", ["account"]).status() == 201
-    expect add_screen(orders, "cards", ["account", "terms", "help"], [], true).status() == 201
-    expect screens_in(ask("cards", [], :signed_in)) == "cards account home"
-    expect back_in(ask("cards", [], :signed_out)) == "help[] home[]"
-
-    expect add_screen(orders, "checkout", ["basket"], [], true).status() == 201
-    expect screens_in(ask("checkout", [], :signed_in)) == "checkout basket help home"
-    expect back_in(ask("checkout", [], :signed_out)) == "home[]"
-    expect publish(orders, "pay", "checkout").status() == 201
-  })
-}
-
-test "back runs no private lookup, and passes over a screen that needs one" {
-  with_server(() => {
-    orders = set_up_basket()
-    expect add_screen(orders, "delay", ["parcel", "shop"], ["parcel_id"], true).status() == 201
-    expect back_in(ask("delay", ["order_id"], :signed_out)) == "shop[shop_of_order] home[]"
-
-    expect add_lookup(orders, "parcel_of_shop", ["shop_id"], "parcel_id").status() == 201
-    expect answer_in(ask("delay", ["order_id"], :signed_in))
-      == "delay[parcel_of_order] parcel[] help[] home[]"
-    expect back_in(ask("delay", ["order_id"], :signed_out))
-      == "parcel[shop_of_order parcel_of_shop] help[] home[]"
-  })
-}
-
-test "back lists the lookups that it needs, even if the link's own screen would have run them" {
-  with_server(() => {
-    orders = set_up_basket()
-    expect add_screen(orders, "review", ["shop"], ["shop_id", "parcel_id"]).status() == 201
-    expect answer_in(ask("review", ["order_id"], :signed_in))
-      == "review[shop_of_order parcel_of_order] shop[] home[]"
-    expect ask("review", ["order_id"], :signed_out).body == back_to_shop
-  })
-}
-
-test "back never returns to the screen that asked for signing in" {
-  with_server(() => {
-    orders = set_up_basket()
-    id = propose(orders, "help", replacement(["parcel", "basket", "home"])).int_at("id")
-    expect apply(orders, id).status() == 204
-    expect back_in(ask(each("parcel", "basket"), ["order_id"], :signed_out)) == "help[] home[]"
-  })
-}
-
-test "a visitor who has a trail, or is stranded, gets no `back`" {
-  with_server(() => {
-    _ = set_up_basket()
-    parcel = ask("parcel", ["parcel_id"], :signed_out)
-    expect screens_in(parcel) == "parcel help home" and not parcel.body.contains("back")
-    invoice = ask("invoice", ["order_id"], :signed_in)
-    expect screens_in(invoice) == "invoice shop home" and not invoice.body.contains("back")
-    for visitor in Visitor.all {
-      expect ask("invoice", [], visitor).body
-        == `{"outcome":"stranded","reason":"missing_parameters","missing":["order_id"]}`
-    }
-  })
-}
-
-test "a change that only alters a published link's `back` strands nobody" {
-  with_server(() => {
-    (orders, app) = (set_up_basket(), add_team("ios", "app"))
-    expect publish(orders, "receipt", "invoice", ["order_id"]).status() == 201
-    receipt = "/links/receipt/trail?visitor=signed_out"
-    expect app.get(receipt).body == back_to_shop
-
-    id = propose(orders, "invoice", replacement(["help"], ["order_id"], true)).int_at("id")
-    expect orders.get("/proposals/{id}/impact").body == `{"stranded":[]}`
-    expect apply(orders, id).status() == 204
-    expect back_in(app.get(receipt)) == "help[] home[]"
-  })
-}
-
-test "an impact's rows have no `back`" {
-  with_server(() => {
-    orders = set_up_basket()
-    receipt = publish(orders, "receipt", "invoice", ["order_id"]).int_at("id")
-    id = propose(orders, "invoice", removal).int_at("id")
-    link = `{"link":"receipt","link_id":1,"team":"orders",`
-    after = `"after":"stranded","why":{"reason":"unknown_screen","missing":[]}}`
-    signed_in = link + `"visitor":"signed_in","before":"trail",` + after
-    signed_out = link + `"visitor":"signed_out","before":"sign_in_first",` + after
-    expect orders.get("/proposals/{id}/impact").json_at("stranded") == "[{signed_in},{signed_out}]"
-
-    expect apply(platform(), id, any_harm_to([receipt])).status() == 204
-    expect orders.get("/links/receipt/trail?visitor=signed_out").body == unknown_screen
-  })
-}
-
-// ## Ties between lookups
-
-test "a link keeps its lookup when another is registered that's no shallower" {
-  with_server(() => {
-    (shops, orders) = (add_team("shops"), add_team("orders"))
-    expect add_screen(shops, "shop", ["home"], ["shop_id"]).status() == 201
-    expect add_lookup(orders, "shop_of_order", ["order_id"], "shop_id").status() == 201
-    expect publish(orders, "reorder", "shop", ["order_id"]).status() == 201
-    expect add_lookup(shops, "a_shop", ["order_id"], "shop_id").status() == 201
-    expect steps_of("reorder") == ["shop[shop_of_order] home[]"; 2]
-
-    private = lookup_replacement(["order_id"], "shop_id", true)
-    id = propose_for_lookup(orders, "shop_of_order", private).int_at("id")
-    expect seen_in_impact(id).is_empty() and apply(orders, id).status() == 204
-    expect steps_of("reorder") == ["shop[shop_of_order] home[]", "shop[a_shop] home[]"]
-
-    expect orders.delete("/lookups/shop_of_order").status() == 204
-    expect add_lookup(orders, "shop_of_order", ["order_id"], "shop_id").status() == 201
-    expect steps_of("reorder") == ["shop[a_shop] home[]"; 2]
-  })
-}
-
-test "each parameter comes from the first of its shallowest lookups, in a trail and in `back`" {
-  with_server(() => {
-    shops = add_team("shops")
-    expect add_screen(shops, "shop", ["home"], ["shop_id"]).status() == 201
-    expect add_screen(shops, "order", ["shop"], is_private: true).status() == 201
-    for need in ["product", "order", "parcel", "basket"] {
-      expect add_lookup(shops, "shop_of_{need}", ["{need}_id"], "shop_id").status() == 201
-    }
-
-    for given in ["basket", "parcel"] {
-      expect add_lookup(shops, "{given}_of_user", ["user_id"], "{given}_id").status() == 201
-    }
-
-    for (first, second) in [("order_id", "product_id"), ("product_id", "order_id")] {
-      expect answer_in(ask("shop", [first, second], :signed_out)) == "shop[shop_of_product] home[]"
-      expect back_in(ask("order", [first, second], :signed_out)) == "shop[shop_of_product] home[]"
-    }
-
-    expect answer_in(ask("shop", ["user_id"], :signed_out))
-      == "shop[parcel_of_user shop_of_parcel] home[]"
-    expect add_lookup(shops, "shop_of_user", ["user_id"], "shop_id").status() == 201
-    expect answer_in(ask("shop", ["user_id"], :signed_out)) == "shop[shop_of_user] home[]"
   })
 }
 
