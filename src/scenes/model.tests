@@ -1,29 +1,26 @@
-// These tests run the real server beside an empty database, on a simulated network and clock.
+// A plain model of the server, which against_model.tests drives. It gets its answers from
+// plain.tests, and has to share nothing with the code that it checks.
 import json
 import server/scenarios { Reply, TestClient }
-import ./answers
-import ./mall
-import ./plain { DrawnLookup, DrawnScreen, Letter, Letters, Place }
-import ./registry { Link, Lookup, Registry, Screen }
-import ./trails { Visitor }
-import ./scenes/replies { rows_in, screens_in }
-import ./scenes/requests {
+import ../answers
+import ../mall
+import ../plain { DrawnLookup, DrawnScreen, Letters, Place }
+import ../registry { Link, Lookup, Registry, Screen }
+import ../trails { Visitor }
+import ./replies { rows_in, screens_in }
+import ./requests {
   Approval, add_lookup, add_screen, add_team, any_harm_to, apply, ask_for_link, lookup_replacement,
   platform, propose, propose_for_lookup, publish, removal, replacement,
 }
 
-with main
-
-// ## The server against a plain model
-
-type Caller = shops | orders | platform | deputy
+pub type Caller = shops | orders | platform | deputy
 
 fn Caller.is_platform(self) -> Bool { self is :platform | :deputy }
 
-type Slot = first | second | third  // The name of a lookup or a link.
-type Approving = no_link | first_link | every_link
+pub type Slot = first | second | third  // The name of a lookup or a link.
+pub type Approving = no_link | first_link | every_link
 
-type Action =
+pub type Action =
   | register(Caller, Place, DrawnScreen)
   | add_lookup(Caller, Slot, DrawnLookup)
   | remove_lookup(Caller, Slot)
@@ -40,19 +37,16 @@ type Action =
     approving: Approving,
   )
 
-type Actions = List<Action> where it.size <= 12
-type FewActions = List<Action> where it.size <= 5
-
 // A removal holds none.
-type Wanted = screen(Screen?) | lookup(Lookup?)
-data Proposed { id: Int, name: Text, to: Wanted }
+pub type Wanted = screen(Screen?) | lookup(Lookup?)
+pub data Proposed { id: Int, name: Text, to: Wanted }
 
 fn Proposed.path(self) -> Text {
   if @to is :screen(_) { "screens/{@name}" } else { "lookups/{@name}" }
 }
 
 // Each method sends a request, expects the status that NOTES.md calls for, and follows its effect.
-data Model {
+pub data Model {
   clients: List<TestClient>,
   app: Registry,
   published: Map<Text, Link> = Map(),
@@ -80,7 +74,7 @@ fn Model.are_parents_of(self, name: Str, screen: Screen) -> Bool {
 }
 
 // The id of the last link to have this name.
-fn Model.id_of(self, name: Str) -> Int {
+pub fn Model.id_of(self, name: Str) -> Int {
   (@link_ids.last_where(((_, each)) => each == name) else panic("never published")).0
 }
 
@@ -97,7 +91,7 @@ fn expect_lists(report: Reply, worse_off: List<(Int, Text, Visitor)>) {
   expect rows_in(report).map(row => (row.link_id, copy row.link, row.visitor)) == worse_off
 }
 
-fn Model.register(edit self, caller: Caller, name: Str, new: Screen) {
+pub fn Model.register(edit self, caller: Caller, name: Str, new: Screen) {
   is_taken = @is_taken_for(caller, "screens/{name}")
   status = if is_taken { 409 } else if @are_parents_of(name, new) { 201 } else { 422 }
   expect add_screen(@client(caller), name, new.parents, new.requires, new.is_private).status()
@@ -109,7 +103,7 @@ fn Model.register(edit self, caller: Caller, name: Str, new: Screen) {
   @last_owners["screens/{name}"] = caller
 }
 
-fn Model.add_lookup(edit self, caller: Caller, new: Lookup) {
+pub fn Model.add_lookup(edit self, caller: Caller, new: Lookup) {
   path = "lookups/{new.name}"
   changed = Registry { screens: @app.screens, lookups: @app.lookups + [copy new] }
   is_refused = @owners.has(path) or not @worse_off(changed).is_empty()
@@ -145,7 +139,7 @@ fn Model.remove_lookup(edit self, caller: Caller, name: Str) {
   @owners.swap_remove(path)
 }
 
-fn Model.publish(edit self, caller: Caller, name: Str, link: Link) {
+pub fn Model.publish(edit self, caller: Caller, name: Str, link: Link) {
   is_stranded = Visitor.all.any(visitor => plain.outcome(@app, link, visitor) == "stranded")
   is_taken = @is_taken_for(caller, "links/{name}")
   status = if is_taken { 409 } else if is_stranded { 422 } else { 201 }
@@ -160,7 +154,7 @@ fn Model.publish(edit self, caller: Caller, name: Str, link: Link) {
   @last_owners["links/{name}"] = caller
 }
 
-fn Model.unpublish(edit self, caller: Caller, name: Str) {
+pub fn Model.unpublish(edit self, caller: Caller, name: Str) {
   path = "links/{name}"
   status = @refusal(caller, path) else 204
   expect @client(caller).delete("/{path}").status() == status
@@ -171,7 +165,7 @@ fn Model.unpublish(edit self, caller: Caller, name: Str) {
 }
 
 // Returns none if it's refused.
-fn Model.propose(edit self, caller: Caller, name: Str, to: Screen?) -> Proposed? {
+pub fn Model.propose(edit self, caller: Caller, name: Str, to: Screen?) -> Proposed? {
   is_valid = name != "home" and (to.map(new => @are_parents_of(name, new)) else true)
   status = @refusal(caller, "screens/{name}")
     else if not is_valid { 422 } else if @open.has("screens/{name}") { 409 } else { 201 }
@@ -202,7 +196,7 @@ fn Model.propose_for_lookup(edit self, caller: Caller, name: Str, to: Lookup?) {
 }
 
 // Approves any harm to these links, by the ids that they now have.
-fn Model.approvals(self, approving: Approving) -> List<Approval> {
+pub fn Model.approvals(self, approving: Approving) -> List<Approval> {
   match approving {
     :no_link => []
     :first_link => any_harm_to([@id_of("first")])
@@ -211,7 +205,7 @@ fn Model.approvals(self, approving: Approving) -> List<Approval> {
 }
 
 // A proposal that isn't applied is withdrawn.
-fn Model.apply(edit self, caller: Caller, proposed: Proposed, approvals: List<Approval>) {
+pub fn Model.apply(edit self, caller: Caller, proposed: Proposed, approvals: List<Approval>) {
   Proposed { id, name, to } = proposed
   var changed = copy @app
   match to {
@@ -256,7 +250,7 @@ fn Model.apply(edit self, caller: Caller, proposed: Proposed, approvals: List<Ap
   if to is :screen(none) | :lookup(none) { @owners.swap_remove(path) }
 }
 
-fn Model.act(edit self, action: Action) {
+pub fn Model.act(edit self, action: Action) {
   match action {
     :register(caller, place, drawn) => @register(caller, place.name, drawn.build())
     :add_lookup(caller, slot, drawn) => @add_lookup(caller, drawn.build(slot.name))
@@ -301,7 +295,7 @@ data LookupShown is json.Json {
   gives: Text,
 }
 
-fn Model.expect_server_agrees(self) {
+pub fn Model.expect_server_agrees(self) {
   shown = @app.screens.keys().sorted().map(name => {
     Screen { is_private, requires, parents } = @app.screens[name]
     ScreenShown { name, team: @owners["screens/{name}"].name, is_private, requires, parents }
@@ -338,7 +332,7 @@ fn Model.expect_server_agrees(self) {
 }
 
 // Drawn actions would seldom build links with something to lose, so the model starts with some.
-fn start_model() -> Model {
+pub fn start_model() -> Model {
   var model = Model {
     clients: [add_team("shops"), add_team("orders"), platform(), add_team("deputy", "platform")],
     app: Registry { screens: Map.of_pairs<Text, Screen>([("home", mall.screen([]))]), lookups: [] },
@@ -352,173 +346,4 @@ fn start_model() -> Model {
   model.publish(:orders, "first", mall.link("c", ["v", "x"]))
   model.publish(:shops, "second", mall.link("b", ["v", "y"]))
   model
-}
-
-test "the server saves, refuses and reports just what a plain model does" (actions: Actions) {
-  set_time_limit(5m)
-  with_server(() => {
-    var model = start_model()
-    for action in actions {
-      model.act(action)
-      model.expect_server_agrees()
-    }
-  })
-}
-
-type LookupAction =
-  | add(Caller, Slot, Letter, is_private: Bool)
-  | remove(Caller, Slot)
-  | change(Caller, Slot, Letter?, is_private: Bool, approving: Approving)
-
-type LookupActions = List<LookupAction> where it.size <= 8
-
-// Any other drawn lookup is seldom one that a link can run, or that gives what a screen lacks.
-fn LookupAction.widened(self) -> Action {
-  match self {
-    :add(caller, slot, gives, is_private) =>
-      :add_lookup(caller, slot, DrawnLookup { needs: [:v, :v], gives, is_private })
-    :remove(caller, slot) => :remove_lookup(caller, slot)
-    :change(caller, slot, letter, is_private, approving) => {
-      to = letter.map(gives => DrawnLookup { needs: [:v, :v], gives, is_private })
-      :change_lookup(:platform, slot, to, caller, approving)
-    }
-  }
-}
-
-test "no change to the lookups strands a link that wasn't approved, with private ones about" (
-  actions: LookupActions,
-) {
-  set_time_limit(5m)
-  with_server(() => {
-    // Signed out, the link `third` is sign_in_first, and a public lookup for z would strand it.
-    var model = start_model()
-    model.register(:orders, "d", mall.screen(["b"], ["z"]))
-    model.add_lookup(:orders, Lookup { name: "second", needs: ["v"], gives: "z", is_private: true })
-    model.publish(:orders, "third", mall.link("d", ["v"]))
-    for action in actions {
-      model.act(action.widened())
-      model.expect_server_agrees()
-    }
-  })
-}
-
-type Churn = add | replace | remove | remove_by_proposal
-
-test "a lookup keeps its rank until it's removed, however the others come and go" (
-  churn: [(Churn, Slot, Bool); 8],
-) {
-  set_time_limit(5m)
-  with_server(() => {
-    // Every lookup gets w from v, as `first` does, so they all tie.
-    var model = start_model()
-    for name in ["third", "second"] {
-      model.add_lookup(:orders, Lookup { name, needs: ["v"], gives: "w" })
-    }
-
-    for (kind, slot, is_private) in churn {
-      action: LookupAction = match kind {
-        :add => :add(:orders, slot, :w, is_private)
-        :replace => :change(:platform, slot, :w, is_private, :no_link)
-        :remove => :remove(:platform, slot)
-        :remove_by_proposal => :change(:platform, slot, none, is_private, :no_link)
-      }
-
-      model.act(action.widened())
-      model.expect_server_agrees()
-    }
-  })
-}
-
-test "an approval covers just the links that were seen, whatever happens before it's sent" (
-  place: Place,
-  to: DrawnScreen?,
-  meanwhile: FewActions,
-) {
-  set_time_limit(5m)
-  with_server(() => {
-    var model = start_model()
-    proposed = model.propose(:platform, place.name, to.map(screen => screen.build())) else return
-    seen = model.approvals(:every_link)
-    for action in meanwhile { model.act(action) }
-
-    model.apply(:platform, proposed, seen)
-    model.expect_server_agrees()
-  })
-}
-
-// The link `first` opens `c`, whose only way home would be by `d`. So as `d` changes, each visitor
-// meets every outcome that they can, under every approval.
-test "a visitor only meets an outcome that was approved for them, or a better one" {
-  set_time_limit(5m)
-  with_server(() => {
-    var model = start_model()
-    model.register(:shops, "d", mall.screen(["home"]))
-    to = mall.screen(["d"], is_private: each(false, true))
-    proposed = model.propose(:orders, "c", to) else panic("refused")
-
-    meanwhile = mall.screen(["home"], [each("v", "z")], is_private: each(false, true))
-    model.apply(:shops, model.propose(:shops, "d", meanwhile) else panic("refused"), [])
-
-    var strand = any_harm_to([model.id_of("second")])
-    for visitor in Visitor.all {
-      after = ["sign_in_first", "stranded"].get(each(0..3)) else continue
-      strand.push(Approval { link_id: model.id_of("first"), visitor, after })
-    }
-
-    model.apply(:platform, proposed, strand)
-    model.expect_server_agrees()
-  })
-}
-
-test "a proposal is refused for any parent that has gone, after each 403 and before would_strand" {
-  set_time_limit(5m)
-  with_server(() => {
-    var model = start_model()
-    model.register(:shops, "d", mall.screen(["home"]))
-    to = mall.screen(["d", "a"], ["z"])  // This strands the link `first`, which has no z.
-    proposed = model.propose(:orders, "c", to) else panic("refused")
-    model.act(:change(:platform, each(:a, :b, :d), none, :platform, :every_link))
-    model.apply(
-      each(:shops, :orders, :platform),
-      proposed,
-      model.approvals(each(:no_link, :every_link)),
-    )
-    model.expect_server_agrees()
-  })
-}
-
-data Tenancy { registrant: Caller, is_ended_by_platform: Bool }
-
-test "a screen's name only passes to a platform team, however often it's removed" (
-  tenancies: [Tenancy; 5],
-) {
-  set_time_limit(5m)
-  with_server(() => {
-    var model = start_model()
-    for tenancy in tenancies {
-      model.register(tenancy.registrant, "d", mall.screen(["home"]))
-      remover = if tenancy.is_ended_by_platform { Caller.platform } else { tenancy.registrant }
-      model.act(:change(remover, :d, none, remover, :no_link))
-    }
-
-    for caller in Caller.all { model.register(caller, "d", mall.screen(["home"])) }
-    model.expect_server_agrees()
-  })
-}
-
-test "a link's name only passes to a platform team, however often it's deleted or refused" (
-  tenancies: [(Tenancy, Bool); 5],
-) {
-  set_time_limit(5m)
-  with_server(() => {
-    var model = start_model()
-    for (tenancy, is_stranded) in tenancies {
-      model.publish(tenancy.registrant, "third", mall.link(if is_stranded { "d" } else { "home" }))
-      remover = if tenancy.is_ended_by_platform { Caller.platform } else { tenancy.registrant }
-      model.unpublish(remover, "third")
-    }
-
-    for caller in Caller.all { model.publish(caller, "third", mall.link("home")) }
-    model.expect_server_agrees()
-  })
 }
