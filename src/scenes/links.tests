@@ -1,5 +1,6 @@
 // Publishing and deleting links.
-import server/scenarios
+import json
+import server/scenarios { Reply }
 import ../main { with_server }
 import ./replies { trail_of }
 import ./requests { add_screen, add_team, platform, publish }
@@ -91,5 +92,45 @@ test "a link's id is never another's, even once it's deleted and the server has 
     second = publish(keyed, "promo", "home").int_at("id")
     expect second != first and team.get("/links").int_at("items.0.id") == second
     expect publish(keyed, "promo", "home").int_at("id") == second
+  })
+}
+
+fn names_in(page: Reply) -> List<Text> {
+  List.filled_by(page.int_at("items.size"), at => page.text_at("items.{at}.name"))
+}
+
+fn has_next(page: Reply) -> Bool { json.parse(page.body.bytes).at("next").has_value() }
+
+test "links are listed by name, 100 at a time, and a page still follows a link that's deleted" {
+  with_server(() => {
+    shops = add_team("shops")
+    names = List.filled_by(101, at => "l{at.zero_pad(3)}")
+    for name in names.reversed() { expect publish(shops, name, "home").status() == 201 }
+
+    first = shops.get("/links")
+    expect names_in(first) == names[..100]
+    after = "/links?after={first.text_at("next").percent_encode()}"
+    second = shops.get(after)
+    expect names_in(second) == ["l100"] and not has_next(second)
+
+    expect shops.delete("/links/l099").status() == 204
+    expect shops.get(after).body == second.body
+    whole = shops.get("/links")
+    expect names_in(whole) == names[..99] + names[100..] and not has_next(whole)
+  })
+}
+
+test "an idempotency key stands for one request of one team" {
+  with_server(() => {
+    shops = add_team("shops").with_header("idempotency-key", "k")
+    orders = add_team("orders").with_header("idempotency-key", "k")
+    (first, again) = (publish(shops, "a", "home"), publish(shops, "a", "home"))
+    expect first.status() == 201 and again.status() == 201
+    expect again.int_at("id") == first.int_at("id")
+
+    refused = publish(shops, "b", "home")
+    expect refused.status() == 409 and refused.text_at("code") == "key_reused"
+    expect publish(orders, "b", "home").status() == 201
+    expect names_in(platform().get("/links")) == ["a", "b"]
   })
 }

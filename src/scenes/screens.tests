@@ -1,7 +1,10 @@
 // Registering screens, and who may have a removed one's name.
 import ../main { with_server }
+import ../trails { Visitor }
 import ./replies { trail_of, unknown_screen }
-import ./requests { add_screen, add_team, platform, publish, remove_screen }
+import ./requests {
+  add_screen, add_team, apply, platform, propose, publish, removal, remove_screen, replacement,
+}
 
 with main
 
@@ -61,5 +64,25 @@ test "a platform team may take a removed screen's name, which then stays with it
 
     refused = add_screen(orders, "invoice", ["home"])
     expect refused.status() == 409 and refused.text_at("code") == "name_taken"
+  })
+}
+
+test "a screen keeps a parent that's removed, and goes back by it again once it's registered" {
+  with_server(() => {
+    (shops, orders, ads) = (add_team("shops"), add_team("orders"), add_team("ads"))
+    expect add_screen(shops, "shop", ["home"]).status() == 201
+    expect add_screen(orders, "help", ["home"]).status() == 201
+    expect add_screen(orders, "item", ["shop", "help"]).status() == 201
+    expect publish(ads, "ad", "item").status() == 201
+
+    expect apply(shops, propose(shops, "shop", removal).int_at("id")).status() == 204
+    expect orders.get("/screens/item").json_at("parents") == `["shop","help"]`
+    for visitor in Visitor.all { expect trail_of("ad", visitor) == "item help home" }
+    refused = propose(orders, "item", replacement(["shop", "help"]))
+    expect refused.status() == 422 and refused.text_at("code") == "unknown_parent"
+    expect refused.text_at("field") == "change.parents[0]"
+
+    expect add_screen(shops, "shop", ["home"]).status() == 201
+    for visitor in Visitor.all { expect trail_of("ad", visitor) == "item shop home" }
   })
 }

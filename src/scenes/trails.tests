@@ -40,6 +40,23 @@ test "an app is told why a link has no trail" {
   })
 }
 
+test "a step's lookups, and what's missing, follow the order of `requires` and of `needs`" {
+  with_server(() => {
+    shops = add_team("shops")
+    expect add_screen(shops, "quote", ["home"], ["price", "coupon"]).status() == 201
+    expect add_lookup(shops, "coupon_of_user", ["user_id"], "coupon").status() == 201
+    expect add_lookup(shops, "region_of_user", ["user_id"], "region").status() == 201
+    expect add_lookup(shops, "sku_of_order", ["order_id"], "sku").status() == 201
+    expect add_lookup(shops, "price_of_sku", ["sku", "region"], "price").status() == 201
+    for visitor in Visitor.all {
+      expect answer_in(ask("quote", ["user_id", "order_id"], visitor))
+        == "quote[sku_of_order region_of_user price_of_sku coupon_of_user] home[]"
+      expect answer_in(ask("quote", [], visitor)) == `missing_parameters ["price","coupon"]`
+      expect answer_in(ask("quote", ["user_id"], visitor)) == `missing_parameters ["price"]`
+    }
+  })
+}
+
 // ## What a link carries
 
 test "an app may pass on up to 100 parameters, whatever they're called" {
