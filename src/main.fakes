@@ -16,6 +16,10 @@ with Keys, KeyChecks =
 
 pub fn with_server(scene: fn()) { test_db.run(main, database.Migrations.steps, scene) }
 
+pub fn with_rows(rows: Sql, scene: fn()) {
+  test_db.run(main, database.Migrations.steps, inserts: [rows], scene)
+}
+
 // The database starts with just its first few migrations, and then these rows.
 pub fn with_old_database(migration_count: Size, rows: Sql, scene: fn()) {
   test_db.run(main, database.Migrations.steps[..migration_count], inserts: [rows], scene)
