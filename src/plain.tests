@@ -26,6 +26,30 @@ pub fn DrawnLookup.build(self, name: Str) -> Lookup {
   Lookup { name, needs, gives: @gives.name, is_private: @is_private }
 }
 
+pub data DrawnRegistry { screens: [DrawnScreen?; 4], lookups: List<DrawnLookup> }
+
+// Home comes last, as it may from the database.
+pub fn DrawnRegistry.build(self) -> Registry {
+  var screens = Map<Text, Screen>()
+  for at, drawn in @screens {
+    if drawn is some(screen) { screens[Place.all[at].name] = screen.build() }
+  }
+
+  screens["home"] = Screen { is_private: false, requires: [], parents: [] }
+  lookups = List.filled_by(min(@lookups.size, 6), at => @lookups[at].build("lookup{at}"))
+  Registry { screens, lookups }
+}
+
+// A link to each screen with each first part of `letters`, and with every letter.
+pub fn links_with(letters: Letters) -> List<Link> {
+  drawn = names_in(letters)
+  var choices = List.filled_by(drawn.size + 1, count => copy drawn[..count])
+  choices.push(Letter.all.map(letter => "{letter.name}"))
+  choices.flat_map(names => {
+    Place.all.map(place => Link { screen: place.name, parameters: ["unused"] + names })
+  })
+}
+
 pub fn without_private_lookups(app: Registry) -> Registry {
   Registry { screens: app.screens, lookups: app.lookups.filter(lookup => not lookup.is_private) }
 }
