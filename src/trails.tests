@@ -1,13 +1,6 @@
 import ./answers
+import ./mall
 import ./registry { Link, Lookup, Registry }
-
-fn public(parents: List<Text>, requires: List<Text> = []) -> registry.Screen {
-  registry.Screen { is_private: false, requires, parents }
-}
-
-fn private(parents: List<Text>) -> registry.Screen {
-  registry.Screen { is_private: true, requires: [], parents }
-}
 
 // The link gives `order`, and a lookup gets `shop` from that.
 fn trail_of(
@@ -16,7 +9,7 @@ fn trail_of(
   visitor: Visitor = :signed_in,
 ) -> Text? {
   var screens = Map.of_pairs(pairs)
-  screens["home"] = public([])
+  screens["home"] = mall.screen([])
   app = Registry {
     screens,
     lookups: [Lookup { name: "shop_of_order", needs: ["order"], gives: "shop" }],
@@ -29,17 +22,18 @@ fn trail_of(
 
 expect trail_of([], "home") == "home"
 expect trail_of([], "nowhere") is none
-expect trail_of([("a", public([]))], "a") is none
+expect trail_of([("a", mall.screen([]))], "a") is none
 
 test "the first parent is chosen, even if a later one is nearer home" {
-  expect trail_of([("a", public(["b", "home"])), ("b", public(["home"]))], "a") == "a b home"
+  expect trail_of([("a", mall.screen(["b", "home"])), ("b", mall.screen(["home"]))], "a")
+    == "a b home"
 }
 
 test "a parent is passed over if it's unknown, or lacks a parameter" {
   screens: List<(Text, registry.Screen)> = [
-    ("a", public(["gone", "b", "c"])),
-    ("b", public(["home"], ["shop", "coupon"])),
-    ("c", public(["home"], ["shop", "order"])),
+    ("a", mall.screen(["gone", "b", "c"])),
+    ("b", mall.screen(["home"], ["shop", "coupon"])),
+    ("c", mall.screen(["home"], ["shop", "order"])),
   ]
   expect trail_of(screens, "a") == "a c home"
   expect trail_of(screens, "b") is none
@@ -47,9 +41,9 @@ test "a parent is passed over if it's unknown, or lacks a parameter" {
 
 test "a signed-out visitor goes round a private screen, however far up it is" {
   screens: List<(Text, registry.Screen)> = [
-    ("a", public(["b", "home"])),
-    ("b", public(["c"])),
-    ("c", private(["home"])),
+    ("a", mall.screen(["b", "home"])),
+    ("b", mall.screen(["c"])),
+    ("c", mall.screen(["home"], is_private: true)),
   ]
   expect trail_of(screens, "a") == "a b c home"
   expect trail_of(screens, "a", :signed_out) == "a home"
@@ -58,19 +52,19 @@ test "a signed-out visitor goes round a private screen, however far up it is" {
 
 test "screens that prefer each other are each shown once" {
   screens: List<(Text, registry.Screen)> = [
-    ("a", public(["a", "b", "home"])),
-    ("b", public(["a", "home"])),
+    ("a", mall.screen(["a", "b", "home"])),
+    ("b", mall.screen(["a", "home"])),
   ]
   expect trail_of(screens, "a") == "a b home"
   expect trail_of(screens, "b") == "b a home"
-  expect trail_of([("a", public(["b", "home"])), ("b", public(["a"]))], "a") == "a home"
+  expect trail_of([("a", mall.screen(["b", "home"])), ("b", mall.screen(["a"]))], "a") == "a home"
 }
 
 test "a maze with 2^100 dead ends is searched at once" {
-  var screens: List<(Text, registry.Screen)> = [("a", public(["left0", "home"]))]
+  var screens: List<(Text, registry.Screen)> = [("a", mall.screen(["left0", "home"]))]
   for level in 0..100 {
     for side in ["left", "right"] {
-      screens.push(("{side}{level}", public(["left{level + 1}", "right{level + 1}"])))
+      screens.push(("{side}{level}", mall.screen(["left{level + 1}", "right{level + 1}"])))
     }
   }
 
@@ -105,7 +99,7 @@ fn plain_trail(
 test "the search agrees with trying every path" (drawn: [Drawn; 5]) {
   var screens = List<(Text, registry.Screen)>()
   for at, each in drawn {
-    var screen = public(each.parents.first_items(4).map(parent => "{parent.name}"))
+    var screen = mall.screen(each.parents.first_items(4).map(parent => "{parent.name}"))
     screen.is_private = each.is_private
     if each.requires is some(parameter) { screen.requires.push(parameter.name) }
     screens.push((Place.all[at].name, screen))
