@@ -7,7 +7,8 @@ import ./graph { Graph, OpenLink }
 import ./registry { Link, Lookup, Registry }
 import ./rules
 import ./supply { LookupId }
-import ./trails { ScreenId, Visit, Visitor }
+import ./trails { ScreenId, Visit }
+import ./visitors { Visitor }
 
 pub type Answer = trail(Trail) | sign_in_first(SignIn) | stranded(Why)
 pub Answer is Json { tag = :member("outcome") }

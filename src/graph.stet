@@ -5,7 +5,8 @@ part proofs/graph
 import ./registry { Link, Registry }
 import ./rules
 import ./supply { Lookups, Supply }
-import ./trails { ScreenId, Visit, Visitor }
+import ./trails { ScreenId, Visit }
+import ./visitors { Visitor }
 
 // A name's number is its position in its set. Lookups keep the positions that they had.
 pub type Graph {

@@ -10,8 +10,8 @@ import ./registry { Edit, Lookup, Registry, Screen }
 import ./rules
 import ./screens
 import ./stored
-import ./trails { Visitor }
 import ./turns
+import ./visitors { Visitor }
 
 // With every quota full, a check takes a second or so, and several on a slow or busy machine. A
 // transaction can't hand it to another thread, and sends no statement meanwhile.

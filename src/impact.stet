@@ -5,7 +5,7 @@ import ./answers { Why }
 import ./graph { Graph, OpenLink }
 import ./registry { Link, Registry }
 import ./rules { is_stranded }
-import ./trails { Visitor }
+import ./visitors { Visitor }
 
 // A name may pass to another link once this one is deleted, but an id never does.
 pub data Published is Row { id: Int, name: Text, team: Text, link: Link }

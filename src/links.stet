@@ -15,7 +15,7 @@ import ./quotas { Parameters }
 import ./registry { Link }
 import ./rules
 import ./stored
-import ./trails { Visitor }
+import ./visitors { Visitor }
 
 pub fn add_routes(edit router: http.Router<Bearer>) {
   router.query("GET /trail", show_trail)

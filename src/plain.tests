@@ -1,7 +1,7 @@
 // Drawn registries, and a plain version that's written from the spec and tries every path. It
 // shares nothing with the search or with rules.stet, so it would notice a mistake in either.
 import ./registry { Link, Lookup, Registry, Screen }
-import ./trails { Visitor }
+import ./visitors { Visitor }
 
 // With so few names, screens and lookups often refer to each other.
 pub type Place = a | b | c | d | home

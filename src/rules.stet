@@ -3,7 +3,7 @@
 part proofs/rules
 
 import ./registry { Link, Lookup, Registry, home }
-import ./trails { Visitor }
+import ./visitors { Visitor }
 
 // One visitor following one link.
 pub spec data Visit { app: Registry, link: Link, visitor: Visitor }

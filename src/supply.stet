@@ -3,7 +3,7 @@
 
 part proofs/supply
 
-import ./trails { Visitor }
+import ./visitors { Visitor }
 
 pub type Parameter = Size
 pub type LookupId = Size  // A position in `Lookups.all`.

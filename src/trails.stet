@@ -2,7 +2,6 @@
 // graph.stet gives everything its number.
 part proofs/trails
 
-import json { Json }
 import ./supply { Parameter, Supply, can_get }
 
 pub type ScreenId = Size  // A position in `Visit.screens`.
@@ -10,9 +9,6 @@ pub const home: ScreenId = 0
 
 // Its parents are in order of preference.
 pub data Screen { is_private: Bool, requires: List<Parameter>, parents: List<ScreenId> }
-
-pub type Visitor = signed_in | signed_out
-pub Visitor is Json
 
 // One visitor following one link. The supply says which visitor.
 pub data Visit { screens: [Screen], supply: read Supply }

@@ -1,6 +1,7 @@
 import ./answers
 import ./mall
 import ./registry { Link, Lookup, Registry }
+import ./visitors { Visitor }
 
 // The link gives `order`, and a lookup gets `shop` from that.
 fn trail_of(

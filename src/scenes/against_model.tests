@@ -3,7 +3,7 @@ import ../main { with_server }
 import ../mall
 import ../plain { DrawnLookup, DrawnScreen, Letter, Place }
 import ../registry { Lookup }
-import ../trails { Visitor }
+import ../visitors { Visitor }
 import ./model { Action, Approving, Caller, Slot, start_model }
 import ./requests { Approval, any_harm_to }
 

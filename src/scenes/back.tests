@@ -1,6 +1,6 @@
 // Where back leads from the sign-in screen.
 import ../main { with_server }
-import ../trails { Visitor }
+import ../visitors { Visitor }
 import ./replies { answer_in, back_in, back_to_shop, screens_in, unknown_screen }
 import ./requests {
   add_lookup, add_screen, add_team, any_harm_to, apply, ask, platform, propose, publish, removal,

@@ -6,7 +6,7 @@ import ../answers
 import ../mall
 import ../plain { DrawnLookup, DrawnScreen, Letters, Place }
 import ../registry { Link, Lookup, Registry, Screen }
-import ../trails { Visitor }
+import ../visitors { Visitor }
 import ./replies { rows_in, screens_in }
 import ./requests {
   Approval, add_lookup, add_screen, add_team, any_harm_to, apply, ask_for_link, lookup_replacement,

@@ -3,7 +3,7 @@ import json
 import server/scenarios { Reply }
 import ../impact { Stranding }
 import ../registry { Lookup }
-import ../trails { Visitor }
+import ../visitors { Visitor }
 import ./requests { ask_for_link, platform }
 
 // ## Answers

@@ -2,7 +2,7 @@
 import json
 import server/scenarios { Reply, TestClient, as_user }
 import ../main { admin_token }
-import ../trails { Visitor }
+import ../visitors { Visitor }
 
 // ## Callers
 

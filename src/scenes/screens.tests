@@ -1,6 +1,6 @@
 // Registering screens, and who may have a removed one's name.
 import ../main { with_server }
-import ../trails { Visitor }
+import ../visitors { Visitor }
 import ./replies { trail_of, unknown_screen }
 import ./requests {
   add_screen, add_team, apply, platform, propose, publish, removal, remove_screen, replacement,

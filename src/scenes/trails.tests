@@ -1,7 +1,7 @@
 // What an app is told about a link. back.tests has where back leads from the sign-in screen.
 import server/scenarios { anonymous }
 import ../main { with_server }
-import ../trails { Visitor }
+import ../visitors { Visitor }
 import ./replies {
   answer_in, back_in, back_to_shop, listed_lookups, screens_in, steps_of, trail_of,
 }

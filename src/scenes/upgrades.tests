@@ -2,7 +2,7 @@
 import sql
 import server/scenarios
 import ../main { with_old_database }
-import ../trails { Visitor }
+import ../visitors { Visitor }
 import ./replies { listed_lookups, steps_of, trail_of }
 import ./requests {
   add_lookup, add_screen, add_team, apply, platform, publish, with_new_token, with_token,
