@@ -75,18 +75,18 @@ fn insert_lookup(edit tx: Tx, team: Team, lookup: Lookup) {
 // ## Edits
 
 // Whether each visitor whom the edit would strand has an approval for that link. One that only
-// accepts signing in doesn't count unless they can.
+// approves signing in doesn't count unless they can.
 spec fn is_no_surprise(
   wanted: Edit,
   current: Registry,
   links: [Published],
-  approved: Set<Approval>,
+  approvals: Set<Approval>,
 ) -> Bool {
   changed = wanted.applied_to(current)
   every published in links {
     every visitor: Visitor {
       if rules.is_stranded(current, changed, published.link, visitor) {
-        any approval in approved {
+        any approval in approvals {
           approval.link_id == published.id
             and approval.visitor == visitor
             and (approval.after is :stranded
@@ -105,16 +105,16 @@ spec fn has_its_parents(wanted: Edit, current: Registry) -> Bool {
 
 data Refusal is Json { error: Text, code: Text, stranded: List<Stranding> }
 
-// Saves an edit, and returns the reply to it. If it would do harm that `accepted` doesn't
+// Saves an edit, and returns the reply to it. If it would do harm that `approvals` don't
 // cover, that's a 409, and the library rolls back whatever else the handler has written.
-pub fn change(edit tx: Tx, team: Team, wanted: Edit, accepted: Set<Approval>) -> http.Response {
+pub fn change(edit tx: Tx, team: Team, wanted: Edit, approvals: Set<Approval>) -> http.Response {
   // Nothing strands a visitor unless the platform team has approved that outcome, or a worse one,
   // for that very link and visitor.
   claim before write(_, _, saved) {
-    (team.is_platform or accepted.is_empty())
+    (team.is_platform or approvals.is_empty())
       and last stored.registry(_) returned current
       and last stored.published_links(_) returned links
-      and is_no_surprise(saved, current, links, accepted)
+      and is_no_surprise(saved, current, links, approvals)
   }
 
   // No screen is given a parent that isn't there.
@@ -130,11 +130,11 @@ pub fn change(edit tx: Tx, team: Team, wanted: Edit, accepted: Set<Approval>) ->
       result.status == 409
         and last stored.registry(_) returned current
         and last stored.published_links(_) returned links
-        and not is_no_surprise(wanted, current, links, accepted)
+        and not is_no_surprise(wanted, current, links, approvals)
     }
   }
 
-  if not accepted.is_empty() and not team.is_platform {
+  if not approvals.is_empty() and not team.is_platform {
     fail error.forbidden("only the platform team may strand a link")
   }
 
@@ -148,7 +148,7 @@ pub fn change(edit tx: Tx, team: Team, wanted: Edit, accepted: Set<Approval>) ->
   changed = wanted.applied_to(current)
   links = stored.published_links(edit tx)
   stranded =
-    impact.strandings(current, changed, links).filter(each => not each.is_covered_by(accepted))
+    impact.strandings(current, changed, links).filter(each => not each.is_covered_by(approvals))
   if not stranded.is_empty() {
     refusal = Refusal { error: "this would strand published links", code: "would_strand", stranded }
     return http.json(409, json.encode(refusal))

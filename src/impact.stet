@@ -24,10 +24,13 @@ pub data Stranding is Json {
 // From worst to best.
 pub type Outcome = stranded | sign_in_first | trail
 
-pub type Harm = stranded | sign_in_first
+// Any `Outcome` but `trail`, which is never worse than what a visitor had. It's a type of its own
+// so that an approval can't name that one.
+pub type WorseOutcome = stranded | sign_in_first
 
-// Three fields of a row, by which the platform team accepts that outcome or a better one.
-pub data Approval is Json { link_id: Int, visitor: Visitor, after: Harm }
+// An entry of `strand`: three fields of a row, by which the platform team approves that outcome or
+// a better one.
+pub data Approval is Json { link_id: Int, visitor: Visitor, after: WorseOutcome }
 
 pub fn Stranding.is_covered_by(self, approvals: Set<Approval>) -> Bool {
   worst = Approval { link_id: @link_id, visitor: @visitor, after: :stranded }

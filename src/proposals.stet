@@ -242,11 +242,11 @@ fn show_impact(_: Team, request: http.Request, id: Int) -> Impact {
 
 // An impact's rows are approved one by one, so that harm which has come since it was read isn't
 // done unseen.
-data Approved is Json { strand: List<Approval> = [] }
+data ApplyBody is Json { strand: List<Approval> = [] }
 
-fn apply(team: Team, edit tx: Tx, id: Int, approved: Approved) -> http.Response {
+fn apply(team: Team, edit tx: Tx, id: Int, body: ApplyBody) -> http.Response {
   proposal = find_open(edit tx, id)
   team.check_owns(proposal.team_id)
   close(team, edit tx, id, :applied)
-  guard.change(edit tx, team, proposal.as_edit(), Set.of(approved.strand))
+  guard.change(edit tx, team, proposal.as_edit(), Set.of(body.strand))
 }
