@@ -6,9 +6,9 @@ import server/db { Tx }
 import server/http
 import ./access { Team }
 import ./impact { Approval, Published, Stranding }
+import ./parents
 import ./registry { Edit, Lookup, Registry, Screen }
 import ./rules
-import ./screens
 import ./stored
 import ./turns
 import ./visitors { Visitor }
@@ -142,7 +142,7 @@ pub fn change(edit tx: Tx, team: Team, wanted: Edit, approvals: Set<Approval>) -
 
   // A parent may have been removed since this was proposed.
   if wanted is :replace_screen(_, screen) {
-    screens.check_among(current.screens.keys(), screen.parents, "change.parents")
+    parents.check_among(current.screens.keys(), screen.parents, "change.parents")
   }
 
   changed = wanted.applied_to(current)

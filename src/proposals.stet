@@ -11,9 +11,9 @@ import ./guard
 import ./impact { Approval, Stranding }
 import ./lookups
 import ./names { Name }
+import ./parents
 import ./quotas { Needs, Parents, Requires }
 import ./registry { Edit, Lookup, Screen, home }
-import ./screens
 import ./stored
 
 pub fn add_routes(edit router: http.Router<Bearer>) {
@@ -130,7 +130,7 @@ fn propose_for_screen(team: Team, edit tx: Tx, new: ForScreen) -> Added {
   }
 
   if new.change is :replace(definition) {
-    screens.check_parents(edit tx, new.screen, definition.parents, "change.parents")
+    parents.check_registered(edit tx, new.screen, definition.parents, "change.parents")
   }
 
   added = tx.execute_one<Added>("""

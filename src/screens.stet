@@ -9,6 +9,7 @@ import server/verbs { Verbs }
 import ./access { Bearer, Team }
 import ./guard
 import ./names { Name }
+import ./parents
 import ./quotas { Parents, Requires }
 import ./registry { Screen, home }
 
@@ -52,24 +53,7 @@ fn register(team: Team, edit tx: Tx, new: NewScreen) -> http.Response {
     fail error.conflict("a screen has that name", code: "name_taken")
   }
 
-  check_parents(edit tx, new.name, new.parents, "parents")
+  parents.check_registered(edit tx, new.name, new.parents, "parents")
   quotas.check(edit tx, access.all_screens(), quotas.max_screens)
   http.empty(201)
-}
-
-// A trail would pass over a misspelled parent, and nobody might notice.
-pub fn check_parents(edit tx: Tx, name: Str, parents: Parents, field: Str) {
-  others = tx.all<Text>(
-    "select name from {access.all_screens()} where name = any({parents}) and name <> {name}"
-  )
-  check_among(others, parents, field)
-}
-
-pub fn check_among(registered: [Text], parents: [Text], field: Str) {
-  claim succeeds == every parent in parents { registered.has(parent) }
-
-  if parents.find_where(parent => not registered.has(parent)) is some(at) {
-    refusal = error.new(422, "a parent has to be another registered screen", code: "unknown_parent")
-    fail error.with_field(refusal, "{field}[{at}]")
-  }
 }
