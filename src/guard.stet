@@ -103,11 +103,22 @@ spec fn has_its_parents(wanted: Edit, current: Registry) -> Bool {
   }
 }
 
+// A refusal has the rows that no approval covers.
+pub type Verdict = saved | would_strand(List<Stranding>)
+
 data Refusal is Json { error: Text, code: Text, stranded: List<Stranding> }
 
-// Saves an edit, and returns the reply to it. If it would do harm that `approvals` don't
-// cover, that's a 409, and the library rolls back whatever else the handler has written.
-pub fn change(edit tx: Tx, team: Team, wanted: Edit, approvals: Set<Approval>) -> http.Response {
+// On a 409, the library rolls back whatever else the handler has written.
+pub fn Verdict.reply(take self, if_saved: u16) -> http.Response {
+  claim result.status == if old self is :saved { if_saved } else { 409 }
+
+  :would_strand(stranded) = take self else return http.empty(if_saved)
+  refusal = Refusal { error: "this would strand published links", code: "would_strand", stranded }
+  http.json(409, json.encode(refusal))
+}
+
+// Saves an edit, unless it would do harm that `approvals` don't cover.
+pub fn change(edit tx: Tx, team: Team, wanted: Edit, approvals: Set<Approval>) -> Verdict {
   // Nothing strands a visitor unless the platform team has approved that outcome, or a worse one,
   // for that very link and visitor.
   claim before write(_, _, saved) {
@@ -122,12 +133,12 @@ pub fn change(edit tx: Tx, team: Team, wanted: Edit, approvals: Set<Approval>) -
     last stored.registry(_) returned current and has_its_parents(saved, current)
   }
 
-  // Any other edit is saved, and the reply says which it was.
+  // Any other edit is saved, and the verdict says which it was.
   claim if succeeds {
     if write called {
-      write(_, _, wanted) called and result.status == 204
+      write(_, _, wanted) called and result is :saved
     } else {
-      result.status == 409
+      result is :would_strand(_)
         and last stored.registry(_) returned current
         and last stored.published_links(_) returned links
         and not is_no_surprise(wanted, current, links, approvals)
@@ -149,10 +160,7 @@ pub fn change(edit tx: Tx, team: Team, wanted: Edit, approvals: Set<Approval>) -
   links = stored.published_links(edit tx)
   stranded =
     impact.strandings(current, changed, links).filter(each => not each.is_covered_by(approvals))
-  if not stranded.is_empty() {
-    refusal = Refusal { error: "this would strand published links", code: "would_strand", stranded }
-    return http.json(409, json.encode(refusal))
-  }
+  if not stranded.is_empty() { return :would_strand(stranded) }
 
   // A proof can't see what a statement does, so its work is read back.
   write(edit tx, team, wanted)
@@ -160,7 +168,7 @@ pub fn change(edit tx: Tx, team: Team, wanted: Edit, approvals: Set<Approval>) -
     fail error.other("what would be saved isn't what was checked")
   }
 
-  http.empty(204)
+  :saved
 }
 
 fn write(edit tx: Tx, team: Team, wanted: Edit) {

@@ -50,13 +50,11 @@ fn register(team: Team, edit tx: Tx, new: NewLookup) -> http.Response {
   lookup = Lookup { name: new.name, needs: new.needs, gives: new.gives, is_private: new.is_private }
   if lookup.is_private {
     guard.add_private_lookup(edit tx, team, lookup)
-  } else {
-    // This may show a screen with no way home to a visitor who would have been asked to sign in.
-    reply = guard.change(edit tx, team, :add_lookup(lookup), Set<Approval>())
-    if reply.status != 204 { return reply }
+    return http.empty(201)
   }
 
-  http.empty(201)
+  // This may show a screen with no way home to a visitor who would have been asked to sign in.
+  guard.change(edit tx, team, :add_lookup(lookup), Set<Approval>()).reply(if_saved: 201)
 }
 
 pub fn check_gives(needs: Needs, gives: Name, field: Str) {
@@ -80,5 +78,5 @@ fn remove(team: Team, edit tx: Tx, name: Name) -> http.Response {
     fail error.conflict("that lookup has an open proposal", code: "already_proposed")
   }
 
-  guard.change(edit tx, team, :remove_lookup(name), Set<Approval>())
+  guard.change(edit tx, team, :remove_lookup(name), Set<Approval>()).reply(if_saved: 204)
 }

@@ -248,5 +248,5 @@ fn apply(team: Team, edit tx: Tx, id: Int, body: ApplyBody) -> http.Response {
   proposal = find_open(edit tx, id)
   team.check_owns(proposal.team_id)
   close(team, edit tx, id, :applied)
-  guard.change(edit tx, team, proposal.as_edit(), Set.of(body.strand))
+  guard.change(edit tx, team, proposal.as_edit(), Set.of(body.strand)).reply(if_saved: 204)
 }
