@@ -160,7 +160,7 @@ Links is tables.Shared {
 pub fn all_links() -> sql.Rows<Links> { Links.rows().read_only() }
 pub fn own_links(team: Team) -> sql.Writable<Links, sql.Everyone> { writable_by<Links>(team) }
 
-// These have to be kept, since they're what reserves a deleted link's name (`links.last_owner`).
+// These have to be kept, since they're what reserves a deleted link's name (owners.stet).
 pub type DeletedLinks {}
 
 DeletedLinks is tables.Shared {
@@ -175,7 +175,7 @@ pub fn own_deleted_links(team: Team) -> sql.Writable<DeletedLinks, sql.Everyone>
 }
 
 // A proposal belongs to the team that owns its screen or lookup. An applied one has to be kept,
-// since it's what reserves a removed screen's name (`guard.last_owner`).
+// since it's what reserves a removed screen's name (owners.stet).
 pub type Proposals {}
 
 Proposals is tables.Shared {

@@ -6,6 +6,7 @@ import server/db { Tx }
 import server/http
 import ./access { Team }
 import ./impact { Approval, Published, Stranding }
+import ./owners
 import ./parents
 import ./registry { Edit, Lookup, Registry, Screen }
 import ./rules
@@ -31,30 +32,12 @@ pub fn options() -> http.Options {
 // These need no check (`rules.adding_strands_nobody`), as long as they never replace a row. A
 // public lookup does need one, and is added by `change`.
 
-// Returns false if a screen has the name.
-pub fn add_screen(edit tx: Tx, team: Team, name: Str, screen: Screen) -> Bool {
+pub fn add_screen(edit tx: Tx, team: Team, name: Str, screen: Screen) {
+  owners.check_screen_name(edit tx, team, name)
   Screen { is_private, requires, parents } = screen
-  added = tx.execute_and_count("""
+  tx.execute("""
     insert into {access.own_screens(team)} (name, team_id, is_private, requires, parents)
     values ({name}, {team.id}, {is_private}, {requires}::text[], {parents}::text[])
-    on conflict (name) do nothing
-    """)
-  if added == 0 { return false }
-
-  // Old links and children lead to whatever has a removed screen's name, so that stays its team's.
-  if last_owner(edit tx, name) is some(owner_id) and not team.may_act_for(owner_id) {
-    fail error.conflict("another team's screen had that name", code: "name_taken")
-  }
-
-  true
-}
-
-// Returns the team whose screen last had this name, if one has been removed. A screen is only
-// removed by a proposal, which is its team's, and is the last to be applied to it.
-fn last_owner(edit tx: Tx, name: Str) -> Int? {
-  tx.one<Int>("""
-    select team_id from {access.all_proposals()}
-    where screen = {name} and status = 'applied' order by id desc limit 1
     """)
 }
 

@@ -11,6 +11,7 @@ import ./answers { Answer }
 import ./carried
 import ./graph { Graph }
 import ./names { Name }
+import ./owners
 import ./quotas { Parameters }
 import ./registry { Link }
 import ./rules
@@ -58,17 +59,13 @@ fn publish(team: Team, edit tx: Tx, new: NewLink) -> Created<Added> {
     }
   }
 
-  // Apps go on asking for a deleted link by its name, so that stays its team's.
-  if last_owner(edit tx, new.name) is some(owner_id) and not team.may_act_for(owner_id) {
-    fail name_taken()
-  }
-
+  owners.check_link_name(edit tx, team, new.name)
   added = tx.execute_one<Added>("""
     insert into {access.own_links(team)} (name, team_id, screen, parameters)
     values ({new.name}, {team.id}, {new.screen}, {new.parameters}::text[])
     on conflict (name) do nothing returning id
     """)
-    else fail name_taken()
+    else fail owners.link_name_taken()
 
   quotas.check(edit tx, access.all_links(), quotas.max_links)
   current = stored.registry(edit tx)
@@ -87,15 +84,6 @@ fn publish(team: Team, edit tx: Tx, new: NewLink) -> Created<Added> {
   }
 
   Created(added)
-}
-
-fn name_taken() -> error.Error { error.conflict("a link has that name", code: "name_taken") }
-
-// Returns the team whose link last had this name, if one has been deleted.
-fn last_owner(edit tx: Tx, name: Str) -> Int? {
-  tx.one<Int>(
-    "select team_id from {access.all_deleted_links()} where name = {name} order by id desc limit 1"
-  )
 }
 
 data Owned is Row { id: Int, team_id: Int }

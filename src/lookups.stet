@@ -10,6 +10,7 @@ import ./access { Bearer, Team }
 import ./guard
 import ./impact { Approval }
 import ./names { Name }
+import ./owners
 import ./quotas { Needs }
 import ./registry { Lookup }
 
@@ -42,10 +43,7 @@ data NewLookup is Json { name: Name, is_private: Bool = false, needs: Needs, giv
 
 fn register(team: Team, edit tx: Tx, new: NewLookup) -> http.Response {
   check_gives(new.needs, new.gives, "gives")
-  if find_owner(edit tx, new.name) is not none {
-    fail error.conflict("a lookup has that name", code: "name_taken")
-  }
-
+  owners.check_lookup_name(edit tx, new.name)
   quotas.check(edit tx, access.all_lookups(), quotas.max_lookups, to_come: 1)
   lookup = Lookup { name: new.name, needs: new.needs, gives: new.gives, is_private: new.is_private }
   if lookup.is_private {
@@ -63,13 +61,9 @@ pub fn check_gives(needs: Needs, gives: Name, field: Str) {
   }
 }
 
-pub fn find_owner(edit tx: Tx, name: Str) -> Int? {
-  tx.one<Int>("select team_id from {access.all_lookups()} where name = {name}")
-}
-
 // A lookup that a published link depends on stays, whoever asks. Only a proposal can approve that.
 fn remove(team: Team, edit tx: Tx, name: Name) -> http.Response {
-  team.check_owns(error.found(find_owner(edit tx, name)))
+  team.check_owns(error.found(owners.of_lookup(edit tx, name)))
 
   // Otherwise that proposal could be applied to the next team's lookup of this name.
   proposal_id =

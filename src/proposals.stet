@@ -11,6 +11,7 @@ import ./guard
 import ./impact { Approval, Stranding }
 import ./lookups
 import ./names { Name }
+import ./owners
 import ./parents
 import ./quotas { Needs, Parents, Requires }
 import ./registry { Edit, Lookup, Screen, home }
@@ -122,8 +123,7 @@ fn propose(
 }
 
 fn propose_for_screen(team: Team, edit tx: Tx, new: ForScreen) -> Added {
-  owner_id =
-    error.found(tx.one<Int>("select team_id from {access.all_screens()} where name = {new.screen}"))
+  owner_id = error.found(owners.of_screen(edit tx, new.screen))
   team.check_owns(owner_id)
   if new.screen == home {
     fail error.new(422, "home can't be changed or removed", code: "home_is_fixed")
@@ -146,7 +146,7 @@ fn propose_for_lookup(team: Team, edit tx: Tx, new: ForLookup) -> Added {
     lookups.check_gives(definition.needs, definition.gives, "change.gives")
   }
 
-  owner_id = error.found(lookups.find_owner(edit tx, new.lookup))
+  owner_id = error.found(owners.of_lookup(edit tx, new.lookup))
   team.check_owns(owner_id)
   added = tx.execute_one<Added>("""
     insert into {access.own_proposals(team)} (lookup, team_id, change)

@@ -11,7 +11,7 @@ import ./guard
 import ./names { Name }
 import ./parents
 import ./quotas { Parents, Requires }
-import ./registry { Screen, home }
+import ./registry { Screen }
 
 pub fn add_routes(edit router: http.Router<Bearer>) {
   router.read("GET /screens", list_screens)
@@ -47,12 +47,7 @@ data NewScreen is Json { name: Name, is_private: Bool, requires: Requires = [], 
 
 fn register(team: Team, edit tx: Tx, new: NewScreen) -> http.Response {
   screen = Screen { is_private: new.is_private, requires: new.requires, parents: new.parents }
-
-  // The database tests `home_is_open` before it finds that the name is taken, which would be a 400.
-  if new.name == home or not guard.add_screen(edit tx, team, new.name, screen) {
-    fail error.conflict("a screen has that name", code: "name_taken")
-  }
-
+  guard.add_screen(edit tx, team, new.name, screen)
   parents.check_registered(edit tx, new.name, new.parents, "parents")
   quotas.check(edit tx, access.all_screens(), quotas.max_screens)
   http.empty(201)

@@ -132,6 +132,19 @@ test "another team can't slip in a link as the one with its name is deleted" {
   })
 }
 
+test "of two teams that register a screen's name at once, one is told that it's taken" {
+  with_server(() => {
+    teams = [add_team("shops"), add_team("orders")]
+    statuses = race(at => {
+      reply = add_screen(teams[at], "sale", ["home"])
+      expect reply.status() == 201 or reply.text_at("error") == "a screen has that name"
+      reply
+    })
+
+    expect statuses.sorted() == [201, 409]
+  })
+}
+
 test "of two teams that register a lookup's name at once, one is told that it's taken" {
   with_server(() => {
     teams = [add_team("shops"), add_team("orders")]
