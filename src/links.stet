@@ -67,7 +67,7 @@ fn publish(team: Team, edit tx: Tx, new: NewLink) -> Created<Added> {
     """)
     else fail owners.link_name_taken()
 
-  quotas.check(edit tx, access.all_links(), quotas.max_links)
+  quotas.check_room_for(edit tx, new.name, access.all_links(), quotas.max_links)
   current = stored.registry(edit tx)
   link = Link { screen: new.screen, parameters: new.parameters }
   graph = Graph(current)

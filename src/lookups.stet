@@ -44,7 +44,7 @@ data NewLookup is Json { name: Name, is_private: Bool = false, needs: Needs, giv
 fn register(team: Team, edit tx: Tx, new: NewLookup) -> http.Response {
   check_gives(new.needs, new.gives, "gives")
   owners.check_lookup_name(edit tx, new.name)
-  quotas.check(edit tx, access.all_lookups(), quotas.max_lookups, to_come: 1)
+  quotas.check_room_for(edit tx, new.name, access.all_lookups(), quotas.max_lookups)
   lookup = Lookup { name: new.name, needs: new.needs, gives: new.gives, is_private: new.is_private }
   if lookup.is_private {
     guard.add_private_lookup(edit tx, team, lookup)

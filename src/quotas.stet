@@ -24,9 +24,10 @@ pub type Needs = List<Name>
 pub type Parameters = List<Name>
   where it.size <= 20 and are_distinct(it), "must be up to 20 different names"
 
-// Call this after an insert, which its failure rolls back, or else say how many are `to_come`.
-pub fn check<T: sql.Named>(edit tx: Tx, rows: sql.Rows<T>, most: Int, to_come: Int = 0) {
-  if row.required(tx.one<Int>("select count(*) from {rows}")) + to_come > most {
+// Fails unless there's room for the row with this name. It counts the others, so it makes no
+// difference whether that one has been inserted yet.
+pub fn check_room_for<T: sql.Named>(edit tx: Tx, name: Str, rows: sql.Rows<T>, most: Int) {
+  if row.required(tx.one<Int>("select count(*) from {rows} where name <> {name}")) >= most {
     fail error.conflict("no more than {most} of these are allowed", code: "full")
   }
 }

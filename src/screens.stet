@@ -49,6 +49,6 @@ fn register(team: Team, edit tx: Tx, new: NewScreen) -> http.Response {
   screen = Screen { is_private: new.is_private, requires: new.requires, parents: new.parents }
   guard.add_screen(edit tx, team, new.name, screen)
   parents.check_registered(edit tx, new.name, new.parents, "parents")
-  quotas.check(edit tx, access.all_screens(), quotas.max_screens)
+  quotas.check_room_for(edit tx, new.name, access.all_screens(), quotas.max_screens)
   http.empty(201)
 }
