@@ -11,21 +11,7 @@ import ./parents
 import ./registry { Edit, Lookup, Registry, Screen }
 import ./rules
 import ./stored
-import ./turns
 import ./visitors { Visitor }
-
-// With every quota full, a check takes a second or so, and several on a slow or busy machine. A
-// transaction can't hand it to another thread, and sends no statement meanwhile.
-pub const max_check_time = 20s
-
-// A link that's published during a check makes the edit start over. After a few tries, other writes
-// wait for it, but only if a try takes less than this. Longer tries would run out of time anyway.
-pub const max_write_pause = 10s
-
-// For the routes that call `change`.
-pub fn options() -> http.Options {
-  http.Options { cpu: max_check_time, max_body: turns.max_body }
-}
 
 // ## Additions
 //

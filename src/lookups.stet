@@ -9,6 +9,7 @@ import server/verbs { Verbs }
 import ./access { Bearer, Team }
 import ./guard
 import ./impact { Approval }
+import ./limits
 import ./names { Name }
 import ./owners
 import ./quotas { Needs }
@@ -17,10 +18,15 @@ import ./registry { Lookup }
 pub fn add_routes(edit router: http.Router<Bearer>) {
   router.read("GET /lookups", list_lookups)
   router.with(
-    http.Options { cpu: guard.max_check_time },
+    limits.for_checked_route(limits.usual_body),
     group => group.change("POST /lookups", register),
   )
-  router.with(guard.options(), group => group.change("DELETE /lookups/:name", remove))
+
+  // This reads no body, but has never refused a large one.
+  router.with(
+    limits.for_checked_route(limits.largest_body),
+    group => group.change("DELETE /lookups/:name", remove),
+  )
 }
 
 data Listed is Json, Row {

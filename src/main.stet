@@ -14,6 +14,7 @@ import ./access { Bearer, Role }
 import ./database
 import ./guard
 import ./impact
+import ./limits
 import ./links
 import ./lookups
 import ./proposals
@@ -37,7 +38,7 @@ claim never uses access.own_links except [links.publish, links.unpublish]
 claim never uses access.own_deleted_links except [links.unpublish]
 
 fn add_routes(edit router: http.Router<Bearer>) {
-  router.with(http.Options { max_body: 65_536 }, group => {
+  router.with(http.Options { max_body: limits.usual_body }, group => {
     teams.add_routes(edit group)
     screens.add_routes(edit group)
     lookups.add_routes(edit group)
@@ -65,7 +66,7 @@ fn main() {
     fail config.invalid("ADMIN_TOKEN", "it's under 16 bytes, so it could be guessed")
   }
 
-  http_config = http.Config { max_body: turns.max_body, staff_role: Int(Role.platform) }
+  http_config = http.Config { max_body: limits.largest_body, staff_role: Int(Role.platform) }
 
   // Check the settings first, since a migration can't be undone.
   http_config.validate(host)
@@ -73,8 +74,8 @@ fn main() {
   // Transactions behave as if they ran one at a time, across all copies of the server. So what a
   // handler has checked is still true when it commits.
   var opened = db.open_from_settings(db.all_serializable())
-  opened.idle_transaction_timeout = guard.max_check_time
-  opened.max_write_pause = guard.max_write_pause
+  opened.idle_transaction_timeout = limits.max_check_time
+  opened.max_write_pause = limits.max_write_pause
   opened.migrate<database.Migrations>()
 
   // Up to four cores serve requests. They share what's created above, and the database's

@@ -9,6 +9,7 @@ import server/verbs { Verbs }
 import ./access { Bearer, Team }
 import ./guard
 import ./impact { Approval, Stranding }
+import ./limits
 import ./lookups
 import ./names { Name }
 import ./owners
@@ -26,7 +27,10 @@ pub fn add_routes(edit router: http.Router<Bearer>) {
   )
   router.change("POST /proposals", propose)
   router.change("POST /proposals/:id/withdraw", withdraw)
-  router.with(guard.options(), group => group.change("POST /proposals/:id/apply", apply))
+  router.with(
+    limits.for_checked_route(limits.largest_body),
+    group => group.change("POST /proposals/:id/apply", apply),
+  )
 }
 
 // A replacement gives every field, so that none is dropped by oversight.

@@ -5,6 +5,7 @@ import json { Json }
 import server/http
 import server/slots
 import ./access { Bearer }
+import ./limits
 
 // The routes that call `guard.change`.
 const edit_routes: List<Text> = [
@@ -18,11 +19,6 @@ const turns_at_once = 2
 
 // An edit waits twice, which leaves a third of a request's 30 s for its own check.
 const max_wait = 10s
-
-// An edit may approve both visitors of every link, at up to 80 bytes each. This has to be the
-// server's own limit, since a route that raises that reads its body late, and a slow sender would
-// then hold a turn.
-pub const max_body = 1 << 20
 
 pub data ForEdits {}
 
@@ -42,7 +38,7 @@ pub ForEdits is http.Order<Bearer> {
     if caller.role is :app { return arrived.run(steps, route) }
 
     // A private lookup is registered without a check.
-    arrived.read_body(steps, max_body)
+    arrived.read_body(steps, limits.largest_body)
     if called == "POST /lookups" and says_private(arrived.body()) {
       return arrived.run(steps, route)
     }

@@ -72,7 +72,7 @@ test "a lookup can't say that it's both private and public" {
   })
 }
 
-test "only an approval's body may be large" {
+test "a body may be 64 KiB, or 1 MiB to apply a proposal or delete a lookup" {
   with_server(() => {
     team = add_team("shops")
     expect team.post("/links", `{"name":"a","screen":"home"}`.pad_end(65_537)).status() == 413
@@ -81,5 +81,7 @@ test "only an approval's body may be large" {
     expect team.post("/lookups", lookup.pad_end(65_536)).status() == 201
     expect team.post("/proposals/1/apply", `{}`.pad_end(1 << 20)).status() == 404
     expect team.post("/proposals/1/apply", `{}`.pad_end((1 << 20) + 1)).status() == 413
+    expect team.call("DELETE", "/lookups/a", `{}`.pad_end((1 << 20) + 1)).status() == 413
+    expect team.call("DELETE", "/lookups/a", `{}`.pad_end(1 << 20)).status() == 204
   })
 }
