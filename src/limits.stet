@@ -1,6 +1,5 @@
 // How large a request may be, and how long it may compute. quotas.stet has how much may be
 // registered, and turns.stet how many edits are checked at once.
-import server/http
 
 // Every route has this limit, unless it names the next.
 pub const usual_body = 65_536
@@ -17,8 +16,3 @@ pub const max_check_time = 20s
 // A link that's published during a check makes the edit start over. After a few tries, other writes
 // wait for it, but only if a try takes less than this. Longer tries would run out of time anyway.
 pub const max_write_pause = 10s
-
-// For every route that calls `guard.change`. They differ only in how large a body they take.
-pub fn for_checked_route(max_body: http.PositiveSize) -> http.Options {
-  http.Options { cpu: max_check_time, max_body }
-}

@@ -14,19 +14,12 @@ import ./names { Name }
 import ./owners
 import ./quotas { Needs }
 import ./registry { Lookup }
+import ./turns
 
 pub fn add_routes(edit router: http.Router<Bearer>) {
   router.read("GET /lookups", list_lookups)
-  router.with(
-    limits.for_checked_route(limits.usual_body),
-    group => group.change("POST /lookups", register),
-  )
-
-  // This reads no body, but has never refused a large one.
-  router.with(
-    limits.for_checked_route(limits.largest_body),
-    group => group.change("DELETE /lookups/:name", remove),
-  )
+  router.with(registering.options(), group => group.change("POST /lookups", register))
+  router.with(removing.options(), group => group.change("DELETE /lookups/:name", remove))
 }
 
 data Listed is Json, Row {
@@ -45,6 +38,12 @@ fn list_lookups(_: Team, paging: owned.Wanted<100>) -> Page<Listed> {
   db.page<Listed>(rows, "name", paging.page())
 }
 
+pub const registering = turns.CheckedRoute {
+  route: "POST /lookups",
+  max_body: limits.usual_body,
+  skips_check: says_private,
+}
+
 data NewLookup is Json { name: Name, is_private: Bool = false, needs: Needs, gives: Name }
 
 fn register(team: Team, edit tx: Tx, new: NewLookup) -> http.Response {
@@ -61,10 +60,24 @@ fn register(team: Team, edit tx: Tx, new: NewLookup) -> http.Response {
   guard.change(edit tx, team, :add_lookup(lookup), Set<Approval>()).reply(if_saved: 201)
 }
 
+data Privacy is Json { is_private: Bool }
+
+// Whether `register` will add this lookup without a check, so that it needn't wait for a turn.
+fn says_private(body: [u8]) -> Bool {
+  text = body.utf8() else return false
+  json.try_decode<Privacy>(text) is some(said) and said.is_private
+}
+
 pub fn check_gives(needs: Needs, gives: Name, field: Str) {
   if needs.has(gives) {
     fail error.with_field(error.bad_request("a lookup can't need what it gives"), field)
   }
+}
+
+// This reads no body, but has never refused a large one.
+pub const removing = turns.CheckedRoute {
+  route: "DELETE /lookups/:name",
+  max_body: limits.largest_body,
 }
 
 // A lookup that a published link depends on stays, whoever asks. Only a proposal can approve that.

@@ -27,11 +27,17 @@ claim never uses access.own_screens except [guard.add_screen, guard.write]
 claim never uses access.own_lookups except [guard.add_private_lookup, guard.write]
 claim never uses guard.write except [guard.change]
 
-// An edit can take seconds, so each route that makes one is listed in turns.stet, and tried by
+// An edit can take seconds, so each route that makes one is among `checked_routes`, and is tried by
 // test/slow_edit.py and test/many_edits.py. The only other route that checks every link does so on
 // another thread.
 claim never uses guard.change except [lookups.register, lookups.remove, proposals.apply]
 claim never uses impact.strandings except [guard.change, proposals.show_impact]
+
+const checked_routes: List<turns.CheckedRoute> = [
+  lookups.registering,
+  lookups.removing,
+  proposals.applying,
+]
 
 // No route can add a link that hasn't been tried for both kinds of visitor, or free a link's name.
 claim never uses access.own_links except [links.publish, links.unpublish]
@@ -91,7 +97,7 @@ fn main() {
           request => access.sign_in(request, admin_token),
           http.json_errors,
           add_routes,
-          order: turns.ForEdits {},
+          order: turns.ForEdits { routes: checked_routes },
         )
       }
     })

@@ -17,6 +17,7 @@ import ./parents
 import ./quotas { Needs, Parents, Requires }
 import ./registry { Edit, Lookup, Screen, home }
 import ./stored
+import ./turns
 
 pub fn add_routes(edit router: http.Router<Bearer>) {
   router.read("GET /proposals", list_proposals)
@@ -27,10 +28,7 @@ pub fn add_routes(edit router: http.Router<Bearer>) {
   )
   router.change("POST /proposals", propose)
   router.change("POST /proposals/:id/withdraw", withdraw)
-  router.with(
-    limits.for_checked_route(limits.largest_body),
-    group => group.change("POST /proposals/:id/apply", apply),
-  )
+  router.with(applying.options(), group => group.change("POST /proposals/:id/apply", apply))
 }
 
 // A replacement gives every field, so that none is dropped by oversight.
@@ -242,6 +240,11 @@ fn show_impact(_: Team, request: http.Request, id: Int) -> Impact {
       () => impact.strandings(current, proposal.as_edit().applied_to(current), links)
     ),
   }
+}
+
+pub const applying = turns.CheckedRoute {
+  route: "POST /proposals/:id/apply",
+  max_body: limits.largest_body,
 }
 
 // An impact's rows are approved one by one, so that harm which has come since it was read isn't
