@@ -32,11 +32,11 @@ pub fn add_routes(edit router: http.Router<Bearer>) {
 }
 
 // A replacement gives every field, so that none is dropped by oversight.
-data Definition { is_private: Bool, requires: Requires, parents: Parents }
+data ScreenDefinition { is_private: Bool, requires: Requires, parents: Parents }
 
-type Change = replace(Definition) | remove
+type ScreenChange = replace(ScreenDefinition) | remove
 
-Change is Json {
+ScreenChange is Json {
   tag = :member("action")
   is_saved = true
 }
@@ -58,7 +58,7 @@ Status is Row
 data Proposal is Row {
   id: Int,
   screen: Text?,
-  change: json.AsText<Change>?,
+  change: json.AsText<ScreenChange>?,
   lookup: Text?,
   lookup_change: json.AsText<LookupChange>?,
   team: Text,
@@ -105,7 +105,7 @@ fn show_proposal(_: Team, id: Int) -> Listed {
   error.found(db.find<Proposal>(listed(), id)).shown()
 }
 
-data ForScreen is Json { screen: Name, change: Change }
+data ForScreen is Json { screen: Name, change: ScreenChange }
 data ForLookup is Json { lookup: Name, change: LookupChange }
 data Added is Json, Row { id: Int }
 
@@ -198,7 +198,7 @@ fn Proposal.as_edit(self) -> Edit {
   panic("the database has each proposal name a screen or a lookup")
 }
 
-fn Change.as_edit(self, name: Str) -> Edit {
+fn ScreenChange.as_edit(self, name: Str) -> Edit {
   // An edit has all that was proposed.
   claim match self {
     :replace(new) => result is :replace_screen(edited, screen)
@@ -209,7 +209,8 @@ fn Change.as_edit(self, name: Str) -> Edit {
     :remove => result is :remove_screen(edited) and edited == name
   }
 
-  :replace(Definition { is_private, requires, parents }) = self else return :remove_screen(name)
+  :replace(ScreenDefinition { is_private, requires, parents }) =
+    self else return :remove_screen(name)
   :replace_screen(name, Screen { is_private, requires, parents })
 }
 
