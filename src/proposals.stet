@@ -50,27 +50,40 @@ LookupChange is Json {
   is_saved = true
 }
 
+data ForScreen is Json { screen: Name, change: ScreenChange }
+data ForLookup is Json { lookup: Name, change: LookupChange }
+
+type Proposed = screen(ForScreen) | lookup(ForLookup)
+Proposed is Json { tag = :member("kind") }
+
+// Its `screen`, `lookup` and `change`, as the table and the replies have them.
+fn Proposed.columns(self) -> (Text?, Text?, json.RawJson) {
+  match self {
+    :screen(ForScreen { screen, change }) => (screen, none, json.encode_raw(change))
+    :lookup(ForLookup { lookup, change }) => (none, lookup, json.encode_raw(change))
+  }
+}
+
 type Status = open | applied | withdrawn
 Status is Json
 Status is Row
 
-// It has a screen and its change, or else a lookup and its change.
 data Proposal is Row {
   id: Int,
-  screen: Text?,
-  change: json.AsText<ScreenChange>?,
-  lookup: Text?,
-  lookup_change: json.AsText<LookupChange>?,
+  proposed: json.AsText<Proposed>,
   team: Text,
   team_id: Int,
   status: Status,
 }
 
+// The database has each proposal name a screen or a lookup, and never both.
 fn listed() -> sql.Rows<Proposal> {
   """
     select proposal.id, team.name as team, team_id, status,
-      screen, case when screen is not null then change end as change,
-      lookup, case when lookup is not null then change end as lookup_change
+      case when screen is not null
+        then json_build_object('kind', 'screen', 'screen', screen, 'change', change)
+        else json_build_object('kind', 'lookup', 'lookup', lookup, 'change', change)
+      end as proposed
     from {access.all_proposals()} join {access.team_names()} on team.id = team_id
     """
 }
@@ -85,13 +98,8 @@ data Listed is Json {
 }
 
 fn Proposal.shown(self) -> Listed {
-  change = if @screen is not none {
-    json.encode_raw(@change)
-  } else {
-    json.encode_raw(@lookup_change)
-  }
-
-  Listed { id: @id, screen: @screen, lookup: @lookup, team: @team, status: @status, change }
+  (screen, lookup, change) = @proposed.value.columns()
+  Listed { id: @id, screen, lookup, team: @team, status: @status, change }
 }
 
 data Filter is http.Query { status: Status = :open }
@@ -105,8 +113,6 @@ fn show_proposal(_: Team, id: Int) -> Listed {
   error.found(db.find<Proposal>(listed(), id)).shown()
 }
 
-data ForScreen is Json { screen: Name, change: ScreenChange }
-data ForLookup is Json { lookup: Name, change: LookupChange }
 data Added is Json, Row { id: Int }
 
 // Each type refuses the other's fields, so a body that names both, or neither, is a 400.
@@ -117,45 +123,53 @@ fn propose(
   for_lookup: http.Later<ForLookup>,
   for_screen: http.Later<ForScreen>,
 ) -> Created<Added> {
-  if body.read().at("lookup").has_value() {
-    Created(propose_for_lookup(team, edit tx, for_lookup.read()))
+  proposed: Proposed = if body.read().at("lookup").has_value() {
+    :lookup(for_lookup.read())
   } else {
-    Created(propose_for_screen(team, edit tx, for_screen.read()))
+    :screen(for_screen.read())
   }
+
+  (subject, owner_id): (Literal, Int) = match proposed {
+    :screen(new) => ("screen", new.check(edit tx, team))
+    :lookup(new) => ("lookup", new.check(edit tx, team))
+  }
+
+  // All that can conflict is another open proposal for the same screen or lookup.
+  (screen, lookup, change) = proposed.columns()
+  added = tx.execute_one<Added>("""
+    insert into {access.own_proposals(team)} (screen, lookup, team_id, change)
+    values ({screen}, {lookup}, {owner_id}, {json.AsText(change)})
+    on conflict do nothing returning id
+    """)
+    else fail error.conflict("that {subject} has an open proposal", code: "already_proposed")
+
+  Created(added)
 }
 
-fn propose_for_screen(team: Team, edit tx: Tx, new: ForScreen) -> Added {
-  owner_id = error.found(owners.of_screen(edit tx, new.screen))
+// Fails unless the team may propose this. Returns the screen's team, whose proposal it will be.
+fn ForScreen.check(self, edit tx: Tx, team: Team) -> Int {
+  owner_id = error.found(owners.of_screen(edit tx, @screen))
   team.check_owns(owner_id)
-  if new.screen == home {
+  if @screen == home {
     fail error.new(422, "home can't be changed or removed", code: "home_is_fixed")
   }
 
-  if new.change is :replace(definition) {
-    parents.check_registered(edit tx, new.screen, definition.parents, "change.parents")
+  if @change is :replace(definition) {
+    parents.check_registered(edit tx, @screen, definition.parents, "change.parents")
   }
 
-  added = tx.execute_one<Added>("""
-    insert into {access.own_proposals(team)} (screen, team_id, change)
-    values ({new.screen}, {owner_id}, {json.AsText(new.change)})
-    on conflict (screen) where status = 'open' do nothing returning id
-    """)
-  added else fail error.conflict("that screen has an open proposal", code: "already_proposed")
+  owner_id
 }
 
-fn propose_for_lookup(team: Team, edit tx: Tx, new: ForLookup) -> Added {
-  if new.change is :replace(definition) {
+// The same for a lookup, whose replacement is judged before anything is read.
+fn ForLookup.check(self, edit tx: Tx, team: Team) -> Int {
+  if @change is :replace(definition) {
     lookups.check_gives(definition.needs, definition.gives, "change.gives")
   }
 
-  owner_id = error.found(owners.of_lookup(edit tx, new.lookup))
+  owner_id = error.found(owners.of_lookup(edit tx, @lookup))
   team.check_owns(owner_id)
-  added = tx.execute_one<Added>("""
-    insert into {access.own_proposals(team)} (lookup, team_id, change)
-    values ({new.lookup}, {owner_id}, {json.AsText(new.change)})
-    on conflict (lookup) where status = 'open' do nothing returning id
-    """)
-  added else fail error.conflict("that lookup has an open proposal", code: "already_proposed")
+  owner_id
 }
 
 fn find_open(edit tx: Tx, id: Int) -> Proposal {
@@ -176,26 +190,22 @@ fn withdraw(team: Team, edit tx: Tx, id: Int) {
   close(team, edit tx, id, :withdrawn)
 }
 
-fn Proposal.as_edit(self) -> Edit {
+fn Proposed.as_edit(self) -> Edit {
   // An edit is to just what the proposal names.
   claim match result {
-    :replace_screen(name, _) | :remove_screen(name) => @screen == name
-    :replace_lookup(lookup) => @lookup == lookup.name
-    :remove_lookup(name) => @lookup == name
+    :replace_screen(name, _) | :remove_screen(name) => self is :screen(new) and new.screen == name
+    :replace_lookup(lookup) => self is :lookup(new) and new.lookup == lookup.name
+    :remove_lookup(name) => self is :lookup(new) and new.lookup == name
     :add_lookup(_) => false
   }
 
-  claim if @screen is some(name) and @change is some(change) {
-    result == change.value.as_edit(name)
-  }
+  claim if self is :screen(new) { result == new.change.as_edit(new.screen) }
+  claim if self is :lookup(new) { result == new.change.as_edit(new.lookup) }
 
-  claim if @screen is none and @lookup is some(name) and @lookup_change is some(change) {
-    result == change.value.as_edit(name)
+  match self {
+    :screen(new) => new.change.as_edit(new.screen)
+    :lookup(new) => new.change.as_edit(new.lookup)
   }
-
-  if @screen is some(name) and @change is some(change) { return change.value.as_edit(name) }
-  if @lookup is some(name) and @lookup_change is some(change) { return change.value.as_edit(name) }
-  panic("the database has each proposal name a screen or a lookup")
 }
 
 fn ScreenChange.as_edit(self, name: Str) -> Edit {
@@ -238,7 +248,7 @@ fn show_impact(_: Team, request: http.Request, id: Int) -> Impact {
 
   Impact {
     stranded: request.compute(
-      () => impact.strandings(current, proposal.as_edit().applied_to(current), links)
+      () => impact.strandings(current, proposal.proposed.value.as_edit().applied_to(current), links)
     ),
   }
 }
@@ -256,5 +266,6 @@ fn apply(team: Team, edit tx: Tx, id: Int, body: ApplyBody) -> http.Response {
   proposal = find_open(edit tx, id)
   team.check_owns(proposal.team_id)
   close(team, edit tx, id, :applied)
-  guard.change(edit tx, team, proposal.as_edit(), Set.of(body.strand)).reply(if_saved: 204)
+  guard.change(edit tx, team, proposal.proposed.value.as_edit(), Set.of(body.strand))
+    .reply(if_saved: 204)
 }
