@@ -115,7 +115,9 @@ fn show_proposal(_: Team, id: Int) -> Listed {
 
 data Added is Json, Row { id: Int }
 
-// Each type refuses the other's fields, so a body that names both, or neither, is a 400.
+// The last three inputs are the one body, which is looked at and then read as just one type. Each
+// type refuses the other's fields, so a body that names both, or neither, is a 400. Decoding the
+// Doc here instead would word a 400 differently from every other route.
 fn propose(
   team: Team,
   edit tx: Tx,
