@@ -54,7 +54,6 @@ data ForScreen is Json { screen: Name, change: ScreenChange }
 data ForLookup is Json { lookup: Name, change: LookupChange }
 
 type Proposed = screen(ForScreen) | lookup(ForLookup)
-Proposed is Json { tag = :member("kind") }
 
 // Its `screen`, `lookup` and `change`, as the table and the replies have them.
 fn Proposed.columns(self) -> (Text?, Text?, json.RawJson) {
@@ -68,22 +67,43 @@ type Status = open | applied | withdrawn
 Status is Json
 Status is Row
 
+type Kind = screen | lookup
+Kind is Row
+
+// `change` is JSON, whose type depends on `kind`.
 data Proposal is Row {
   id: Int,
-  proposed: json.AsText<Proposed>,
+  kind: Kind,
+  name: Name,
+  change: Text,
   team: Text,
   team_id: Int,
   status: Status,
 }
 
+fn Proposal.proposed(self) -> Proposed {
+  // It's for just what the row names.
+  claim if succeeds {
+    match result {
+      :screen(new) => @kind is :screen and new.screen == @name
+      :lookup(new) => @kind is :lookup and new.lookup == @name
+    }
+  }
+
+  match @kind {
+    :screen =>
+      :screen(ForScreen { screen: @name, change: json.decode_saved<ScreenChange>(@change) })
+    :lookup =>
+      :lookup(ForLookup { lookup: @name, change: json.decode_saved<LookupChange>(@change) })
+  }
+}
+
 // The database has each proposal name a screen or a lookup, and never both.
 fn listed() -> sql.Rows<Proposal> {
   """
-    select proposal.id, team.name as team, team_id, status,
-      case when screen is not null
-        then json_build_object('kind', 'screen', 'screen', screen, 'change', change)
-        else json_build_object('kind', 'lookup', 'lookup', lookup, 'change', change)
-      end as proposed
+    select proposal.id, team.name as team, team_id, status, change,
+      case when screen is not null then 'screen' else 'lookup' end as kind,
+      coalesce(screen, lookup) as name
     from {access.all_proposals()} join {access.team_names()} on team.id = team_id
     """
 }
@@ -98,7 +118,7 @@ data Listed is Json {
 }
 
 fn Proposal.shown(self) -> Listed {
-  (screen, lookup, change) = @proposed.value.columns()
+  (screen, lookup, change) = @proposed().columns()
   Listed { id: @id, screen, lookup, team: @team, status: @status, change }
 }
 
@@ -248,10 +268,9 @@ fn show_impact(_: Team, request: http.Request, id: Int) -> Impact {
     (find_open(edit tx, id), stored.registry(edit tx), stored.published_links(edit tx))
   })
 
+  wanted = proposal.proposed().as_edit()
   Impact {
-    stranded: request.compute(
-      () => impact.strandings(current, proposal.proposed.value.as_edit().applied_to(current), links)
-    ),
+    stranded: request.compute(() => impact.strandings(current, wanted.applied_to(current), links)),
   }
 }
 
@@ -268,6 +287,6 @@ fn apply(team: Team, edit tx: Tx, id: Int, body: ApplyBody) -> http.Response {
   proposal = find_open(edit tx, id)
   team.check_owns(proposal.team_id)
   close(team, edit tx, id, :applied)
-  guard.change(edit tx, team, proposal.proposed.value.as_edit(), Set.of(body.strand))
+  guard.change(edit tx, team, proposal.proposed().as_edit(), Set.of(body.strand))
     .reply(if_saved: 204)
 }
