@@ -151,9 +151,9 @@ fn propose(
     :screen(for_screen.read())
   }
 
-  (subject, owner_id): (Literal, Int) = match proposed {
-    :screen(new) => ("screen", new.check(edit tx, team))
-    :lookup(new) => ("lookup", new.check(edit tx, team))
+  (kind, owner_id) = match proposed {
+    :screen(new) => (Kind.screen, new.check(edit tx, team))
+    :lookup(new) => (Kind.lookup, new.check(edit tx, team))
   }
 
   // All that can conflict is another open proposal for the same screen or lookup.
@@ -163,7 +163,7 @@ fn propose(
     values ({screen}, {lookup}, {owner_id}, {json.AsText(change)})
     on conflict do nothing returning id
     """)
-    else fail error.conflict("that {subject} has an open proposal", code: "already_proposed")
+    else fail error.conflict("that {kind} has an open proposal", code: "already_proposed")
 
   Created(added)
 }

@@ -122,6 +122,7 @@ test "the platform team can approve removing a lookup that links depend on, whic
         + `"change":{"action":"remove"}}`
     again = propose_for_lookup(orders, "shop_of_order", removal)
     expect again.status() == 409 and again.text_at("code") == "already_proposed"
+    expect again.text_at("error") == "that lookup has an open proposal"
     expect shops.delete("/lookups/shop_of_order").status() == 403
     deleted = orders.delete("/lookups/shop_of_order")
     expect deleted.status() == 409 and deleted.text_at("code") == "already_proposed"

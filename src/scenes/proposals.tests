@@ -16,7 +16,9 @@ test "a screen has one open proposal, which changes nothing and can be withdrawn
   with_server(() => {
     (orders, shops) = set_up_shop()
     id = propose(shops, "shop", replacement(["home"], ["mall_id"])).int_at("id")
-    expect propose(shops, "shop", removal).text_at("code") == "already_proposed"
+    again = propose(shops, "shop", removal)
+    expect again.text_at("code") == "already_proposed"
+    expect again.text_at("error") == "that screen has an open proposal"
     expect orders.get("/proposals/{id}").text_at("change.requires.0") == "mall_id"
     expect platform().get("/proposals").text_at("items.0.team") == "shops"
     expect orders.get("/screens/shop").text_at("requires.0") == "shop_id"
