@@ -34,10 +34,10 @@ These are the rules that neither SPEC.md nor README.md gives.
 ### Answers
 - A link whose own screen can be shown to a signed-out visitor, but has no way home for them, is
   `no_way_home`, even if signing in would get them a trail.
-- Only a `sign_in_first` answer has `back`. It doesn't skip over a private parent to that one's
-  parents, and is then `home` alone, even if that isn't one of the screen's parents. The link's own
-  screen hasn't been shown, so `back` lists each lookup in the first of its steps that needs it, and
-  leaves out those that only the link's own screen needs.
+- Every `sign_in_first` answer has `back`, and no other does. It never skips over a private parent
+  to that one's parents. So with no other workable parent it's `home` alone, even if that isn't one
+  of the screen's parents. The link's own screen hasn't been shown, so `back` lists each lookup in
+  the first of its steps that needs it, and leaves out those that only the link's own screen needs.
 - A `has` that isn't a name is ignored even if it's empty or, like `%FC`, isn't UTF-8. It's never
   respelled, and a repeat adds nothing. All of those count toward the 100. More is a 400, and so is
   a `has` with a `%` that two hex digits don't follow.

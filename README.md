@@ -1,53 +1,49 @@
 # Where Back Leads
 
-A deep link opens an app in the middle, and the back button still has to lead somewhere. Teams
-register screens, lookups and links with this HTTP service. It builds each link's trail to the home
-screen, for signed-in and signed-out visitors, and shows which published links a proposed change
-would strand. It only deals in parameters' names: the app has the values, and runs the lookups.
+A deep link opens an app in the middle, and the back button still has to lead somewhere. This HTTP
+service works out where. Teams register their app's *screens*, each with the parameters that it
+requires and its parents in order of preference. They also register *lookups*, which get one
+parameter from others, as a shop from an order.
 
-## Running it
+An app then asks for a link's *trail*, which is the screens from the link's own back to `home`, for
+a visitor who is signed in or signed out. The service only deals in parameters' names. The app has
+the values, and runs the lookups.
 
-It keeps its data in Postgres 14 or later, and creates its own tables. `stet build` writes tmp/main.
-
-    export ADMIN_TOKEN=$(openssl rand -hex 16)    # the platform team's token
-    DATABASE_URL=postgres://user@localhost/trails tmp/main
-
-It listens on 127.0.0.1:8080, unless HOST and PORT say otherwise, and HOSTS lists the names that it
-answers to. To try it on a development database, run `kit/bin/with-database tmp/main` instead.
-
-`GET /healthz` says 503 within ten seconds of losing the database, and 200 within ten seconds of its
-return. It may also say 503 during a long check of a change, as with the largest registry, so have
-a monitor ask again before it acts.
-
-A build from before private lookups would give them to signed-out visitors. It won't start on a
-database that this one has opened, but one that's already running goes on, so stop those first.
-A build from before deleted links kept their names does start, but it neither keeps nor respects
-those names, takes a bare id as an approval, and settles ties its own way. So stop those too.
-
-### If a platform token leaks
-
-Whoever has ADMIN_TOKEN, or the token of any team whose role is `platform`, can add teams and make
-other teams' tokens. So replacing the one that leaked isn't enough. To shut them out:
-
-1. Stop every copy of the server, and start one that only you can reach, with a new ADMIN_TOKEN.
-   While they can reach a copy, they can make new tokens as fast as you end the old ones.
-2. With that ADMIN_TOKEN, read every page of `GET /teams`.
-3. Call `POST /teams/:name/token` for each team but `platform`, whatever its role. Give your own
-   teams their new tokens. A team that you don't know can't be deleted, so throw its token away.
-4. Look through the screens, lookups, links and proposals for what they changed.
-5. Start the other copies, each with the new ADMIN_TOKEN.
+Teams can also *publish* their links. Before a screen or a lookup changes, the service shows which
+published links would be *stranded*, and only the platform team can let that happen.
 
 ## An example
 
+You need Stet, Postgres 14 or later, and curl 7.82 or later. From the project's top, build the
+server and start it on a new, empty development database:
+
+    stet build
+    export ADMIN_TOKEN=$(openssl rand -hex 16)    # the platform team's token
+    DATA=$(mktemp -d) kit/bin/with-database tmp/main 2> server.log &
+    until curl -sf -o /dev/null 127.0.0.1:8080/healthz; do sleep 1; done
+
     api() { curl -s -H "Authorization: Bearer $ADMIN_TOKEN" "127.0.0.1:8080$@"; echo; }
+
+Register a public screen, a private one that needs signing in, and a lookup. None of these replies
+has a body.
 
     api /screens --json '{"name":"shop","is_private":false,"requires":["shop_id"],"parents":["home"]}'
     api /screens --json '{"name":"order","is_private":true,"requires":["order_id"],"parents":["shop"]}'
     api /lookups --json '{"name":"shop_of_order","needs":["order_id"],"gives":"shop_id"}'
-    api /links --json '{"name":"receipt","screen":"order","parameters":["order_id"]}'
-    api '/links/receipt/trail?visitor=signed_in'
 
-The app runs each step's lookups in order before it shows that screen, and keeps what they give:
+Publish a link to the order:
+
+    api /links --json '{"name":"receipt","screen":"order","parameters":["order_id"]}'
+
+```json
+{"id":1}
+```
+
+### Getting a trail
+
+Ask where back leads for a visitor who is signed in:
+
+    api '/links/receipt/trail?visitor=signed_in'
 
 ```json
 {"outcome":"trail","steps":[
@@ -57,15 +53,12 @@ The app runs each step's lookups in order before it shows that screen, and keeps
   {"screen":"home","requires":[],"lookups":[]}]}
 ```
 
-A lookup that's registered with `"is_private":true` needs signing in, and no signed-out trail uses
-it.
+The app runs each step's lookups in order before it shows that screen, and keeps what they give.
 
-The other outcomes are `sign_in_first`, if the link's screen is private or needs a private lookup,
-and `stranded`. That has a `reason`: `unknown_screen`, `no_way_home`, or `missing_parameters` with
-their names in `missing`.
+A signed-out visitor can't be shown a private screen, or use a lookup that was registered with
+`"is_private":true`. If the link's own screen needs either, they're asked to sign in:
 
-For `sign_in_first`, the app shows its sign-in screen in place of the link's own, and `back` says
-where back leads from there. The app follows it as it does `steps`. Signed out, `receipt` gets:
+    api '/links/receipt/trail?visitor=signed_out'
 
 ```json
 {"outcome":"sign_in_first","back":[
@@ -74,15 +67,35 @@ where back leads from there. The app follows it as it does `steps`. Signed out, 
   {"screen":"home","requires":[],"lookups":[]}]}
 ```
 
-That's the rest of the signed-in trail, with every lookup that those screens need. But whoever
-presses back is still signed out, so `back` never has a private screen or lookup. If the rest of
-that trail needs one, `back` takes the first parent that works without, or else is `home` alone.
+The app shows its sign-in screen in place of the link's own, and follows `back` from there as it
+does `steps`. That's the rest of the signed-in trail, with every lookup that those screens need. But
+whoever presses back is still signed out, so `back` never has a private screen or lookup. If the
+rest of that trail needs one, `back` takes the first parent that works without, or else is `home`
+alone.
 
-Now propose that the shop needs a region too:
+A link needn't be published to have a trail. This one lacks a parameter, so it's stranded:
+
+    api '/trail?screen=order&has=shop_id&visitor=signed_in'
+
+```json
+{"outcome":"stranded","reason":"missing_parameters","missing":["order_id"]}
+```
+
+The other reasons are `unknown_screen` and `no_way_home`.
+
+### Changing a screen
+
+A screen or a lookup is changed by a proposal. Propose that the shop needs a region too:
 
     api /proposals --json '{"screen":"shop","change":{"action":"replace","is_private":false,"requires":["shop_id","region"],"parents":["home"]}}'
+
+```json
+{"id":1}
+```
+
+Its impact has a row for each published link and visitor that it would strand:
+
     api /proposals/1/impact
-    api /proposals/1/apply --json '{}'    # 409, with the same list
 
 ```json
 {"stranded":[
@@ -92,31 +105,47 @@ Now propose that the shop needs a region too:
    "after":"stranded","why":{"reason":"no_way_home","missing":[]}}]}
 ```
 
-Only the platform team can go ahead, by sending back three fields of each row:
+Applying it with the body `{}` would be refused with 409 `would_strand` and the same rows. Only the
+platform team can go ahead, by sending back three fields of each row as its approval:
 
     api /proposals/1/apply --json '{"strand":[
       {"link_id":1,"visitor":"signed_in","after":"stranded"},
       {"link_id":1,"visitor":"signed_out","after":"stranded"}]}'
+    api '/links/receipt/trail?visitor=signed_in'
 
-An entry covers that link and visitor's row, unless its `after` has since become worse. So
-`stranded` covers `sign_in_first`, but not the reverse. The body may be 1 MiB, and approving the
-largest impact takes up to 800 KB without spaces.
+```json
+{"outcome":"stranded","reason":"no_way_home","missing":[]}
+```
+
+An approval covers that link and visitor's row, unless its `after` has since become worse. So
+`stranded` covers `sign_in_first`, but not the reverse.
 
 A lookup is changed or removed in the same way:
 
     api /proposals --json '{"lookup":"shop_of_order","change":{"action":"replace","is_private":true,"needs":["order_id"],"gives":"shop_id"}}'
 
-## Which lookup is run
+```json
+{"id":2}
+```
 
-Each parameter comes from the shallowest lookup that the visitor may use. What the link carries has
-depth zero, and a lookup is one deeper than its deepest need. Of equally shallow ones, the one that
-was registered first wins, in `back` as in a trail.
+When you're done, `kill $!` stops the server and its database.
 
-A replaced lookup keeps its place, and one that's removed and registered again is new. Lookups from
-a build that didn't record this order rank by name, in byte order, ahead of all newer ones.
+## Running it on your own database
 
-A new lookup can still change a published link's chain, even another team's: it may be shallower, or
-let an older lookup run sooner. No report shows that, since an impact only lists who'd be stranded.
+The server keeps its data in Postgres, and creates its own tables. ADMIN_TOKEN has to be set, to at
+least 16 bytes.
+
+    DATABASE_URL=postgres://user@localhost/trails tmp/main
+
+`stet build` also writes a file beside tmp/main whose name begins with `stet-tls`. If you copy
+tmp/main, copy that to the same folder, since the server won't start without it.
+
+The server listens on 127.0.0.1:8080, unless HOST and PORT say otherwise, and HOSTS lists the names
+that it answers to. Any number of copies can share a database.
+
+`GET /healthz` says 503 within ten seconds of losing the database, and 200 within ten seconds of its
+return. It may also say 503 during a long check of a change, as with the largest registry, so have
+a monitor ask again before it acts.
 
 ## Routes
 
@@ -147,11 +176,28 @@ links. A screen has up to 10 parents and 10 parameters, a lookup needs up to 5, 
 link has 20. `GET /trail` takes up to 100 `has` values, and ignores those that aren't names, so an
 app can pass on whatever a link carries.
 
+A request's body may be 64 KiB. An apply's may be 1 MiB, and approving the largest impact takes up
+to 800 KB without spaces.
+
+## Which lookup is run
+
+Each parameter comes from the shallowest lookup that the visitor may use. What the link carries has
+depth zero, and a lookup is one deeper than its deepest need. Of equally shallow ones, the one that
+was registered first wins, in `back` as in a trail.
+
+A replaced lookup keeps its place, and one that's removed and registered again is new. Lookups from
+a build that didn't record this order rank by name, in byte order, ahead of all newer ones.
+
+A new lookup can still change a published link's chain, even another team's: it may be shallower, or
+let an older lookup run sooner. No report shows that, since an impact only lists who'd be stranded.
+
 ## What's proved, and what's tested
 
 src/rules.stet states the rules by name. The numbers below are those of the rules in NOTES.md.
 
-**Proved** about a link's answer, for any visitor and any registry (all the screens and lookups):
+### What's proved
+
+These hold of a link's answer, for any visitor and any registry (all the screens and lookups):
 
 - A trail starts at the link's screen, goes from parent to parent, ends at home, and has no screen
   twice. A signed-out trail has no private screen, and lists no private lookup. (1, 2, 5)
@@ -173,7 +219,7 @@ src/rules.stet states the rules by name. The numbers below are those of the rule
 - Until some lookup is private, both kinds of visitor can get the same parameters, and only a
   private screen has anyone sign in.
 
-**Proved** about published links (6). A change strands a visitor if they lose their trail, even
+These hold of published links (6). A change strands a visitor if they lose their trail, even
 where signing in would get them one, or if they could have signed in for one and no longer can.
 
 - An impact lists every published link and visitor that the change strands, once each, and no
@@ -193,46 +239,74 @@ from the caller's role as sign-in found it, and they end before the JSON. They c
 statement does, or what another program writes to the database. Working out what the registry would
 be after a change (`Edit.applied_to`) is only tested, and both impacts and refusals rely on it.
 
-**Checked on every call:** after a screen or a lookup is replaced or removed, or a public lookup
-registered, the registry is read back. Unless it's the one that was checked, nothing is saved. The
-database keeps home public and free of requirements, keeps links' names distinct, has each proposal
-name a screen or a lookup, allows one open proposal for each, and stores no token for the team
-`platform`. The search for `back` checks again that home can be shown.
+### What's checked on every call
 
-**Only tested:**
+After a screen or a lookup is replaced or removed, or a public lookup registered, the registry is
+read back. Unless it's the one that was checked, nothing is saved. The database keeps home public
+and free of requirements, keeps links' names distinct, has each proposal name a screen or a lookup,
+allows one open proposal for each, and stores no token for the team `platform`. The search for
+`back` checks again that home can be shown.
 
-- That the routes read the whole registry, pass on what was asked and send what was found, and that
-  registering a screen or a private lookup only adds that to the registry. Drawn requests from four
-  teams go to both the server and a plain model, which tries every path (src/plain.tests). Drawn
-  registries go to both the search and that model.
-- That a refused request saves nothing, so that a refused link isn't left published, and that a
-  `would_strand` reply lists the right rows.
-- That no two links ever have the same id, which a Postgres sequence sees to. Drawn requests come
-  between an impact and its apply, and the model says what that approval still covers.
-- That requests which race can't strand a link between them, take a removed screen's or link's name,
-  rank a lookup ahead of one that's in use, close a proposal twice, or leave one open for a deleted
-  lookup. This relies on Postgres's serializable transactions, and twelve pairs are raced.
-- That a change which takes seconds is saved while links keep being published (test/slow_edit.py),
-  and that trails are still answered while a team sends many changes at once (test/many_edits.py).
-- That an apply gets any 403 first, then `unknown_parent`, and then `would_strand`, and the order
-  of refusals for registering and deleting a lookup.
-- That a proposal for a lookup has no bearing on a screen with the same name.
-- That a private lookup never changes which chain a signed-out trail takes, and that a signed-in one
-  takes the chain that it would if all were public.
-- That `back` keeps the signed-in trail's chains of lookups, if those are public.
-- Who may read and change what (7). Every route is tried as a feature team and as an app.
-- That a removed screen's name stays with its team (9). Drawn teams register and remove one in turn.
-- That a deleted link's name does too (9). Drawn teams publish and delete one in turn.
-- That a token ends when it's replaced (8). Every route is tried with one that's replaced while the
-  request's body arrives. A transaction that has already begun may still finish.
-- That the steps for a leaked token end every token that its holder made. Their teams are drawn.
-- That an unused parameter never changes a trail (10), so long as the request's address and headers
-  fit in 32 KB. Drawn bytes are sent as `has` values.
-- That `/healthz` follows a database that refuses, drops or stalls connections, in scenes and on
-  the built program (test/outage.py).
-- That the registry has its lookups in the order they were registered. Drawn ones come and go.
-- That the order of a link's parameters changes nothing in its answer (10). Drawn links are asked
-  for in every order.
-- That no lookup is run twice, and that no request panics or runs too long. With every quota full
-  and every trail 1,000 screens long, a trail or a `back` takes 30 to 40 ms, and checking a change
-  about 1.3 s (test/largest.py).
+### What's only tested
+
+Many of these tests use drawn inputs, which Stet generates.
+
+**The routes.** The tests check that each route reads the whole registry, passes on what was asked
+and sends what was found, and that registering a screen or a private lookup only adds that to the
+registry. They also check that a refused request saves nothing, that a `would_strand` reply lists
+the right rows, and that refusals come in the right order. To do so, they send drawn requests from
+four teams to both the server and a plain model, which tries every path. Drawn registries go to both
+the search and that model.
+
+**The choice of lookups.** The tests check that the registry has its lookups in the order they were
+registered, and that no lookup is run twice. A private lookup never changes which chain a signed-out
+trail takes, and a signed-in one takes the chain that it would if all were public. `back` keeps the
+signed-in trail's chains, if those are public. Neither an unused parameter nor the order of a link's
+parameters changes its answer (10).
+
+**Who may do what.** Every route is tried as a feature team and as an app (7), and with a token
+that's replaced while the request's body arrives (8). A transaction that has already begun may still
+finish. The tests also check that the steps below for a leaked token end every token that its holder
+made.
+
+**Names and ids.** The tests check that a removed screen's or link's name stays with its team (9),
+and that a proposal for a lookup has no bearing on a screen with the same name. A Postgres sequence
+keeps any two links from having the same id. Drawn requests come between an impact and its apply,
+and the model says what that approval still covers.
+
+**Races.** Thirteen pairs of requests are sent at once. They can't strand a link between them, both
+take a name, take a removed screen's or link's name, rank a lookup ahead of one that's in use, close
+a proposal twice, or leave one open for a deleted lookup. This relies on Postgres's serializable
+transactions.
+
+**Load and outages.** The tests check that no request panics or runs too long. With every quota full
+and every trail 1,000 screens long, a trail or a `back` takes 40 ms or less, and checking a change
+about a second. A change that takes seconds is saved while links keep being published, and trails
+are still answered while a team sends many changes at once. `/healthz` follows a database that
+refuses, drops or stalls connections.
+
+`stet prove --thorough` checks the proofs, and `stet test --thorough --scripts` runs the tests.
+AGENTS.md says where each kind is.
+
+## Upgrading from an older build
+
+Stop every copy of an older build before you start this one.
+
+A build from before private lookups would give them to signed-out visitors. It won't start on a
+database that this one has opened, but one that's already running goes on.
+
+A build from before deleted links kept their names does start, but it neither keeps nor respects
+those names, takes a bare id as an approval, and settles ties between lookups its own way.
+
+## If a platform token leaks
+
+Whoever has ADMIN_TOKEN, or the token of any team whose role is `platform`, can add teams and make
+other teams' tokens. So replacing the one that leaked isn't enough. To shut them out:
+
+1. Stop every copy of the server, and start one that only you can reach, with a new ADMIN_TOKEN.
+   While they can reach a copy, they can make new tokens as fast as you end the old ones.
+2. With that ADMIN_TOKEN, read every page of `GET /teams`.
+3. Call `POST /teams/:name/token` for each team but `platform`, whatever its role. Give your own
+   teams their new tokens. A team that you don't know can't be deleted, so throw its token away.
+4. Look through the screens, lookups, links and proposals for what they changed.
+5. Start the other copies, each with the new ADMIN_TOKEN.
